@@ -1,0 +1,23 @@
+// Defining the fields that apartments have.
+import error
+import json { Json }
+import server/http { Created, Request, Response, SignedIn }
+import server/verbs { Verbs }
+import /src/field { Field, Kind, Name, Value }
+import /src/state { database }
+
+pub fn add_routes(edit router: http.Router<Text>) { router.write("POST /fields", define) }
+
+data NamedField is Json { name: Name, kind: Kind, default: Value? = none }
+
+fn define(caller: SignedIn<Text>, request: Request, new: NamedField) -> Response {
+  database.write(request, caller, (state, _) => {
+    if new.default is some(value) and value.kind() != new.kind {
+      fail error.with_field(error.bad_request("must be a {new.kind}"), "default")
+    }
+
+    if state.fields.has(new.name) { fail error.conflict("that field exists", code: "taken") }
+    state.fields.insert(new.name, Field { kind: new.kind, default: new.default })
+    Created(new).respond()
+  })
+}

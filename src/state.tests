@@ -1,0 +1,31 @@
+// These break each rule in `State.rules` on purpose. The routes never do, so nothing else would
+// notice if a rule were weakened.
+
+fn society() -> State {
+  var state = State {}
+  state.fields.put("area", Field { kind: :number })
+  state
+}
+
+fn is_allowed(make_edit: fn(edit State)) -> Bool {
+  before = society()
+  var after = copy before, tx = saved_state.fake_tx("ann", Moment.epoch())
+  make_edit(edit after)
+  saved_state.run_rules(before, after, edit tx)
+  tx.broken_rule is none
+}
+
+test "a field never changes" {
+  expect is_allowed(state => state.fields.put("let_out", Field { kind: :flag }))
+  expect not is_allowed(state => state.fields.put("area", Field { kind: :flag }))
+  expect not is_allowed(state => state.fields.remove("area"))
+}
+
+fn add_fields(edit state: State, count: Int) {
+  for i in 0..count { state.fields.put("field_{i}", Field { kind: :flag }) }
+}
+
+test "there are at most 50 fields" {
+  expect is_allowed(state => add_fields(edit state, 49))
+  expect not is_allowed(state => add_fields(edit state, 50))
+}
