@@ -2,6 +2,7 @@
 import server/saved_state { Tx }
 import server/store
 import ./field { Field }
+import ./role { Role }
 
 pub type State { pub fields: store.Table<Text, Field> = store.Table() }
 pub State is store.Tables
@@ -13,6 +14,12 @@ pub State is saved_state.Stored {
 
   fn rules(before: State, after: State, edit tx: Tx) {
     State { fields } = after  // A new table won't compile until it's listed here.
+
+    is_treasurer = tx.role == Role.treasurer.rank
+    tx.guard_rule(
+      "only the treasurer sets charges",
+      fields.all_changes(before.fields, (_, _, _) => is_treasurer),
+    )
 
     tx.guard_rule("a field never changes", fields.all_old_rows(before.fields, _ => false))
     tx.guard_rule(

@@ -7,18 +7,23 @@ fn society() -> State {
   state
 }
 
-fn is_allowed(make_edit: fn(edit State)) -> Bool {
+fn is_allowed(role: Role, make_edit: fn(edit State)) -> Bool {
   before = society()
-  var after = copy before, tx = saved_state.fake_tx("ann", Moment.epoch())
+  var after = copy before, tx = saved_state.fake_tx("ann", Moment.epoch(), role.rank)
   make_edit(edit after)
   saved_state.run_rules(before, after, edit tx)
   tx.broken_rule is none
 }
 
+test "only the treasurer sets charges" {
+  role = each(Role.all)
+  expect is_allowed(role, state => add_fields(edit state, 1)) == (role is :treasurer)
+}
+
 test "a field never changes" {
-  expect is_allowed(state => state.fields.put("let_out", Field { kind: :flag }))
-  expect not is_allowed(state => state.fields.put("area", Field { kind: :flag }))
-  expect not is_allowed(state => state.fields.remove("area"))
+  expect is_allowed(:treasurer, state => state.fields.put("let_out", Field { kind: :flag }))
+  expect not is_allowed(:treasurer, state => state.fields.put("area", Field { kind: :flag }))
+  expect not is_allowed(:treasurer, state => state.fields.remove("area"))
 }
 
 fn add_fields(edit state: State, count: Int) {
@@ -26,6 +31,6 @@ fn add_fields(edit state: State, count: Int) {
 }
 
 test "there are at most 50 fields" {
-  expect is_allowed(state => add_fields(edit state, 49))
-  expect not is_allowed(state => add_fields(edit state, 50))
+  expect is_allowed(:treasurer, state => add_fields(edit state, 49))
+  expect not is_allowed(:treasurer, state => add_fields(edit state, 50))
 }

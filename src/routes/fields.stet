@@ -3,15 +3,32 @@ import error
 import json { Json }
 import server/http { Created, Request, Response, SignedIn }
 import server/verbs { Verbs }
+import /src/access
 import /src/field { Field, Kind, Name, Value }
 import /src/state { database }
 
-pub fn add_routes(edit router: http.Router<Text>) { router.write("POST /fields", define) }
+pub fn add_routes(edit router: http.Router<Text>) {
+  router.read("GET /fields", list)
+  router.write("POST /fields", define)
+}
 
 data NamedField is Json { name: Name, kind: Kind, default: Value? = none }
 
+data FieldList is Json { fields: List<NamedField> }
+
+fn list(caller: SignedIn<Text>, request: Request) -> FieldList {
+  database.read(request, state => {
+    access.viewer_for(caller).permit(:see_books)
+    rows = state.fields.all().to_list()
+    FieldList {
+      fields: rows.map(((name, it)) => NamedField { name, kind: it.kind, default: it.default }),
+    }
+  })
+}
+
 fn define(caller: SignedIn<Text>, request: Request, new: NamedField) -> Response {
-  database.write(request, caller, (state, _) => {
+  database.write(request, caller, (state, tx) => {
+    access.writer_for(tx).permit(:set_charges)
     if new.default is some(value) and value.kind() != new.kind {
       fail error.with_field(error.bad_request("must be a {new.kind}"), "default")
     }
