@@ -1,8 +1,11 @@
 // Who may do what. Handlers don't test the caller themselves.
 import error
 import server/http
+import server/private_rows { Reader }
 import server/saved_state { Tx }
+import ./apartment { Apartment }
 import ./role { Role }
+import ./state { State }
 
 // Who is asking. The fields are private, so that handlers can't test a role themselves.
 pub check Viewer { id: Text, role: Role }
@@ -14,11 +17,11 @@ pub fn viewer_for(caller: http.SignedIn<Text>) -> Viewer {
 // Who a change is made for.
 pub fn writer_for(tx: Tx) -> Viewer { Viewer { id: tx.user_id, role: Role.of_rank(tx.role) } }
 
-pub type Action = see_books | set_charges | see_members
+pub type Action = see_books | set_charges | keep_register | see_members
 
 table may(role: Role, action: Action) -> Bool {
   :treasurer | :see_books or :set_charges => true
-  :secretary | :see_books or :see_members => true
+  :secretary | :see_books or :see_members or :keep_register => true
   :admin     | :see_members               => true
   _          | _                          => false
 }
@@ -27,4 +30,15 @@ pub fn Viewer.permit(self, action: Action) {
   if not may(@role, action) {
     fail error.forbidden("your role can't do that", code: "not_allowed")
   }
+}
+
+// The only way to look inside an apartment's rows. Anyone else gets 404, as if it didn't exist.
+pub fn reader_for(viewer: Viewer, apartment_id: Str) -> Reader {
+  if not may(viewer.role, :see_books) { fail error.not_found() }
+  private_rows.read_as(apartment_id)
+}
+
+pub fn apartment(state: State, viewer: Viewer, id: Str) -> Apartment {
+  reader = reader_for(viewer, id)
+  error.found(state.apartments.get(id)).read(reader) else panic("an apartment owns its row")
 }

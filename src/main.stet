@@ -9,12 +9,14 @@ import server/members
 import server/saved_state
 import ./role { Role }
 import ./routes/accounts
+import ./routes/apartments
 import ./routes/fields
 import ./state { database }
 
 fn add_routes(edit router: http.Router<Text>) {
   accounts.add_routes(edit router)
   fields.add_routes(edit router)
+  apartments.add_routes(edit router)
   router.health("/healthz", () => true)
 }
 

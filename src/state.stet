@@ -1,10 +1,17 @@
 // The stored data, and the rules that every change to it has to follow.
+import server/private_rows { Private }
 import server/saved_state { Tx }
 import server/store
+import ./apartment { Apartment }
 import ./field { Field }
 import ./role { Role }
 
-pub type State { pub fields: store.Table<Text, Field> = store.Table() }
+pub type State {
+  pub fields: store.Table<Text, Field> = store.Table(),
+  // A private row's owner is its apartment's id.
+  pub apartments: store.Table<Text, Private<Apartment>> = store.Table(),
+}
+
 pub State is store.Tables
 
 pub const database = saved_state.Database<State>.new()
@@ -13,7 +20,7 @@ pub State is saved_state.Stored {
   keeps_members = true
 
   fn rules(before: State, after: State, edit tx: Tx) {
-    State { fields } = after  // A new table won't compile until it's listed here.
+    State { fields, apartments } = after  // A new table won't compile until it's listed here.
 
     is_treasurer = tx.role == Role.treasurer.rank
     tx.guard_rule(
@@ -21,11 +28,29 @@ pub State is saved_state.Stored {
       fields.all_changes(before.fields, (_, _, _) => is_treasurer),
     )
 
+    is_secretary = tx.role == Role.secretary.rank
+    tx.guard_rule(
+      "only the secretary changes apartments",
+      apartments.all_changes(before.apartments, (_, _, _) => is_secretary),
+    )
+
+    // Even one that's no longer billed may be owed an adjustment.
+    tx.guard_rule(
+      "an apartment is never removed, and owns its row",
+      apartments.all_changes(before.apartments, (id, _, row) => row is some(it) and it.owner == id),
+    )
+
     tx.guard_rule("a field never changes", fields.all_old_rows(before.fields, _ => false))
     tx.guard_rule(
       "there are at most 50 fields",
       fields.size() <= 50,
       message: "A society can have at most 50 fields.",
+    )
+
+    tx.guard_rule(
+      "there are at most 1,000 apartments",
+      apartments.size() <= 1_000,
+      message: "A society can have at most 1,000 apartments.",
     )
   }
 }

@@ -4,6 +4,7 @@
 fn society() -> State {
   var state = State {}
   state.fields.put("area", Field { kind: :number })
+  state.apartments.put("A", Private("A", Apartment {}))
   state
 }
 
@@ -33,4 +34,23 @@ fn add_fields(edit state: State, count: Int) {
 test "there are at most 50 fields" {
   expect is_allowed(:treasurer, state => add_fields(edit state, 49))
   expect not is_allowed(:treasurer, state => add_fields(edit state, 50))
+}
+
+fn add_apartments(edit state: State, count: Int) {
+  for i in 0..count { state.apartments.put("{i}", Private("{i}", Apartment {})) }
+}
+
+test "only the secretary changes apartments" {
+  role = each(Role.all)
+  expect is_allowed(role, state => add_apartments(edit state, 1)) == (role is :secretary)
+}
+
+test "an apartment is never removed, and owns its row" {
+  expect not is_allowed(:secretary, state => state.apartments.remove("A"))
+  expect not is_allowed(:secretary, state => state.apartments.put("B", Private("A", Apartment {})))
+}
+
+test "there are at most 1,000 apartments" {
+  expect is_allowed(:secretary, state => add_apartments(edit state, 999))
+  expect not is_allowed(:secretary, state => add_apartments(edit state, 1_000))
 }

@@ -1,0 +1,104 @@
+// The secretary's register of apartments.
+import error
+import json { Json }
+import time { YearMonth }
+import server/http { Created, Request, Response, SignedIn }
+import server/private_rows { Private }
+import server/verbs { Verbs }
+import /src/access
+import /src/apartment { Apartment, ApartmentId }
+import /src/field { Name, Value }
+import /src/state { State, database }
+import /src/timeline { Dated }
+
+pub fn add_routes(edit router: http.Router<Text>) {
+  router.read("GET /apartments", list)
+  router.read("GET /apartments/:id", show)
+  router.write("POST /apartments", add)
+  router.write("PATCH /apartments/:id/from/:month", change)
+}
+
+data ApartmentList is Json { apartments: List<Text> }
+
+fn list(caller: SignedIn<Text>, request: Request) -> ApartmentList {
+  database.read(request, state => {
+    access.viewer_for(caller).permit(:see_books)
+    ApartmentList { apartments: state.apartments.all().keys() }
+  })
+}
+
+data ApartmentView is Json {
+  id: Text,
+  billed: List<Dated<Bool>>,
+  details: Map<Text, List<Dated<Value>>>,
+}
+
+fn view(id: Str, apartment: Apartment) -> ApartmentView {
+  details = apartment.details.map((name, timeline) => (name, timeline.entries))
+  ApartmentView { id, billed: apartment.billed.entries, details: Map.of_pairs(details) }
+}
+
+fn show(caller: SignedIn<Text>, request: Request, id: ApartmentId) -> ApartmentView {
+  database.read(request, state => view(id, access.apartment(state, access.viewer_for(caller), id)))
+}
+
+fn check_detail(state: State, name: Str, value: Value?) {
+  field = error.check_field("details.{name}", state.fields.get(name), "isn't a field")
+  if value is some(given) and given.kind() != field.kind {
+    fail error.with_field(error.bad_request("must be a {field.kind}"), "details.{name}")
+  }
+}
+
+data NewApartment is Json { id: ApartmentId, from: YearMonth, details: Map<Name, Value> = Map() }
+
+fn add(caller: SignedIn<Text>, request: Request, new: NewApartment) -> Response {
+  database.write(request, caller, (state, tx) => {
+    access.writer_for(tx).permit(:keep_register)
+    if state.apartments.has(new.id) { fail error.conflict("that apartment exists", code: "taken") }
+
+    var apartment = Apartment {}
+    apartment.billed.set(new.from, true)
+    for name, value in new.details {
+      check_detail(state, name, value)
+      apartment.record(name, new.from, value)
+    }
+
+    state.apartments.insert(new.id, Private(new.id, apartment))
+    Created(view(new.id, apartment)).respond()
+  })
+}
+
+// What's left out stays as it is, and a null withdraws what was recorded for that month.
+data Changes is Json { billed: Bool?? = none, details: Map<Name, Value?> = Map() }
+
+fn change(
+  caller: SignedIn<Text>,
+  request: Request,
+  id: ApartmentId,
+  month: YearMonth,
+  changes: Changes,
+) -> Response {
+  database.write(request, caller, (state, tx) => {
+    viewer = access.writer_for(tx)
+    viewer.permit(:keep_register)
+
+    var apartment = access.apartment(state, viewer, id)
+    match changes.billed {
+      some(some(is_billed)) => apartment.billed.set(month, is_billed)
+      some(none) => _ = apartment.billed.withdraw(month)
+      none => {}
+    }
+
+    for name, value in changes.details {
+      check_detail(state, name, value)
+      apartment.record(name, month, value)
+    }
+
+    if apartment.longest_history() > timeline.max_entries {
+      fail error.conflict("a detail has at most {timeline.max_entries} entries", code: "too_many")
+    }
+
+    state.apartments.put(id, Private(id, apartment))
+    http.json_of(200, view(id, apartment))
+  })
+}

@@ -1,0 +1,36 @@
+// A value that changes over the months. Each entry holds from its month until the next entry's, so
+// a backdated correction never overwrites a later change.
+import json { Json }
+import time { YearMonth }
+import server/store
+
+pub const max_entries = 600  // A quota, which allows a change every month for fifty years.
+
+pub data Dated<T> { from: YearMonth, value: T }
+pub Dated<T: Json> is Json
+
+pub type Timeline<T> { pub readonly entries: List<Dated<T>> = [] }
+  where every i in 1..entries.size { entries[i - 1].from < entries[i].from }
+
+pub Timeline<T: store.Row> is store.Row
+
+pub fn Timeline.new<T>() -> Timeline<T> { Timeline {} }
+
+// Returns none before the first entry.
+pub fn Timeline.at(self, month: YearMonth) -> read T? {
+  begun = @entries.partition_point(entry => entry.from <= month)
+  if begun == 0 { none } else { @entries[begun - 1].value }
+}
+
+// Replaces the entry for `from`, if there is one.
+pub fn Timeline.set(edit self, from: YearMonth, take value: T) {
+  _ = @withdraw(from)
+  @entries.insert(@entries.partition_point(entry => entry.from < from), Dated { from, value })
+}
+
+// Removes the entry for `from`, so that the one before it carries on. Returns whether there was
+// one.
+pub fn Timeline.withdraw(edit self, from: YearMonth) -> Bool {
+  _ = @entries.remove(@entries.find_where(entry => entry.from == from) else return false)
+  true
+}
