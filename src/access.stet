@@ -11,6 +11,8 @@ import ./state { State }
 pub check Viewer { id: Text, role: Role }
 
 pub fn viewer_for(caller: http.SignedIn<Text>) -> Viewer {
+  claim result.id == caller.id and result.role.rank == caller.role
+
   Viewer { id: caller.id, role: Role.of_rank(caller.role) }
 }
 
@@ -33,12 +35,20 @@ pub fn Viewer.permit(self, action: Action) {
 }
 
 // The only way to look inside an apartment's rows. Anyone else gets 404, as if it didn't exist.
-pub fn reader_for(viewer: Viewer, apartment_id: Str) -> Reader {
-  if not may(viewer.role, :see_books) { fail error.not_found() }
+pub fn reader_for(state: State, viewer: Viewer, apartment_id: Str) -> Reader {
+  claim succeeds
+    == (viewer.role is :treasurer | :secretary
+      or state.residents.row((apartment_id, viewer.id)) is not none)
+  claim if succeeds { result.owner == apartment_id }
+
+  if not may(viewer.role, :see_books) and not state.residents.has((apartment_id, viewer.id)) {
+    fail error.not_found()
+  }
+
   private_rows.read_as(apartment_id)
 }
 
 pub fn apartment(state: State, viewer: Viewer, id: Str) -> Apartment {
-  reader = reader_for(viewer, id)
+  reader = reader_for(state, viewer, id)
   error.found(state.apartments.get(id)).read(reader) else panic("an apartment owns its row")
 }

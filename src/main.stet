@@ -6,17 +6,25 @@ import server/auth
 import server/config
 import server/http
 import server/members
+import server/private_rows
 import server/saved_state
+import ./access
 import ./role { Role }
 import ./routes/accounts
 import ./routes/apartments
 import ./routes/fields
+import ./routes/residents
 import ./state { database }
+
+// An apartment's rows can be read only by the officers and its residents. That takes this claim and
+// those in src/access.stet.
+claim never uses private_rows.read_as except [access.reader_for]
 
 fn add_routes(edit router: http.Router<Text>) {
   accounts.add_routes(edit router)
   fields.add_routes(edit router)
   apartments.add_routes(edit router)
+  residents.add_routes(edit router)
   router.health("/healthz", () => true)
 }
 

@@ -140,3 +140,26 @@ test "a wrong apartment or detail is refused, and changes nothing" with scenario
     expect secretary.get("/apartments/A-1").body == before
   })
 }
+
+fn move_in(secretary: TestClient, name: Str, apartment: Str) -> TestClient {
+  resident = sign_up(name)
+  expect secretary.put("/apartments/{apartment}/residents/{name}", "").status() == 204
+  resident
+}
+
+test "a resident sees their own apartment, until they move out" with scenarios {
+  with_server(() => {
+    secretary = set_up_society().secretary
+    ann = move_in(secretary, "ann", "A-1")
+    expect ann.get("/me").body == `{"name":"ann","role":"resident","apartments":["A-1"]}`
+    expect secretary.get("/apartments/A-1/residents").text_at("residents.0.name") == "ann"
+    expect ann.get("/apartments/A-1").status() == 200
+    expect ann.get("/apartments/A-2").status() == 404
+    expect log_in("chair").get("/apartments/A-1").status() == 404
+    expect ann.put("/apartments/A-2/residents/ann", "").status() == 403
+    expect ann.patch("/apartments/A-1/from/2026-01", `{"details":{"area":1}}`).status() == 403
+
+    expect secretary.delete("/apartments/A-1/residents/ann").status() == 204
+    expect ann.get("/apartments/A-1").status() == 404
+  })
+}

@@ -6,10 +6,20 @@ import ./apartment { Apartment }
 import ./field { Field }
 import ./role { Role }
 
+pub data Residency { since: Moment }
+pub data ResidentIndexes { member: store.Index<Text> }
+
+pub ResidentIndexes is store.Indexes<(Text, Text), Residency> {
+  fn add_keys(edit self, key: (Text, Text), _residency: Residency) { @member.add(key.1) }
+}
+
 pub type State {
   pub fields: store.Table<Text, Field> = store.Table(),
   // A private row's owner is its apartment's id.
   pub apartments: store.Table<Text, Private<Apartment>> = store.Table(),
+  // By apartment and member.
+  pub residents: store.Table<(Text, Text), Residency, store.InMemory, ResidentIndexes> =
+    store.Table(),
 }
 
 pub State is store.Tables
@@ -20,7 +30,8 @@ pub State is saved_state.Stored {
   keeps_members = true
 
   fn rules(before: State, after: State, edit tx: Tx) {
-    State { fields, apartments } = after  // A new table won't compile until it's listed here.
+    // A new table won't compile until it's listed here.
+    State { fields, apartments, residents } = after
 
     is_treasurer = tx.role == Role.treasurer.rank
     tx.guard_rule(
@@ -31,7 +42,8 @@ pub State is saved_state.Stored {
     is_secretary = tx.role == Role.secretary.rank
     tx.guard_rule(
       "only the secretary changes apartments",
-      apartments.all_changes(before.apartments, (_, _, _) => is_secretary),
+      apartments.all_changes(before.apartments, (_, _, _) => is_secretary)
+        and residents.all_changes(before.residents, (_, _, _) => is_secretary),
     )
 
     // Even one that's no longer billed may be owed an adjustment.

@@ -43,6 +43,10 @@ fn add_apartments(edit state: State, count: Int) {
 test "only the secretary changes apartments" {
   role = each(Role.all)
   expect is_allowed(role, state => add_apartments(edit state, 1)) == (role is :secretary)
+
+  residency = Residency { since: Moment.epoch() }
+  expect is_allowed(role, state => state.residents.put(("A", "ann"), residency))
+    == (role is :secretary)
 }
 
 test "an apartment is never removed, and owns its row" {
