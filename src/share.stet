@@ -9,40 +9,127 @@ pub data Division { shares: List<Amount>, pool: Pool }
 // What's left to divide. `weights` has 0 for those who are capped, and adds up to `weight`.
 pub data Pool { amount: Amount, weights: List<Weight>, weight: Int }
 
+spec fn payers(weights: [Weight]) -> Int { weights.count(weight => weight > 0) }
+
 // Whether an exact share of the pool, for this weight, would be more than the cap.
 fn Pool.exceeds(self, cap: Amount, weight: Weight) -> Bool {
   i128(@amount.units) * weight > i128(cap.units) * @weight
 }
 
+// A payer who was rightly capped stays so when another is capped.
+proof fn stays_capped(amount: Int, whole: Int, cap: Int, leaving: Int, weight: Int) {
+  require cap >= 0, weight >= 0, 0 < leaving <= whole
+  require amount * leaving >= cap * whole, amount * weight >= cap * whole
+  claim (amount - cap) * weight >= cap * (whole - leaving)
+
+  prove (amount - cap) * whole >= amount * (whole - leaving)
+  prove (amount - cap) * weight * whole >= amount * weight * (whole - leaving)
+  prove amount * weight * (whole - leaving) >= cap * whole * (whole - leaving)
+}
+
+// Whether `pool` is what's left of the total once some payers, who would each owe the cap or more
+// at the pool's rate, have paid the cap.
+spec fn is_left(pool: Pool, total: Amount, weights: [Weight], cap: Amount) -> Bool {
+  pool.weights.size == weights.size
+    and pool.weight == pool.weights.sum()
+    and pool.amount > 0
+    and pool.amount.units == total.units - cap.units * (payers(weights) - payers(pool.weights))
+    and every i in 0..weights.size {
+      pool.weights[i] == weights[i]
+        or (pool.weights[i] == 0 and pool.amount.units * weights[i] >= cap.units * pool.weight)
+    }
+}
+
 // Capping one payer raises the others' shares, which may take them over the cap in turn.
-fn Pool.apply_cap(edit self, cap: Amount) {
-  var is_settled = false
-  while not is_settled {
-    is_settled = true
-    for i in 0..@weights.size {
-      if not @exceeds(cap, @weights[i]) { continue }
-      @amount -= cap
-      @weight -= @weights[i]
-      @weights[i] = 0
+fn pool_after_cap(total: Amount, weights: [Weight], cap: Amount) -> Pool {
+  require total > 0
+  claim is_left(result, total, weights, cap)
+  claim every weight in result.weights { result.amount.units * weight <= cap.units * result.weight }
+
+  var pool = Pool { amount: total, weights: copy weights, weight: weights.sum() }
+  loop {
+    invariant is_left(pool, total, weights, cap)
+
+    var is_settled = true
+    for i in 0..weights.size {
+      invariant is_left(pool, total, weights, cap)
+      invariant if is_settled {
+        every j in 0..i {
+          pool.amount.units * pool.weights[j] <= cap.units * pool.weight
+        }
+      }
+
+      weight = pool.weights[i]
+      if not pool.exceeds(cap, weight) { continue }
+      prove 0 < weight <= pool.weight
+      prove pool.amount > cap
+      prove every j in 0..weights.size {
+        if pool.amount.units * weights[j] >= cap.units * pool.weight {
+          (pool.amount.units - cap.units) * weights[j] >= cap.units * (pool.weight - weight)
+        }
+      } by {
+        if pool.amount.units * weights[j] >= cap.units * pool.weight {
+          stays_capped(pool.amount.units, pool.weight, cap.units, weight, weights[j])
+        }
+      }
+
+      pool.amount -= cap
+      pool.weight -= weight
+      pool.weights[i] = 0
       is_settled = false
     }
+
+    if is_settled { return pool }
   }
 }
 
 // Returns none if the total can't be collected, because nobody has a weight or the cap is too low.
 // Odd paise go to the shares that lost most in rounding down, and in a tie to the earlier.
 pub fn divide(total: Amount, weights: [Weight], cap: Amount?) -> Division? {
-  var pool = Pool { amount: total, weights: copy weights, weight: weights.sum() }
+  claim (result is none) == (total.units > (cap else total).units * payers(weights))
+  claim if result is some(Division { shares, .. }) {
+    shares.size == weights.size and shares.sum(share => share.units) == total.units
+  }
+
+  claim if result is some(Division { shares, .. }) {
+    every i in 0..weights.size {
+      shares[i] <= (cap else total) and (weights[i] > 0 or shares[i] == 0)
+    }
+  }
+
+  // There's one rate for everyone, the pool's. Each pays at that rate to within a paisa, or pays
+  // the cap if that's less.
+  claim if result is some(Division { shares, pool }) and total > 0 {
+    pool.weight > 0 and every i in 0..weights.size {
+      -pool.weight < shares[i].units * pool.weight - pool.amount.units * weights[i] < pool.weight
+        or (cap == some(shares[i])
+          and shares[i].units * pool.weight <= pool.amount.units * weights[i])
+    }
+  }
+
   if total == 0 {
+    pool = Pool { amount: total, weights: copy weights, weight: weights.sum() }
     return Division { shares: weights.map(_ => Amount(0)), pool }
   }
 
-  if cap is some(limit) { pool.apply_cap(limit) }
-
+  limit = cap else total
+  pool = pool_after_cap(total, weights, limit)
   parts = try Money(pool.amount).split_by_weights(pool.weights)
   var shares = List<Amount>()
   for i, part in parts {
-    shares.push(if cap is some(limit) and pool.weights[i] != weights[i] { limit } else { part })
+    invariant shares.size == i
+    invariant every j in 0..i {
+      shares[j] == if pool.weights[j] == weights[j] { parts[j] } else { limit }
+    }
+
+    invariant shares.sum(share => share.units)
+      == parts[..i].sum(it => it.units)
+        + limit.units * (payers(weights[..i]) - payers(pool.weights[..i]))
+
+    invariant shares.sum(share => share.units) <= limit.units * payers(weights[..i])
+
+    prove part <= limit and (pool.weights[i] > 0 or part == 0)
+    shares.push(if pool.weights[i] == weights[i] { part } else { limit })
   }
 
   Division { shares, pool }
