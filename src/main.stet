@@ -12,7 +12,9 @@ import ./access
 import ./role { Role }
 import ./routes/accounts
 import ./routes/apartments
+import ./routes/errors
 import ./routes/fields
+import ./routes/heads
 import ./routes/residents
 import ./state { database }
 
@@ -25,6 +27,7 @@ fn add_routes(edit router: http.Router<Text>) {
   fields.add_routes(edit router)
   apartments.add_routes(edit router)
   residents.add_routes(edit router)
+  heads.add_routes(edit router)
   router.health("/healthz", () => true)
 }
 
@@ -48,7 +51,7 @@ fn main() {
         port,
         http_config,
         sign_in,
-        http.coded_errors,
+        errors.respond,
         add_routes,
         store: database.upkeep(),
       )

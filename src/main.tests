@@ -163,3 +163,67 @@ test "a resident sees their own apartment, until they move out" with scenarios {
     expect ann.get("/apartments/A-1").status() == 404
   })
 }
+
+fn define_head(treasurer: TestClient, name: Str, terms: Str) -> Reply {
+  body = `{"name":"NAME","label":"The NAME charge","from":"2026-01","terms":TERMS}`
+  treasurer.post("/heads", body.replace("NAME", name).replace("TERMS", terms))
+}
+
+const water_terms = `{"method":{"type":"share","total":1000,"by":"area"}}`
+const tax_terms = `{"method":{"type":"percent","percent":18,"of":["water"]}}`
+
+test "a head's terms are set from a month, and can be withdrawn" with scenarios {
+  with_server(() => {
+    Officers { treasurer, secretary } = set_up_society()
+    expect define_head(secretary, "water", water_terms).status() == 403
+    expect define_head(treasurer, "water", water_terms).status() == 201
+    expect define_head(treasurer, "water", water_terms).status() == 409
+
+    _ = treasurer.put("/heads/water/from/2026-04", `{"method":{"type":"stopped"}}`)
+    expect secretary.get("/heads/water").text_at("terms.1.value.method.type") == "stopped"
+    expect treasurer.delete("/heads/water/from/2026-04").int_at("terms.size") == 1
+    expect treasurer.delete("/heads/water/from/2026-04").status() == 404
+
+    expect treasurer.patch("/heads/water", `{"label":"two\nlines"}`).status() == 400
+    expect treasurer.patch("/heads/water", `{"label":"पाणी"}`).status() == 200
+    expect secretary.get("/heads").json_at("heads") == `[{"name":"water","label":"पाणी"}]`
+  })
+}
+
+test "terms that name the wrong thing are refused" with scenarios {
+  with_server(() => {
+    treasurer = set_up_society().treasurer
+    _ = define_head(treasurer, "water", water_terms)
+    for (terms, input) in [
+      (`{"method":{"type":"rate","rate":1,"per":"lifts"}}`, "method.per"),
+      (`{"method":{"type":"rate","rate":-1}}`, "method.rate"),
+      (`{"method":{"type":"share","total":1,"by":"lifts"}}`, "method.by"),
+      (`{"method":{"type":"share","total":0.001}}`, "method.total"),
+      (`{"method":{"type":"percent","percent":1,"of":["gas"]}}`, "method.of"),
+      (`{"method":{"type":"percent","percent":1,"of":["water","water"]}}`, "method.of"),
+      (`{"method":{"type":"rate","rate":1},"only_if":["area"]}`, "only_if"),
+      (`{"method":{"type":"rate","rate":1},"exempt_if":["lifts"]}`, "exempt_if"),
+      (`{"method":{"type":"rate","rate":1},"exempt_apartments":["C-1"]}`, "exempt_apartments"),
+    ] {
+      refusal = treasurer.put("/heads/water/from/2026-02", terms)
+      expect refusal.status() == 400 and refusal.text_at("field") == input
+    }
+  })
+}
+
+test "no edit makes a head a percentage of itself, in any month" with scenarios {
+  with_server(() => {
+    treasurer = set_up_society().treasurer
+    _ = define_head(treasurer, "water", water_terms)
+    _ = define_head(treasurer, "tax", tax_terms)
+    of_tax = tax_terms.replace("water", "tax")
+    expect treasurer.put("/heads/tax/from/2026-02", of_tax).text_at("error") == "circular"
+    expect treasurer.put("/heads/water/from/2025-01", of_tax).status() == 200
+    expect treasurer.delete("/heads/water/from/2026-01").text_at("error") == "circular"
+
+    // Once the tax has stopped, water may depend on it.
+    expect treasurer.put("/heads/water/from/2026-06", of_tax).text_at("error") == "circular"
+    _ = treasurer.put("/heads/tax/from/2026-06", `{"method":{"type":"stopped"}}`)
+    expect treasurer.put("/heads/water/from/2026-06", of_tax).status() == 200
+  })
+}

@@ -4,6 +4,7 @@ import server/saved_state { Tx }
 import server/store
 import ./apartment { Apartment }
 import ./field { Field }
+import ./head { Head }
 import ./role { Role }
 
 pub data Residency { since: Moment }
@@ -15,6 +16,7 @@ pub ResidentIndexes is store.Indexes<(Text, Text), Residency> {
 
 pub type State {
   pub fields: store.Table<Text, Field> = store.Table(),
+  pub heads: store.Table<Text, Head> = store.Table(),
   // A private row's owner is its apartment's id.
   pub apartments: store.Table<Text, Private<Apartment>> = store.Table(),
   // By apartment and member.
@@ -31,12 +33,13 @@ pub State is saved_state.Stored {
 
   fn rules(before: State, after: State, edit tx: Tx) {
     // A new table won't compile until it's listed here.
-    State { fields, apartments, residents } = after
+    State { fields, heads, apartments, residents } = after
 
     is_treasurer = tx.role == Role.treasurer.rank
     tx.guard_rule(
       "only the treasurer sets charges",
-      fields.all_changes(before.fields, (_, _, _) => is_treasurer),
+      fields.all_changes(before.fields, (_, _, _) => is_treasurer)
+        and heads.all_changes(before.heads, (_, _, _) => is_treasurer),
     )
 
     is_secretary = tx.role == Role.secretary.rank
@@ -52,11 +55,21 @@ pub State is saved_state.Stored {
       apartments.all_changes(before.apartments, (id, _, row) => row is some(it) and it.owner == id),
     )
 
+    tx.guard_rule(
+      "a head is never removed",
+      heads.all_changes(before.heads, (name, _, _) => heads.has(name)),
+    )
     tx.guard_rule("a field never changes", fields.all_old_rows(before.fields, _ => false))
     tx.guard_rule(
       "there are at most 50 fields",
       fields.size() <= 50,
       message: "A society can have at most 50 fields.",
+    )
+
+    tx.guard_rule(
+      "there are at most 100 heads",
+      heads.size() <= 100,
+      message: "A society can have at most 100 charge heads.",
     )
 
     tx.guard_rule(

@@ -4,6 +4,7 @@
 fn society() -> State {
   var state = State {}
   state.fields.put("area", Field { kind: :number })
+  state.heads.put("water", Head { label: "Water" })
   state.apartments.put("A", Private("A", Apartment {}))
   state
 }
@@ -19,6 +20,7 @@ fn is_allowed(role: Role, make_edit: fn(edit State)) -> Bool {
 test "only the treasurer sets charges" {
   role = each(Role.all)
   expect is_allowed(role, state => add_fields(edit state, 1)) == (role is :treasurer)
+  expect is_allowed(role, state => add_heads(edit state, 1)) == (role is :treasurer)
 }
 
 test "a field never changes" {
@@ -57,4 +59,14 @@ test "an apartment is never removed, and owns its row" {
 test "there are at most 1,000 apartments" {
   expect is_allowed(:secretary, state => add_apartments(edit state, 999))
   expect not is_allowed(:secretary, state => add_apartments(edit state, 1_000))
+}
+
+fn add_heads(edit state: State, count: Int) {
+  for i in 0..count { state.heads.put("head_{i}", Head { label: "Head" }) }
+}
+
+test "a head is never removed, and there are at most 100" {
+  expect not is_allowed(:treasurer, state => state.heads.remove("water"))
+  expect is_allowed(:treasurer, state => add_heads(edit state, 99))
+  expect not is_allowed(:treasurer, state => add_heads(edit state, 100))
 }

@@ -1,0 +1,142 @@
+// The treasurer's charge heads.
+import error
+import json { Json }
+import time { YearMonth }
+import server/http { Created, Request, Response, SignedIn }
+import server/verbs { Verbs }
+import /src/access
+import /src/field { Kind, Name }
+import /src/head { ByRate, ByShare, Head, Label, Terms }
+import /src/state { State, database }
+import /src/timeline { Dated }
+import ./errors
+
+pub fn add_routes(edit router: http.Router<Text>) {
+  router.read("GET /heads", list)
+  router.read("GET /heads/:name", show)
+  router.write("POST /heads", define)
+  router.write("PATCH /heads/:name", relabel)
+  router.write("PUT /heads/:name/from/:month", set_terms)
+  router.write("DELETE /heads/:name/from/:month", withdraw_terms)
+}
+
+data HeadName is Json { name: Text, label: Text }
+data HeadList is Json { heads: List<HeadName> }
+
+fn list(caller: SignedIn<Text>, request: Request) -> HeadList {
+  database.read(request, state => {
+    access.viewer_for(caller).permit(:see_books)
+    rows = state.heads.all().to_list()
+    HeadList { heads: rows.map(((name, head)) => HeadName { name, label: head.label }) }
+  })
+}
+
+data HeadView is Json { name: Text, label: Text, terms: List<Dated<Terms>> }
+
+fn view(name: Str, head: Head) -> HeadView {
+  HeadView { name, label: head.label, terms: head.terms.entries }
+}
+
+fn show(caller: SignedIn<Text>, request: Request, name: Name) -> HeadView {
+  database.read(request, state => {
+    access.viewer_for(caller).permit(:see_books)
+    view(name, error.found(state.heads.get(name)))
+  })
+}
+
+fn check_input(is_right: Bool, input: Str, message: Literal) {
+  if not is_right { fail error.with_field(error.bad_request("{message}"), input) }
+}
+
+fn has_fields(state: State, names: [Name], kind: Kind) -> Bool {
+  names.all(name => state.fields.get(name)?.kind == some(kind))
+}
+
+// Fields, heads and apartments are never removed, so what's checked here stays true.
+fn check_terms(state: State, terms: Terms) {
+  match terms.method {
+    :rate(ByRate { per: some(name), .. }) =>
+      check_input(state.fields.has(name), "method.per", "isn't a field")
+    :share(ByShare { by: some(name), .. }) =>
+      check_input(state.fields.has(name), "method.by", "isn't a field")
+    :percent(by) =>
+      check_input(by.of.all(name => state.heads.has(name)), "method.of", "must name heads")
+    :rate(_) | :share(_) | :stopped => {}
+  }
+
+  check_input(has_fields(state, terms.only_if, :flag), "only_if", "must name flags")
+  check_input(has_fields(state, terms.exempt_if, :flag), "exempt_if", "must name flags")
+  are_apartments = terms.exempt_apartments.all(id => state.apartments.has(id))
+  check_input(are_apartments, "exempt_apartments", "must name apartments")
+}
+
+fn save(edit state: State, name: Str, changed: Head) {
+  if changed.terms.entries.size > timeline.max_entries {
+    fail error.conflict("a head has at most {timeline.max_entries} entries", code: "too_many")
+  }
+
+  state.heads.put(name, changed)
+  if head.first_circular_month(state.heads.all().to_list()) is some(month) {
+    fail errors.conflict("circular", "A head would be a percentage of itself in {month}.")
+  }
+}
+
+data NewHead is Json { name: Name, label: Label, from: YearMonth, terms: Terms }
+
+fn define(caller: SignedIn<Text>, request: Request, new: NewHead) -> Response {
+  database.write(request, caller, (state, tx) => {
+    access.writer_for(tx).permit(:set_charges)
+    if state.heads.has(new.name) { fail error.conflict("that head exists", code: "taken") }
+    check_terms(state, new.terms)
+
+    var defined = Head { label: new.label }
+    defined.terms.set(new.from, new.terms)
+    save(edit state, new.name, defined)
+    Created(view(new.name, defined)).respond()
+  })
+}
+
+fn edit_head(
+  caller: SignedIn<Text>,
+  request: Request,
+  name: Name,
+  change: pure fn(State, edit Head) fails error.Error,
+) -> Response {
+  database.write(request, caller, (state, tx) => {
+    access.writer_for(tx).permit(:set_charges)
+    var changed = error.found(state.heads.get(name))
+    change(state, edit changed)
+    save(edit state, name, changed)
+    http.json_of(200, view(name, changed))
+  })
+}
+
+data NewLabel is Json { label: Label }
+
+fn relabel(caller: SignedIn<Text>, request: Request, name: Name, new: NewLabel) -> Response {
+  edit_head(caller, request, name, (_, changed) => changed.label = new.label)
+}
+
+fn set_terms(
+  caller: SignedIn<Text>,
+  request: Request,
+  name: Name,
+  month: YearMonth,
+  terms: Terms,
+) -> Response {
+  edit_head(caller, request, name, (state, changed) => {
+    check_terms(state, terms)
+    changed.terms.set(month, terms)
+  })
+}
+
+fn withdraw_terms(
+  caller: SignedIn<Text>,
+  request: Request,
+  name: Name,
+  month: YearMonth,
+) -> Response {
+  edit_head(caller, request, name, (_, changed) => {
+    if not changed.terms.withdraw(month) { fail error.not_found() }
+  })
+}
