@@ -1,7 +1,7 @@
 // Dividing a cost by weights, to the last paisa, when nobody may pay more than a cap.
 import ./money { Amount, Money }
 
-pub type Weight = Int where 0 <= it <= 100_000_000
+pub type Weight = Int where it >= 0
 
 // Those who are capped pay the cap, and the rest of the total is divided among the others.
 pub data Division { shares: List<Amount>, pool: Pool }
