@@ -2,7 +2,6 @@
 import graph { Graph }
 import json { Json }
 import time { YearMonth }
-import ./apartment { ApartmentId }
 import ./field { Name }
 import ./money { Amount }
 import ./timeline { Timeline }
@@ -35,29 +34,30 @@ pub Method is Json { tag = :member("type") }
 pub data Terms {
   method: Method,
   cap: Amount? = none,
-  only_if: List<Name> = [],
-  exempt_if: List<Name> = [],
-  exempt_apartments: List<ApartmentId> = [],
+  only_if: Set<Text> = Set(),
+  exempt_if: Set<Text> = Set(),
+  exempt_apartments: Set<Text> = Set(),
 }
 
 pub Terms is Json
 
 pub data Head { label: Label, terms: Timeline<Terms> = Timeline() }
 
-// The heads that this one is a percentage of in that month.
-fn Head.bases(self, month: YearMonth) -> List<Name> {
-  if @terms.at(month)?.method is some(:percent(by)) { by.of } else { [] }
+// The positions of the heads that these terms are a percentage of. Here and below, `heads` is in
+// the order of their names.
+pub fn base_positions(heads: [(Text, Head)], terms: Terms) -> List<Int> {
+  :percent(by) = terms.method else return []
+  by.of.map(name => {
+    position = heads.partition_point(it => it.0 < name)
+    if heads[position].0 != name { panic("heads are never removed") }
+    position
+  })
 }
 
 // Returns the heads' positions, with each percentage after the heads that it's a percentage of, or
 // none if one depends on itself.
 pub fn order(heads: [(Text, Head)], month: YearMonth) -> List<u32>? {
-  var position = Map<Text, Int>()
-  for i, (name, _) in heads { position[name] = i }
-  edges = heads.map(((_, head)) => {
-    head.bases(month).map(name => position.get(name) else panic("heads are never removed"))
-  })
-
+  edges = heads.map(((_, head)) => base_positions(heads, head.terms.at(month) else return []))
   Graph.of_lists(edges).reverse_toposort() catch _ { return none }
 }
 

@@ -48,7 +48,7 @@ fn check_input(is_right: Bool, input: Str, message: Literal) {
   if not is_right { fail error.with_field(error.bad_request("{message}"), input) }
 }
 
-fn has_fields(state: State, names: [Name], kind: Kind) -> Bool {
+fn has_fields(state: State, names: Set<Text>, kind: Kind) -> Bool {
   names.all(name => state.fields.get(name)?.kind == some(kind))
 }
 

@@ -1,0 +1,36 @@
+// What a resident is given. A line holds every figure that it was worked out from, so it can be
+// checked without the heads and details, which may have changed since.
+import json { Json }
+import ./field { Hundredths }
+import ./head { Percent, Rate }
+import ./money { Amount, Money }
+
+pub data Line { head: Text, label: Text, amount: Amount, cap: Amount? = none, working: Working }
+pub Line is Json
+
+pub type Working =
+  | rate(RateWorking)
+  | share(ShareWorking)
+  | percent(PercentWorking)
+  | exempt(Exemption)
+
+pub Working is Json { tag = :member("type") }
+
+pub data RateWorking { rate: Rate, per: Text?, quantity: Hundredths, before_cap: Money }
+
+// `total` is the whole cost. Once the capped apartments have paid the cap, `divided` is left for
+// the others, whose weights add up to `divided_weight`.
+pub data ShareWorking {
+  total: Amount,
+  by: Text?,
+  weight: Hundredths,
+  is_capped: Bool,
+  divided: Amount,
+  divided_weight: Hundredths,
+}
+
+pub data PercentWorking { percent: Percent, of: List<Part>, base: Money, before_cap: Money }
+pub data Part { head: Text, amount: Amount }
+
+// The flag that exempts the apartment, and its value. There's none if the head names the apartment.
+pub data Exemption { flag: Text? = none, value: Bool? = none }

@@ -1,0 +1,48 @@
+// Short ways to write a society in a test.
+import json
+import time { YearMonth }
+import ./apartment { Apartment }
+import ./field { Field, Value }
+import ./head { Head, Terms }
+import ./society { Society }
+
+// A month of 2026.
+pub fn month(number: Int) -> YearMonth { YearMonth { year: 2026, month: number } }
+
+// Three apartments, of 500, 500 and 1,000 square feet, which are billed from January. The second is
+// let out.
+pub fn three_apartments() -> Society {
+  fields = Map.of_pairs([
+    (Text("area"), Field { kind: :number }),
+    (Text("let_out"), Field { kind: :flag, default: :flag(false) }),
+  ])
+
+  var society = Society { fields, heads: [], apartments: [] }
+  for (id, area) in [("A-1", 500), ("A-2", 500), ("B-1", 1_000)] {
+    var apartment = Apartment {}
+    apartment.billed.set(month(1), true)
+    apartment.record("area", month(1), :number(field.Hundredths(area)))
+    society.apartments.push((id, apartment))
+  }
+
+  record(edit society, 1, "let_out", 1, :flag(true))
+  society
+}
+
+pub fn record(edit society: Society, row: Int, name: Str, from: Int, value: Value?) {
+  society.apartments[row].1.record(name, month(from), value)
+}
+
+// Adds the head if it's new.
+pub fn set_terms(edit society: Society, name: Str, from: Int, terms: Str) {
+  if not society.heads.any(it => it.0 == name) {
+    society.heads.push((name, Head { label: name.upper_ascii() }))
+    society.heads.sort_by(it => it.0[..])
+  }
+
+  for edit row in society.heads {
+    if row.0 == name {
+      row.1.terms.set(month(from), json.decode_strict<Terms>(terms))
+    }
+  }
+}
