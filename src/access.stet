@@ -1,10 +1,13 @@
 // Who may do what. Handlers don't test the caller themselves.
 import error
+import time { YearMonth }
 import server/http
 import server/private_rows { Reader }
 import server/saved_state { Tx }
 import ./apartment { Apartment }
+import ./bill { Bill }
 import ./role { Role }
+import ./society { Society }
 import ./state { State }
 
 // Who is asking. The fields are private, so that handlers can't test a role themselves.
@@ -51,4 +54,28 @@ pub fn reader_for(state: State, viewer: Viewer, apartment_id: Str) -> Reader {
 pub fn apartment(state: State, viewer: Viewer, id: Str) -> Apartment {
   reader = reader_for(state, viewer, id)
   error.found(state.apartments.get(id)).read(reader) else panic("an apartment owns its row")
+}
+
+// Returns none if the apartment has no bill for that month.
+pub fn bill(state: State, viewer: Viewer, id: Str, month: YearMonth) -> Bill? {
+  reader = reader_for(state, viewer, id)
+  (try state.bills.get((id, month))).read(reader) else panic("an apartment owns its bills")
+}
+
+// Visits the apartment's bills, oldest first.
+pub fn each_bill(state: State, viewer: Viewer, id: Str, visit: fn(YearMonth, Bill)) {
+  reader = reader_for(state, viewer, id)
+  if not state.apartments.has(id) { fail error.not_found() }
+  for row in state.bills.all().under(id) {
+    visit(row.key().1, row.value().read(reader) else panic("an apartment owns its bills"))
+  }
+}
+
+pub fn society(state: State, viewer: Viewer) -> Society {
+  viewer.permit(:see_books)
+  Society {
+    fields: state.fields.all().to_map(),
+    heads: state.heads.all().to_list(),
+    apartments: state.apartments.all().keys().map(id => (id, apartment(state, viewer, id))),
+  }
 }

@@ -5,6 +5,10 @@ import ./field { Hundredths }
 import ./head { Percent, Rate }
 import ./money { Amount, Money }
 
+pub data Bill { lines: List<Line> }
+
+pub fn Bill.total(self) -> Money { @lines.sum(line => Money(line.amount)) }
+
 pub data Line { head: Text, label: Text, amount: Amount, cap: Amount? = none, working: Working }
 pub Line is Json
 

@@ -12,10 +12,12 @@ import ./access
 import ./role { Role }
 import ./routes/accounts
 import ./routes/apartments
+import ./routes/bills
 import ./routes/errors
 import ./routes/fields
 import ./routes/heads
 import ./routes/residents
+import ./routes/runs
 import ./state { database }
 
 // An apartment's rows can be read only by the officers and its residents. That takes this claim and
@@ -28,6 +30,8 @@ fn add_routes(edit router: http.Router<Text>) {
   apartments.add_routes(edit router)
   residents.add_routes(edit router)
   heads.add_routes(edit router)
+  runs.add_routes(edit router)
+  bills.add_routes(edit router)
   router.health("/healthz", () => true)
 }
 

@@ -227,3 +227,55 @@ test "no edit makes a head a percentage of itself, in any month" with scenarios 
     expect treasurer.put("/heads/water/from/2026-06", of_tax).status() == 200
   })
 }
+
+fn issue(treasurer: TestClient, month: Str) -> Reply {
+  treasurer.post("/runs", json.object().put("month", month).finish())
+}
+
+// The society of `set_up_society`, with ₹1,000 of water shared by area and 18% tax on that.
+fn set_up_heads() -> Officers {
+  officers = set_up_society()
+  expect define_head(officers.treasurer, "water", water_terms).status() == 201
+  expect define_head(officers.treasurer, "tax", tax_terms).status() == 201
+  officers
+}
+
+test "bills are issued in order, and a resident sees the working of their own" with scenarios {
+  with_server(() => {
+    Officers { treasurer, secretary } = set_up_heads()
+    ann = move_in(secretary, "ann", "A-1")
+    expect issue(secretary, "2026-01").status() == 403
+    expect issue(treasurer, "2025-12").text_at("error") == "nothing_to_bill"
+    expect issue(treasurer, "2072-01").text_at("error") == "too_early"
+    expect issue(treasurer, "2026-01").status() == 201
+    expect issue(treasurer, "2026-01").text_at("error") == "already_issued"
+    expect issue(treasurer, "2026-03").text_at("error") == "earlier_month_first"
+    expect secretary.get("/runs").int_at("runs.size") == 1
+
+    expect ann.get("/apartments/A-1/bills").body == `{"bills":[{"month":"2026-01","total":295.00}]}`
+    bill = ann.get("/apartments/A-1/bills/2026-01")
+    expect bill.json_at("lines.0.working.divided_weight") == "2000.00"
+    expect bill.json_at("lines.1.working.of") == `[{"head":"water","amount":250.00}]`
+    expect ann.get("/apartments/A-1/bills/2026-02").status() == 404
+    expect ann.get("/apartments/A-2/bills").status() == 404
+    expect ann.get("/apartments/A-2/bills/2026-01").status() == 404
+  })
+}
+
+test "a month that can't be worked out is refused, with the reason" with scenarios {
+  with_server(() => {
+    Officers { treasurer, secretary } = set_up_heads()
+    _ = secretary.post("/apartments", `{"id":"C-1","from":"2026-01"}`)
+    expect issue(treasurer, "2026-01").body
+      == `{"error":"missing_detail","message":`
+        + `"The head water can't be charged for 2026-01, because C-1 has no area."}`
+
+    _ = secretary.patch("/apartments/C-1/from/2026-01", `{"details":{"area":1}}`)
+    _ = treasurer.put(
+      "/heads/water/from/2026-01",
+      `{"method":{"type":"share","total":1000},"cap":249.99}`,
+    )
+    expect issue(treasurer, "2026-01").text_at("error") == "cap_too_low"
+    expect treasurer.get("/runs").int_at("runs.size") == 0
+  })
+}

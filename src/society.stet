@@ -36,3 +36,12 @@ pub fn Unbillable.message(self) -> Text {
 
   "The head {@head} can't be charged for {@month}, because {why}."
 }
+
+pub fn Reason.code(self) -> Literal {
+  match self {
+    :missing_detail(_, _) => "missing_detail"
+    :nobody_pays => "nobody_pays"
+    :cap_too_low => "cap_too_low"
+    :too_large => "too_large"
+  }
+}

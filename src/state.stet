@@ -1,8 +1,10 @@
 // The stored data, and the rules that every change to it has to follow.
+import time { YearMonth }
 import server/private_rows { Private }
 import server/saved_state { Tx }
 import server/store
 import ./apartment { Apartment }
+import ./bill { Bill }
 import ./field { Field }
 import ./head { Head }
 import ./role { Role }
@@ -14,6 +16,9 @@ pub ResidentIndexes is store.Indexes<(Text, Text), Residency> {
   fn add_keys(edit self, key: (Text, Text), _residency: Residency) { @member.add(key.1) }
 }
 
+// The record that a month has been billed.
+pub data Run { issued_at: Moment }
+
 pub type State {
   pub fields: store.Table<Text, Field> = store.Table(),
   pub heads: store.Table<Text, Head> = store.Table(),
@@ -22,24 +27,56 @@ pub type State {
   // By apartment and member.
   pub residents: store.Table<(Text, Text), Residency, store.InMemory, ResidentIndexes> =
     store.Table(),
+  pub runs: store.Table<YearMonth, Run> = store.Table(),
+  pub bills: store.Table<(Text, YearMonth), Private<Bill>> = store.Table(),
+  // Counts the changes to whatever the next bills are worked out from.
+  pub readonly revision: Int = 0,
 }
 
 pub State is store.Tables
 
 pub const database = saved_state.Database<State>.new()
 
+pub fn State.last_issued(self) -> YearMonth? { @runs.all().reversed().limit(1).keys().first() }
+
 pub State is saved_state.Stored {
   keeps_members = true
 
+  fn add_to_change(before: State, edit after: State, edit _tx: Tx) {
+    is_same = after.heads.all_changes(before.heads, (_, _, _) => false)
+      and after.apartments.all_changes(before.apartments, (_, _, _) => false)
+      and after.runs.all_changes(before.runs, (_, _, _) => false)
+    if not is_same { after.revision += 1 }
+  }
+
   fn rules(before: State, after: State, edit tx: Tx) {
     // A new table won't compile until it's listed here.
-    State { fields, heads, apartments, residents } = after
+    State { fields, heads, apartments, residents, runs, bills, revision: _ } = after
+
+    bills_are_fixed =
+      bills.all_old_rows(before.bills, _ => false) and runs.all_old_rows(before.runs, _ => false)
+    tx.guard_rule("an issued bill never changes", bills_are_fixed)
+
+    tx.guard_rule(
+      "a bill is issued with its month's run, and belongs to its apartment",
+      bills.all_changes(before.bills, ((id, month), _, row) => {
+        runs.has(month) and not before.runs.has(month) and row is some(it) and it.owner == id
+      }),
+    )
+
+    tx.guard_rule(
+      "months are billed in order, one at a time",
+      runs.size() <= before.runs.size() + 1 and runs.all_changes(before.runs, (month, _, _) => {
+        (before.last_issued() else return true).months_until(month) == 1
+      }),
+    )
 
     is_treasurer = tx.role == Role.treasurer.rank
     tx.guard_rule(
-      "only the treasurer sets charges",
+      "only the treasurer sets charges and issues bills",
       fields.all_changes(before.fields, (_, _, _) => is_treasurer)
-        and heads.all_changes(before.heads, (_, _, _) => is_treasurer),
+        and heads.all_changes(before.heads, (_, _, _) => is_treasurer)
+        and runs.all_changes(before.runs, (_, _, _) => is_treasurer),
     )
 
     is_secretary = tx.role == Role.secretary.rank

@@ -1,11 +1,22 @@
 // These break each rule in `State.rules` on purpose. The routes never do, so nothing else would
 // notice if a rule were weakened.
+import ./examples { month }
+
+fn add_bill(edit state: State, id: Str, number: Int) {
+  state.bills.put((id, month(number)), Private(id, Bill { lines: [] }))
+}
+
+fn add_run(edit state: State, number: Int) {
+  state.runs.put(month(number), Run { issued_at: Moment.epoch() })
+  add_bill(edit state, "A", number)
+}
 
 fn society() -> State {
   var state = State {}
   state.fields.put("area", Field { kind: :number })
   state.heads.put("water", Head { label: "Water" })
   state.apartments.put("A", Private("A", Apartment {}))
+  add_run(edit state, 3)
   state
 }
 
@@ -17,10 +28,11 @@ fn is_allowed(role: Role, make_edit: fn(edit State)) -> Bool {
   tx.broken_rule is none
 }
 
-test "only the treasurer sets charges" {
+test "only the treasurer sets charges and issues bills" {
   role = each(Role.all)
   expect is_allowed(role, state => add_fields(edit state, 1)) == (role is :treasurer)
   expect is_allowed(role, state => add_heads(edit state, 1)) == (role is :treasurer)
+  expect is_allowed(role, state => add_run(edit state, 4)) == (role is :treasurer)
 }
 
 test "a field never changes" {
@@ -69,4 +81,29 @@ test "a head is never removed, and there are at most 100" {
   expect not is_allowed(:treasurer, state => state.heads.remove("water"))
   expect is_allowed(:treasurer, state => add_heads(edit state, 99))
   expect not is_allowed(:treasurer, state => add_heads(edit state, 100))
+}
+
+test "an issued bill never changes" {
+  line = bill.Line { head: "water", label: "Water", amount: 0, working: :exempt(bill.Exemption {}) }
+  key = (Text("A"), month(3))
+  expect not is_allowed(:treasurer, state => state.bills.put(key, Private("A", Bill {
+    lines: [line],
+  })))
+
+  expect not is_allowed(:treasurer, state => state.bills.remove(key))
+  expect not is_allowed(:treasurer, state => state.runs.remove(month(3)))
+}
+
+test "a bill is issued with its month's run, and belongs to its apartment" {
+  expect not is_allowed(:treasurer, state => add_bill(edit state, "B", 3))
+  expect not is_allowed(:treasurer, state => add_bill(edit state, "A", 4))
+  expect not is_allowed(:treasurer, state => {
+    add_run(edit state, 4)
+    state.bills.put(("B", month(4)), Private("A", Bill { lines: [] }))
+  })
+}
+
+test "months are billed in order, one at a time" {
+  expect not is_allowed(:treasurer, state => add_run(edit state, each(2, 5)))
+  expect not is_allowed(:treasurer, state => for number in [4, 5] { add_run(edit state, number) })
 }

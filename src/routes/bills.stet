@@ -1,0 +1,39 @@
+// An apartment's bills, for its residents and the officers.
+import error
+import json { Json }
+import time { YearMonth }
+import server/http { Request, SignedIn }
+import server/verbs { Verbs }
+import /src/access
+import /src/apartment { ApartmentId }
+import /src/bill { Line }
+import /src/money { Money }
+import /src/state { database }
+
+pub fn add_routes(edit router: http.Router<Text>) {
+  router.read("GET /apartments/:id/bills", list)
+  router.read("GET /apartments/:id/bills/:month", show)
+}
+
+data BillTotal is Json { month: YearMonth, total: Money }
+data BillList is Json { bills: List<BillTotal> }
+
+fn list(caller: SignedIn<Text>, request: Request, id: ApartmentId) -> BillList {
+  database.read(request, state => {
+    var bills = List<BillTotal>()
+    access.each_bill(state, access.viewer_for(caller), id, (month, bill) => {
+      bills.push(BillTotal { month, total: bill.total() })
+    })
+
+    BillList { bills }
+  })
+}
+
+data BillView is Json { apartment: Text, month: YearMonth, lines: List<Line>, total: Money }
+
+fn show(caller: SignedIn<Text>, request: Request, id: ApartmentId, month: YearMonth) -> BillView {
+  database.read(request, state => {
+    bill = error.found(access.bill(state, access.viewer_for(caller), id, month))
+    BillView { apartment: id, month, lines: bill.lines, total: bill.total() }
+  })
+}

@@ -1,0 +1,92 @@
+// Issuing a month's bills.
+import error
+import json { Json }
+import time { YearMonth }
+import server/http { Created, Request, Response, SignedIn }
+import server/private_rows { Private }
+import server/verbs { Verbs }
+import /src/access { Viewer }
+import /src/bill { Bill }
+import /src/billing
+import /src/state { Run, State, database }
+import ./errors
+
+pub fn add_routes(edit router: http.Router<Text>) {
+  router.read("GET /runs", list)
+  router.write("POST /runs", issue)
+}
+
+data RunView is Json { month: YearMonth, issued_at: Moment }
+data RunList is Json { runs: List<RunView> }
+
+fn list(caller: SignedIn<Text>, request: Request) -> RunList {
+  database.read(request, state => {
+    access.viewer_for(caller).permit(:see_books)
+    rows = state.runs.all().to_list()
+    RunList { runs: rows.map(((month, run)) => RunView { month, issued_at: run.issued_at }) }
+  })
+}
+
+fn check_turn(state: State, month: YearMonth, now: Moment) {
+  last = state.last_issued()
+  billing.check_turn(last, month, now) catch e {
+    fail match e {
+      :already_issued =>
+        errors.conflict("already_issued", "{month} or a later month has been issued.")
+      :earlier_month_first =>
+        errors.conflict("earlier_month_first", "The months before {month} come first.")
+      :too_early => errors.conflict("too_early", "Bills are issued at most a month in advance.")
+    }
+  }
+}
+
+// The bills that a month would get, as of this revision of the State.
+data Draft { revision: Int, bills: List<(Text, Bill)> }
+
+fn draft(state: State, viewer: Viewer, month: YearMonth, now: Moment) -> Draft {
+  society = access.society(state, viewer)
+  check_turn(state, month, now)
+  bills = billing.draft(society, month) catch e {
+    fail errors.conflict(e.reason.code(), e.message())
+  }
+
+  // The first run fixes where billing starts, so an empty one is surely a mistake.
+  if bills.is_empty() and state.runs.size() == 0 {
+    fail errors.conflict("nothing_to_bill", "No apartment has a charge for {month}.")
+  }
+
+  Draft { revision: state.revision, bills }
+}
+
+data NewRun is Json { month: YearMonth }
+type Drafted = ready(Draft) | refused(error.Error)
+
+// The bills are worked out before the change, so that other writers don't wait for them. A refusal
+// is kept until inside the change, since a repeated request has to get its first response instead.
+fn issue(caller: SignedIn<Text>, request: Request, new: NewRun) -> Response {
+  access.viewer_for(caller).permit(:set_charges)
+  now = Clock.now()
+  drafted = database.read(request, state => {
+    Drafted.ready(draft(state, access.viewer_for(caller), new.month, now)) catch e { :refused(e) }
+  })
+
+  database.write(request, caller, (state, tx) => {
+    access.writer_for(tx).permit(:set_charges)
+    match drafted {
+      :refused(refusal) => fail refusal
+      :ready(ready) => save(edit state, new.month, ready, tx.now)
+    }
+
+    Created(RunView { month: new.month, issued_at: tx.now }).respond()
+  })
+}
+
+fn save(edit state: State, month: YearMonth, ready: Draft, now: Moment) {
+  check_turn(state, month, now)
+  if state.revision != ready.revision {
+    fail errors.conflict("changed", "Something changed after these bills were worked out.")
+  }
+
+  state.runs.insert(month, Run { issued_at: now })
+  for (id, bill) in ready.bills { state.bills.insert((id, month), Private(id, bill)) }
+}
