@@ -1,16 +1,35 @@
 // What a resident is given. A line holds every figure that it was worked out from, so it can be
 // checked without the heads and details, which may have changed since.
 import json { Json }
+import time { YearMonth }
 import ./field { Hundredths }
 import ./head { Percent, Rate }
 import ./money { Amount, Money }
 
-pub data Bill { lines: List<Line> }
+pub data Bill { lines: List<Line> = [], adjustments: List<Adjustment> = [] }
 
-pub fn Bill.total(self) -> Money { @lines.sum(line => Money(line.amount)) }
+pub fn Bill.total(self) -> Money {
+  @lines.sum(line => Money(line.amount)) + @adjustments.sum(it => it.amount)
+}
 
 pub data Line { head: Text, label: Text, amount: Amount, cap: Amount? = none, working: Working }
 pub Line is Json
+
+// A correction to one head of an earlier month. `charged` is what earlier bills came to for it, and
+// `due` is what it should have been. `cap` and `working` explain `due`, and there's no working if
+// the line shouldn't have been charged at all.
+pub data Adjustment {
+  month: YearMonth,
+  head: Text,
+  label: Text,
+  amount: Money,
+  charged: Money,
+  due: Amount,
+  cap: Amount? = none,
+  working: Working? = none,
+} where amount.units == due.units - charged.units
+
+pub Adjustment is Json
 
 pub type Working =
   | rate(RateWorking)

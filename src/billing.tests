@@ -1,4 +1,4 @@
-import ./examples { month }
+import ./examples { month, record, set_terms, three_apartments }
 
 fn turn(last: YearMonth?, number: Int, now: Str) -> OutOfTurn? {
   check_turn(last, month(number), time.parse(now) else panic("that's a time")) catch e { return e }
@@ -15,3 +15,80 @@ expect turn(YearMonth { year: 2025, month: 12 }, 1, "2026-06-15T00:00:00Z") is n
 // August can be billed from the first moment of July in Mumbai.
 expect turn(month(7), 8, "2026-06-30T23:59:59+05:30") == :too_early
 expect turn(month(7), 8, "2026-07-01T00:00:00+05:30") is none
+
+// Each run's bills, from January on.
+type Runs { all: List<List<(Text, Bill)>> = [] }
+
+fn Runs.draft_next(self, society: Society) -> List<(Text, Bill)> {
+  var charged = Ledger(society.apartments.size)
+  for i, bills in @all {
+    for (id, bill) in bills {
+      row = society.apartments.find_where(it => it.0 == id) else panic("it was billed")
+      charged.add_bill(row, month(i + 1), bill)
+    }
+  }
+
+  draft(society, month(@all.size + 1), List.filled_by(@all.size, i => month(i + 1)), charged)
+}
+
+// Issues the next month, and returns its adjustments.
+fn Runs.issue(edit self, society: Society) -> List<Text> {
+  bills = @draft_next(society)
+  @all.push(bills)
+  bills.flat_map(((id, bill)) => {
+    bill.adjustments.map(it => "{id} {it.head} {it.month.month} {it.amount}")
+  })
+}
+
+fn society_with_water() -> Society {
+  var society = three_apartments()
+  set_terms(edit society, "water", 1, `{"method":{"type":"share","total":100,"by":"area"}}`)
+  society
+}
+
+test "a correction is itemized by month on the next bill, and on no later one" {
+  var society = society_with_water(), runs = Runs {}
+  for _ in 1..=3 { expect runs.issue(society) == [] }
+  record(edit society, 0, "area", 2, :number(1_500))
+  expect runs.issue(society) == [
+    "A-1 water 2 25.00", "A-1 water 3 25.00",
+    "A-2 water 2 -8.33", "A-2 water 3 -8.33",
+    "B-1 water 2 -16.67", "B-1 water 3 -16.67",
+  ]
+
+  expect runs.issue(society) == []
+}
+
+test "a correction of a correction bills only the difference" {
+  var society = society_with_water(), runs = Runs {}
+  set_terms(edit society, "water", 2, `{"method":{"type":"stopped"}}`)
+  _ = runs.issue(society)
+  set_terms(edit society, "water", 1, `{"method":{"type":"rate","rate":25}}`)
+  expect runs.issue(society) == ["B-1 water 1 -25.00"]
+  set_terms(edit society, "water", 1, `{"method":{"type":"rate","rate":20},"cap":25}`)
+  expect runs.issue(society) == ["A-1 water 1 -5.00", "A-2 water 1 -5.00", "B-1 water 1 -5.00"]
+  expect runs.all[2][2].1.adjustments[0] is Adjustment { charged, due, .. }
+    and charged == 25
+    and due == 20
+}
+
+test "a correction that's undone before the next run leaves no trace" {
+  var society = society_with_water(), runs = Runs {}
+  record(edit society, 0, "area", 1, :number(500))
+  _ = runs.issue(society)
+  record(edit society, 0, "area", 1, :number(900))
+  expect runs.draft_next(society)[0].1.adjustments.size == 1
+  record(edit society, 0, "area", 1, :number(500))
+  expect runs.issue(society) == []
+}
+
+test "an apartment that should never have been billed gets a bill with just its refund" {
+  var society = society_with_water(), runs = Runs {}
+  _ = runs.issue(society)
+  society.apartments[2].1.billed.set(month(1), false)
+  expect runs.issue(society) == ["A-1 water 1 25.00", "A-2 water 1 25.00", "B-1 water 1 -50.00"]
+
+  refund = runs.all[1][2].1
+  expect refund.lines == [] and refund.total() == -50 and refund.adjustments[0].working is none
+  expect runs.draft_next(society).size == 2
+}

@@ -279,3 +279,28 @@ test "a month that can't be worked out is refused, with the reason" with scenari
     expect treasurer.get("/runs").int_at("runs.size") == 0
   })
 }
+
+test "a backdated correction leaves the issued bill alone, and is adjusted once" with scenarios {
+  with_server(() => {
+    Officers { treasurer, secretary } = set_up_heads()
+    ann = move_in(secretary, "ann", "A-1")
+    _ = issue(treasurer, "2026-01")
+    january = ann.get("/apartments/A-1/bills/2026-01").body
+
+    // This one sorts before the others, and was left out by mistake.
+    _ = secretary.post("/apartments", `{"id":"A-0","from":"2026-01","details":{"area":500}}`)
+    _ = treasurer.patch("/heads/water", `{"label":"Water"}`)
+    for month in ["2026-02", "2026-03"] { expect issue(treasurer, month).status() == 201 }
+
+    expect ann.get("/apartments/A-1/bills/2026-01").body == january
+    february = ann.get("/apartments/A-1/bills/2026-02")
+    expect february.json_at("adjustments.0")
+      == `{"month":"2026-01","head":"water","label":"Water",`
+        + `"amount":-50.00,"charged":250.00,"due":200.00,"working":{"type":"share","total":1000.00,`
+        + `"by":"area","weight":500.00,"is_capped":false,"divided":1000.00,"divided_weight":2500.00}}`
+    expect february.json_at("adjustments.1.amount") == "-9.00"
+    expect february.json_at("total") == "177.00"
+    expect treasurer.get("/apartments/A-0/bills/2026-02").json_at("total") == "472.00"
+    expect ann.get("/apartments/A-1/bills/2026-03").int_at("adjustments.size") == 0
+  })
+}

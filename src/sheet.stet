@@ -21,7 +21,7 @@ data Column { terms: Terms, bases: List<Int>, standings: List<Standing>, charges
 // A column is none if its head isn't charged that month. `order` is the order of a bill's lines.
 pub type Sheet {
   society: read Society,
-  month: YearMonth,
+  pub readonly month: YearMonth,
   pub readonly order: List<u32>,
   columns: List<Column?>,
 }
@@ -92,6 +92,10 @@ fn Sheet.weight(self, row: Int, field: Text?) -> Weight {
 fn Sheet.detail(self, row: Int, field: Str) -> Value {
   (id, apartment) = @society.apartments[row]
   @society.detail(apartment, field, @month) else fail Reason.missing_detail(id, field)
+}
+
+pub fn Sheet.amounts(self, position: Int) -> List<Amount> {
+  @columns[position]?.charges.amounts else List.filled(@society.apartments.size, Amount(0))
 }
 
 pub fn Sheet.amount(self, position: Int, row: Int) -> Amount {

@@ -6,7 +6,7 @@ import server/http { Request, SignedIn }
 import server/verbs { Verbs }
 import /src/access
 import /src/apartment { ApartmentId }
-import /src/bill { Line }
+import /src/bill { Adjustment, Line }
 import /src/money { Money }
 import /src/state { database }
 
@@ -29,11 +29,23 @@ fn list(caller: SignedIn<Text>, request: Request, id: ApartmentId) -> BillList {
   })
 }
 
-data BillView is Json { apartment: Text, month: YearMonth, lines: List<Line>, total: Money }
+data BillView is Json {
+  apartment: Text,
+  month: YearMonth,
+  lines: List<Line>,
+  adjustments: List<Adjustment>,
+  total: Money,
+}
 
 fn show(caller: SignedIn<Text>, request: Request, id: ApartmentId, month: YearMonth) -> BillView {
   database.read(request, state => {
     bill = error.found(access.bill(state, access.viewer_for(caller), id, month))
-    BillView { apartment: id, month, lines: bill.lines, total: bill.total() }
+    BillView {
+      apartment: id,
+      month,
+      lines: bill.lines,
+      adjustments: bill.adjustments,
+      total: bill.total(),
+    }
   })
 }

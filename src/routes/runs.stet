@@ -8,6 +8,7 @@ import server/verbs { Verbs }
 import /src/access { Viewer }
 import /src/bill { Bill }
 import /src/billing
+import /src/ledger { Ledger }
 import /src/state { Run, State, database }
 import ./errors
 
@@ -46,7 +47,13 @@ data Draft { revision: Int, bills: List<(Text, Bill)> }
 fn draft(state: State, viewer: Viewer, month: YearMonth, now: Moment) -> Draft {
   society = access.society(state, viewer)
   check_turn(state, month, now)
-  bills = billing.draft(society, month) catch e {
+
+  var charged = Ledger(society.apartments.size)
+  for row, (id, _) in society.apartments {
+    access.each_bill(state, viewer, id, (past, bill) => charged.add_bill(row, past, bill))
+  }
+
+  bills = billing.draft(society, month, state.runs.all().keys(), charged) catch e {
     fail errors.conflict(e.reason.code(), e.message())
   }
 
