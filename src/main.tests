@@ -304,3 +304,34 @@ test "a backdated correction leaves the issued bill alone, and is adjusted once"
     expect ann.get("/apartments/A-1/bills/2026-03").int_at("adjustments.size") == 0
   })
 }
+
+test "a preview shows what will be issued, and its revision guards against changes" with scenarios {
+  with_server(() => {
+    Officers { treasurer, secretary } = set_up_heads()
+    ann = move_in(secretary, "ann", "A-1")
+    _ = issue(treasurer, "2026-01")
+    stale = treasurer.get("/previews/2026-02").int_at("revision")
+    _ = secretary.patch("/apartments/B-1/from/2026-01", `{"details":{"area":500}}`)
+    body = `{"month":"2026-02","revision":N}`
+    expect treasurer.post("/runs", body.replace("N", "{stale}")).text_at("error") == "changed"
+
+    preview = secretary.get("/previews/2026-02")
+    expect preview.json_at("heads") == `{"water":1000.00,"tax":180.00}`
+    expect preview.json_at("corrections.1")
+      == `{"month":"2026-01","head":"water","apartments":3,"net":0.00}`
+    expect preview.json_at("bills") == `{"A-1":491.68,"A-2":491.66,"B-1":196.66}`
+    bill = treasurer.get("/previews/2026-02/bills/A-1").body
+    for path in ["/previews/2026-02", "/previews/2026-02/bills/A-1", "/runs/2026-01"] {
+      expect ann.get(path).status() == 403
+    }
+
+    expect treasurer.post("/runs", body.replace("N", preview.json_at("revision"))).status() == 201
+    expect ann.get("/apartments/A-1/bills/2026-02").body == bill
+    run = treasurer.get("/runs/2026-02")
+    for part in ["total", "heads", "corrections", "bills"] {
+      expect run.json_at(part) == preview.json_at(part)
+    }
+
+    expect treasurer.get("/previews/2026-02").text_at("error") == "already_issued"
+  })
+}

@@ -6,7 +6,7 @@ import server/http { Request, SignedIn }
 import server/verbs { Verbs }
 import /src/access
 import /src/apartment { ApartmentId }
-import /src/bill { Adjustment, Line }
+import /src/bill { Adjustment, Bill, Line }
 import /src/money { Money }
 import /src/state { database }
 
@@ -29,7 +29,7 @@ fn list(caller: SignedIn<Text>, request: Request, id: ApartmentId) -> BillList {
   })
 }
 
-data BillView is Json {
+pub data BillView is Json {
   apartment: Text,
   month: YearMonth,
   lines: List<Line>,
@@ -37,15 +37,18 @@ data BillView is Json {
   total: Money,
 }
 
+pub fn view(id: Str, month: YearMonth, bill: Bill) -> BillView {
+  BillView {
+    apartment: id,
+    month,
+    lines: bill.lines,
+    adjustments: bill.adjustments,
+    total: bill.total(),
+  }
+}
+
 fn show(caller: SignedIn<Text>, request: Request, id: ApartmentId, month: YearMonth) -> BillView {
   database.read(request, state => {
-    bill = error.found(access.bill(state, access.viewer_for(caller), id, month))
-    BillView {
-      apartment: id,
-      month,
-      lines: bill.lines,
-      adjustments: bill.adjustments,
-      total: bill.total(),
-    }
+    view(id, month, error.found(access.bill(state, access.viewer_for(caller), id, month)))
   })
 }

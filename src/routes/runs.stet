@@ -1,19 +1,26 @@
-// Issuing a month's bills.
+// Previewing and issuing a month's bills.
 import error
+import format { Flat }
 import json { Json }
 import time { YearMonth }
 import server/http { Created, Request, Response, SignedIn }
 import server/private_rows { Private }
 import server/verbs { Verbs }
 import /src/access { Viewer }
+import /src/apartment { ApartmentId }
 import /src/bill { Bill }
 import /src/billing
 import /src/ledger { Ledger }
 import /src/state { Run, State, database }
+import /src/summary { Summary }
+import ./bills { BillView }
 import ./errors
 
 pub fn add_routes(edit router: http.Router<Text>) {
   router.read("GET /runs", list)
+  router.read("GET /runs/:month", show)
+  router.read("GET /previews/:month", preview)
+  router.read("GET /previews/:month/bills/:id", preview_bill)
   router.write("POST /runs", issue)
 }
 
@@ -25,6 +32,20 @@ fn list(caller: SignedIn<Text>, request: Request) -> RunList {
     access.viewer_for(caller).permit(:see_books)
     rows = state.runs.all().to_list()
     RunList { runs: rows.map(((month, run)) => RunView { month, issued_at: run.issued_at }) }
+  })
+}
+
+data RunTotals is Json { month: YearMonth, issued_at: Moment, summary: Flat<Summary> }
+
+fn show(caller: SignedIn<Text>, request: Request, month: YearMonth) -> RunTotals {
+  database.read(request, state => {
+    viewer = access.viewer_for(caller)
+    viewer.permit(:see_books)
+    run = error.found(state.runs.get(month))
+    issued = state.apartments.all()
+      .keys()
+      .filter_map(id => (id, try access.bill(state, viewer, id, month)))
+    RunTotals { month, issued_at: run.issued_at, summary: Flat(summary.summarize(issued)) }
   })
 }
 
@@ -53,19 +74,43 @@ fn draft(state: State, viewer: Viewer, month: YearMonth, now: Moment) -> Draft {
     access.each_bill(state, viewer, id, (past, bill) => charged.add_bill(row, past, bill))
   }
 
-  bills = billing.draft(society, month, state.runs.all().keys(), charged) catch e {
+  drafted = billing.draft(society, month, state.runs.all().keys(), charged) catch e {
     fail errors.conflict(e.reason.code(), e.message())
   }
 
   // The first run fixes where billing starts, so an empty one is surely a mistake.
-  if bills.is_empty() and state.runs.size() == 0 {
+  if drafted.is_empty() and state.runs.size() == 0 {
     fail errors.conflict("nothing_to_bill", "No apartment has a charge for {month}.")
   }
 
-  Draft { revision: state.revision, bills }
+  Draft { revision: state.revision, bills: drafted }
 }
 
-data NewRun is Json { month: YearMonth }
+data Preview is Json { month: YearMonth, revision: Int, summary: Flat<Summary> }
+
+fn preview(caller: SignedIn<Text>, request: Request, month: YearMonth) -> Preview {
+  now = Clock.now()
+  database.read(request, state => {
+    next = draft(state, access.viewer_for(caller), month, now)
+    Preview { month, revision: next.revision, summary: Flat(summary.summarize(next.bills)) }
+  })
+}
+
+fn preview_bill(
+  caller: SignedIn<Text>,
+  request: Request,
+  month: YearMonth,
+  id: ApartmentId,
+) -> BillView {
+  now = Clock.now()
+  database.read(request, state => {
+    next = draft(state, access.viewer_for(caller), month, now)
+    bills.view(id, month, error.found(next.bills.first_where(it => it.0 == id)).1)
+  })
+}
+
+// With a preview's `revision`, exactly those bills are issued, or none are.
+data NewRun is Json { month: YearMonth, revision: Int? = none }
 type Drafted = ready(Draft) | refused(error.Error)
 
 // The bills are worked out before the change, so that other writers don't wait for them. A refusal
@@ -81,16 +126,17 @@ fn issue(caller: SignedIn<Text>, request: Request, new: NewRun) -> Response {
     access.writer_for(tx).permit(:set_charges)
     match drafted {
       :refused(refusal) => fail refusal
-      :ready(ready) => save(edit state, new.month, ready, tx.now)
+      :ready(ready) => save(edit state, new, ready, tx.now)
     }
 
     Created(RunView { month: new.month, issued_at: tx.now }).respond()
   })
 }
 
-fn save(edit state: State, month: YearMonth, ready: Draft, now: Moment) {
+fn save(edit state: State, new: NewRun, ready: Draft, now: Moment) {
+  month = new.month
   check_turn(state, month, now)
-  if state.revision != ready.revision {
+  if state.revision != ready.revision or (new.revision else ready.revision) != ready.revision {
     fail errors.conflict("changed", "Something changed after these bills were worked out.")
   }
 
