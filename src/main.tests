@@ -256,6 +256,8 @@ test "bills are issued in order, and a resident sees the working of their own" w
     bill = ann.get("/apartments/A-1/bills/2026-01")
     expect bill.json_at("lines.0.working.divided_weight") == "2000.00"
     expect bill.json_at("lines.1.working.of") == `[{"head":"water","amount":250.00}]`
+    expect ann.get("/apartments/A-1/bills/2026-01/text")
+      .contains("Yours is ₹1,000.00 × 500 ÷ 2000.")
     expect ann.get("/apartments/A-1/bills/2026-02").status() == 404
     expect ann.get("/apartments/A-2/bills").status() == 404
     expect ann.get("/apartments/A-2/bills/2026-01").status() == 404

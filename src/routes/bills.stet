@@ -2,17 +2,19 @@
 import error
 import json { Json }
 import time { YearMonth }
-import server/http { Request, SignedIn }
+import server/http { Request, Response, SignedIn }
 import server/verbs { Verbs }
 import /src/access
 import /src/apartment { ApartmentId }
 import /src/bill { Adjustment, Bill, Line }
 import /src/money { Money }
 import /src/state { database }
+import /src/statement
 
 pub fn add_routes(edit router: http.Router<Text>) {
   router.read("GET /apartments/:id/bills", list)
   router.read("GET /apartments/:id/bills/:month", show)
+  router.read("GET /apartments/:id/bills/:month/text", show_text)
 }
 
 data BillTotal is Json { month: YearMonth, total: Money }
@@ -50,5 +52,17 @@ pub fn view(id: Str, month: YearMonth, bill: Bill) -> BillView {
 fn show(caller: SignedIn<Text>, request: Request, id: ApartmentId, month: YearMonth) -> BillView {
   database.read(request, state => {
     view(id, month, error.found(access.bill(state, access.viewer_for(caller), id, month)))
+  })
+}
+
+fn show_text(
+  caller: SignedIn<Text>,
+  request: Request,
+  id: ApartmentId,
+  month: YearMonth,
+) -> Response {
+  database.read(request, state => {
+    bill = error.found(access.bill(state, access.viewer_for(caller), id, month))
+    http.text(200, statement.text(id, month, bill))
   })
 }

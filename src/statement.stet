@@ -1,0 +1,80 @@
+// A bill as plain text, with each line's working in words.
+import time { YearMonth }
+import ./bill { Bill, Exemption, ShareWorking, Working }
+import ./head { FourPlaces }
+import ./money { Amount, Money }
+
+pub fn text(id: Str, month: YearMonth, bill: Bill) -> Text {
+  var out = "Bill for {id}, {month}\n"
+  if not bill.lines.is_empty() { out.add("\nCharges\n") }
+  for line in bill.lines {
+    out.add(entry(line.label, line.amount))
+    out.add("    {explain(line.working, line.cap)}\n")
+  }
+
+  if not bill.adjustments.is_empty() { out.add("\nAdjustments to earlier months\n") }
+  for it in bill.adjustments {
+    out.add(entry("{it.label}, {it.month}", it.amount))
+    out.add("    Should have been {rupees(it.due)}, and {rupees(it.charged)} was charged.\n")
+    why = if it.working is some(working) { explain(working, it.cap) } else { "It didn't apply." }
+    out.add("    {why}\n")
+  }
+
+  out + "\n" + entry("Total", bill.total())
+}
+
+fn entry(label: Str, amount: Money) -> Text {
+  "  {label.pad_end(50)} {rupees(amount).pad_start(16)}\n"
+}
+
+// Groups the digits in lakhs and crores, as in ₹12,34,567.00.
+fn rupees(amount: Money) -> Text {
+  var digits = amount.abs().text(), at = digits.size - "000.00".size
+  while at > 0 {
+    digits.insert(at, ",")
+    at -= 2
+  }
+
+  if amount < 0 { "-₹{digits}" } else { "₹{digits}" }
+}
+
+fn short<D: Decimal>(number: D) -> Text { number.text().without_trailing_zeros() }
+
+fn explain(working: Working, cap: Amount?) -> Text {
+  match working {
+    :rate(it) => {
+      units = if it.per is some(field) { "× {short(it.quantity)} {field}" } else { "an apartment" }
+      "₹{short(FourPlaces(it.rate))} {units} is {capped(it.before_cap, cap)}."
+    }
+    :percent(it) => {
+      parts = it.of.map(part => "{part.head} {rupees(part.amount)}").join(" + ")
+      "{short(FourPlaces(it.percent))}% of {parts} is {capped(it.before_cap, cap)}."
+    }
+    :share(it) => explain_share(it, cap)
+    :exempt(Exemption { flag: some(flag), value }) =>
+      "Exempt, since {flag} is {if value == some(true) { "yes" } else { "no" }}."
+    :exempt(_) => "This apartment is exempt."
+  }
+}
+
+fn capped(full: Money, cap: Amount?) -> Text {
+  if cap is some(limit) and full > limit {
+    "{rupees(full)}, capped at {rupees(limit)}"
+  } else {
+    rupees(full)
+  }
+}
+
+fn explain_share(share: ShareWorking, cap: Amount?) -> Text {
+  how = if share.by is some(field) { "by {field}" } else { "equally" }
+  whole = "{rupees(share.total)} is shared {how}"
+  if share.total == 0 { return "{whole}." }
+
+  portion = "{rupees(share.divided)} × {short(share.weight)} ÷ {short(share.divided_weight)}"
+  match cap {
+    some(limit) if share.is_capped => "{whole}. {portion} is over the cap of {rupees(limit)}."
+    some(limit) if share.divided != share.total =>
+      "{whole}. Once those at the cap of {rupees(limit)} have paid, yours is {portion}."
+    else => "{whole}. Yours is {portion}."
+  }
+}
