@@ -1,6 +1,10 @@
 // These tests run the real server on a simulated network, disk and clock.
 import json
+import tasks
+import server/access_test { Customer }
+import server/request_search
 import server/scenarios { Reply, TestClient, anonymous, as_user, kill, start }
+import server/two_worlds
 
 fn with_server(scene: fn()) {
   scenarios.run(main, settings: ["ADMIN_NAME=chair", "ADMIN_PASSWORD=chair password"], scene)
@@ -336,4 +340,139 @@ test "a preview shows what will be issued, and its revision guards against chang
 
     expect treasurer.get("/previews/2026-02").text_at("error") == "already_issued"
   })
+}
+
+// All that A-1 has been charged for January's water, on whichever bills.
+fn january_water(treasurer: TestClient) -> List<Text> {
+  january = treasurer.get("/apartments/A-1/bills/2026-01")
+  var amounts: List<Text> = [january.json_at("lines.0.amount")]
+  for month in ["2026-02", "2026-03"] {
+    bill = treasurer.get("/apartments/A-1/bills/{month}")
+    if bill.int_at("adjustments.size") > 0 { amounts.push(bill.json_at("adjustments.0.amount")) }
+  }
+
+  amounts
+}
+
+fn correct_area(secretary: TestClient) -> Reply {
+  secretary.patch("/apartments/A-1/from/2026-01", `{"details":{"area":1500}}`)
+}
+
+test "two runs and a correction at once give one set of bills, and one adjustment" with scenarios {
+  with_server(() => {
+    Officers { treasurer, secretary } = set_up_heads()
+    _ = issue(treasurer, "2026-01")
+    replies = simulate(only: [], () => tasks.map_index(3, i => {
+      if i == 1 { correct_area(secretary) } else { issue(treasurer, "2026-02") }
+    }))
+
+    // A run that the correction overtook is refused, and is tried again.
+    issued = replies.count(reply => reply.status() == 201)
+    expect issued <= 1 and replies[1].status() == 200
+    expect issue(treasurer, "2026-02").status() == if issued == 1 { 409 } else { 201 }
+    expect issue(treasurer, "2026-03").status() == 201
+    expect january_water(treasurer) == ["250.00", "250.00"]
+  })
+}
+
+test "whatever fails, a run is saved whole or not at all, and a retry doesn't repeat it"
+    with scenarios {
+  with_server(() => {
+    Officers { treasurer, secretary } = set_up_heads()
+    _ = issue(treasurer, "2026-01")
+    _ = correct_area(secretary)
+    keyed = treasurer.with_header("idempotency-key", "february")
+    reply = simulate(() => issue(keyed, "2026-02"))
+
+    run = treasurer.get("/runs/2026-02")
+    if reply.end is :status(201) { expect run.status() == 200 }
+    if run.status() == 200 { expect run.json_at("total") == "1180.00" }
+    expect treasurer.get("/apartments/B-1/bills/2026-02").status() == run.status()
+
+    expect issue(keyed, "2026-02").status() == 201
+    expect issue(treasurer, "2026-03").status() == 201
+    expect january_water(treasurer) == ["250.00", "250.00"]
+  })
+}
+
+test "a resident can't tell whether a neighbor has let out their apartment" with scenarios {
+  set_time_limit(5m)
+  two_worlds.run(with_server, worlds => {
+    Officers { treasurer, secretary } = set_up_heads()
+    _ = define_head(
+      treasurer,
+      "letting",
+      `{"method":{"type":"rate","rate":100},"only_if":["let_out"]}`,
+    )
+    ann = move_in(secretary, "ann", "A-1")
+    _ = worlds.secretly(
+      owner: secretary,
+      outsiders: [ann, anonymous()],
+      () => secretary.patch("/apartments/B-1/from/2026-01", `{"details":{"let_out":true}}`),
+    )
+
+    _ = issue(treasurer, "2026-01")
+    worlds.also_get(["/apartments/B-1/bills/2026-01/text", "/previews/2026-02/bills/B-1"])
+  })
+}
+
+// The two tests below find each route by themselves. A customer here is one apartment. Its share
+// rightly depends on the others, so they're all billed before any customer is set up.
+fn with_billing_server(scene: fn()) {
+  with_server(() => {
+    Officers { treasurer, secretary } = set_up_heads()
+    expect issue(treasurer, "2026-01").status() == 201
+    for name in access_test.names {
+      body = `{"id":"ID","from":"2026-01","details":{"area":700}}`
+      expect secretary.post("/apartments", body.replace("ID", name.upper_ascii())).status() == 201
+    }
+
+    expect issue(treasurer, "2026-02").status() == 201
+    scene()
+  })
+}
+
+fn set_up_customer(name: Str) -> Customer {
+  (admin, treasurer, secretary) = (log_in("chair"), log_in("tara"), log_in("sam"))
+  id = name.upper_ascii()
+  (joined, tenant) = (move_in(secretary, name, id), move_in(secretary, "{name}-tenant", id))
+  change = `{"old_password":"NAME password","new_password":"NAME password"}`.replace("NAME", name)
+  resident = as_user(name).with_login(joined.post("/password", change))
+  _ = set_role(admin, "{name}-tenant", :resident)
+  _ = secretary.post("/apartments", `{"id":"ID-2","from":"2027-01"}`.replace("ID", id))
+  _ = secretary.patch("/apartments/{id}/from/2026-02", `{"details":{"parking":1,"let_out":false}}`)
+  terms =
+    `{"method":{"type":"rate","rate":1,"per":"area"},"only_if":["let_out"],"exempt_if":["let_out"]}`
+  _ = define_head(treasurer, "head_{treasurer.get("/heads").int_at("heads.size")}", terms)
+  _ = treasurer.put("/heads/tax/from/2026-04", terms)
+  _ = treasurer.get("/previews/2026-03/bills/{id}")
+  for path in ["", "/text"] { _ = resident.get("/apartments/{id}/bills/2026-02{path}") }
+
+  Customer {
+    people: [resident],
+    staff: [treasurer, secretary, admin],
+    staff_only: [
+      "/members/*",
+      "/fields",
+      "/heads/*",
+      "/runs/*",
+      "/previews/*",
+      "/apartments",
+      "/apartments/:id/from/*",
+      "/apartments/:id/residents/*",
+    ],
+    leavers: [
+      (tenant, secretary.new_request("DELETE", "/apartments/{id}/residents/{name}-tenant", "")),
+    ],
+  }
+}
+
+test "each route keeps apartments apart" with scenarios {
+  set_time_limit(5m)
+  access_test.run(with_billing_server, set_up_customer)
+}
+
+test "no sequence of requests breaks a rule" (seed: request_search.Seed) with scenarios {
+  set_time_limit(5m)
+  request_search.run(with_billing_server, seed, set_up_customer)
 }
