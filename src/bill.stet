@@ -57,3 +57,8 @@ pub data Part { head: Text, amount: Amount }
 
 // The flag that exempts the apartment, and its value. There's none if the head names the apartment.
 pub data Exemption { flag: Text? = none, value: Bool? = none }
+
+// How many entries a line with this working takes up: itself, and each line that it lists.
+pub fn entry_count(working: Working?) -> Int {
+  if working is some(:percent(it)) { 1 + it.of.size } else { 1 }
+}

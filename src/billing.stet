@@ -1,6 +1,6 @@
 // A run: one month's bills for the whole society.
 import time { YearMonth }
-import ./bill { Adjustment, Bill }
+import ./bill { Adjustment, Bill, Working }
 import ./ledger { Difference, Ledger }
 import ./sheet
 import ./society { Society }
@@ -20,6 +20,18 @@ pub fn check_turn(last_issued: YearMonth?, month: YearMonth, now: Moment) {
   if time.date(now + india_offset).year_month().months_until(month) > 1 { fail OutOfTurn.too_early }
 }
 
+// A run is saved in one change, so it has a quota of entries.
+pub const max_entries = 300_000
+pub data TooManyEntries {}
+
+// The bills so far, one for each apartment, and how many more entries they may have.
+type Drafts { bills: List<(Text, Bill)>, room: Int }
+
+fn Drafts.make_room(edit self, working: Working?) {
+  @room -= bill.entry_count(working)
+  if @room < 0 { fail TooManyEntries {} }
+}
+
 // Returns each apartment's bill, leaving out those that have nothing on them. `issued` is the
 // months that have been billed, and `charged` is what their bills came to.
 pub fn draft(
@@ -27,49 +39,44 @@ pub fn draft(
   month: YearMonth,
   issued: [YearMonth],
   charged: Ledger,
+  room: Int = max_entries,
 ) -> List<(Text, Bill)> {
-  due = sheet.work_out(society, month)
-  var bills = List<(Text, Bill)>()
-  for row, (id, _) in society.apartments {
-    bills.push((id, Bill { lines: due.order.filter_map(position => due.line(position, row)) }))
-  }
-
-  for past in issued {
-    for (row, adjustment) in take adjustments(society, past, charged) {
-      bills[row].1.adjustments.push(adjustment)
-    }
-  }
-
-  bills.retain(((_, bill)) => bill != Bill {})
-  bills
+  var drafts = Drafts { bills: society.apartments.map(((id, _)) => (id, Bill {})), room }
+  drafts.add_lines(society, month)
+  for past in issued { drafts.add_adjustments(society, past, charged) }
+  drafts.bills.retain(it => it.1 != Bill {})
+  drafts.bills
 }
 
-// The adjustments that an issued month needs, each with its apartment's row.
-fn adjustments(society: Society, month: YearMonth, charged: Ledger) -> List<(Int, Adjustment)> {
+fn Drafts.add_lines(edit self, society: Society, month: YearMonth) {
   due = sheet.work_out(society, month)
-  var found = List<(Int, Adjustment)>()
+  for position in due.order {
+    for row in 0..society.apartments.size {
+      line = due.line(position, row) else continue
+      @make_room(line.working)
+      @bills[row].1.lines.push(line)
+    }
+  }
+}
+
+fn Drafts.add_adjustments(edit self, society: Society, month: YearMonth, charged: Ledger) {
+  due = sheet.work_out(society, month)
   for position in due.order {
     (name, head) = society.heads[position]
     (before, after) = (charged.amounts(month, name), due.amounts(position))
     for Difference { row, amount } in ledger.differences(before, after) {
       line = due.line(position, row)
-      found.push(
-        (
-          row,
-          Adjustment {
-            month,
-            head: name,
-            label: head.label,
-            amount,
-            charged: before[row],
-            due: after[row],
-            cap: line?.cap,
-            working: line?.working,
-          },
-        )
-      )
+      @make_room(line?.working)
+      @bills[row].1.adjustments.push(Adjustment {
+        month,
+        head: name,
+        label: head.label,
+        amount,
+        charged: before[row],
+        due: after[row],
+        cap: line?.cap,
+        working: line?.working,
+      })
     }
   }
-
-  found
 }

@@ -99,6 +99,13 @@ test "an apartment that should never have been billed gets a bill with just its 
   expect runs.draft_next(society).size == 2
 }
 
+test "lines, adjustments and a percentage's parts all count toward a run's quota" {
+  var society = society_with_water()
+  set_terms(edit society, "tax", 1, `{"method":{"type":"percent","percent":18,"of":["water"]}}`)
+  expect draft(society, month(2), [month(1)], Ledger(3), room: 18).size == 3
+  expect draft(society, month(2), [month(1)], Ledger(3), room: 17) fails TooManyEntries {}
+}
+
 const head_names: List<Text> = ["a", "b", "tax"]
 
 // The program's society and the model's, which are given the same edits.

@@ -9,8 +9,9 @@ import server/verbs { Verbs }
 import /src/access { Viewer }
 import /src/apartment { ApartmentId }
 import /src/bill { Bill }
-import /src/billing
+import /src/billing { TooManyEntries }
 import /src/ledger { Ledger }
+import /src/society { Unbillable }
 import /src/state { Run, State, database }
 import /src/summary { Summary }
 import ./bills { BillView }
@@ -18,10 +19,14 @@ import ./errors
 
 pub fn add_routes(edit router: http.Router<Text>) {
   router.read("GET /runs", list)
-  router.read("GET /runs/:month", show)
-  router.read("GET /previews/:month", preview)
-  router.read("GET /previews/:month/bills/:id", preview_bill)
-  router.write("POST /runs", issue)
+
+  // These go through every apartment's bills.
+  router.with(http.Options { time_limit: 120s, cpu: 10s, memory: 2 << 30 }, group => {
+    group.read("GET /runs/:month", show)
+    group.read("GET /previews/:month", preview)
+    group.read("GET /previews/:month/bills/:id", preview_bill)
+    group.write("POST /runs", issue)
+  })
 }
 
 data RunView is Json { month: YearMonth, issued_at: Moment }
@@ -75,7 +80,13 @@ fn draft(state: State, viewer: Viewer, month: YearMonth, now: Moment) -> Draft {
   }
 
   drafted = billing.draft(society, month, state.runs.all().keys(), charged) catch e {
-    fail errors.conflict(e.reason.code(), e.message())
+    fail match e {
+      Unbillable(it) => errors.conflict(it.reason.code(), it.message())
+      TooManyEntries(_) => errors.conflict(
+        "too_many",
+        "A run can have {billing.max_entries.with_commas()} entries. Correct fewer months at a time.",
+      )
+    }
   }
 
   // The first run fixes where billing starts, so an empty one is surely a mistake.
