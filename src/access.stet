@@ -20,7 +20,11 @@ pub fn viewer_for(caller: http.SignedIn<Text>) -> Viewer {
 }
 
 // Who a change is made for.
-pub fn writer_for(tx: Tx) -> Viewer { Viewer { id: tx.user_id, role: Role.of_rank(tx.role) } }
+pub fn writer_for(tx: Tx) -> Viewer {
+  claim result.id == tx.user_id and result.role.rank == tx.role
+
+  Viewer { id: tx.user_id, role: Role.of_rank(tx.role) }
+}
 
 pub type Action = see_books | set_charges | keep_register | see_members
 

@@ -5,7 +5,10 @@
 // next run finds none.
 import time { YearMonth }
 import ./bill { Bill }
+import ./charge
+import ./head { Terms }
 import ./money { Amount, Money }
+import ./share { Weight }
 
 // Each list has an amount for every apartment, by its row in the Society.
 pub type Ledger { rows: Size, charged: Map<(YearMonth, Text), List<Money>> = Map() }
@@ -37,7 +40,12 @@ pub fn differences(charged: [Money], due: [Amount]) -> List<Difference> {
     charged[row].units + total_for(result, row) == due[row].units
   }
 
-  claim every it in result { it.amount != 0 and 0 <= it.row < due.size }
+  claim every it in result {
+    0 <= it.row < due.size
+      and it.amount != 0
+      and it.amount.units == due[it.row].units - charged[it.row].units
+  }
+
   claim every i in 1..result.size { result[i - 1].row < result[i].row }
   claim result.sum(it => it.amount.units) == due.sum(it => it.units) - charged.sum(it => it.units)
 
@@ -53,4 +61,14 @@ pub fn differences(charged: [Money], due: [Amount]) -> List<Difference> {
 
 spec fn total_for(found: [Difference], row: Int) -> Int {
   found.sum(it => if it.row == row { it.amount.units } else { 0 })
+}
+
+// If a share's total is what was charged before, its adjustments add up to zero, however the
+// weights, the exemptions and the cap have changed.
+pub proof fn redistribution_adds_up_to_zero(charged: [Money], terms: Terms, weights: [Weight]) {
+  require terms.method is :share(by) and charged.sum(it => it.units) == by.total.units
+  require charged.size == weights.size
+  claim if charge.charge(terms, weights) returns due {
+    differences(charged, due.amounts).sum(it => it.amount.units) == 0
+  }
 }

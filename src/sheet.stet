@@ -21,7 +21,7 @@ data Column { terms: Terms, bases: List<Int>, standings: List<Standing>, charges
 // A column is none if its head isn't charged that month. `order` is the order of a bill's lines.
 pub type Sheet {
   society: read Society,
-  pub readonly month: YearMonth,
+  month: YearMonth,
   pub readonly order: List<u32>,
   columns: List<Column?>,
 }
@@ -41,10 +41,52 @@ pub fn work_out(society: Society, month: YearMonth) -> Sheet {
   sheet
 }
 
+// Whether the apartment isn't billed that month, or is exempt in any of the three ways.
+spec fn Sheet.is_spared(self, terms: Terms, row: Int) -> Bool {
+  (id, apartment) = @society.apartments.get(row) else return false
+  not apartment.is_billed(@month)
+    or terms.exempt_apartments.has(id)
+    or (any flag in terms.only_if {
+      @society.detail(apartment, flag, @month) is some(:flag(false))
+    })
+    or (any flag in terms.exempt_if {
+      @society.detail(apartment, flag, @month) is some(:flag(true))
+    })
+}
+
 fn Sheet.column(self, terms: Terms) -> Column {
+  claim if succeeds and terms.method is :share(by) {
+    result.charges.amounts.sum(amount => amount.units) == by.total.units
+  }
+
+  claim if succeeds and terms.cap is some(cap) {
+    every amount in result.charges.amounts { amount <= cap }
+  }
+
+  claim if succeeds {
+    result.charges.amounts.size == @society.apartments.size
+      and every row in 0..@society.apartments.size {
+        if @is_spared(terms, row) { result.charges.amounts[row] == 0 }
+      }
+  }
+
   bases = head.base_positions(@society.heads, terms)
-  standings = List.filled_by(@society.apartments.size, row => @standing(terms, bases, row))
-  charges = charge.charge(terms, standings.map(it => it.weight())) catch e {
+  var standings = List<Standing>()
+  for row in 0..@society.apartments.size {
+    invariant standings.size == row
+    invariant every i in 0..row {
+      if standings[i] is :pays(_) { not @is_spared(terms, i) }
+    }
+
+    standings.push(@standing(terms, bases, row))
+  }
+
+  weights = standings.map(it => it.weight())
+  prove every row in 0..weights.size {
+    if @is_spared(terms, row) { weights[row] == 0 }
+  }
+
+  charges = charge.charge(terms, weights) catch e {
     fail match e {
       :nobody_pays => Reason.nobody_pays
       :cap_too_low => Reason.cap_too_low
@@ -56,6 +98,8 @@ fn Sheet.column(self, terms: Terms) -> Column {
 }
 
 fn Sheet.standing(self, terms: Terms, bases: [Int], row: Int) -> Standing {
+  claim if succeeds and result is :pays(_) { not @is_spared(terms, row) }
+
   apartment = @society.apartments[row].1
   if not apartment.is_billed(@month) { return :not_billed }
   if @exemption(terms, row) is some(exemption) { return :exempt(exemption) }

@@ -55,7 +55,8 @@ pub State is saved_state.Stored {
 
     bills_are_fixed =
       bills.all_old_rows(before.bills, _ => false) and runs.all_old_rows(before.runs, _ => false)
-    tx.guard_rule("an issued bill never changes", bills_are_fixed)
+    kept_bills_are_fixed = tx.keeps_rule("an issued bill never changes", bills_are_fixed)
+    proved require kept_bills_are_fixed
 
     tx.guard_rule(
       "a bill is issued with its month's run, and belongs to its apartment",
@@ -72,19 +73,22 @@ pub State is saved_state.Stored {
     )
 
     is_treasurer = tx.role == Role.treasurer.rank
-    tx.guard_rule(
+    kept_treasurer_only = tx.keeps_rule(
       "only the treasurer sets charges and issues bills",
       fields.all_changes(before.fields, (_, _, _) => is_treasurer)
         and heads.all_changes(before.heads, (_, _, _) => is_treasurer)
-        and runs.all_changes(before.runs, (_, _, _) => is_treasurer),
+        and runs.all_changes(before.runs, (_, _, _) => is_treasurer)
+        and bills.all_changes(before.bills, (_, _, _) => is_treasurer),
     )
+    proved require kept_treasurer_only
 
     is_secretary = tx.role == Role.secretary.rank
-    tx.guard_rule(
+    kept_secretary_only = tx.keeps_rule(
       "only the secretary changes apartments",
       apartments.all_changes(before.apartments, (_, _, _) => is_secretary)
         and residents.all_changes(before.residents, (_, _, _) => is_secretary),
     )
+    proved require kept_secretary_only
 
     // Even one that's no longer billed may be owed an adjustment.
     tx.guard_rule(

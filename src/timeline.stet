@@ -10,7 +10,7 @@ pub data Dated<T> { from: YearMonth, value: T }
 pub Dated<T: Json> is Json
 
 pub type Timeline<T> { pub readonly entries: List<Dated<T>> = [] }
-  where every i in 1..entries.size { entries[i - 1].from < entries[i].from }
+  claim every i in 1..@entries.size { @entries[i - 1].from < @entries[i].from }
 
 pub Timeline<T: store.Row> is store.Row
 

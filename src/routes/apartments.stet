@@ -42,34 +42,50 @@ fn show(caller: SignedIn<Text>, request: Request, id: ApartmentId) -> ApartmentV
   database.read(request, state => view(id, access.apartment(state, access.viewer_for(caller), id)))
 }
 
-fn check_detail(state: State, name: Str, value: Value?) {
-  field = error.check_field("details.{name}", state.fields.get(name), "isn't a field")
-  if value is some(given) and given.kind() != field.kind {
-    fail error.with_field(error.bad_request("must be a {field.kind}"), "details.{name}")
+// What's left out stays as it is, and a null withdraws what was recorded for that month.
+data Changes is Json { billed: Bool?? = none, details: Map<Name, Value?> = Map() }
+
+fn changed(
+  state: State,
+  take apartment: Apartment,
+  from: YearMonth,
+  changes: Changes,
+) -> Apartment {
+  match changes.billed {
+    some(some(is_billed)) => apartment.billed.set(from, is_billed)
+    some(none) => _ = apartment.billed.withdraw(from)
+    none => {}
   }
+
+  for name, value in changes.details {
+    field = error.check_field("details.{name}", state.fields.get(name), "isn't a field")
+    if value is some(given) and given.kind() != field.kind {
+      fail error.with_field(error.bad_request("must be a {field.kind}"), "details.{name}")
+    }
+
+    apartment.record(name, from, value)
+  }
+
+  if apartment.longest_history() > timeline.max_entries {
+    fail error.conflict("a detail has at most {timeline.max_entries} entries", code: "too_many")
+  }
+
+  apartment
 }
 
-data NewApartment is Json { id: ApartmentId, from: YearMonth, details: Map<Name, Value> = Map() }
+data NewApartment is Json { id: ApartmentId, from: YearMonth, details: Map<Name, Value?> = Map() }
 
 fn add(caller: SignedIn<Text>, request: Request, new: NewApartment) -> Response {
   database.write(request, caller, (state, tx) => {
     access.writer_for(tx).permit(:keep_register)
     if state.apartments.has(new.id) { fail error.conflict("that apartment exists", code: "taken") }
 
-    var apartment = Apartment {}
-    apartment.billed.set(new.from, true)
-    for name, value in new.details {
-      check_detail(state, name, value)
-      apartment.record(name, new.from, value)
-    }
-
+    apartment =
+      changed(state, Apartment {}, new.from, Changes { billed: true, details: new.details })
     state.apartments.insert(new.id, Private(new.id, apartment))
     Created(view(new.id, apartment)).respond()
   })
 }
-
-// What's left out stays as it is, and a null withdraws what was recorded for that month.
-data Changes is Json { billed: Bool?? = none, details: Map<Name, Value?> = Map() }
 
 fn change(
   caller: SignedIn<Text>,
@@ -82,22 +98,7 @@ fn change(
     viewer = access.writer_for(tx)
     viewer.permit(:keep_register)
 
-    var apartment = access.apartment(state, viewer, id)
-    match changes.billed {
-      some(some(is_billed)) => apartment.billed.set(month, is_billed)
-      some(none) => _ = apartment.billed.withdraw(month)
-      none => {}
-    }
-
-    for name, value in changes.details {
-      check_detail(state, name, value)
-      apartment.record(name, month, value)
-    }
-
-    if apartment.longest_history() > timeline.max_entries {
-      fail error.conflict("a detail has at most {timeline.max_entries} entries", code: "too_many")
-    }
-
+    apartment = changed(state, access.apartment(state, viewer, id), month, changes)
     state.apartments.put(id, Private(id, apartment))
     http.json_of(200, view(id, apartment))
   })

@@ -152,5 +152,13 @@ fn save(edit state: State, new: NewRun, ready: Draft, now: Moment) {
   }
 
   state.runs.insert(month, Run { issued_at: now })
-  for (id, bill) in ready.bills { state.bills.insert((id, month), Private(id, bill)) }
+  for (id, bill) in ready.bills {
+    invariant every key: (Text, YearMonth) {
+      if (old state).bills.row(key) is some(issued) {
+        state.bills.row(key) is some(kept) and identical(kept, issued)
+      }
+    }
+
+    state.bills.insert((id, month), Private(id, bill))
+  }
 }
