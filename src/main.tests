@@ -476,3 +476,23 @@ test "no sequence of requests breaks a rule" (seed: request_search.Seed) with sc
   set_time_limit(5m)
   request_search.run(with_billing_server, seed, set_up_customer)
 }
+
+test "a detail or a head has at most 600 dated entries" with scenarios {
+  set_time_limit(120s)
+  with_server(() => {
+    Officers { treasurer, secretary } = set_up_heads()
+    for year in 3001..=3600 {
+      status = if year < 3600 { 200 } else { 409 }
+      expect secretary.patch("/apartments/A-1/from/{year}-01", `{"details":{"area":1}}`).status()
+        == status
+      expect treasurer.put("/heads/water/from/{year}-01", water_terms).status() == status
+    }
+  })
+}
+
+test "an e-mail address can't be a member's name" with scenarios {
+  with_server(() => {
+    refusal = anonymous().post("/join", credentials("ann@example.com"), :form)
+    expect refusal.status() == 400
+  })
+}

@@ -25,6 +25,11 @@ pub fn add_routes(edit router: http.Router<Text>) {
 
 // server/members limits the rate of these two itself.
 fn join(_: Anyone<NoLimit>, request: Request) -> Response {
+  // Nothing here confirms an address, so such a member could never be found by name.
+  if account.text_in(request, "name").has('@') {
+    fail error.with_field(error.bad_request("can't be an e-mail address"), "name")
+  }
+
   members.sign_up_by_name(request, database)
 }
 
