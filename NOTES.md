@@ -20,3 +20,32 @@ SPEC.md is a short brief. These are the answers taken for now.
 5. Adjustments that only redistribute a shared cost add up to zero.
 6. No other resident sees my bills or my apartment's details.
 7. Only the treasurer sets charges and issues bills, and only the secretary changes apartments.
+
+## Other rules
+- Months are issued in order with no gaps, and at most one month ahead of the date in Mumbai. The
+  same goes for a preview. The first run may be for any month up to then, but can't be empty.
+- Nothing is ever charged for a month before the first run, however far back a correction is dated.
+- A month is the smallest unit. A change in mid-month isn't prorated.
+- A run is refused whole if its month, or any issued one, can't be worked out: a payer lacks a value
+  that has no default, a share can't be collected, or a line is over ₹100 crore. The edit that causes
+  this is accepted, since a correction may take several, and the refusal names the head and month.
+- A run that an edit overtakes gets 409 `changed`, and can be sent again.
+- A field's default applies in any month before an apartment's first value. A field can't be edited,
+  since that would silently rebill the past. A flag counts as 1 or 0 in a rate or a share.
+- An edit is refused if it makes a head a percentage of itself in any month. A head that's stopped,
+  or hasn't begun, counts as 0 in a percentage.
+- An exempt apartment gets the line at ₹0.00, with the reason. One that has no lines and no
+  adjustments gets no bill. One that's no longer billed still gets a bill for its adjustments.
+- A share's working shows the society's total and the sum of the weights, but no neighbor's own.
+- Fields, heads and apartments are never deleted. Stop a head, or set an apartment's `billed` to false.
+- Anyone may sign up, under a name without an @, and sees nothing until the secretary links them to
+  an apartment. Someone who forgets their password signs up under a new name and is linked again.
+- A member has one role, and several may hold the same office. The admin only appoints, and sees no
+  bills but those of an apartment they're linked to. Starting with a new `ADMIN_NAME` adds another.
+- Field and head names have lower-case letters, digits and underscores, and apartment ids have
+  capitals, digits and hyphens, up to 32. A label has up to 80 characters.
+- A field's number has two places and is 0 to 1,000,000. A rate or a percentage has four places, and
+  a percentage is at most 1,000, of at most 30 heads. Nothing but an adjustment or a total is negative.
+- The quotas are 1,000 apartments, 100 heads, 50 fields, and 600 dated entries for each head or
+  detail. A run has at most 300,000 entries, counting lines, adjustments and each line that a
+  percentage lists. A larger correction has to be spread over several runs, some months at a time.
