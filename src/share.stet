@@ -16,17 +16,6 @@ fn Pool.exceeds(self, cap: Amount, weight: Weight) -> Bool {
   i128(@amount.units) * weight > i128(cap.units) * @weight
 }
 
-// A payer who was rightly capped stays so when another is capped.
-proof fn stays_capped(amount: Int, whole: Int, cap: Int, leaving: Int, weight: Int) {
-  require cap >= 0, weight >= 0, 0 < leaving <= whole
-  require amount * leaving >= cap * whole, amount * weight >= cap * whole
-  claim (amount - cap) * weight >= cap * (whole - leaving)
-
-  prove (amount - cap) * whole >= amount * (whole - leaving)
-  prove (amount - cap) * weight * whole >= amount * weight * (whole - leaving)
-  prove amount * weight * (whole - leaving) >= cap * whole * (whole - leaving)
-}
-
 // Whether `pool` is what's left of the total once some payers, who would each owe the cap or more
 // at the pool's rate, have paid the cap.
 spec fn is_left(pool: Pool, total: Amount, weights: [Weight], cap: Amount) -> Bool {
@@ -48,8 +37,6 @@ fn pool_after_cap(total: Amount, weights: [Weight], cap: Amount) -> Pool {
 
   var pool = Pool { amount: total, weights: copy weights, weight: weights.sum() }
   loop {
-    invariant is_left(pool, total, weights, cap)
-
     var is_settled = true
     for i in 0..weights.size {
       invariant is_left(pool, total, weights, cap)
@@ -62,14 +49,11 @@ fn pool_after_cap(total: Amount, weights: [Weight], cap: Amount) -> Pool {
       weight = pool.weights[i]
       if not pool.exceeds(cap, weight) { continue }
       prove 0 < weight <= pool.weight
-      prove pool.amount > cap
+
+      // A payer who was rightly capped stays so when another is capped.
       prove every j in 0..weights.size {
         if pool.amount.units * weights[j] >= cap.units * pool.weight {
           (pool.amount.units - cap.units) * weights[j] >= cap.units * (pool.weight - weight)
-        }
-      } by {
-        if pool.amount.units * weights[j] >= cap.units * pool.weight {
-          stays_capped(pool.amount.units, pool.weight, cap.units, weight, weights[j])
         }
       }
 

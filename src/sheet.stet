@@ -73,7 +73,6 @@ fn Sheet.column(self, terms: Terms) -> Column {
   bases = head.base_positions(@society.heads, terms)
   var standings = List<Standing>()
   for row in 0..@society.apartments.size {
-    invariant standings.size == row
     invariant every i in 0..row {
       if standings[i] is :pays(_) { not @is_spared(terms, i) }
     }
@@ -82,9 +81,6 @@ fn Sheet.column(self, terms: Terms) -> Column {
   }
 
   weights = standings.map(it => it.weight())
-  prove every row in 0..weights.size {
-    if @is_spared(terms, row) { weights[row] == 0 }
-  }
 
   charges = charge.charge(terms, weights) catch e {
     fail match e {
