@@ -9,11 +9,11 @@ import server/members
 import server/private_rows
 import server/saved_state
 import ./access
+import ./errors
 import ./role { Role }
 import ./routes/accounts
 import ./routes/apartments
 import ./routes/bills
-import ./routes/errors
 import ./routes/fields
 import ./routes/heads
 import ./routes/residents

@@ -5,11 +5,11 @@ import time { YearMonth }
 import server/http { Created, Request, Response, SignedIn }
 import server/verbs { Verbs }
 import /src/access
+import /src/errors
 import /src/field { Kind, Name }
 import /src/head { ByRate, ByShare, Head, Label, Terms }
 import /src/state { State, database }
 import /src/timeline { Dated }
-import ./errors
 
 pub fn add_routes(edit router: http.Router<Text>) {
   router.read("GET /heads", list)
