@@ -29,6 +29,7 @@ SPEC.md is a short brief. These are the answers taken for now.
 - A run is refused whole if its month, or any issued one, can't be worked out: a payer lacks a value
   that has no default, a share can't be collected, or a line is over ₹100 crore. The edit that causes
   this is accepted, since a correction may take several, and the refusal names the head and month.
+- A flag that has no value and no default doesn't stop a run if the apartment is exempt anyway.
 - A run that an edit overtakes gets 409 `changed`, and can be sent again.
 - A field's default applies in any month before an apartment's first value. A field can't be edited,
   since that would silently rebill the past. A flag counts as 1 or 0 in a rate or a share.

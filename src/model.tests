@@ -1,16 +1,34 @@
-// A slow, plain version of what's due, in paise. It's written from README.md's rules, and calls
-// none of the program's code.
+// A slow, plain version of what's due. It's written from the rules in README.md and NOTES.md, and
+// calls none of the program's code. Money is in paise, and a field's number is in hundredths.
 
-pub const apartment_count = 4
+// A rate and a percentage are in ten-thousandths.
+pub type Way =
+  | rate(rate: Int, per: Text?)
+  | share(total: Int, by: Text?)
+  | percent(percent: Int, of: List<Text>)
+  | stopped
 
-pub type Way = rate(Int) | share(Int) | stopped
+pub data Rule {
+  way: Way,
+  cap: Int? = none,
+  only_if: List<Text> = [],
+  exempt_if: List<Text> = [],
+  exempt: List<Text> = [],
+}
 
-pub data Rule { way: Way, is_by_area: Bool, cap: Int?, spares_let_out: Bool, spared: Int? }
+// A flag is 100 if it's set, and 0 if it isn't.
+pub table Fact | is_flag: Bool | default: Int? {
+  area         | false         | none
+  parking      | false         | 150
+  let_out      | true          | 0
+  has_lift     | true          | 100
+  is_shop      | true          | none
+}
 
 // Everything that has been recorded, in the order that it was. None withdraws a month's entry.
 pub data History<T> { edits: List<(Int, T?)> = [] }
 
-fn History.at<T: Copy>(self, month: Int) -> T? {
+pub fn History.at<T: Copy>(self, month: Int) -> T? {
   for from in reverse 1..=month {
     if @edits.last_where(it => it.0 == from) is some((_, some(value))) { return value }
   }
@@ -18,61 +36,89 @@ fn History.at<T: Copy>(self, month: Int) -> T? {
   none
 }
 
-pub data Flat {
-  billed: History<Bool> = History {},
-  area: History<Int> = History {},
-  let_out: History<Bool> = History {},
+pub data Flat { billed: History<Bool> = History {}, facts: Map<Text, History<Int>> = Map() }
+
+fn Flat.fact(self, name: Str, month: Int) -> Int? {
+  @facts.get(name)?.at(month) else (Fact.from_name(name) else panic("that's a fact")).default
 }
 
-// There are two heads with rules of their own, and then a tax of 18% on both.
-pub data Model { flats: List<Flat>, rules: [History<Rule>; 2] = [History {}, History {}] }
+pub data Model { flats: Map<Text, Flat> = Map(), heads: Map<Text, History<Rule>> = Map() }
 
-// Returns an amount for each head and apartment, or none if the month can't be billed.
-pub fn Model.due(self, month: Int) -> List<List<Int>>? {
-  (first, second) = (try @column(0, month), try @column(1, month))
-  [first, second, List.filled_by(apartment_count, i => ((first[i] + second[i]) * 18 + 50) / 100)]
+pub fn Model.ids(self) -> List<Text> { @flats.keys().sorted() }
+
+fn Model.way(self, head: Str, month: Int) -> Way { @heads.get(head)?.at(month)?.way else :stopped }
+
+// Whether a chain of percentages from this head is too long not to repeat one.
+pub fn Model.is_circular(self, head: Str, month: Int, depth: Int = 0) -> Bool {
+  :percent(_, of) = @way(head, month) else return false
+  depth == @heads.size or of.any(base => @is_circular(base, month, depth + 1))
 }
 
 // The total that a head shares out in that month, if it does.
-pub fn Model.shared_cost(self, head: Int, month: Int) -> Int? {
-  :share(total) = (try (try @rules.get(head)).at(month)).way else return none
+pub fn Model.shared_cost(self, head: Str, month: Int) -> Int? {
+  :share(total, _) = @way(head, month) else return none
   total
 }
 
-fn Model.column(self, head: Int, month: Int) -> List<Int>? {
-  rule = @rules[head].at(month) else return List.filled(apartment_count, 0)
-  if rule.way is :stopped { return List.filled(apartment_count, 0) }
+pub fn Model.has_line(self, id: Str, head: Str, month: Int) -> Bool {
+  @way(head, month) is not :stopped and @flats[id].billed.at(month) == some(true)
+}
 
-  var units = List<Int>()
-  for i, flat in @flats {
-    is_exempt =
-      rule.spared == some(i) or (rule.spares_let_out and flat.let_out.at(month) == some(true))
-    if flat.billed.at(month) != some(true) or is_exempt {
-      units.push(0)
-    } else {
-      units.push(if rule.is_by_area { try flat.area.at(month) } else { 1 })
-    }
+// Returns none if that depends on a flag which has no value.
+fn Model.pays(self, id: Str, rule: Rule, month: Int) -> Bool? {
+  flat = @flats[id]
+  if flat.billed.at(month) != some(true) or rule.exempt.has(id) { return false }
+  needed = rule.only_if.map(flag => flat.fact(flag, month))
+  barred = rule.exempt_if.map(flag => flat.fact(flag, month))
+  if needed.has(some(0)) or barred.has(some(100)) { return false }
+  if needed.has(none) or barred.has(none) { none } else { true }
+}
+
+// Returns an amount for each of `ids()`, or none if the head can't be charged that month.
+pub fn Model.due(self, head: Str, month: Int) -> List<Int>? {
+  if @way(head, month) is :stopped { return List.filled(@flats.size, 0) }
+  rule = @heads[head].at(month) else panic("it isn't stopped")
+
+  var bases = List<List<Int>>(), units = List<Int>()
+  if rule.way is :percent(_, of) {
+    for base in of { bases.push(try @due(base, month)) }
   }
 
-  match rule.way {
-    :rate(paise) => units.map(it => min(it * paise, rule.cap else it * paise))
-    :share(total) => shares(total, units, rule.cap else total)
+  for i, id in @ids() {
+    if not (try @pays(id, rule, month)) {
+      units.push(0)
+      continue
+    }
+
+    units.push(match rule.way {
+      :rate(_, some(fact)) | :share(_, some(fact)) => try @flats[id].fact(fact, month)
+      :percent(_, _) => bases.sum(it => it[i])
+      else => 100
+    })
+  }
+
+  full = match rule.way {
+    :rate(rate, _) => units.map(it => (it * rate + 5_000) / 10_000)
+    :percent(percent, _) => units.map(it => (it * percent + 500_000) / 1_000_000)
+    :share(total, _) => return shares(total, units, rule.cap else total)
     :stopped => panic("that was handled above")
   }
+
+  full.map(it => min(it, rule.cap else it))
 }
 
 // Tries every set of apartments as the ones that are capped, until one is consistent.
 fn shares(total: Int, weights: [Int], cap: Int) -> List<Int>? {
   if total == 0 { return weights.map(_ => 0) }
-  for set in 0..(1 << apartment_count) {
-    is_capped = List.filled_by(apartment_count, i => ((set >> i) & 1) == 1)
-    open = List.filled_by(apartment_count, i => if is_capped[i] { 0 } else { weights[i] })
+  count = weights.size
+  for set in 0..(1 << count) {
+    is_capped = List.filled_by(count, i => ((set >> i) & 1) == 1)
+    open = List.filled_by(count, i => if is_capped[i] { 0 } else { weights[i] })
     (rest, whole) = (total - cap * is_capped.count(it => it), open.sum())
     if rest <= 0 or whole == 0 { continue }
     if is_capped != weights.map(weight => rest * weight > cap * whole) { continue }
 
-    var paid =
-      List.filled_by(apartment_count, i => if is_capped[i] { cap } else { rest * open[i] / whole })
+    var paid = List.filled_by(count, i => if is_capped[i] { cap } else { rest * open[i] / whole })
     var lost = open.map(weight => rest * weight % whole)
     while paid.sum() < total {
       worst_off = lost.find(lost.max() else 0) else panic("there are apartments")

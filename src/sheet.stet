@@ -107,16 +107,25 @@ fn Sheet.standing(self, terms: Terms, bases: [Int], row: Int) -> Standing {
   })
 }
 
+// A flag that has no value matters only if nothing else exempts the apartment.
 fn Sheet.exemption(self, terms: Terms, row: Int) -> Exemption? {
-  if terms.exempt_apartments.has(@society.apartments[row].0) { return Exemption {} }
+  (id, apartment) = @society.apartments[row]
+  if terms.exempt_apartments.has(id) { return Exemption {} }
+
+  var missing: Text? = none
   for flag in terms.only_if {
-    if @detail(row, flag) is :flag(false) { return Exemption { flag, value: false } }
+    value = @society.detail(apartment, flag, @month)
+    if value is some(:flag(false)) { return Exemption { flag, value: false } }
+    if value is none { missing = flag }
   }
 
   for flag in terms.exempt_if {
-    if @detail(row, flag) is :flag(true) { return Exemption { flag, value: true } }
+    value = @society.detail(apartment, flag, @month)
+    if value is some(:flag(true)) { return Exemption { flag, value: true } }
+    if value is none { missing = flag }
   }
 
+  if missing is some(flag) { fail Reason.missing_detail(id, flag) }
   none
 }
 

@@ -99,3 +99,15 @@ test "a missing detail isn't taken for zero, unless the apartment doesn't pay" {
   expect due(society, 1) fails Unbillable { reason: :missing_detail("A-2", "area"), .. }
   expect due(society, 2) == "water 1.00 0.00 2.00"
 }
+
+test "a flag that has no value doesn't matter to an apartment that another flag exempts" {
+  var society = three_apartments()
+  society.fields["is_shop"] = field.Field { kind: :flag }
+  record(edit society, 0, "is_shop", 1, :flag(true))
+  terms = `{"method":{"type":"rate","rate":5},"only_if":["is_shop"],"exempt_if":["let_out"]}`
+  set_terms(edit society, "sign", 1, terms)
+  record(edit society, 2, "is_shop", 2, :flag(false))
+
+  expect due(society, 2) == "sign 5.00 0.00 0.00"
+  expect due(society, 1) fails Unbillable { reason: :missing_detail("B-1", "is_shop"), .. }
+}

@@ -35,6 +35,8 @@ pub type State {
 
 pub State is store.Tables
 
+pub fn State.new() -> State { State {} }
+
 pub const database = saved_state.Database<State>.new()
 
 pub fn State.last_issued(self) -> YearMonth? { @runs.all().reversed().limit(1).keys().first() }

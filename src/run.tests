@@ -1,0 +1,242 @@
+// A year of random edits and runs on the stored tables, checked against src/model.tests.
+import random { Rng }
+import server/saved_state
+import ./apartment { Apartment }
+import ./examples { month }
+import ./field { Field, Hundredths, Name, Value }
+import ./head { ByPercent, ByRate, ByShare, FourPlaces, Head, Terms }
+import ./model { Fact, Flat, History, Model, Rule, Way }
+import ./money { Money }
+import ./role { Role }
+
+const now = Moment.from_seconds(1_800_000_000)  // January 2027
+
+fn treasurer() -> Viewer {
+  access.writer_for(saved_state.fake_tx("tara", now, Role.treasurer.rank))
+}
+
+// The program's data and the model's, which are given the same edits.
+type Twins { state: State = State(), model: Model = Model {} }
+
+fn value_of(fact: Fact, units: Int) -> Value {
+  if fact.is_flag { :flag(units > 0) } else { :number(Hundredths.units(units)) }
+}
+
+fn terms_of(rule: Rule) -> Terms {
+  var terms = Terms {
+    method: match rule.way {
+      :rate(rate, per) =>
+        :rate(ByRate { rate: FourPlaces.units(rate), per: per.map(it => Name(it)) })
+      :share(total, by) => :share(ByShare { total: Money.units(total), by: by.map(it => Name(it)) })
+      :percent(percent, of) =>
+        :percent(ByPercent { percent: FourPlaces.units(percent), of: of.map(it => Name(it)) })
+      :stopped => :stopped
+    },
+    only_if: Set.of(rule.only_if),
+    exempt_if: Set.of(rule.exempt_if),
+    exempt_apartments: Set.of(rule.exempt),
+  }
+
+  if rule.cap is some(paise) { terms.cap = Money.units(paise) }
+  terms
+}
+
+fn Twins.edit_apartment(edit self, id: Str, change: fn(edit Apartment)) {
+  var apartment = if @state.apartments.has(id) {
+    access.apartment(@state, treasurer(), id)
+  } else {
+    Apartment {}
+  }
+
+  change(edit apartment)
+  @state.apartments.put(id, Private(id, apartment))
+}
+
+fn Twins.set_billed(edit self, id: Str, from: Int, is_billed: Bool?) {
+  @model.flats.get_or_insert(id, Flat {}).billed.edits.push((from, is_billed))
+  @edit_apartment(id, it => match is_billed {
+    some(given) => it.billed.set(month(from), given)
+    none => _ = it.billed.withdraw(month(from))
+  })
+}
+
+fn Twins.set_fact(edit self, id: Str, fact: Fact, from: Int, units: Int?) {
+  @model.flats[id].facts.get_or_insert(fact.name, History {}).edits.push((from, units))
+  @edit_apartment(id, it => it.record(fact.name, month(from), units.map(n => value_of(fact, n))))
+}
+
+// An edit that would make a circle is dropped, as its route would refuse it.
+fn Twins.set_rule(edit self, name: Str, from: Int, rule: Rule?) {
+  before = copy self
+  @model.heads.get_or_insert(name, History {}).edits.push((from, rule))
+  var changed = @state.heads.get(name) else Head { label: name }
+  match rule {
+    some(given) => changed.terms.set(month(from), terms_of(given))
+    none => _ = changed.terms.withdraw(month(from))
+  }
+
+  @state.heads.put(name, changed)
+  circular = List.filled_by(12, i => i + 1).first_where(it => @model.is_circular(name, it))
+  expect head.first_circular_month(@state.heads.all().to_list()) == circular.map(it => month(it))
+  if circular is not none { self = before }
+}
+
+fn pick<T: Copy>(edit rng: Rng, choices: [T]) -> T { choices[rng.below(choices.size)] }
+
+// Each choice is taken one time in `odds`.
+fn some_of(edit rng: Rng, choices: [Text], odds: Int) -> List<Text> {
+  var taken = choices.filter(_ => rng.below(odds) == 0)
+  rng.shuffle(edit taken)
+  taken
+}
+
+// Half of the numbers are whole, so that there are ties, and halves to round.
+fn random_units(edit rng: Rng, fact: Fact) -> Int {
+  if fact.is_flag { return rng.below(2) * 100 }
+  if rng.below(2) == 0 { rng.below(5) * 100 } else { rng.below(900) }
+}
+
+fn random_rule(edit rng: Rng, model: Model) -> Rule {
+  fact = if rng.below(2) == 0 { Fact.area } else { pick(edit rng, Fact.all) }
+  weight: Text? = if rng.below(6) == 0 { none } else { fact.name }
+  bases = some_of(edit rng, model.heads.keys(), 2)
+  way: Way = match rng.below(12) {
+    0 => :stopped
+    1..=3 => :rate(pick(edit rng, [rng.below(5_000), 50 * rng.below(100)]), weight)
+    4..=7 if not bases.is_empty() =>
+      :percent(pick(edit rng, [rng.below(2_000_000), 500_000]), bases)
+    else => :share(pick(edit rng, [100, 100, 100, rng.below(101), rng.below(3)]), weight)
+  }
+
+  // A share of 100 paise among a few payers is seldom capped, and collected, outside this range.
+  cap = if way is :share(100, _) { 25 + rng.below(40) } else { rng.below(70) }
+  flags = Fact.all.filter(it => it.is_flag).map(it => Text(it.name))
+  Rule {
+    way,
+    cap: if rng.below(2) == 0 { cap } else { none },
+    only_if: some_of(edit rng, flags, 9),
+    exempt_if: some_of(edit rng, flags, 9),
+    exempt: some_of(edit rng, model.ids(), 7),
+  }
+}
+
+// A new apartment or head may sort anywhere among the others, which moves their positions.
+const ids: List<Text> = ["A-1", "A-10", "A-2", "B-1", "B-2", "C-1"]
+const names: List<Text> = ["a", "b", "c", "d", "e"]
+
+// Adds the apartment if it's new. Its details may be incomplete.
+fn Twins.enroll(edit self, edit rng: Rng, id: Str, from: Int) {
+  @set_billed(id, from, true)
+  for fact in Fact.all {
+    odds_of_none = if fact.default is none { 8 } else { 2 }
+    if rng.below(odds_of_none) > 0 { @set_fact(id, fact, from, random_units(edit rng, fact)) }
+  }
+}
+
+fn Twins.new(edit rng: Rng) -> Twins {
+  var twins = Twins {}
+  for fact in Fact.all {
+    twins.state.fields.put(fact.name, Field {
+      kind: if fact.is_flag { :flag } else { :number },
+      default: fact.default.map(it => value_of(fact, it)),
+    })
+  }
+
+  for _ in 0..6 { twins.enroll(edit rng, pick(edit rng, ids), 1) }
+  twins
+}
+
+// Makes an edit that's dated anywhere from January to just after the next run.
+fn Twins.edit_at_random(edit self, edit rng: Rng, next: Int) {
+  (id, fact) = (pick(edit rng, @model.ids()), pick(edit rng, Fact.all))
+  from = 1 + rng.below(min(next + 1, 12))
+  match rng.below(16) {
+    0 => @enroll(edit rng, pick(edit rng, ids), from)
+    1 => @set_billed(id, from, pick<Bool?>(edit rng, [true, false, none]))
+    2 => @set_fact(id, fact, from, none)
+    3..=8 => @set_fact(id, fact, from, random_units(edit rng, fact))
+    9 => @set_rule(pick(edit rng, names), from, none)
+    else => @set_rule(pick(edit rng, names), from, random_rule(edit rng, @model))
+  }
+}
+
+fn Twins.bill(self, id: Str, number: Int) -> Bill? {
+  access.bill(@state, treasurer(), id, month(number))
+}
+
+// Every amount on the bill of month `billed` that's for this head and month.
+fn paise_for(bill: Bill, billed: Int, name: Str, past: Int) -> List<Int> {
+  lines = bill.lines.filter(it => it.head == name and billed == past)
+  adjustments = bill.adjustments.filter(it => it.head == name and it.month == month(past))
+  lines.map(it => it.amount.units) + adjustments.map(it => it.amount.units)
+}
+
+// `before` is the model as it was at the run before the last.
+fn Twins.check_run(self, first: Int, last: Int, before: Model) {
+  bills = @model.ids().map(id => List.filled_by(last, i => @bill(id, i + 1) else Bill {}))
+  for past in 1..=last {
+    for name, _ in @model.heads {
+      due = if past < first {
+        List.filled(bills.size, 0)
+      } else {
+        @model.due(name, past) else panic("the model can't bill a month that the program did")
+      }
+
+      var net = 0
+      for row, id in @model.ids() {
+        paid = List.filled_by(last, i => paise_for(bills[row][i], i + 1, name, past))
+        expect paid.sum(it => it.sum()) == due[row]
+
+        latest = paid[last - 1]
+        net += latest.sum()
+        if past == last {
+          expect latest.size == if @model.has_line(id, name, past) { 1 } else { 0 }
+        } else {
+          expect latest.size <= 1 and not latest.has(0)
+        }
+      }
+
+      if past < last
+          and @model.shared_cost(name, past) is some(cost)
+          and before.shared_cost(name, past) == some(cost) {
+        expect net == 0
+      }
+    }
+  }
+}
+
+// Whether the model has a reason to refuse the run.
+fn Twins.can_refuse(self, first: Int, next: Int) -> Bool {
+  is_empty =
+    @model.heads.all((name, _) => @model.ids().all(id => not @model.has_line(id, name, next)))
+  (next == first and is_empty) or any past in first..=next {
+    @model.heads.any((name, _) => @model.due(name, past) is none)
+  }
+}
+
+// Billing starts in January or February, so some corrections reach back before the first run.
+fn play_year(seed: u32) {
+  var rng = random.new(seed), twins = Twins(edit rng), at_last_run = copy twins
+  first = 1 + rng.below(2)
+  var next = first
+  for _ in 0..40 {
+    if next > 12 { break }
+    for _ in 0..rng.below(6) { twins.edit_at_random(edit rng, next) }
+
+    ready = draft(twins.state, treasurer(), month(next), now) catch _ {
+      expect twins.can_refuse(first, next)
+      twins = copy at_last_run
+      continue
+    }
+
+    save(edit twins.state, ready, none, now)
+    twins.check_run(first, next, at_last_run.model)
+    at_last_run = copy twins
+    next += 1
+  }
+}
+
+test "after each run, everyone has been charged just what the model says is due" (seed: u32) {
+  set_time_limit(120s)
+  play_year(seed)
+}
