@@ -19,6 +19,14 @@ fn price(method: Method) -> (Int, Int) {
 
 // What a rate or a percentage comes to for this weight, to the nearest paisa. Half goes up.
 pub fn before_cap(method: Method, weight: Weight) -> Money? {
+  claim if result is some(full) and method is :rate(by) {
+    is_priced(full.units, weight * by.rate.units, 10_000, none)
+  }
+
+  claim if result is some(full) and method is :percent(by) {
+    is_priced(full.units, weight * by.percent.units, 1_000_000, none)
+  }
+
   (numerator, denominator) = price(method)
   Money.units(try weight.mul_div(numerator, denominator, :half_up))
 }
@@ -53,6 +61,8 @@ pub fn charge(terms: Terms, weights: [Weight]) -> Charges {
     }
   }
 
+  claim if succeeds { result.follow(terms, weights) }
+
   if terms.method is :share(by) {
     division = share.divide(by.total, weights, terms.cap) else {
       fail if weights.any(it => it > 0) {
@@ -74,7 +84,27 @@ pub fn charge(terms: Terms, weights: [Weight]) -> Charges {
 }
 
 // Whether `paise` is `exact / scale` to the nearest whole number, or the cap if that's less.
-spec fn is_priced(paise: Int, exact: Int, scale: Int, cap: Amount?) -> Bool {
+pub spec fn is_priced(paise: Int, exact: Int, scale: Int, cap: Amount?) -> Bool {
   2 * paise * scale <= 2 * exact + scale
     and (2 * exact < 2 * paise * scale + scale or (cap is some(limit) and paise == limit.units))
+}
+
+// Whether these are what the terms come to, for these weights.
+pub spec fn Charges.follow(self, terms: Terms, weights: [Weight]) -> Bool {
+  @amounts.size == weights.size
+    and (every row, amount in @amounts {
+      amount <= (terms.cap else amount) and (weights[row] > 0 or amount == 0)
+    })
+    and match terms.method {
+      :rate(by) => every row, amount in @amounts {
+        is_priced(amount.units, weights[row] * by.rate.units, 10_000, terms.cap)
+      }
+      :percent(by) => every row, amount in @amounts {
+        is_priced(amount.units, weights[row] * by.percent.units, 1_000_000, terms.cap)
+      }
+      :share(by) => @amounts.sum(amount => amount.units) == by.total.units
+        and @pool is some(pool)
+        and pool.explains(@amounts, by.total, weights, terms.cap)
+      :stopped => true
+    }
 }

@@ -46,6 +46,8 @@ pub data Head { label: Label, terms: Timeline<Terms> = Timeline() }
 // The positions of the heads that these terms are a percentage of. Here and below, `heads` is in
 // the order of their names.
 pub fn base_positions(heads: [(Text, Head)], terms: Terms) -> List<Int> {
+  claim are_bases(result, heads, terms)
+
   :percent(by) = terms.method else return []
   by.of.map(name => {
     position = heads.partition_point(it => it.0 < name)
@@ -54,9 +56,22 @@ pub fn base_positions(heads: [(Text, Head)], terms: Terms) -> List<Int> {
   })
 }
 
+pub spec fn are_bases(positions: [Int], heads: [(Text, Head)], terms: Terms) -> Bool {
+  :percent(by) = terms.method else return positions.size == 0
+  positions.size == by.of.size and every i, position in positions {
+    0 <= position < heads.size and heads[position].0 == by.of[i]
+  }
+}
+
 // Returns the heads' positions, with each percentage after the heads that it's a percentage of, or
 // none if one depends on itself.
 pub fn order(heads: [(Text, Head)], month: YearMonth) -> List<u32>? {
+  claim if result is some(positions) {
+    every wanted in 0..heads.size {
+      any position in positions { Int(position) == wanted }
+    }
+  }
+
   edges = heads.map(((_, head)) => base_positions(heads, head.terms.at(month) else return []))
   Graph.of_lists(edges).reverse_toposort() catch _ { return none }
 }

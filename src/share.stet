@@ -16,7 +16,7 @@ fn Pool.exceeds(self, cap: Amount, weight: Weight) -> Bool {
   i128(@amount.units) * weight > i128(cap.units) * @weight
 }
 
-// Whether `pool` is what's left of the total once some payers, who would each owe the cap or more
+// Whether `pool` is what's left of the total once some payers, who would each owe more than the cap
 // at the pool's rate, have paid the cap.
 spec fn is_left(pool: Pool, total: Amount, weights: [Weight], cap: Amount) -> Bool {
   pool.weights.size == weights.size
@@ -25,7 +25,9 @@ spec fn is_left(pool: Pool, total: Amount, weights: [Weight], cap: Amount) -> Bo
     and pool.amount.units == total.units - cap.units * (payers(weights) - payers(pool.weights))
     and every i in 0..weights.size {
       pool.weights[i] == weights[i]
-        or (pool.weights[i] == 0 and pool.amount.units * weights[i] >= cap.units * pool.weight)
+        or (pool.weights[i] == 0
+          and cap < total
+          and pool.amount.units * weights[i] > cap.units * pool.weight)
     }
 }
 
@@ -52,8 +54,8 @@ fn pool_after_cap(total: Amount, weights: [Weight], cap: Amount) -> Pool {
 
       // A payer who was rightly capped stays so when another is capped.
       prove every j in 0..weights.size {
-        if pool.amount.units * weights[j] >= cap.units * pool.weight {
-          (pool.amount.units - cap.units) * weights[j] >= cap.units * (pool.weight - weight)
+        if pool.amount.units * weights[j] > cap.units * pool.weight {
+          (pool.amount.units - cap.units) * weights[j] > cap.units * (pool.weight - weight)
         }
       }
 
@@ -65,6 +67,34 @@ fn pool_after_cap(total: Amount, weights: [Weight], cap: Amount) -> Pool {
 
     if is_settled { return pool }
   }
+}
+
+// Whether the pool is the total less what the capped pay, and each share follows from it.
+pub spec fn Pool.explains(
+  self,
+  shares: [Amount],
+  total: Amount,
+  weights: [Weight],
+  cap: Amount?,
+) -> Bool {
+  shares.size == weights.size
+    and @weights.size == weights.size
+    and @weight == @weights.sum()
+    and @amount.units == total.units - (cap else total).units * (payers(weights) - payers(@weights))
+    and (total == 0 or @weight > 0)
+    and every i in 0..weights.size {
+      if @weights[i] == weights[i] {
+        total == 0 or is_within_a_paisa(shares[i].units, @amount.units * weights[i], @weight)
+      } else {
+        @weights[i] == 0
+          and cap == some(shares[i])
+          and @amount.units * weights[i] > shares[i].units * @weight
+      }
+    }
+}
+
+pub spec fn is_within_a_paisa(paise: Int, exact: Int, scale: Int) -> Bool {
+  -scale < paise * scale - exact < scale
 }
 
 // Returns none if the total can't be collected, because nobody has a weight or the cap is too low.
@@ -90,6 +120,8 @@ pub fn divide(total: Amount, weights: [Weight], cap: Amount?) -> Division? {
           and shares[i].units * pool.weight <= pool.amount.units * weights[i])
     }
   }
+
+  claim if result is some(Division { shares, pool }) { pool.explains(shares, total, weights, cap) }
 
   if total == 0 {
     pool = Pool { amount: total, weights: copy weights, weight: weights.sum() }

@@ -2,6 +2,7 @@
 // position in the Society. Lines are built only on request, since most past months need none.
 import time { YearMonth }
 import ./bill { Exemption, Line, Part, PercentWorking, RateWorking, ShareWorking, Working }
+import ./bylaws
 import ./charge { Charges }
 import ./field { Hundredths, Value }
 import ./head { Terms }
@@ -27,31 +28,130 @@ pub type Sheet {
 }
 
 pub fn work_out(society: Society, month: YearMonth) -> Sheet {
+  claim if succeeds { result.is_for(society, month) and result.is_right() }
+
   order = head.order(society.heads, month) else panic("a circle of percentages is never saved")
   columns: List<Column?> = List.filled_by(society.heads.size, _ => none)
   var sheet = Sheet { society, month, order, columns }
-  for position in order {
+  var is_done = List.filled(society.heads.size, false)
+  for at, position in order {
+    invariant sheet.is_for(society, month) and sheet.order == order
+    invariant sheet.columns.size == society.heads.size and is_done.size == society.heads.size
+    invariant every j in 0..at {
+      order[j] < is_done.size and is_done[order[j]] and every i in 0..j { order[i] != order[j] }
+    }
+
+    invariant every p, it in sheet.columns {
+      if is_done[p] { fits(it, society, month, p) } else { it is none }
+    }
+
+    invariant every it in sheet.columns {
+      if it is some(column) {
+        (every base in column.bases { 0 <= base < is_done.size and is_done[base] })
+          and column.adds_up(sheet.columns)
+      }
+    }
+
+    // The graph library's claims don't say enough to prove these two checks.
+    if is_done[position] { panic("a head is in the order once") }
     (name, head) = society.heads[position]
-    terms = head.terms.at(month) else continue
-    if terms.method is :stopped { continue }
-    column = sheet.column(terms) catch reason { fail Unbillable { month, head: name, reason } }
-    sheet.columns[position] = column
+    if head.terms.at(month) is some(terms) and terms.method is not :stopped {
+      column = sheet.column(terms) catch reason { fail Unbillable { month, head: name, reason } }
+      if not column.bases.all(base => is_done[base]) { panic("a percentage follows its lines") }
+
+      proof {
+        column.keeps_adding_up(sheet.columns, position, column)
+        prove every it in sheet.columns {
+          if it is some(earlier) {
+            earlier.adds_up(sheet.columns.with_item_at(position, column))
+          }
+        } by {
+          if it is some(earlier) { earlier.keeps_adding_up(sheet.columns, position, column) }
+        }
+      }
+
+      sheet.columns[position] = column
+    }
+
+    is_done[position] = true
   }
 
   sheet
 }
 
+pub spec fn Sheet.is_for(self, society: Society, month: YearMonth) -> Bool {
+  identical(@society, society) and @month == month
+}
+
+// Whether each head is in the order once, and has the column that the bylaws give it.
+pub spec fn Sheet.is_right(self) -> Bool {
+  @columns.size == @society.heads.size
+    and (every j, position in @order {
+      position < @columns.size and every i in 0..j { @order[i] != position }
+    })
+    and (every p in 0..@columns.size {
+      any position in @order { Int(position) == p }
+    })
+    and every p, it in @columns {
+      fits(it, @society, @month, p) and (if it is some(column) { column.adds_up(@columns) })
+    }
+}
+
+spec fn fits(found: Column?, society: Society, month: YearMonth, position: Int) -> Bool {
+  terms = bylaws.terms(society, month, position) else return found is none
+  found is some(column) and identical(column.terms, terms) and column.is_right(society, month)
+}
+
+spec fn Column.is_right(self, society: Society, month: YearMonth) -> Bool {
+  head.are_bases(@bases, society.heads, @terms)
+    and @standings.size == society.apartments.size
+    and (every row, it in @standings { it.is_right(society, month, row, @terms) })
+    and @charges.follow(@terms, @standings.map(it => it.weight()))
+}
+
+// An apartment that's billed pays unless it's exempt, and pays by its own details.
+spec fn Standing.is_right(
+  self,
+  society: Society,
+  month: YearMonth,
+  row: Int,
+  terms: Terms,
+) -> Bool {
+  if not bylaws.is_billed(society, month, row) { return self is :not_billed }
+  if bylaws.is_exempt(society, month, row, terms) {
+    return self is :exempt(reason) and bylaws.is_reason(society, month, row, terms, reason)
+  }
+
+  self is :pays(weight) and match terms.method {
+    :rate(by) => bylaws.has_units(society, month, row, by.per, weight)
+    :share(by) => bylaws.has_units(society, month, row, by.by, weight)
+    :percent(_) | :stopped => true
+  }
+}
+
+// Whether a percentage is of the sum of each payer's own lines in these columns.
+spec fn Column.adds_up(self, columns: [Column?]) -> Bool {
+  @terms.method is not :percent(_) or every row, it in @standings {
+    if it is :pays(weight) { weight == @bases.sum(base => paise_in(columns, base, row)) }
+  }
+}
+
+spec fn paise_in(columns: [Column?], position: Int, row: Int) -> Int {
+  if columns.get(position) is some(some(column)) and column.charges.amounts.get(row) is some(it) {
+    it.units
+  } else {
+    0
+  }
+}
+
+proof fn Column.keeps_adding_up(self, columns: [Column?], position: Int, added: Column) {
+  require @adds_up(columns), 0 <= position < columns.size, not @bases.has(position)
+  claim @adds_up(columns.with_item_at(position, added))
+}
+
 // Whether the apartment isn't billed that month, or is exempt in any of the three ways.
 spec fn Sheet.is_spared(self, terms: Terms, row: Int) -> Bool {
-  (id, apartment) = @society.apartments.get(row) else return false
-  not apartment.is_billed(@month)
-    or terms.exempt_apartments.has(id)
-    or (any flag in terms.only_if {
-      @society.detail(apartment, flag, @month) is some(:flag(false))
-    })
-    or (any flag in terms.exempt_if {
-      @society.detail(apartment, flag, @month) is some(:flag(true))
-    })
+  not bylaws.is_billed(@society, @month, row) or bylaws.is_exempt(@society, @month, row, terms)
 }
 
 fn Sheet.column(self, terms: Terms) -> Column {
@@ -70,11 +170,21 @@ fn Sheet.column(self, terms: Terms) -> Column {
       }
   }
 
+  claim if succeeds {
+    identical(result.terms, terms) and result.is_right(@society, @month)
+  }
+
+  claim if succeeds { result.adds_up(@columns) }
+
   bases = head.base_positions(@society.heads, terms)
   var standings = List<Standing>()
   for row in 0..@society.apartments.size {
-    invariant every i in 0..row {
-      if standings[i] is :pays(_) { not @is_spared(terms, i) }
+    invariant standings.size == row
+    invariant every i, it in standings {
+      it.is_right(@society, @month, i, terms)
+        and if it is :pays(weight) and terms.method is :percent(_) {
+          weight == bases.sum(base => paise_in(@columns, base, i))
+        }
     }
 
     standings.push(@standing(terms, bases, row))
@@ -94,7 +204,10 @@ fn Sheet.column(self, terms: Terms) -> Column {
 }
 
 fn Sheet.standing(self, terms: Terms, bases: [Int], row: Int) -> Standing {
-  claim if succeeds and result is :pays(_) { not @is_spared(terms, row) }
+  claim if succeeds { result.is_right(@society, @month, row, terms) }
+  claim if succeeds and result is :pays(weight) and terms.method is :percent(_) {
+    weight == bases.sum(base => paise_in(@columns, base, row))
+  }
 
   apartment = @society.apartments[row].1
   if not apartment.is_billed(@month) { return :not_billed }
@@ -109,6 +222,12 @@ fn Sheet.standing(self, terms: Terms, bases: [Int], row: Int) -> Standing {
 
 // A flag that has no value matters only if nothing else exempts the apartment.
 fn Sheet.exemption(self, terms: Terms, row: Int) -> Exemption? {
+  claim if succeeds {
+    (result is not none) == bylaws.is_exempt(@society, @month, row, terms)
+  }
+
+  claim if succeeds and result is some(it) { bylaws.is_reason(@society, @month, row, terms, it) }
+
   (id, apartment) = @society.apartments[row]
   if terms.exempt_apartments.has(id) { return Exemption {} }
 
