@@ -62,3 +62,38 @@ pub data Exemption { flag: Text? = none, value: Bool? = none }
 pub fn entry_count(working: Working?) -> Int {
   if working is some(:percent(it)) { 1 + it.of.size } else { 1 }
 }
+
+// Whether someone who does the sum in this working gets the amount.
+pub spec fn Working.gives(self, amount: Amount, cap: Amount?) -> Bool {
+  match self {
+    :rate(it) => is_rounded(it.before_cap.units, it.quantity.units * it.rate.units, 10_000)
+      and is_capped(amount, it.before_cap, cap)
+    :percent(it) => it.base.units == it.of.sum(part => part.amount.units)
+      and is_rounded(it.before_cap.units, it.base.units * it.percent.units, 1_000_000)
+      and is_capped(amount, it.before_cap, cap)
+    :share(it) => it.gives(amount, cap)
+    :exempt(_) => amount == 0
+  }
+}
+
+// Whether `paise` is `exact / scale` to the nearest whole number, with a half going up.
+spec fn is_rounded(paise: Int, exact: Int, scale: Int) -> Bool {
+  -scale < 2 * (paise * scale - exact) <= scale
+}
+
+spec fn is_capped(amount: Amount, full: Money, cap: Amount?) -> Bool {
+  amount.units == if cap is some(limit) { min(limit.units, full.units) } else { full.units }
+}
+
+// The working doesn't say who gets an odd paisa, so it gives a share only to within one.
+spec fn ShareWorking.gives(self, amount: Amount, cap: Amount?) -> Bool {
+  if @total == 0 { return amount == 0 }
+  whole = @divided_weight.units
+  excess = @divided.units * @weight.units - amount.units * whole
+  whole > 0
+    and if @is_capped {
+      cap == some(amount) and excess > 0
+    } else {
+      amount <= (cap else amount) and -whole < excess < whole
+    }
+}

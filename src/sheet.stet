@@ -263,15 +263,25 @@ fn Sheet.detail(self, row: Int, field: Str) -> Value {
 }
 
 pub fn Sheet.amounts(self, position: Int) -> List<Amount> {
+  claim if @is_right() {
+    result.size == @society.apartments.size
+      and every row, amount in result { amount.units == @due(position, row) }
+  }
+
   @columns[position]?.charges.amounts else List.filled(@society.apartments.size, Amount(0))
 }
 
 pub fn Sheet.amount(self, position: Int, row: Int) -> Amount {
+  claim result.units == @due(position, row)
+
   if @columns[position] is some(column) { column.charges.amounts[row] } else { 0 }
 }
 
 // Returns none if the head isn't charged that month, or the apartment isn't billed.
 pub fn Sheet.line(self, position: Int, row: Int) -> Line? {
+  claim if @is_right() { (result is not none) == @has_line(position, row) }
+  claim if @is_right() and result is some(line) { @is_line(position, row, line) }
+
   column = try @columns[position]
   (name, head) = @society.heads[position]
   (cap, working): (Amount?, Working) = match column.standings[row] {
@@ -313,5 +323,63 @@ fn Sheet.working(self, column: Column, row: Int, weight: Weight) -> Working {
       :percent(PercentWorking { percent: by.percent, of, base: Money.units(weight), before_cap })
     }
     :stopped => panic("a stopped head has no column")
+  }
+}
+
+// What's due from an apartment for a head, in paise.
+pub spec fn Sheet.due(self, position: Int, row: Int) -> Int { paise_in(@columns, position, row) }
+
+pub spec fn Sheet.has_line(self, position: Int, row: Int) -> Bool {
+  bylaws.terms(@society, @month, position) is not none and bylaws.is_billed(@society, @month, row)
+}
+
+pub spec fn Sheet.is_line(self, position: Int, row: Int, line: Line) -> Bool {
+  @society.heads.get(position) is some((name, head))
+    and line.head == name
+    and line.label == head.label
+    and line.amount.units == @due(position, row)
+    and line.working.gives(line.amount, line.cap)
+    and @is_working(position, row, line.working, line.cap)
+}
+
+// Whether a working's figures are true: the terms in force, the apartment's own details or lines,
+// and for a share, the pool that every payer is shown.
+pub spec fn Sheet.is_working(
+  self,
+  position: Int,
+  row: Int,
+  working: Working,
+  cap: Amount?,
+) -> Bool {
+  terms = bylaws.terms(@society, @month, position) else return false
+  if bylaws.is_exempt(@society, @month, row, terms) {
+    return working is :exempt(reason)
+      and bylaws.is_reason(@society, @month, row, terms, reason)
+      and cap is none
+  }
+
+  cap == terms.cap and match (terms.method, working) {
+    (:rate(by), :rate(it)) => it.rate == by.rate
+      and it.per == by.per
+      and bylaws.has_units(@society, @month, row, by.per, it.quantity.units)
+    (:share(by), :share(it)) => it.total == by.total
+      and it.by == by.by
+      and bylaws.has_units(@society, @month, row, by.by, it.weight.units)
+      and @columns.get(position)
+        is some(some(Column { charges: Charges { pool: some(pool), .. }, .. }))
+      and pool.weights.get(row) is some(counted)
+      and counted == (if it.is_capped { 0 } else { it.weight.units })
+      and it.divided == pool.amount
+      and it.divided_weight.units == pool.weight
+    (:percent(by), :percent(it)) => it.percent == by.percent
+      and it.of.size == by.of.size
+      and every i, part in it.of { part.head == by.of[i] and @is_part(row, part) }
+    else => false
+  }
+}
+
+spec fn Sheet.is_part(self, row: Int, part: Part) -> Bool {
+  any position, (name, _) in @society.heads {
+    name == part.head and part.amount.units == @due(position, row)
   }
 }
