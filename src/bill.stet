@@ -12,6 +12,18 @@ pub fn Bill.total(self) -> Money {
   @lines.sum(line => Money(line.amount)) + @adjustments.sum(it => it.amount)
 }
 
+pub spec fn Bill.lines_for(self, head: Str) -> List<Line> { @lines.filter(it => it.head == head) }
+
+pub spec fn Bill.adjustments_for(self, month: YearMonth, head: Str) -> List<Adjustment> {
+  @adjustments.filter(it => it.month == month and it.head == head)
+}
+
+// What this bill, which was issued for `billed`, charges for one head of `month`, in paise.
+pub spec fn Bill.charges(self, billed: YearMonth, month: YearMonth, head: Str) -> Int {
+  (if billed == month { @lines_for(head).sum(it => it.amount.units) } else { 0 })
+    + @adjustments_for(month, head).sum(it => it.amount.units)
+}
+
 pub data Line { head: Text, label: Text, amount: Amount, cap: Amount? = none, working: Working }
 pub Line is Json
 

@@ -11,23 +11,81 @@ import ./money { Amount, Money }
 import ./share { Weight }
 
 // Each list has an amount for every apartment, by its row in the Society.
-pub type Ledger { rows: Size, charged: Map<(YearMonth, Text), List<Money>> = Map() }
+pub type Ledger { pub readonly rows: Size, charged: Map<(YearMonth, Text), List<Money>> = Map() }
+  claim every _, amounts in @charged { amounts.size == @rows }
 
-pub fn Ledger.new(rows: Size) -> Ledger { Ledger { rows } }
+// One head of one month, for one apartment.
+pub spec data Cell { row: Int, month: YearMonth, head: Text }
+
+pub spec fn Ledger.paise(self, cell: Cell) -> Int {
+  amounts = @charged.get((cell.month, cell.head)) else return 0
+  if amounts.get(cell.row) is some(amount) { amount.units } else { 0 }
+}
+
+pub fn Ledger.new(rows: Size) -> Ledger {
+  claim result.rows == rows and every cell: Cell { result.paise(cell) == 0 }
+
+  Ledger { rows }
+}
 
 // Adds the bill that an apartment was issued for `month`.
 pub fn Ledger.add_bill(edit self, row: Int, month: YearMonth, bill: Bill) {
-  for line in bill.lines { @add(row, month, line.head, line.amount) }
-  for it in bill.adjustments { @add(row, it.month, it.head, it.amount) }
+  claim @rows == old @rows
+  claim every cell: Cell {
+    @paise(cell) - (old self).paise(cell)
+      == if cell.row == row { bill.charges(month, cell.month, cell.head) } else { 0 }
+  }
+
+  for at, line in bill.lines {
+    invariant @rows == old @rows and every cell: Cell {
+      @paise(cell) - (old self).paise(cell)
+        == if cell.row == row and cell.month == month {
+          bill.lines[..at].filter(it => it.head == cell.head).sum(it => it.amount.units)
+        } else {
+          0
+        }
+    }
+
+    @add(row, month, line.head, line.amount)
+  }
+
+  spec with_lines = self
+  for at, adjustment in bill.adjustments {
+    invariant @rows == old @rows and every cell: Cell {
+      @paise(cell) - with_lines.paise(cell)
+        == if cell.row == row {
+          bill.adjustments[..at]
+            .filter(it => it.month == cell.month and it.head == cell.head)
+            .sum(it => it.amount.units)
+        } else {
+          0
+        }
+    }
+
+    @add(row, adjustment.month, adjustment.head, adjustment.amount)
+  }
 }
 
 fn Ledger.add(edit self, row: Int, month: YearMonth, head: Str, amount: Money) {
+  claim @rows == old @rows
+  claim every cell: Cell {
+    @paise(cell) - (old self).paise(cell)
+      == if cell.row == row and cell.month == month and cell.head == head {
+        amount.units
+      } else {
+        0
+      }
+  }
+
   rows = @rows
   edit amounts = @charged.get_or_insert_by((month, head), () => List.filled(rows, Money(0)))
   amounts[row] += amount
 }
 
 pub fn Ledger.amounts(self, month: YearMonth, head: Str) -> List<Money> {
+  claim result.size == @rows
+  claim every row, amount in result { amount.units == @paise(Cell { row, month, head }) }
+
   @charged.get((month, head)) else List.filled(@rows, Money(0))
 }
 
