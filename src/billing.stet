@@ -1,8 +1,8 @@
 // A run: one month's bills for the whole society.
 import time { YearMonth }
-import ./bill { Adjustment, Bill, Working }
-import ./ledger { Difference, Ledger }
-import ./sheet
+import ./bill { Adjustment, Bill, Line, Working }
+import ./ledger { Cell, Difference, Ledger }
+import ./sheet { Sheet }
 import ./society { Society }
 
 const india_offset = 330m
@@ -41,42 +41,249 @@ pub fn draft(
   charged: Ledger,
   room: Int = max_entries,
 ) -> List<(Text, Bill)> {
+  proved require society.has_no_repeats() and issued.all_distinct(it => it)
+  claim if succeeds { sheet_for(society, month) is not none }
+  claim if succeeds {
+    every (id, bill) in result {
+      any row, (owner, _) in society.apartments {
+        owner == id and is_right(bill, society, month, issued, charged, row)
+      }
+    }
+  }
+
+  claim if succeeds {
+    every row, (id, _) in society.apartments {
+      result.any(it => it.0 == id) or is_right(Bill {}, society, month, issued, charged, row)
+    }
+  }
+
   var drafts = Drafts { bills: society.apartments.map(((id, _)) => (id, Bill {})), room }
   drafts.add_lines(society, month)
-  for past in issued { drafts.add_adjustments(society, past, charged) }
+  for at, past in issued {
+    invariant drafts.is_for(society) and every row, (_, bill) in drafts.bills {
+      is_right(bill, society, month, issued[..at], charged, row)
+    }
+
+    drafts.add_adjustments(society, past, charged)
+  }
+
   drafts.bills.retain(it => it.1 != Bill {})
   drafts.bills
 }
 
+// Whether a bill has this month's lines, an adjustment for each difference in an issued month, and
+// nothing else.
+pub spec fn is_right(
+  bill: Bill,
+  society: Society,
+  month: YearMonth,
+  issued: [YearMonth],
+  charged: Ledger,
+  row: Int,
+) -> Bool {
+  has_lines(bill, society, month, row)
+    and (every past in issued { has_adjustments(bill, society, past, charged, row) })
+    and every it in bill.adjustments { issued.has(it.month) and society.has_head(it.head) }
+}
+
+pub spec fn sheet_for(society: Society, month: YearMonth) -> Sheet? {
+  if sheet.work_out(society, month) returns due { due } else { none }
+}
+
+pub spec fn has_lines(bill: Bill, society: Society, month: YearMonth, row: Int) -> Bool {
+  sheet_for(society, month) is some(due)
+    and (every position, (name, _) in society.heads {
+      due.is_shown(position, row, bill.lines_for(name))
+    })
+    and every line in bill.lines { society.has_head(line.head) }
+}
+
+pub spec fn has_adjustments(
+  bill: Bill,
+  society: Society,
+  month: YearMonth,
+  charged: Ledger,
+  row: Int,
+) -> Bool {
+  sheet_for(society, month) is some(due) and every position, (head, _) in society.heads {
+    due.is_corrected(
+      position,
+      row,
+      charged.paise(Cell { row, month, head }),
+      bill.adjustments_for(month, head),
+    )
+  }
+}
+
+spec fn Drafts.is_for(self, society: Society) -> Bool {
+  @bills.size == society.apartments.size
+    and every row, (id, _) in @bills { id == society.apartments[row].0 }
+}
+
 fn Drafts.add_lines(edit self, society: Society, month: YearMonth) {
-  due = sheet.work_out(society, month)
-  for position in due.order {
-    for row in 0..society.apartments.size {
-      line = due.line(position, row) else continue
-      @make_room(line.working)
-      @bills[row].1.lines.push(line)
+  proved require society.has_no_repeats() and @is_for(society)
+  proved require every (_, bill) in @bills { bill.lines.size == 0 and bill.adjustments.size == 0 }
+  claim if succeeds { sheet_for(society, month) is not none }
+  claim if succeeds {
+    @is_for(society) and every row, (_, bill) in @bills {
+      has_lines(bill, society, month, row) and bill.adjustments.size == 0
     }
+  }
+
+  due = sheet.work_out(society, month)
+  for at, position in due.order {
+    invariant @is_for(society) and every row, (_, bill) in @bills {
+      bill.adjustments.size == 0
+        and (every line in bill.lines { society.has_head(line.head) })
+        and every i, it in due.order {
+          found = bill.lines_for(society.heads[it].0)
+          if i < at { due.is_shown(it, row, found) } else { found.size == 0 }
+        }
+    }
+
+    @add_head_lines(society, month, due, position)
+  }
+}
+
+fn Drafts.add_head_lines(edit self, society: Society, month: YearMonth, due: Sheet, position: Int) {
+  spec name = society.heads[position].0
+  proved require due.is_right() and due.is_for(society, month)
+  proved require 0 <= position < society.heads.size and @is_for(society)
+  proved require every (_, bill) in @bills { bill.lines_for(name).size == 0 }
+  claim if succeeds {
+    @is_for(society) and every row, (_, bill) in @bills {
+      due.is_shown(position, row, bill.lines_for(name))
+        and adds_lines(bill, (old @bills)[row].1, name)
+    }
+  }
+
+  for row in 0..society.apartments.size {
+    invariant @is_for(society) and every i, (_, bill) in @bills {
+      was = (old @bills)[i].1
+      if i < row {
+        due.is_shown(position, i, bill.lines_for(name)) and adds_lines(bill, was, name)
+      } else {
+        identical(bill, was)
+      }
+    }
+
+    line = due.line(position, row) else continue
+    @make_room(line.working)
+    @bills[row].1.lines.push(line)
   }
 }
 
 fn Drafts.add_adjustments(edit self, society: Society, month: YearMonth, charged: Ledger) {
-  due = sheet.work_out(society, month)
-  for position in due.order {
-    (name, head) = society.heads[position]
-    (before, after) = (charged.amounts(month, name), due.amounts(position))
-    for Difference { row, amount } in ledger.differences(before, after) {
-      line = due.line(position, row)
-      @make_room(line?.working)
-      @bills[row].1.adjustments.push(Adjustment {
-        month,
-        head: name,
-        label: head.label,
-        amount,
-        charged: before[row],
-        due: after[row],
-        cap: line?.cap,
-        working: line?.working,
-      })
+  proved require society.has_no_repeats() and @is_for(society)
+  proved require every (_, bill) in @bills {
+    every it in bill.adjustments { it.month != month }
+  }
+
+  claim if succeeds {
+    @is_for(society) and every row, (_, bill) in @bills {
+      has_adjustments(bill, society, month, charged, row)
+        and adjusts_month(bill, (old @bills)[row].1, society, month)
     }
   }
+
+  due = sheet.work_out(society, month)
+  for at, position in due.order {
+    invariant @is_for(society) and every row, (_, bill) in @bills {
+      adjusts_month(bill, (old @bills)[row].1, society, month) and every i, it in due.order {
+        head = society.heads[it].0
+        found = bill.adjustments_for(month, head)
+        if i < at {
+          due.is_corrected(it, row, charged.paise(Cell { row, month, head }), found)
+        } else {
+          found.size == 0
+        }
+      }
+    }
+
+    @add_head_adjustments(society, month, due, position, charged)
+  }
+}
+
+fn Drafts.add_head_adjustments(
+  edit self,
+  society: Society,
+  month: YearMonth,
+  due: Sheet,
+  position: Int,
+  charged: Ledger,
+) {
+  spec key = society.heads[position].0
+  proved require due.is_right() and due.is_for(society, month)
+  proved require 0 <= position < society.heads.size and @is_for(society)
+  proved require every (_, bill) in @bills { bill.adjustments_for(month, key).size == 0 }
+  claim if succeeds {
+    @is_for(society) and every row, (_, bill) in @bills {
+      paid = charged.paise(Cell { row, month, head: key })
+      due.is_corrected(position, row, paid, bill.adjustments_for(month, key))
+        and adjusts_head(bill, (old @bills)[row].1, month, key)
+    }
+  }
+
+  (name, head) = society.heads[position]
+  (before, after) = (charged.amounts(month, name), due.amounts(position))
+  found = ledger.differences(before, after)
+  for at, Difference { row, amount } in found {
+    invariant @is_for(society) and every i, (_, bill) in @bills {
+      was = (old @bills)[i].1
+      if found[..at].any(it => it.row == i) {
+        due.is_corrected(position, i, before[i].units, bill.adjustments_for(month, key))
+          and adjusts_head(bill, was, month, key)
+      } else {
+        identical(bill, was)
+      }
+    }
+
+    line = due.line(position, row)
+    @make_room(line?.working)
+    @bills[row].1.adjustments.push(Adjustment {
+      month,
+      head: name,
+      label: head.label,
+      amount,
+      charged: before[row],
+      due: after[row],
+      cap: line?.cap,
+      working: line?.working,
+    })
+  }
+}
+
+// These three say that a bill is `was` with additions of just one kind.
+spec fn adds_lines(bill: Bill, was: Bill, name: Str) -> Bool {
+  identical(bill.adjustments, was.adjustments)
+    and (every line in bill.lines { line.head == name or was.lines.has(line) })
+    and every other: Text {
+      other == name or identical(bill.lines_for(other), was.lines_for(other))
+    }
+}
+
+spec fn adjusts_head(bill: Bill, was: Bill, month: YearMonth, name: Str) -> Bool {
+  identical(bill.lines, was.lines)
+    and (every it in bill.adjustments {
+      (it.month == month and it.head == name) or was.adjustments.has(it)
+    })
+    and every past: YearMonth {
+      every other: Text {
+        (past == month and other == name)
+          or identical(bill.adjustments_for(past, other), was.adjustments_for(past, other))
+      }
+    }
+}
+
+spec fn adjusts_month(bill: Bill, was: Bill, society: Society, month: YearMonth) -> Bool {
+  identical(bill.lines, was.lines)
+    and (every it in bill.adjustments {
+      (it.month == month and society.has_head(it.head)) or was.adjustments.has(it)
+    })
+    and every past: YearMonth {
+      every name: Text {
+        past == month
+          or identical(bill.adjustments_for(past, name), was.adjustments_for(past, name))
+      }
+    }
 }

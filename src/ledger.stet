@@ -104,7 +104,11 @@ pub fn differences(charged: [Money], due: [Amount]) -> List<Difference> {
       and it.amount.units == due[it.row].units - charged[it.row].units
   }
 
-  claim every i in 1..result.size { result[i - 1].row < result[i].row }
+  claim every row in 0..due.size { charged[row] == due[row] or result.any(it => it.row == row) }
+  claim every j in 0..result.size {
+    every i in 0..j { result[i].row < result[j].row }
+  }
+
   claim result.sum(it => it.amount.units) == due.sum(it => it.units) - charged.sum(it => it.units)
 
   var found = List<Difference>()

@@ -1,7 +1,9 @@
 // What's due for one month: a column for each head, and in it a row for each apartment. Both go by
 // position in the Society. Lines are built only on request, since most past months need none.
 import time { YearMonth }
-import ./bill { Exemption, Line, Part, PercentWorking, RateWorking, ShareWorking, Working }
+import ./bill {
+  Adjustment, Exemption, Line, Part, PercentWorking, RateWorking, ShareWorking, Working,
+}
 import ./bylaws
 import ./charge { Charges }
 import ./field { Hundredths, Value }
@@ -281,6 +283,7 @@ pub fn Sheet.amount(self, position: Int, row: Int) -> Amount {
 pub fn Sheet.line(self, position: Int, row: Int) -> Line? {
   claim if @is_right() { (result is not none) == @has_line(position, row) }
   claim if @is_right() and result is some(line) { @is_line(position, row, line) }
+  claim if @is_right() and result is none { @due(position, row) == 0 }
 
   column = try @columns[position]
   (name, head) = @society.heads[position]
@@ -331,6 +334,37 @@ pub spec fn Sheet.due(self, position: Int, row: Int) -> Int { paise_in(@columns,
 
 pub spec fn Sheet.has_line(self, position: Int, row: Int) -> Bool {
   bylaws.terms(@society, @month, position) is not none and bylaws.is_billed(@society, @month, row)
+}
+
+// Whether `found`, which is a bill's lines for one head, is the one line that's due, if any is.
+pub spec fn Sheet.is_shown(self, position: Int, row: Int, found: [Line]) -> Bool {
+  if @has_line(position, row) {
+    found.size == 1 and @is_line(position, row, found[0])
+  } else {
+    found.size == 0 and @due(position, row) == 0
+  }
+}
+
+// Whether `found`, which is a bill's adjustments to one head of this month, is exactly one for the
+// difference between what's due and what was `charged`, or none if there's no difference.
+pub spec fn Sheet.is_corrected(
+  self,
+  position: Int,
+  row: Int,
+  charged: Int,
+  found: [Adjustment],
+) -> Bool {
+  if charged == @due(position, row) { return found.size == 0 }
+  [it] = found else return false
+  it.charged.units == charged
+    and it.due.units == @due(position, row)
+    and it.amount.units == it.due.units - charged
+    and match it.working {
+      some(working) => @has_line(position, row)
+        and working.gives(it.due, it.cap)
+        and @is_working(position, row, working, it.cap)
+      none => not @has_line(position, row) and it.due == 0
+    }
 }
 
 pub spec fn Sheet.is_line(self, position: Int, row: Int, line: Line) -> Bool {

@@ -11,6 +11,14 @@ pub data Society {
   apartments: List<(Text, Apartment)>,
 }
 
+pub spec fn Society.has_no_repeats(self) -> Bool {
+  @heads.all_distinct(it => it.0) and @apartments.all_distinct(it => it.0)
+}
+
+pub spec fn Society.has_head(self, name: Str) -> Bool {
+  any (it, _) in @heads { it == name }
+}
+
 // Returns none if the apartment has no value for that month, and the field has no default.
 pub fn Society.detail(self, apartment: Apartment, field: Str, month: YearMonth) -> Value? {
   apartment.detail(field, month)
