@@ -56,12 +56,16 @@ pub fn reader_for(state: State, viewer: Viewer, apartment_id: Str) -> Reader {
 }
 
 pub fn apartment(state: State, viewer: Viewer, id: Str) -> Apartment {
+  claim if succeeds { identical(state.apartment(id), some(result)) }
+
   reader = reader_for(state, viewer, id)
   error.found(state.apartments.get(id)).read(reader) else panic("an apartment owns its row")
 }
 
 // Returns none if the apartment has no bill for that month.
 pub fn bill(state: State, viewer: Viewer, id: Str, month: YearMonth) -> Bill? {
+  claim if succeeds { identical(result else Bill {}, state.bill(id, month)) }
+
   reader = reader_for(state, viewer, id)
   (try state.bills.get((id, month))).read(reader) else panic("an apartment owns its bills")
 }
@@ -76,6 +80,8 @@ pub fn each_bill(state: State, viewer: Viewer, id: Str, visit: fn(YearMonth, Bil
 }
 
 pub fn society(state: State, viewer: Viewer) -> Society {
+  claim if succeeds { state.holds(result) and result.has_no_repeats() }
+
   viewer.permit(:see_books)
   Society {
     fields: state.fields.all().to_map(),

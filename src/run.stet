@@ -5,8 +5,8 @@ import ./access { Viewer }
 import ./bill { Bill }
 import ./billing { TooManyEntries }
 import ./errors
-import ./ledger { Ledger }
-import ./society { Unbillable }
+import ./ledger { Cell, Ledger }
+import ./society { Society, Unbillable }
 import ./state { Run, State }
 
 fn check_turn(state: State, month: YearMonth, now: Moment) {
@@ -27,18 +27,21 @@ pub type Draft {
   month: YearMonth,
   pub readonly revision: Int,
   pub readonly bills: List<(Text, Bill)>,
+  charged: ProofOnly<Ledger>,
 }
 
 pub fn draft(state: State, viewer: Viewer, month: YearMonth, now: Moment) -> Draft {
+  claim if succeeds { result.month == month and result.revision == state.revision }
+  claim if succeeds {
+    access.society(state, viewer) returns society and result.is_right(state, society)
+  }
+
   society = access.society(state, viewer)
   check_turn(state, month, now)
 
-  var charged = Ledger(society.apartments.size)
-  for row, (id, _) in society.apartments {
-    access.each_bill(state, viewer, id, (past, bill) => charged.add_bill(row, past, bill))
-  }
-
-  drafted = billing.draft(society, month, state.runs.all().keys(), charged) catch e {
+  issued = state.runs.all().keys()
+  charged = add_up(state, viewer, society, issued)
+  drafted = billing.draft(society, month, issued, charged) catch e {
     fail match e {
       Unbillable(it) => errors.conflict(it.reason.code(), it.message())
       TooManyEntries(_) => errors.conflict(
@@ -53,11 +56,81 @@ pub fn draft(state: State, viewer: Viewer, month: YearMonth, now: Moment) -> Dra
     fail errors.conflict("nothing_to_bill", "No apartment has a charge for {month}.")
   }
 
-  Draft { month, revision: state.revision, bills: drafted }
+  Draft { month, revision: state.revision, bills: drafted, charged: proof_only(charged) }
+}
+
+fn add_up(state: State, viewer: Viewer, society: Society, issued: [YearMonth]) -> Ledger {
+  proved require issued == state.issued()
+  claim if succeeds { is_ledger(result, state, society) }
+
+  var charged = Ledger(society.apartments.size)
+  for row, (id, _) in society.apartments {
+    invariant every cell: Cell {
+      charged.paise(cell)
+        == if 0 <= cell.row < row {
+          state.charged(society.apartments[cell.row].0, cell.month, cell.head)
+        } else {
+          0
+        }
+    }
+
+    spec earlier = charged
+    for at, past in issued {
+      invariant every cell: Cell {
+        charged.paise(cell) - earlier.paise(cell)
+          == if cell.row == row {
+            issued[..at].sum(
+              billed => state.bill(id, billed).charges(billed, cell.month, cell.head)
+            )
+          } else {
+            0
+          }
+      }
+
+      charged.add_bill(row, past, access.bill(state, viewer, id, past) else continue)
+    }
+  }
+
+  charged
+}
+
+spec fn is_ledger(charged: Ledger, state: State, society: Society) -> Bool {
+  every cell: Cell {
+    if society.apartments.get(cell.row) is some((id, _)) {
+      charged.paise(cell) == state.charged(id, cell.month, cell.head)
+    }
+  }
+}
+
+// The apartment's bill, which is empty if it gets none.
+pub spec fn Draft.bill(self, id: Text) -> Bill {
+  if @bills.first_where(it => it.0 == id) is some((_, found)) { found } else { Bill {} }
+}
+
+// Whether these are the right bills for that society, after those that are stored.
+pub spec fn Draft.is_right(self, state: State, society: Society) -> Bool {
+  is_ledger(@charged, state, society)
+    and billing.sheet_for(society, @month) is not none
+    and every row, (id, _) in society.apartments {
+      billing.is_right(@bill(id), society, @month, state.issued(), @charged, row)
+    }
 }
 
 // `previewed` is the revision that the treasurer has seen, if they gave one.
 pub fn save(edit state: State, ready: Draft, previewed: Int?, now: Moment) {
+  claim if succeeds { (old state).revision == ready.revision }
+  claim if succeeds {
+    identical(state.fields, old state.fields) and identical(state.heads, old state.heads)
+  }
+
+  claim if succeeds { identical(state.apartments, old state.apartments) }
+  claim if succeeds { not (old state).issued().has(ready.month) }
+  claim if succeeds {
+    is_permutation(state.issued(), (old state).issued() + [ready.month])
+  }
+
+  claim if succeeds { ready.is_saved(old state, state, ready.bills.size) }
+
   month = ready.month
   check_turn(state, month, now)
   if state.revision != ready.revision or (previewed else ready.revision) != ready.revision {
@@ -65,7 +138,8 @@ pub fn save(edit state: State, ready: Draft, previewed: Int?, now: Moment) {
   }
 
   state.runs.insert(month, Run { issued_at: now })
-  for (id, bill) in ready.bills {
+  for at, (id, bill) in ready.bills {
+    invariant ready.is_saved(old state, state, at)
     invariant every key: (Text, YearMonth) {
       if (old state).bills.row(key) is some(issued) {
         state.bills.row(key) is some(kept) and identical(kept, issued)
@@ -73,5 +147,17 @@ pub fn save(edit state: State, ready: Draft, previewed: Int?, now: Moment) {
     }
 
     state.bills.insert((id, month), Private(id, bill))
+  }
+}
+
+// Whether the only difference in the stored bills is that the first `count` of these were added.
+spec fn Draft.is_saved(self, before: State, after: State, count: Int) -> Bool {
+  every key: (Text, YearMonth) {
+    if key.1 == @month and @bills.find_where(it => it.0 == key.0) is some(at) and at < count {
+      before.bills.row(key) is none
+        and identical(after.bills.row(key), some(Private(key.0, @bills[at].1)))
+    } else {
+      identical(after.bills.row(key), before.bills.row(key))
+    }
   }
 }

@@ -8,6 +8,7 @@ import ./bill { Bill }
 import ./field { Field }
 import ./head { Head }
 import ./role { Role }
+import ./society { Society }
 
 pub data Residency { since: Moment }
 pub data ResidentIndexes { member: store.Index<Text> }
@@ -40,6 +41,33 @@ pub fn State.new() -> State { State {} }
 pub const database = saved_state.Database<State>.new()
 
 pub fn State.last_issued(self) -> YearMonth? { @runs.all().reversed().limit(1).keys().first() }
+
+pub spec fn State.issued(self) -> List<YearMonth> { @runs.entries().map(it => it.0) }
+
+pub spec fn State.apartment(self, id: Text) -> Apartment? {
+  try (try @apartments.row(id)).read(private_rows.read_as(id))
+}
+
+// An apartment's bill for a month, which is empty if it has none.
+pub spec fn State.bill(self, id: Text, month: YearMonth) -> Bill {
+  row = @bills.row((id, month)) else return Bill {}
+  row.read(private_rows.read_as(id)) else Bill {}
+}
+
+// All that an apartment's bills have charged for one head of one month, in paise.
+pub spec fn State.charged(self, id: Text, month: YearMonth, head: Text) -> Int {
+  @issued().sum(billed => @bill(id, billed).charges(billed, month, head))
+}
+
+// Whether `society` has just the stored fields, heads and apartments.
+pub spec fn State.holds(self, society: Society) -> Bool {
+  identical(society.heads, @heads.entries())
+    and (every name: Text { identical(society.fields.get(name), @fields.row(name)) })
+    and society.apartments.size == @apartments.entries().size
+    and every row, (id, apartment) in society.apartments {
+      id == @apartments.entries()[row].0 and identical(@apartment(id), some(apartment))
+    }
+}
 
 pub State is saved_state.Stored {
   keeps_members = true
