@@ -342,6 +342,26 @@ test "a preview shows what will be issued, and its revision guards against chang
   })
 }
 
+test "every kind of edit makes an earlier draft stale" with scenarios {
+  with_server(() => {
+    Officers { treasurer, secretary } = set_up_heads()
+    for (officer, method, path, body) in [
+      (secretary, "POST", "/apartments", `{"id":"C-1","from":"2026-01","details":{"area":1}}`),
+      (secretary, "PATCH", "/apartments/C-1/from/2026-01", `{"details":{"area":2}}`),
+      (secretary, "PATCH", "/apartments/C-1/from/2026-01", `{"billed":false}`),
+      (treasurer, "POST", "/heads", `{"name":"gas","label":"Gas","from":"2026-01","terms":TERMS}`),
+      (treasurer, "PATCH", "/heads/gas", `{"label":"Piped gas"}`),
+      (treasurer, "PUT", "/heads/tax/from/2026-01", "TERMS"),
+      (treasurer, "DELETE", "/heads/tax/from/2026-01", ""),
+    ] {
+      seen = treasurer.get("/previews/2026-01").int_at("revision")
+      expect officer.call(method, path, body.replace("TERMS", water_terms)).status() < 300
+      stale = json.object().put("month", "2026-01").put("revision", seen).finish()
+      expect treasurer.post("/runs", stale).text_at("error") == "changed"
+    }
+  })
+}
+
 // All that A-1 has been charged for January's water, on whichever bills.
 fn january_water(treasurer: TestClient) -> List<Text> {
   january = treasurer.get("/apartments/A-1/bills/2026-01")

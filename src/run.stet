@@ -10,6 +10,10 @@ import ./society { Society, Unbillable }
 import ./state { Run, State }
 
 fn check_turn(state: State, month: YearMonth, now: Moment) {
+  claim if succeeds {
+    every past in state.issued() { past < month }
+  }
+
   last = state.last_issued()
   billing.check_turn(last, month, now) catch e {
     fail match e {
@@ -29,6 +33,9 @@ pub type Draft {
   pub readonly bills: List<(Text, Bill)>,
   charged: ProofOnly<Ledger>,
 }
+  claim every (_, bill) in @bills {
+    every it in bill.adjustments { it.month < @month }
+  }
 
 pub fn draft(state: State, viewer: Viewer, month: YearMonth, now: Moment) -> Draft {
   claim if succeeds { result.month == month and result.revision == state.revision }
@@ -124,7 +131,11 @@ pub fn save(edit state: State, ready: Draft, previewed: Int?, now: Moment) {
   }
 
   claim if succeeds { identical(state.apartments, old state.apartments) }
-  claim if succeeds { not (old state).issued().has(ready.month) }
+  claim if succeeds {
+    every past in (old state).issued() { past < ready.month }
+  }
+
+  claim if succeeds and (old state).is_valid() { state.is_valid() }
   claim if succeeds {
     is_permutation(state.issued(), (old state).issued() + [ready.month])
   }
@@ -140,12 +151,14 @@ pub fn save(edit state: State, ready: Draft, previewed: Int?, now: Moment) {
   state.runs.insert(month, Run { issued_at: now })
   for at, (id, bill) in ready.bills {
     invariant ready.is_saved(old state, state, at)
+    invariant if (old state).is_valid() { state.is_valid() }
     invariant every key: (Text, YearMonth) {
       if (old state).bills.row(key) is some(issued) {
         state.bills.row(key) is some(kept) and identical(kept, issued)
       }
     }
 
+    if not state.apartments.has(id) { panic("apartments are never removed") }
     state.bills.insert((id, month), Private(id, bill))
   }
 }

@@ -36,11 +36,33 @@ pub type State {
 
 pub State is store.Tables
 
-pub fn State.new() -> State { State {} }
+pub fn State.new() -> State {
+  claim result.is_valid()
+
+  State {}
+}
 
 pub const database = saved_state.Database<State>.new()
 
-pub fn State.last_issued(self) -> YearMonth? { @runs.all().reversed().limit(1).keys().first() }
+pub fn State.last_issued(self) -> YearMonth? {
+  claim if result is some(last) { @runs.row(last) is not none }
+  claim every month: YearMonth {
+    @runs.row(month) is none or (result is some(last) and month <= last)
+  }
+
+  @runs.all().reversed().limit(1).keys().first()
+}
+
+// Each bill is for an issued month and a known apartment, and adjusts only earlier months.
+pub spec fn State.is_valid(self) -> Bool {
+  every key: (Text, YearMonth) {
+    if @bills.row(key) is not none {
+      @runs.row(key.1) is not none
+        and @apartments.row(key.0) is not none
+        and every it in @bill(key.0, key.1).adjustments { it.month < key.1 }
+    }
+  }
+}
 
 pub spec fn State.issued(self) -> List<YearMonth> { @runs.entries().map(it => it.0) }
 
@@ -148,5 +170,9 @@ pub State is saved_state.Stored {
       apartments.size() <= 1_000,
       message: "A society can have at most 1,000 apartments.",
     )
+
+    if not tx.skips_proof {
+      proved require if before.is_valid() { after.is_valid() }
+    }
   }
 }
