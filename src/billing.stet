@@ -42,7 +42,7 @@ pub fn draft(
   room: Int = max_entries,
 ) -> List<(Text, Bill)> {
   proved require society.has_no_repeats() and issued.all_distinct(it => it)
-  claim if succeeds { sheet_for(society, month) is not none }
+  claim if succeeds { can_work_out(society, issued + [month]) }
   claim if succeeds {
     every (id, bill) in result {
       any row, (owner, _) in society.apartments {
@@ -60,6 +60,7 @@ pub fn draft(
   var drafts = Drafts { bills: society.apartments.map(((id, _)) => (id, Bill {})), room }
   drafts.add_lines(society, month)
   for at, past in issued {
+    invariant can_work_out(society, issued[..at])
     invariant drafts.is_for(society) and every row, (_, bill) in drafts.bills {
       is_right(bill, society, month, issued[..at], charged, row)
     }
@@ -88,6 +89,10 @@ pub spec fn is_right(
 
 pub spec fn sheet_for(society: Society, month: YearMonth) -> Sheet? {
   if sheet.work_out(society, month) returns due { due } else { none }
+}
+
+pub spec fn can_work_out(society: Society, months: [YearMonth]) -> Bool {
+  every month in months { sheet_for(society, month) is not none }
 }
 
 pub spec fn has_lines(bill: Bill, society: Society, month: YearMonth, row: Int) -> Bool {
@@ -179,6 +184,7 @@ fn Drafts.add_adjustments(edit self, society: Society, month: YearMonth, charged
     every it in bill.adjustments { it.month != month }
   }
 
+  claim if succeeds { sheet_for(society, month) is not none }
   claim if succeeds {
     @is_for(society) and every row, (_, bill) in @bills {
       has_adjustments(bill, society, month, charged, row)

@@ -28,10 +28,10 @@ fn check_turn(state: State, month: YearMonth, now: Moment) {
 
 // The bills that a month would get, as of this revision of the State.
 pub type Draft {
-  month: YearMonth,
+  pub readonly month: YearMonth,
   pub readonly revision: Int,
   pub readonly bills: List<(Text, Bill)>,
-  charged: ProofOnly<Ledger>,
+  pub readonly charged: ProofOnly<Ledger>,
 }
   claim every (_, bill) in @bills {
     every it in bill.adjustments { it.month < @month }
@@ -111,13 +111,13 @@ spec fn is_ledger(charged: Ledger, state: State, society: Society) -> Bool {
 
 // The apartment's bill, which is empty if it gets none.
 pub spec fn Draft.bill(self, id: Text) -> Bill {
-  if @bills.first_where(it => it.0 == id) is some((_, found)) { found } else { Bill {} }
+  if @bills.find_where(it => it.0 == id) is some(at) { @bills[at].1 } else { Bill {} }
 }
 
 // Whether these are the right bills for that society, after those that are stored.
 pub spec fn Draft.is_right(self, state: State, society: Society) -> Bool {
   is_ledger(@charged, state, society)
-    and billing.sheet_for(society, @month) is not none
+    and billing.can_work_out(society, state.issued() + [@month])
     and every row, (id, _) in society.apartments {
       billing.is_right(@bill(id), society, @month, state.issued(), @charged, row)
     }
