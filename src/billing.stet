@@ -87,8 +87,13 @@ pub spec fn is_right(
     and every it in bill.adjustments { issued.has(it.month) and society.has_head(it.head) }
 }
 
+// The month's sheet, if it can be worked out and keeps to the bylaws.
 pub spec fn sheet_for(society: Society, month: YearMonth) -> Sheet? {
-  if sheet.work_out(society, month) returns due { due } else { none }
+  if sheet.work_out(society, month) returns due and due.is_for(society, month) and due.is_right() {
+    due
+  } else {
+    none
+  }
 }
 
 pub spec fn can_work_out(society: Society, months: [YearMonth]) -> Bool {

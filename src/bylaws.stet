@@ -2,6 +2,7 @@
 // timelines themselves, and share no other code with what they judge.
 import time { YearMonth }
 import ./bill { Exemption }
+import ./charge
 import ./field { Value }
 import ./head { Terms }
 import ./society { Society }
@@ -61,4 +62,22 @@ pub spec fn is_reason(
   is_set = reason.value else return false
   value(society, month, row, flag) == some(:flag(is_set))
     and if is_set { given.exempt_if.has(flag) } else { given.only_if.has(flag) }
+}
+
+// Whether `paise` is what this apartment may be charged under these terms, leaving aside how much a
+// share or a percentage comes to.
+pub spec fn allows(society: Society, month: YearMonth, row: Int, given: Terms, paise: Int) -> Bool {
+  if not pays(society, month, row, given) { return paise == 0 }
+  0 <= paise
+    and (if given.cap is some(cap) { paise <= cap.units })
+    and if given.method is :rate(by) {
+      any units: Int {
+        has_units(society, month, row, by.per, units)
+          and charge.is_priced(paise, units * by.rate.units, 10_000, given.cap)
+      }
+    }
+}
+
+pub spec fn pays(society: Society, month: YearMonth, row: Int, given: Terms) -> Bool {
+  is_billed(society, month, row) and not is_exempt(society, month, row, given)
 }

@@ -3,6 +3,9 @@
 import time { YearMonth }
 import ./access { Viewer }
 import ./billing { sheet_for }
+import ./bylaws
+import ./charge
+import ./head { Terms }
 import ./ledger { Cell }
 import ./run { Draft }
 import ./society { Society }
@@ -45,6 +48,22 @@ pub fn issue(edit state: State, viewer: Viewer, month: YearMonth, now: Moment) -
     every past in state.issued() { is_settled(state, result, past) }
   }
 
+  // So each month's charges keep to its terms, and the new month's charges are just its lines.
+  claim if succeeds {
+    every past in state.issued() {
+      every position in 0..result.heads.size { keeps_terms(state, result, past, position) }
+    }
+  }
+
+  claim if succeeds {
+    every (id, _) in result.apartments {
+      every (name, _) in result.heads {
+        state.charged(id, month, name)
+          == state.bill(id, month).lines_for(name).sum(line => line.amount.units)
+      }
+    }
+  }
+
   society = access.society(state, viewer)
   ready = run.draft(state, viewer, month, now)
   spec before = state
@@ -66,7 +85,83 @@ pub fn issue(edit state: State, viewer: Viewer, month: YearMonth, now: Moment) -
     settles(before, state, society, month, past)
   }
 
+  prove every past in state.issued() {
+    every position in 0..society.heads.size { keeps_terms(state, society, past, position) }
+  } by {
+    settled_keeps_terms(state, society, past, position)
+  }
+
+  prove every (id, _) in society.apartments {
+    every (name, _) in society.heads {
+      state.charged(id, month, name)
+        == state.bill(id, month).lines_for(name).sum(line => line.amount.units)
+    }
+  } by {
+    adds_one_bill(before, state, month, id, month, name)
+    prove state.bill(id, month).adjustments_for(month, name).size == 0
+  }
+
   society
+}
+
+// Whether all that has been billed for one head of a month keeps to the terms in force.
+spec fn keeps_terms(state: State, society: Society, month: YearMonth, position: Int) -> Bool {
+  (name, _) = society.heads.get(position) else return false
+  terms = bylaws.terms(society, month, position)
+    else return every (id, _) in society.apartments { state.charged(id, month, name) == 0 }
+
+  (every row, (id, _) in society.apartments {
+    bylaws.allows(society, month, row, terms, state.charged(id, month, name))
+  })
+    and match terms.method {
+      :share(by) => collected(state, society, month, name) == by.total.units
+      :percent(by) => every row, (id, _) in society.apartments {
+        if bylaws.pays(society, month, row, terms) {
+          exact = by.of.sum(base => state.charged(id, month, base)) * by.percent.units
+          charge.is_priced(state.charged(id, month, name), exact, 1_000_000, terms.cap)
+        }
+      }
+      :rate(_) | :stopped => true
+    }
+}
+
+spec fn collected(state: State, society: Society, month: YearMonth, name: Text) -> Int {
+  society.apartments.sum(it => state.charged(it.0, month, name))
+}
+
+proof fn settled_keeps_terms(state: State, society: Society, month: YearMonth, position: Int) {
+  require is_settled(state, society, month), 0 <= position < society.heads.size
+  claim keeps_terms(state, society, month, position)
+
+  if sheet_for(society, month) is some(due) {
+    due.keeps_bylaws(society, month, position)
+    name = society.heads[position].0
+    same_sum(
+      society.apartments,
+      it => state.charged(it.0, month, name),
+      range_list(0, society.apartments.size),
+      row => due.due(position, row),
+    )
+
+    if bylaws.terms(society, month, position) is some(Terms { method: :percent(by), .. }) {
+      prove every row, (id, _) in society.apartments {
+        by.of.sum(base => state.charged(id, month, base))
+          == due.bases(position).sum(it => due.due(it, row))
+      } by {
+        same_sum(
+          by.of,
+          base => state.charged(id, month, base),
+          due.bases(position),
+          it => due.due(it, row),
+        )
+      }
+    }
+  }
+}
+
+proof fn same_sum<A: Exact, B: Exact>(xs: [A], f: fn(A) -> Int, ys: [B], g: fn(B) -> Int) {
+  require xs.size == ys.size, every i in 0..xs.size { f(xs[i]) == g(ys[i]) }
+  claim xs.sum(f) == ys.sum(g)
 }
 
 spec fn is_adjusted(

@@ -151,11 +151,6 @@ proof fn Column.keeps_adding_up(self, columns: [Column?], position: Int, added: 
   claim @adds_up(columns.with_item_at(position, added))
 }
 
-// Whether the apartment isn't billed that month, or is exempt in any of the three ways.
-spec fn Sheet.is_spared(self, terms: Terms, row: Int) -> Bool {
-  not bylaws.is_billed(@society, @month, row) or bylaws.is_exempt(@society, @month, row, terms)
-}
-
 fn Sheet.column(self, terms: Terms) -> Column {
   claim if succeeds and terms.method is :share(by) {
     result.charges.amounts.sum(amount => amount.units) == by.total.units
@@ -168,7 +163,7 @@ fn Sheet.column(self, terms: Terms) -> Column {
   claim if succeeds {
     result.charges.amounts.size == @society.apartments.size
       and every row in 0..@society.apartments.size {
-        if @is_spared(terms, row) { result.charges.amounts[row] == 0 }
+        if not bylaws.pays(@society, @month, row, terms) { result.charges.amounts[row] == 0 }
       }
   }
 
@@ -416,4 +411,37 @@ spec fn Sheet.is_part(self, row: Int, part: Part) -> Bool {
   any position, (name, _) in @society.heads {
     name == part.head and part.amount.units == @due(position, row)
   }
+}
+
+// What `is_right` says of one head, in terms that other modules can read.
+pub proof fn Sheet.keeps_bylaws(self, society: Society, month: YearMonth, position: Int) {
+  require @is_right(), @is_for(society, month), 0 <= position < society.heads.size
+
+  spec rows = society.apartments.size
+  claim if bylaws.terms(society, month, position) is none {
+    every row in 0..rows { @due(position, row) == 0 }
+  }
+
+  claim if bylaws.terms(society, month, position) is some(terms) {
+    every row in 0..rows {
+      bylaws.allows(society, month, row, terms, @due(position, row))
+    }
+  }
+
+  claim if bylaws.terms(society, month, position) is some(Terms { method: :share(by), .. }) {
+    range_list(0, rows).sum(row => @due(position, row)) == by.total.units
+  }
+
+  claim if bylaws.terms(society, month, position) is some(terms) and terms.method is :percent(by) {
+    head.are_bases(@bases(position), society.heads, terms) and every row in 0..rows {
+      if bylaws.pays(society, month, row, terms) {
+        base = @bases(position).sum(it => @due(it, row))
+        charge.is_priced(@due(position, row), base * by.percent.units, 1_000_000, terms.cap)
+      }
+    }
+  }
+}
+
+pub spec fn Sheet.bases(self, position: Int) -> List<Int> {
+  if @columns.get(position) is some(some(column)) { column.bases } else { [] }
 }
