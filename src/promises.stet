@@ -2,14 +2,18 @@
 // proves it. Amounts are in paise.
 import time { YearMonth }
 import ./access { Viewer }
+import ./apartment { Apartment }
 import ./billing { sheet_for }
 import ./bylaws
 import ./charge
 import ./head { Terms }
 import ./ledger { Cell }
+import ./money { Amount }
 import ./run { Draft }
 import ./society { Society }
 import ./state { State }
+
+part lemmas/promises
 
 // Issues a month as POST /runs does, and returns what the bills were worked out from. The route
 // drafts and saves in two steps, and `save` refuses a draft if the revision has moved in between.
@@ -20,7 +24,7 @@ pub fn issue(edit state: State, viewer: Viewer, month: YearMonth, now: Moment) -
   }
 
   claim if succeeds {
-    is_permutation(state.issued(), (old state).issued() + [month])
+    (old state).holds(result) and is_next(old state, state, month)
   }
 
   // Each new bill has one line for each head that applies, with a true working, and no others.
@@ -104,6 +108,98 @@ pub fn issue(edit state: State, viewer: Viewer, month: YearMonth, now: Moment) -
   society
 }
 
+// A correction isn't billed again: if nothing is edited after a run, the next has no adjustments.
+pub fn is_not_adjusted_again(
+  edit state: State,
+  viewer: Viewer,
+  month: YearMonth,
+  next: YearMonth,
+  now: Moment,
+) -> ProofOnly<Bool> {
+  proved require state.is_valid()
+  claim if succeeds { result }
+
+  was = issue(edit state, viewer, month, now)
+  spec between = state
+  society = issue(edit state, viewer, next, now)
+  proof {
+    same_society(between, was, society)
+    prove every (id, _) in society.apartments { state.bill(id, next).adjustments.size == 0 } by {
+      if state.bill(id, next).adjustments.first() is some(it) {
+        prove is_settled(between, society, it.month)
+        prove is_adjusted(between, state, society, next, it.month)
+        prove state.bill(id, next).adjustments_for(it.month, it.head).size == 0
+      }
+    }
+  }
+
+  proof_only(every (id, _) in society.apartments { state.bill(id, next).adjustments.size == 0 })
+}
+
+// If a head shares out the same total for `past` as it did at the last run, the next run's
+// adjustments to it add up to zero. `edited` is the data after any edits in between, which may add
+// apartments and heads, and change any details and terms.
+pub fn redistributes_to_zero(
+  edit state: State,
+  edit edited: State,
+  viewer: Viewer,
+  month: YearMonth,
+  next: YearMonth,
+  now: Moment,
+  past: YearMonth,
+  name: Text,
+  total: Amount,
+) -> ProofOnly<Bool> {
+  proved require state.is_valid() and edited.is_valid()
+  claim if succeeds { result }
+
+  was = issue(edit state, viewer, month, now)
+  spec between = edited
+  society = issue(edit edited, viewer, next, now)
+  spec applies = identical(between.bills, state.bills)
+    and identical(between.runs, state.runs)
+    and is_among(was.apartments, society.apartments)
+    and state.issued().has(past)
+    and shares_out(was, past, name, total)
+    and shares_out(society, past, name, total)
+
+  proof {
+    if applies {
+      prove collected(state, was, past, name) == total.units
+      prove edited.issued().has(past) and past != next
+      prove collected(edited, society, past, name) == total.units
+      newcomers_paid_nothing(state, was, society, past, name)
+      prove every id: Text {
+        between.charged(id, past, name) == state.charged(id, past, name)
+      }
+
+      prove collected(between, society, past, name) == total.units
+      collects_adjustments(between, edited, society, next, past, name)
+    }
+  }
+
+  proof_only(not applies or net(edited, society, next, past, name) == 0)
+}
+
+spec fn shares_out(society: Society, month: YearMonth, name: Text, total: Amount) -> Bool {
+  any position, (it, _) in society.heads {
+    it == name
+      and bylaws.terms(society, month, position) is some(Terms { method: :share(by), .. })
+      and by.total == total
+  }
+}
+
+spec fn is_among(few: [(Text, Apartment)], all: [(Text, Apartment)]) -> Bool {
+  every (id, _) in few { all.any(it => it.0 == id) }
+}
+
+// The sum of the adjustments to one head of `past`, on all of a month's bills.
+spec fn net(state: State, society: Society, month: YearMonth, past: YearMonth, name: Text) -> Int {
+  society.apartments.sum(it => {
+    state.bill(it.0, month).adjustments_for(past, name).sum(found => found.amount.units)
+  })
+}
+
 // Whether all that has been billed for one head of a month keeps to the terms in force.
 spec fn keeps_terms(state: State, society: Society, month: YearMonth, position: Int) -> Bool {
   (name, _) = society.heads.get(position) else return false
@@ -129,41 +225,6 @@ spec fn collected(state: State, society: Society, month: YearMonth, name: Text) 
   society.apartments.sum(it => state.charged(it.0, month, name))
 }
 
-proof fn settled_keeps_terms(state: State, society: Society, month: YearMonth, position: Int) {
-  require is_settled(state, society, month), 0 <= position < society.heads.size
-  claim keeps_terms(state, society, month, position)
-
-  if sheet_for(society, month) is some(due) {
-    due.keeps_bylaws(society, month, position)
-    name = society.heads[position].0
-    same_sum(
-      society.apartments,
-      it => state.charged(it.0, month, name),
-      range_list(0, society.apartments.size),
-      row => due.due(position, row),
-    )
-
-    if bylaws.terms(society, month, position) is some(Terms { method: :percent(by), .. }) {
-      prove every row, (id, _) in society.apartments {
-        by.of.sum(base => state.charged(id, month, base))
-          == due.bases(position).sum(it => due.due(it, row))
-      } by {
-        same_sum(
-          by.of,
-          base => state.charged(id, month, base),
-          due.bases(position),
-          it => due.due(it, row),
-        )
-      }
-    }
-  }
-}
-
-proof fn same_sum<A: Exact, B: Exact>(xs: [A], f: fn(A) -> Int, ys: [B], g: fn(B) -> Int) {
-  require xs.size == ys.size, every i in 0..xs.size { f(xs[i]) == g(ys[i]) }
-  claim xs.sum(f) == ys.sum(g)
-}
-
 spec fn is_adjusted(
   before: State,
   after: State,
@@ -187,73 +248,9 @@ spec fn is_settled(state: State, society: Society, month: YearMonth) -> Bool {
   }
 }
 
-proof fn adjusts(before: State, after: State, society: Society, ready: Draft, past: YearMonth) {
-  require ready.is_right(before, society), before.issued().has(past)
-  require every id: Text { identical(after.bill(id, ready.month), ready.bill(id)) }
-  claim is_adjusted(before, after, society, ready.month, past)
-
-  prove every row, (id, _) in society.apartments {
-    billing.has_adjustments(ready.bill(id), society, past, ready.charged, row)
-      and every (head, _) in society.heads {
-        ready.charged.paise(Cell { row, month: past, head }) == before.charged(id, past, head)
-      }
-  }
-}
-
-proof fn settles(before: State, after: State, society: Society, month: YearMonth, past: YearMonth) {
-  require before.is_valid(), after.is_valid(), is_next(before, after, month)
-  require if past == month {
-    sheet_for(society, month) is not none and every row, (id, _) in society.apartments {
-      billing.has_lines(after.bill(id, month), society, month, row)
-    }
-  } else {
-    is_adjusted(before, after, society, month, past)
-  }
-
-  claim is_settled(after, society, past)
-
-  if sheet_for(society, past) is some(due) {
-    prove every row, (id, _) in society.apartments {
-      every position, (name, _) in society.heads {
-        after.charged(id, past, name) == due.due(position, row)
-      }
-    } by {
-      adds_one_bill(before, after, month, id, past, name)
-      prove after.bill(id, month).adjustments_for(month, name).size == 0
-      cases past == month
-    }
-  }
-}
-
 // Whether `after` has the bills of `before`, and one later month's.
 spec fn is_next(before: State, after: State, month: YearMonth) -> Bool {
   is_permutation(after.issued(), before.issued() + [month]) and every it in before.issued() {
     it < month and every id: Text { identical(after.bill(id, it), before.bill(id, it)) }
   }
-}
-
-proof fn adds_one_bill(
-  before: State,
-  after: State,
-  month: YearMonth,
-  id: Text,
-  past: YearMonth,
-  name: Text,
-) {
-  require before.is_valid(), is_next(before, after, month)
-  claim after.charged(id, past, name)
-    == before.charged(id, past, name) + after.bill(id, month).charges(month, past, name)
-  claim before.charged(id, month, name) == 0
-
-  permutation_sum(
-    after.issued(),
-    before.issued() + [month],
-    it => after.bill(id, it).charges(it, past, name),
-  )
-  sum_same(
-    before.issued(),
-    it => after.bill(id, it).charges(it, past, name),
-    it => before.bill(id, it).charges(it, past, name),
-  )
-  prove every it in before.issued() { before.bill(id, it).charges(it, month, name) == 0 }
 }

@@ -84,6 +84,7 @@ pub spec fn State.charged(self, id: Text, month: YearMonth, head: Text) -> Int {
 // Whether `society` has just the stored fields, heads and apartments.
 pub spec fn State.holds(self, society: Society) -> Bool {
   identical(society.heads, @heads.entries())
+    and identical(society.fields, @fields.all().to_map())
     and (every name: Text { identical(society.fields.get(name), @fields.row(name)) })
     and society.apartments.size == @apartments.entries().size
     and every row, (id, apartment) in society.apartments {

@@ -1,0 +1,189 @@
+// The steps behind the claims in src/promises.stet.
+part of promises
+
+proof fn settled_keeps_terms(state: State, society: Society, month: YearMonth, position: Int) {
+  require is_settled(state, society, month), 0 <= position < society.heads.size
+  claim keeps_terms(state, society, month, position)
+
+  if sheet_for(society, month) is some(due) {
+    due.keeps_bylaws(society, month, position)
+    name = society.heads[position].0
+    same_sum(
+      society.apartments,
+      it => state.charged(it.0, month, name),
+      range_list(0, society.apartments.size),
+      row => due.due(position, row),
+    )
+
+    if bylaws.terms(society, month, position) is some(Terms { method: :percent(by), .. }) {
+      prove every row, (id, _) in society.apartments {
+        by.of.sum(base => state.charged(id, month, base))
+          == due.bases(position).sum(it => due.due(it, row))
+      } by {
+        same_sum(
+          by.of,
+          base => state.charged(id, month, base),
+          due.bases(position),
+          it => due.due(it, row),
+        )
+      }
+    }
+  }
+}
+
+proof fn same_sum<A: Exact, B: Exact>(xs: [A], f: fn(A) -> Int, ys: [B], g: fn(B) -> Int) {
+  require xs.size == ys.size, every i in 0..xs.size { f(xs[i]) == g(ys[i]) }
+  claim xs.sum(f) == ys.sum(g)
+}
+
+proof fn adjusts(before: State, after: State, society: Society, ready: Draft, past: YearMonth) {
+  require ready.is_right(before, society), before.issued().has(past)
+  require every id: Text { identical(after.bill(id, ready.month), ready.bill(id)) }
+  claim is_adjusted(before, after, society, ready.month, past)
+
+  prove every row, (id, _) in society.apartments {
+    billing.has_adjustments(ready.bill(id), society, past, ready.charged, row)
+      and every (head, _) in society.heads {
+        ready.charged.paise(Cell { row, month: past, head }) == before.charged(id, past, head)
+      }
+  }
+}
+
+proof fn settles(before: State, after: State, society: Society, month: YearMonth, past: YearMonth) {
+  require before.is_valid(), after.is_valid(), is_next(before, after, month)
+  require if past == month {
+    sheet_for(society, month) is not none and every row, (id, _) in society.apartments {
+      billing.has_lines(after.bill(id, month), society, month, row)
+    }
+  } else {
+    is_adjusted(before, after, society, month, past)
+  }
+
+  claim is_settled(after, society, past)
+
+  if sheet_for(society, past) is some(due) {
+    prove every row, (id, _) in society.apartments {
+      every position, (name, _) in society.heads {
+        after.charged(id, past, name) == due.due(position, row)
+      }
+    } by {
+      adds_one_bill(before, after, month, id, past, name)
+      prove after.bill(id, month).adjustments_for(month, name).size == 0
+      cases past == month
+    }
+  }
+}
+
+proof fn adds_one_bill(
+  before: State,
+  after: State,
+  month: YearMonth,
+  id: Text,
+  past: YearMonth,
+  name: Text,
+) {
+  require before.is_valid(), is_next(before, after, month)
+  claim after.charged(id, past, name)
+    == before.charged(id, past, name) + after.bill(id, month).charges(month, past, name)
+  claim before.charged(id, month, name) == 0
+
+  permutation_sum(
+    after.issued(),
+    before.issued() + [month],
+    it => after.bill(id, it).charges(it, past, name),
+  )
+  sum_same(
+    before.issued(),
+    it => after.bill(id, it).charges(it, past, name),
+    it => before.bill(id, it).charges(it, past, name),
+  )
+  prove every it in before.issued() { before.bill(id, it).charges(it, month, name) == 0 }
+}
+
+proof fn same_society(state: State, a: Society, b: Society) {
+  require state.holds(a), state.holds(b)
+  claim identical(a, b)
+
+  prove every row in 0..a.apartments.size { identical(a.apartments[row], b.apartments[row]) }
+  prove identical(a.apartments, b.apartments)
+}
+
+proof fn collects_adjustments(
+  before: State,
+  after: State,
+  society: Society,
+  month: YearMonth,
+  past: YearMonth,
+  name: Text,
+) {
+  require before.is_valid(), is_next(before, after, month), past != month
+  claim collected(after, society, past, name)
+    == collected(before, society, past, name) + net(after, society, month, past, name)
+
+  prove every (id, _) in society.apartments {
+    after.charged(id, past, name)
+      == before.charged(id, past, name)
+        + after.bill(id, month).adjustments_for(past, name).sum(found => found.amount.units)
+  } by {
+    adds_one_bill(before, after, month, id, past, name)
+  }
+}
+
+// An apartment that's added after a run has no bills yet.
+proof fn newcomers_paid_nothing(
+  state: State,
+  was: Society,
+  society: Society,
+  past: YearMonth,
+  name: Text,
+) {
+  require state.is_valid(), state.holds(was), is_among(was.apartments, society.apartments)
+  require was.has_no_repeats(), society.has_no_repeats()
+  claim collected(state, society, past, name) == collected(state, was, past, name)
+
+  prove every id: Text {
+    was.apartments.any(it => it.0 == id) or state.charged(id, past, name) == 0
+  } by {
+    if not was.apartments.any(it => it.0 == id) {
+      prove state.apartments.row(id) is none
+      prove every billed in state.issued() { state.bills.row((id, billed)) is none }
+      prove every billed in state.issued() {
+        state.bill(id, billed).charges(billed, past, name) == 0
+      }
+    }
+  }
+
+  sum_of_more(was.apartments, society.apartments, id => state.charged(id, past, name))
+}
+
+proof fn sum_of_more(few: [(Text, Apartment)], all: [(Text, Apartment)], f: fn(Text) -> Int) {
+  require few.all_distinct(it => it.0), all.all_distinct(it => it.0), is_among(few, all)
+  require every (id, _) in all { few.any(it => it.0 == id) or f(id) == 0 }
+  claim all.sum(it => f(it.0)) == few.sum(it => f(it.0))
+
+  prove every (id, _) in few {
+    all.sum(it => if it.0 == id { f(id) } else { 0 }) == f(id)
+  } by {
+    sum_at(all, id, f(id))
+  }
+
+  prove every (id, _) in all {
+    few.sum(it => if it.0 == id { f(id) } else { 0 }) == f(id)
+  } by {
+    sum_at(few, id, f(id))
+  }
+
+  sum_by_rows_or_columns(
+    few,
+    all,
+    (a, b) => if a.0 == b.0 { f(a.0) } else { 0 },
+    it => f(it.0),
+    it => f(it.0),
+  )
+}
+
+proof fn sum_at(rows: [(Text, Apartment)], id: Text, value: Int) {
+  require rows.all_distinct(it => it.0)
+  claim rows.sum(it => if it.0 == id { value } else { 0 })
+    == if rows.any(it => it.0 == id) { value } else { 0 }
+}
