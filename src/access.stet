@@ -41,6 +41,10 @@ pub fn Viewer.permit(self, action: Action) {
   }
 }
 
+pub spec fn Viewer.is_outsider(self, state: State, apartment_id: Text) -> Bool {
+  @role is :resident | :admin and state.residents.row((apartment_id, @id)) is none
+}
+
 // The only way to look inside an apartment's rows. Anyone else gets 404, as if it didn't exist.
 pub fn reader_for(state: State, viewer: Viewer, apartment_id: Str) -> Reader {
   claim succeeds

@@ -10,6 +10,7 @@ import server/private_rows
 import server/saved_state
 import ./access
 import ./errors
+import ./privacy
 import ./promises
 import ./role { Role }
 import ./routes/accounts

@@ -1,0 +1,46 @@
+// Proves that a resident's requests don't read a neighbor's rows. Nothing calls this code. What a
+// run copies from those rows into the resident's own bill is in `Sheet.is_working`.
+import error
+import time { YearMonth }
+import server/private_rows { Private }
+import ./access { Viewer }
+import ./apartment { Apartment }
+import ./bill { Bill }
+import ./state { State }
+
+// The lookups behind an apartment's details, and behind a bill as JSON or as text.
+pub type Lookup = details(id: Text) | bill(id: Text, month: YearMonth)
+
+type Outcome = details(Apartment) | bill(Bill?) | refused(error.Error)
+
+fn outcome(state: State, viewer: Viewer, lookup: Lookup) -> Outcome {
+  {
+    match lookup {
+      :details(id) => Outcome.details(access.apartment(state, viewer, id))
+      :bill(id, month) => Outcome.bill(access.bill(state, viewer, id, month))
+    }
+  } catch refusal {
+    :refused(refusal)
+  }
+}
+
+// Whatever a neighbor's details and bill are changed to, even from there being no such apartment,
+// each lookup gives the same answer or the same refusal.
+pub fn neighbor_changes_no_answer(
+  edit state: State,
+  viewer: Viewer,
+  lookup: Lookup,
+  neighbor: Text,
+  details: Apartment,
+  month: YearMonth,
+  bill: Bill,
+) -> ProofOnly<Bool> fails nothing {
+  claim result
+
+  spec is_outsider = viewer.is_outsider(state, neighbor)
+  before = outcome(state, viewer, lookup)
+  state.apartments.put(neighbor, Private(neighbor, details))
+  state.bills.put((neighbor, month), Private(neighbor, bill))
+  after = outcome(state, viewer, lookup)
+  proof_only(not is_outsider or identical(before, after))
+}
