@@ -2,12 +2,14 @@
 import random { Rng }
 import server/saved_state
 import ./apartment { Apartment }
+import ./calculator
 import ./examples { month }
 import ./field { Field, Hundredths, Name, Value }
 import ./head { ByPercent, ByRate, ByShare, FourPlaces, Head, Terms }
 import ./model { Fact, Flat, History, Model, Rule, Way }
 import ./money { Money }
 import ./role { Role }
+import ./statement
 
 const now = Moment.from_seconds(1_800_000_000)  // January 2027
 
@@ -230,6 +232,10 @@ fn play_year(seed: u32) {
     }
 
     save(edit twins.state, ready, none, now)
+    for (id, bill) in ready.bills {
+      calculator.check_statement(statement.text(id, month(next), bill))
+    }
+
     twins.check_run(first, next, at_last_run.model)
     at_last_run = copy twins
     next += 1
