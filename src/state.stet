@@ -111,19 +111,21 @@ pub State is saved_state.Stored {
     kept_bills_are_fixed = tx.keeps_rule("an issued bill never changes", bills_are_fixed)
     proved require kept_bills_are_fixed
 
-    tx.guard_rule(
+    kept_with_run = tx.keeps_rule(
       "a bill is issued with its month's run, and belongs to its apartment",
       bills.all_changes(before.bills, ((id, month), _, row) => {
         runs.has(month) and not before.runs.has(month) and row is some(it) and it.owner == id
       }),
     )
+    proved require kept_with_run
 
-    tx.guard_rule(
+    kept_in_order = tx.keeps_rule(
       "months are billed in order, one at a time",
       runs.size() <= before.runs.size() + 1 and runs.all_changes(before.runs, (month, _, _) => {
         (before.last_issued() else return true).months_until(month) == 1
       }),
     )
+    proved require kept_in_order
 
     is_treasurer = tx.role == Role.treasurer.rank
     kept_treasurer_only = tx.keeps_rule(
@@ -144,16 +146,22 @@ pub State is saved_state.Stored {
     proved require kept_secretary_only
 
     // Even one that's no longer billed may be owed an adjustment.
-    tx.guard_rule(
+    kept_apartments_stay = tx.keeps_rule(
       "an apartment is never removed, and owns its row",
       apartments.all_changes(before.apartments, (id, _, row) => row is some(it) and it.owner == id),
     )
+    proved require kept_apartments_stay
 
-    tx.guard_rule(
+    kept_heads_stay = tx.keeps_rule(
       "a head is never removed",
       heads.all_changes(before.heads, (name, _, _) => heads.has(name)),
     )
-    tx.guard_rule("a field never changes", fields.all_old_rows(before.fields, _ => false))
+    proved require kept_heads_stay
+
+    kept_fields_are_fixed =
+      tx.keeps_rule("a field never changes", fields.all_old_rows(before.fields, _ => false))
+    proved require kept_fields_are_fixed
+
     tx.guard_rule(
       "there are at most 50 fields",
       fields.size() <= 50,
