@@ -168,15 +168,6 @@ fn Drafts.add_head_lines(edit self, society: Society, month: YearMonth, due: She
   }
 
   for row in 0..society.apartments.size {
-    invariant @is_for(society) and every i, (_, bill) in @bills {
-      was = (old @bills)[i].1
-      if i < row {
-        due.is_shown(position, i, bill.lines_for(name)) and adds_lines(bill, was, name)
-      } else {
-        identical(bill, was)
-      }
-    }
-
     line = due.line(position, row) else continue
     @make_room(line.working)
     @bills[row].1.lines.push(line)

@@ -73,11 +73,8 @@ pub fn issue(edit state: State, viewer: Viewer, month: YearMonth, now: Moment) -
   spec before = state
   run.save(edit state, ready, none, now)
 
-  prove before.runs.row(month) is none
-  prove every id: Text { before.bills.row((id, month)) is none }
   prove every id: Text { identical(state.bill(id, month), ready.bill(id)) } by {
     prove state.bills.row((id, month)) is none or ready.bills.any(it => it.0 == id)
-    cases ready.bills.any(it => it.0 == id)
   }
 
   prove every past in before.issued() { is_adjusted(before, state, society, month, past) } by {
@@ -85,7 +82,6 @@ pub fn issue(edit state: State, viewer: Viewer, month: YearMonth, now: Moment) -
   }
 
   prove every past in state.issued() { is_settled(state, society, past) } by {
-    prove past == month or before.issued().has(past)
     settles(before, state, society, month, past)
   }
 
@@ -165,15 +161,11 @@ pub fn redistributes_to_zero(
 
   proof {
     if applies {
+      // The bills come to the total both before and after, so what the run adds comes to nothing.
       prove collected(state, was, past, name) == total.units
       prove edited.issued().has(past) and past != next
       prove collected(edited, society, past, name) == total.units
       newcomers_paid_nothing(state, was, society, past, name)
-      prove every id: Text {
-        between.charged(id, past, name) == state.charged(id, past, name)
-      }
-
-      prove collected(between, society, past, name) == total.units
       collects_adjustments(between, edited, society, next, past, name)
     }
   }

@@ -149,14 +149,8 @@ pub fn save(edit state: State, ready: Draft, previewed: Int?, now: Moment) {
   }
 
   state.runs.insert(month, Run { issued_at: now })
-  for at, (id, bill) in ready.bills {
-    invariant ready.is_saved(old state, state, at)
+  for (id, bill) in ready.bills {
     invariant if (old state).is_valid() { state.is_valid() }
-    invariant every key: (Text, YearMonth) {
-      if (old state).bills.row(key) is some(issued) {
-        state.bills.row(key) is some(kept) and identical(kept, issued)
-      }
-    }
 
     if not state.apartments.has(id) { panic("apartments are never removed") }
     state.bills.insert((id, month), Private(id, bill))

@@ -37,8 +37,6 @@ pub fn work_out(society: Society, month: YearMonth) -> Sheet {
   var sheet = Sheet { society, month, order, columns }
   var is_done = List.filled(society.heads.size, false)
   for at, position in order {
-    invariant sheet.is_for(society, month) and sheet.order == order
-    invariant sheet.columns.size == society.heads.size and is_done.size == society.heads.size
     invariant every j in 0..at {
       order[j] < is_done.size and is_done[order[j]] and every i in 0..j { order[i] != order[j] }
     }
@@ -62,7 +60,6 @@ pub fn work_out(society: Society, month: YearMonth) -> Sheet {
       if not column.bases.all(base => is_done[base]) { panic("a percentage follows its lines") }
 
       proof {
-        column.keeps_adding_up(sheet.columns, position, column)
         prove every it in sheet.columns {
           if it is some(earlier) {
             earlier.adds_up(sheet.columns.with_item_at(position, column))
@@ -176,7 +173,6 @@ fn Sheet.column(self, terms: Terms) -> Column {
   bases = head.base_positions(@society.heads, terms)
   var standings = List<Standing>()
   for row in 0..@society.apartments.size {
-    invariant standings.size == row
     invariant every i, it in standings {
       it.is_right(@society, @month, i, terms)
         and if it is :pays(weight) and terms.method is :percent(_) {

@@ -69,7 +69,6 @@ proof fn settles(before: State, after: State, society: Society, month: YearMonth
     } by {
       adds_one_bill(before, after, month, id, past, name)
       prove after.bill(id, month).adjustments_for(month, name).size == 0
-      cases past == month
     }
   }
 }
@@ -87,11 +86,6 @@ proof fn adds_one_bill(
     == before.charged(id, past, name) + after.bill(id, month).charges(month, past, name)
   claim before.charged(id, month, name) == 0
 
-  permutation_sum(
-    after.issued(),
-    before.issued() + [month],
-    it => after.bill(id, it).charges(it, past, name),
-  )
   sum_same(
     before.issued(),
     it => after.bill(id, it).charges(it, past, name),
@@ -103,9 +97,6 @@ proof fn adds_one_bill(
 proof fn same_society(state: State, a: Society, b: Society) {
   require state.holds(a), state.holds(b)
   claim identical(a, b)
-
-  prove every row in 0..a.apartments.size { identical(a.apartments[row], b.apartments[row]) }
-  prove identical(a.apartments, b.apartments)
 }
 
 proof fn collects_adjustments(
@@ -124,8 +115,6 @@ proof fn collects_adjustments(
     after.charged(id, past, name)
       == before.charged(id, past, name)
         + after.bill(id, month).adjustments_for(past, name).sum(found => found.amount.units)
-  } by {
-    adds_one_bill(before, after, month, id, past, name)
   }
 }
 
@@ -141,18 +130,6 @@ proof fn newcomers_paid_nothing(
   require was.has_no_repeats(), society.has_no_repeats()
   claim collected(state, society, past, name) == collected(state, was, past, name)
 
-  prove every id: Text {
-    was.apartments.any(it => it.0 == id) or state.charged(id, past, name) == 0
-  } by {
-    if not was.apartments.any(it => it.0 == id) {
-      prove state.apartments.row(id) is none
-      prove every billed in state.issued() { state.bills.row((id, billed)) is none }
-      prove every billed in state.issued() {
-        state.bill(id, billed).charges(billed, past, name) == 0
-      }
-    }
-  }
-
   sum_of_more(was.apartments, society.apartments, id => state.charged(id, past, name))
 }
 
@@ -161,18 +138,6 @@ proof fn sum_of_more(few: [(Text, Apartment)], all: [(Text, Apartment)], f: fn(T
   require every (id, _) in all { few.any(it => it.0 == id) or f(id) == 0 }
   claim all.sum(it => f(it.0)) == few.sum(it => f(it.0))
 
-  prove every (id, _) in few {
-    all.sum(it => if it.0 == id { f(id) } else { 0 }) == f(id)
-  } by {
-    sum_at(all, id, f(id))
-  }
-
-  prove every (id, _) in all {
-    few.sum(it => if it.0 == id { f(id) } else { 0 }) == f(id)
-  } by {
-    sum_at(few, id, f(id))
-  }
-
   sum_by_rows_or_columns(
     few,
     all,
@@ -180,10 +145,4 @@ proof fn sum_of_more(few: [(Text, Apartment)], all: [(Text, Apartment)], f: fn(T
     it => f(it.0),
     it => f(it.0),
   )
-}
-
-proof fn sum_at(rows: [(Text, Apartment)], id: Text, value: Int) {
-  require rows.all_distinct(it => it.0)
-  claim rows.sum(it => if it.0 == id { value } else { 0 })
-    == if rows.any(it => it.0 == id) { value } else { 0 }
 }
