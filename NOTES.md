@@ -11,6 +11,11 @@ SPEC.md is a short brief. These are the answers taken for now.
    is rounded by itself, so those adjustments can leave a few paise. Only the share adds up to zero.
 4. **Are payments, arrears and interest part of it?** No. A bill whose credits exceed its charges has
    a negative total, and nothing is carried forward.
+5. **May a share's working show the sum of the weights, when that can give away a neighbor's?** Yes,
+   since a resident can't check their share without it. But where only one neighbor is in the sum,
+   or one was corrected, it reveals a figure that rule 6 would hide (README.md, "What a share gives
+   away"). Leaving it out would help only with those who are capped or have no weight, since any
+   other payer can work it out from their amount.
 
 ## Rules that must always hold
 1. A shared cost is divided to the last paisa, whoever is exempt or capped.
@@ -37,7 +42,6 @@ SPEC.md is a short brief. These are the answers taken for now.
   or hasn't begun, counts as 0 in a percentage.
 - An exempt apartment gets the line at ₹0.00, with the reason. One that has no lines and no
   adjustments gets no bill. One that's no longer billed still gets a bill for its adjustments.
-- A share's working shows the society's total and the sum of the weights, but no neighbor's own.
 - Fields, heads and apartments are never deleted. Stop a head, or set an apartment's `billed` to false.
 - Anyone may sign up, under a name without an @, and sees nothing until the secretary links them to
   an apartment. Someone who forgets their password signs up under a new name and is linked again.

@@ -98,26 +98,68 @@ and a `message`. A write that's repeated with the same `Idempotency-Key` header 
 
 NOTES.md has the open questions, the limits and the smaller rules.
 
+## What a share gives away
+A resident can't open a neighbor's details or bills. But a share's working shows the sum of the
+payers' weights, and under a cap, that sum and the amount left for those who aren't capped. So:
+- A resident learns what the other payers' weights add up to, and how many payers are capped. For an
+  equal share that's the number of payers, and for a share by a flag, how many of them have it set.
+- If only one neighbor is in that sum, it's that neighbor's exact figure.
+- Comparing two bills, or a line with its adjustment, shows how much the sum has changed, and from
+  which month. If one apartment was corrected, that's the size of its correction, or its whole
+  weight if it became exempt. The bill doesn't say which apartment, but a resident may know.
+- A payer could work most of this out from their own amount. The working also tells it to one who is
+  capped or whose weight is 0. An exempt apartment's line shows none of it.
+
 ## What's proved, and what's tested
-Proved:
-- A head's shares add up to its total exactly. Each is within a paisa of one common rate, or is the
-  cap where that's less. A division is refused only if the payers can't cover the total under the cap.
-- A head's amount is never over its cap, and is 0 for an apartment that's exempt or isn't billed.
-- A rate or a percentage is rounded to the nearest paisa of what it's applied to, before any cap.
-- For one head and month, the differences that are found bring each apartment from what it was
-  charged to what's due. There's at most one for each, and none if the two are equal. They add up to
-  zero if a share's total is what was charged.
-- No route changes or removes an issued bill. Only the treasurer's requests change fields, heads and
-  bills, and only the secretary's change apartments and their residents.
+**Proved of the stored bills, after any run that's accepted** (src/promises.stet):
+- A correction is billed exactly once. For each apartment, head and issued month, the new bill has
+  one adjustment if the earlier bills differ from what's now due, for just that difference, and
+  otherwise none. The bills then add up to what's due, and if nothing is edited, the next run has no
+  adjustments.
+- If a head shares out the same total for a month as it did at the last run, the adjustments to it
+  add up to zero, whatever details and terms were edited and whichever apartments were added.
+- Each billed apartment gets one line for each head in force, and no others. It pays unless it's
+  exempt, by its own details for that month or else the field's default.
+- A share's lines add up to its total exactly. Nobody pays more than the cap or less than 0, and an
+  apartment that's exempt or isn't billed pays 0. A rate, or a percentage of the apartment's own
+  lines, is rounded to the nearest paisa before any cap. All of that also holds of each earlier
+  month, counting its adjustments.
+- The figures in a line's or an adjustment's working are the true ones, and give its amount: exactly
+  for a rate, a percentage or a cap, and to within a paisa for a share, at one rate for all who
+  aren't capped. The reason given for an exemption is true. The only figures that come from other
+  apartments' details are a share's, as above, and the amounts of a percentage's own lines.
+
+Those proofs are about drafting a run and saving it with no edit in between, and stop at the stored
+bill. `POST /runs` makes the same two calls, and it's proved that a draft is refused if the revision
+has moved since.
+
+**Proved of every route:**
+- None changes or removes an issued bill or a field, or removes a head or an apartment. Months are
+  billed in order, and a bill is added only with its month's run and adjusts only earlier months.
+- Only the treasurer's requests change fields, heads and bills, and only the secretary's change
+  apartments and their residents.
 - An apartment's stored details and bills can be opened only for an officer or one of its residents.
   That trusts sign-in, and that a route asks on behalf of its own caller.
 
-Checked on every change: months are billed in order, and a bill is added only with its month's run.
+**Proved of smaller parts:**
+- Looking up an apartment's details or one bill gives a resident the same answer, or the same
+  refusal, whatever is stored as a neighbor's details or bill (src/privacy.stet).
+- The dated entry in force is the latest that has begun. Setting or withdrawing one leaves the rest.
+- A division is refused only if the payers can't cover the total under the cap.
 
-Only tested:
-- Finding the terms, details and weights in force in a month, adding up what earlier bills charged,
-  and putting the amounts and differences on the right bills. So "exactly once" is tested as a
-  whole, against a separate model, over a year of random corrections.
-- The working and its wording, previews, totals, and who may read the officers' routes.
+The proofs take the word of Stet's store that it keeps what it's given.
+
+**Checked as it runs:** the quotas; that a run takes each head once, and a percentage after the heads
+that it's a percentage of; and that a new bill's apartment exists.
+
+**Only tested:**
+- That a run is refused only for a reason in NOTES.md, that no edit makes a circle of percentages,
+  and who gets a share's odd paise. These, and the amounts, are compared with a separate model over
+  random years with every kind of term, and with apartments and heads that are added late.
+- That the routes record the edit that was asked for, and that each such edit moves the revision.
+- A bill's total, its JSON and its text, whose sums are redone for each bill in those years.
+- Previews, a run's totals, and who may read the officers' routes.
+- That no reply tells a resident a neighbor's flag that only a rate depends on, or which neighbor's
+  correction changed a share's sum. In that test there are no odd paise, which can hint at which.
 - Runs that race with corrections, crashes, a failing disk and retries.
 - The largest run that's allowed, on the built program. It takes about a second and under 1 GB.
