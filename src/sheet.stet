@@ -284,6 +284,13 @@ pub fn Sheet.line(self, position: Int, row: Int) -> Line? {
     :pays(weight) => (column.terms.cap, @working(column, row, weight))
   }
 
+  // Proving the working's two halves apart is much quicker.
+  prove if @is_right() { working.gives(column.charges.amounts[row], cap) } by {
+    cases column.terms.method
+  }
+
+  prove if @is_right() { @is_working(position, row, working, cap) } by { cases column.terms.method }
+
   Line { head: name, label: head.label, amount: @amount(position, row), cap, working }
 }
 
