@@ -582,3 +582,46 @@ test "an e-mail address can't be a member's name" with scenarios {
     expect refusal.status() == 400
   })
 }
+
+// Sends a request whose body takes a while, and does `meanwhile` after its headers have arrived.
+// The library refuses a read that takes much longer than this.
+fn send_slowly(by: TestClient, method: Str, path: Str, body: Str, meanwhile: fn()) -> Reply {
+  replies = tasks.map_index(2, i => {
+    if i == 0 {
+      return some(by.with_slow_body(1.5s).call(method, path, body))
+    }
+
+    _ = tasks.sleep(200ms)
+    meanwhile()
+    none
+  })
+
+  replies[0] else panic("the first task sends it")
+}
+
+test "a secretary who is made treasurer can't finish changing an apartment" with scenarios {
+  with_server(() => {
+    (admin, secretary) = (log_in("chair"), set_up_society().secretary)
+    before = secretary.get("/apartments/A-1").body
+    path = "/apartments/A-1/from/2026-01"
+    reply = send_slowly(secretary, "PATCH", path, `{"details":{"area":1}}`, () => {
+      expect set_role(admin, "sam", :treasurer).status() == 200
+    })
+
+    expect reply.status() == 403
+    expect secretary.get("/apartments/A-1").body == before
+  })
+}
+
+test "a dismissed officer can't read a bill that's issued afterward" with scenarios {
+  with_server(() => {
+    Officers { treasurer, secretary } = set_up_heads()
+    admin = log_in("chair")
+    reply = send_slowly(secretary, "GET", "/apartments/A-1/bills/2026-01", `{}`, () => {
+      expect set_role(admin, "sam", :resident).status() == 200
+      expect issue(treasurer, "2026-01").status() == 201
+    })
+
+    expect reply.status() == 404
+  })
+}
