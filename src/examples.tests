@@ -1,10 +1,14 @@
-// Short ways to write a society in a test.
+// Short ways to write a society and its members in a test.
 import json
 import time { YearMonth }
+import server/members
+import server/saved_state { Tx }
 import ./apartment { Apartment }
 import ./field { Field, Value }
 import ./head { Head, Terms }
+import ./role { Role }
 import ./society { Society }
+import ./state { database }
 
 // A month of 2026.
 pub fn month(number: Int) -> YearMonth { YearMonth { year: 2026, month: number } }
@@ -45,4 +49,15 @@ pub fn set_terms(edit society: Society, name: Str, from: Int, terms: Str) {
       row.1.terms.set(month(from), json.decode_strict<Terms>(terms))
     }
   }
+}
+
+// A change for a member who has `role` now, and had `signed_in_as` when their request began.
+pub fn change_by(role: Role, signed_in_as: Role) -> Tx {
+  var joining = saved_state.fake_tx("", Moment.epoch())
+  id = members.add_account(edit joining, "ann", members.no_password(), database).id
+  members.set_role(edit joining, id, role.rank, members.allowed_by_app(), database)
+
+  var tx = saved_state.fake_tx(id, Moment.epoch(), signed_in_as.rank)
+  tx.members = joining.members
+  tx
 }

@@ -3,7 +3,7 @@ import json
 import tasks
 import server/access_test { Customer }
 import server/request_search
-import server/scenarios { Reply, TestClient, anonymous, as_user, kill, start }
+import server/scenarios { Reply, TestClient, anonymous, as_user, kill, served_routes, start }
 import server/two_worlds
 
 fn with_server(scene: fn()) {
@@ -623,5 +623,55 @@ test "a dismissed officer can't read a bill that's issued afterward" with scenar
     })
 
     expect reply.status() == 404
+  })
+}
+
+// These ask for no office.
+const account_paths: List<Text> = ["/join", "/login", "/logout", "/password", "/me", "/healthz"]
+
+fn example_path(pattern: Str) -> Text {
+  pattern
+    .replace(":id", "A-1")
+    .replace("heads/:name", "heads/tax")
+    .replace(":name", "ann")
+    .replace("previews/:month", "previews/2026-02")
+    .replace(":month", "2026-01")
+}
+
+table example_body(route: Str) -> Str {
+  "PUT /members/:name/role"      => `{"role":"resident"}`
+  "POST /fields"                 => `{"name":"lifts","kind":"number"}`
+  "POST /apartments"             => `{"id":"C-1","from":"2026-01"}`
+  "POST /heads"                  => `{"name":"gas","label":"Gas","from":"2026-01","terms":{"method":{"type":"stopped"}}}`
+  "PATCH /heads/:name"           => `{"label":"Tax"}`
+  "PUT /heads/:name/from/:month" => `{"method":{"type":"stopped"}}`
+  "POST /runs"                   => `{"month":"2026-02"}`
+  else                           => `{}`
+}
+
+test "every route goes by the role that a member has once their request has arrived"
+    with scenarios {
+  (was, now) = (each(Role.secretary, Role.treasurer), each(Role.resident, :secretary, :treasurer))
+  with_server(() => {
+    Officers { treasurer, secretary } = set_up_heads()
+    _ = move_in(secretary, "ann", "A-1")
+    expect issue(treasurer, "2026-01").status() == 201
+    (admin, member) = (log_in("chair"), sign_up("mo"))
+
+    for (method, pattern) in served_routes() {
+      if account_paths.has(pattern) { continue }
+      (path, body) = (example_path(pattern), example_body("{method} {pattern}"))
+      expect set_role(admin, "mo", now).status() == 200
+      status = member.call(method, path, body).status()
+      if status < 300 { continue }
+      expect status == 403 or (status == 404 and now is :resident)
+
+      expect set_role(admin, "mo", was).status() == 200
+      overtaken = send_slowly(member, method, path, body, () => {
+        expect set_role(admin, "mo", now).status() == 200
+      })
+
+      expect overtaken.status() == status
+    }
   })
 }

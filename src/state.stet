@@ -92,6 +92,12 @@ pub spec fn State.holds(self, society: Society) -> Bool {
     }
 }
 
+// Whether the change is made for a member who has this role now. `tx.role` is the one that they had
+// when their request began.
+fn holds_office(tx: Tx, office: Role) -> Bool {
+  tx.members.get(tx.user_id) is some(member) and member.role == office.rank
+}
+
 pub State is saved_state.Stored {
   keeps_members = true
 
@@ -127,7 +133,7 @@ pub State is saved_state.Stored {
     )
     proved require kept_in_order
 
-    is_treasurer = tx.role == Role.treasurer.rank
+    is_treasurer = holds_office(tx, :treasurer)
     kept_treasurer_only = tx.keeps_rule(
       "only the treasurer sets charges and issues bills",
       fields.all_changes(before.fields, (_, _, _) => is_treasurer)
@@ -137,7 +143,7 @@ pub State is saved_state.Stored {
     )
     proved require kept_treasurer_only
 
-    is_secretary = tx.role == Role.secretary.rank
+    is_secretary = holds_office(tx, :secretary)
     kept_secretary_only = tx.keeps_rule(
       "only the secretary changes apartments",
       apartments.all_changes(before.apartments, (_, _, _) => is_secretary)

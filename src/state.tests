@@ -1,6 +1,6 @@
 // These break each rule in `State.rules` on purpose. The routes never do, so nothing else would
 // notice if a rule were weakened.
-import ./examples { month }
+import ./examples { change_by, month }
 
 fn add_bill(edit state: State, id: Str, number: Int) {
   state.bills.put((id, month(number)), Private(id, Bill { lines: [] }))
@@ -21,8 +21,15 @@ fn society() -> State {
 }
 
 fn is_allowed(role: Role, make_edit: fn(edit State)) -> Bool {
+  // The role that the member had when their request began makes no difference.
+  verdicts = Role.all.map(signed_in_as => passes_rules(change_by(role, signed_in_as), make_edit))
+  expect verdicts.all(it => it == verdicts[0])
+  verdicts[0]
+}
+
+fn passes_rules(take tx: Tx, make_edit: fn(edit State)) -> Bool {
   before = society()
-  var after = copy before, tx = saved_state.fake_tx("ann", Moment.epoch(), role.rank)
+  var after = copy before
   make_edit(edit after)
   saved_state.run_rules(before, after, edit tx)
   tx.broken_rule is none
