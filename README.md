@@ -136,8 +136,8 @@ has moved since.
 **Proved of every route:**
 - None changes or removes an issued bill or a field, or removes a head or an apartment. Months are
   billed in order, and a bill is added only with its month's run and adjusts only earlier months.
-- Only the treasurer's requests change fields, heads and bills, and only the secretary's change
-  apartments and their residents.
+- Only a treasurer changes fields, heads and bills, and only a secretary changes apartments and
+  their residents. They have to hold that office when the change is made.
 - An apartment's stored details and bills can be opened only for an officer or one of its residents.
   That trusts sign-in, and that a route asks on behalf of its own caller.
 
@@ -158,7 +158,8 @@ that it's a percentage of; and that a new bill's apartment exists.
   random years with every kind of term, and with apartments and heads that are added late.
 - That the routes record the edit that was asked for, and that each such edit moves the revision.
 - A bill's total, its JSON and its text, whose sums are redone for each bill in those years.
-- Previews, a run's totals, and who may read the officers' routes.
+- Previews, a run's totals, and who may read the officers' routes, even if their role changes while
+  the request is arriving.
 - That no reply tells a resident a neighbor's flag that only a rate depends on, or which neighbor's
   correction changed a share's sum. In that test there are no odd paise, which can hint at which.
 - Runs that race with corrections, crashes, a failing disk and retries.

@@ -2,28 +2,41 @@
 import error
 import time { YearMonth }
 import server/http
+import server/members { Members }
 import server/private_rows { Reader }
 import server/saved_state { Tx }
 import ./apartment { Apartment }
 import ./bill { Bill }
 import ./role { Role }
 import ./society { Society }
-import ./state { State }
+import ./state { State, database }
 
 // Who is asking. The fields are private, so that handlers can't test a role themselves.
 pub check Viewer { id: Text, role: Role }
 
-pub fn viewer_for(caller: http.SignedIn<Text>) -> Viewer {
-  claim result.id == caller.id and result.role.rank == caller.role
+// The role is looked up afresh. Sign-in's is from before the request's body arrived, and the caller
+// decides how long that takes.
+fn viewer_among(members: Members, id: Str) -> Viewer {
+  claim result.id == id and members.get(id) is some(member) and result.role.rank == member.role
 
-  Viewer { id: caller.id, role: Role.of_rank(caller.role) }
+  Viewer { id, role: Role.of_rank((members.get(id) else panic("members are never removed")).role) }
+}
+
+pub fn viewer_for(caller: http.SignedIn<Text>) -> Viewer {
+  claim result.id == caller.id
+  claim any saved_state.Database.members returned found {
+    found.get(caller.id) is some(member) and result.role.rank == member.role
+  }
+
+  viewer_among(database.members(), caller.id)
 }
 
 // Who a change is made for.
 pub fn writer_for(tx: Tx) -> Viewer {
-  claim result.id == tx.user_id and result.role.rank == tx.role
+  claim result.id == tx.user_id
+  claim tx.members.get(tx.user_id) is some(member) and result.role.rank == member.role
 
-  Viewer { id: tx.user_id, role: Role.of_rank(tx.role) }
+  viewer_among(tx.members, tx.user_id)
 }
 
 pub type Action = see_books | set_charges | keep_register | see_members

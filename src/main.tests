@@ -641,7 +641,7 @@ fn example_path(pattern: Str) -> Text {
 table example_body(route: Str) -> Str {
   "PUT /members/:name/role"      => `{"role":"resident"}`
   "POST /fields"                 => `{"name":"lifts","kind":"number"}`
-  "POST /apartments"             => `{"id":"C-1","from":"2026-01"}`
+  "POST /apartments"             => `{"id":"C-1","from":"2026-01","details":{"area":1}}`
   "POST /heads"                  => `{"name":"gas","label":"Gas","from":"2026-01","terms":{"method":{"type":"stopped"}}}`
   "PATCH /heads/:name"           => `{"label":"Tax"}`
   "PUT /heads/:name/from/:month" => `{"method":{"type":"stopped"}}`

@@ -1,20 +1,18 @@
 // A year of random edits and runs on the stored tables, checked against src/model.tests.
 import random { Rng }
-import server/saved_state
 import ./apartment { Apartment }
 import ./calculator
-import ./examples { month }
+import ./examples { change_by, month }
 import ./field { Field, Hundredths, Name, Value }
 import ./head { ByPercent, ByRate, ByShare, FourPlaces, Head, Terms }
 import ./model { Fact, Flat, History, Model, Rule, Way }
 import ./money { Money }
-import ./role { Role }
 import ./statement
 
 const now = Moment.from_seconds(1_800_000_000)  // January 2027
 
 fn treasurer() -> Viewer {
-  access.writer_for(saved_state.fake_tx("tara", now, Role.treasurer.rank))
+  access.writer_for(change_by(:treasurer, signed_in_as: :treasurer))
 }
 
 // The program's data and the model's, which are given the same edits.

@@ -21,10 +21,8 @@ pub fn add_routes(edit router: http.Router<Text>) {
 data ApartmentList is Json { apartments: List<Text> }
 
 fn list(caller: SignedIn<Text>, request: Request) -> ApartmentList {
-  database.read(request, state => {
-    access.viewer_for(caller).permit(:see_books)
-    ApartmentList { apartments: state.apartments.all().keys() }
-  })
+  access.viewer_for(caller).permit(:see_books)
+  database.read(request, state => ApartmentList { apartments: state.apartments.all().keys() })
 }
 
 data ApartmentView is Json {
@@ -39,7 +37,8 @@ fn view(id: Str, apartment: Apartment) -> ApartmentView {
 }
 
 fn show(caller: SignedIn<Text>, request: Request, id: ApartmentId) -> ApartmentView {
-  database.read(request, state => view(id, access.apartment(state, access.viewer_for(caller), id)))
+  viewer = access.viewer_for(caller)
+  database.read(request, state => view(id, access.apartment(state, viewer, id)))
 }
 
 // What's left out stays as it is, and a null withdraws what was recorded for that month.

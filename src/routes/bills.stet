@@ -21,9 +21,10 @@ data BillTotal is Json { month: YearMonth, total: Money }
 data BillList is Json { bills: List<BillTotal> }
 
 fn list(caller: SignedIn<Text>, request: Request, id: ApartmentId) -> BillList {
+  viewer = access.viewer_for(caller)
   database.read(request, state => {
     var bills = List<BillTotal>()
-    access.each_bill(state, access.viewer_for(caller), id, (month, bill) => {
+    access.each_bill(state, viewer, id, (month, bill) => {
       bills.push(BillTotal { month, total: bill.total() })
     })
 
@@ -50,8 +51,9 @@ pub fn view(id: Str, month: YearMonth, bill: Bill) -> BillView {
 }
 
 fn show(caller: SignedIn<Text>, request: Request, id: ApartmentId, month: YearMonth) -> BillView {
+  viewer = access.viewer_for(caller)
   database.read(request, state => {
-    view(id, month, error.found(access.bill(state, access.viewer_for(caller), id, month)))
+    view(id, month, error.found(access.bill(state, viewer, id, month)))
   })
 }
 
@@ -61,8 +63,9 @@ fn show_text(
   id: ApartmentId,
   month: YearMonth,
 ) -> Response {
+  viewer = access.viewer_for(caller)
   database.read(request, state => {
-    bill = error.found(access.bill(state, access.viewer_for(caller), id, month))
+    bill = error.found(access.bill(state, viewer, id, month))
     http.text(200, statement.text(id, month, bill))
   })
 }

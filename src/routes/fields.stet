@@ -17,8 +17,8 @@ data NamedField is Json { name: Name, kind: Kind, default: Value? = none }
 data FieldList is Json { fields: List<NamedField> }
 
 fn list(caller: SignedIn<Text>, request: Request) -> FieldList {
+  access.viewer_for(caller).permit(:see_books)
   database.read(request, state => {
-    access.viewer_for(caller).permit(:see_books)
     rows = state.fields.all().to_list()
     FieldList {
       fields: rows.map(((name, it)) => NamedField { name, kind: it.kind, default: it.default }),

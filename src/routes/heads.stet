@@ -24,8 +24,8 @@ data HeadName is Json { name: Text, label: Text }
 data HeadList is Json { heads: List<HeadName> }
 
 fn list(caller: SignedIn<Text>, request: Request) -> HeadList {
+  access.viewer_for(caller).permit(:see_books)
   database.read(request, state => {
-    access.viewer_for(caller).permit(:see_books)
     rows = state.heads.all().to_list()
     HeadList { heads: rows.map(((name, head)) => HeadName { name, label: head.label }) }
   })
@@ -38,10 +38,8 @@ fn view(name: Str, head: Head) -> HeadView {
 }
 
 fn show(caller: SignedIn<Text>, request: Request, name: Name) -> HeadView {
-  database.read(request, state => {
-    access.viewer_for(caller).permit(:see_books)
-    view(name, error.found(state.heads.get(name)))
-  })
+  access.viewer_for(caller).permit(:see_books)
+  database.read(request, state => view(name, error.found(state.heads.get(name))))
 }
 
 fn check_input(is_right: Bool, input: Str, message: Literal) {

@@ -33,8 +33,8 @@ data Resident is Json { name: Text, since: Moment }
 data ResidentList is Json { residents: List<Resident> }
 
 fn list(caller: SignedIn<Text>, request: Request, id: ApartmentId) -> ResidentList {
+  access.viewer_for(caller).permit(:see_books)
   rows = database.read(request, state => {
-    access.viewer_for(caller).permit(:see_books)
     if not state.apartments.has(id) { fail error.not_found() }
     state.residents.all().under(id).to_list()
   })

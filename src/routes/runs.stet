@@ -28,8 +28,8 @@ data RunView is Json { month: YearMonth, issued_at: Moment }
 data RunList is Json { runs: List<RunView> }
 
 fn list(caller: SignedIn<Text>, request: Request) -> RunList {
+  access.viewer_for(caller).permit(:see_books)
   database.read(request, state => {
-    access.viewer_for(caller).permit(:see_books)
     rows = state.runs.all().to_list()
     RunList { runs: rows.map(((month, it)) => RunView { month, issued_at: it.issued_at }) }
   })
@@ -38,9 +38,9 @@ fn list(caller: SignedIn<Text>, request: Request) -> RunList {
 data RunTotals is Json { month: YearMonth, issued_at: Moment, summary: Flat<Summary> }
 
 fn show(caller: SignedIn<Text>, request: Request, month: YearMonth) -> RunTotals {
+  viewer = access.viewer_for(caller)
+  viewer.permit(:see_books)
   database.read(request, state => {
-    viewer = access.viewer_for(caller)
-    viewer.permit(:see_books)
     issued_at = error.found(state.runs.get(month)).issued_at
     issued = state.apartments.all()
       .keys()
@@ -52,9 +52,10 @@ fn show(caller: SignedIn<Text>, request: Request, month: YearMonth) -> RunTotals
 data Preview is Json { month: YearMonth, revision: Int, summary: Flat<Summary> }
 
 fn preview(caller: SignedIn<Text>, request: Request, month: YearMonth) -> Preview {
+  viewer = access.viewer_for(caller)
   now = Clock.now()
   database.read(request, state => {
-    next = run.draft(state, access.viewer_for(caller), month, now)
+    next = run.draft(state, viewer, month, now)
     Preview { month, revision: next.revision, summary: Flat(summary.summarize(next.bills)) }
   })
 }
@@ -65,9 +66,10 @@ fn preview_bill(
   month: YearMonth,
   id: ApartmentId,
 ) -> BillView {
+  viewer = access.viewer_for(caller)
   now = Clock.now()
   database.read(request, state => {
-    next = run.draft(state, access.viewer_for(caller), month, now)
+    next = run.draft(state, viewer, month, now)
     bills.view(id, month, error.found(next.bills.first_where(it => it.0 == id)).1)
   })
 }
@@ -79,12 +81,11 @@ type Drafted = ready(Draft) | refused(error.Error)
 // The bills are worked out before the change, so that other writers don't wait for them. A refusal
 // is kept until inside the change, since a repeated request has to get its first response instead.
 fn issue(caller: SignedIn<Text>, request: Request, new: NewRun) -> Response {
-  access.viewer_for(caller).permit(:set_charges)
+  viewer = access.viewer_for(caller)
+  viewer.permit(:set_charges)
   now = Clock.now()
   drafted = database.read(request, state => {
-    Drafted.ready(run.draft(state, access.viewer_for(caller), new.month, now)) catch e {
-      :refused(e)
-    }
+    Drafted.ready(run.draft(state, viewer, new.month, now)) catch e { :refused(e) }
   })
 
   database.write(request, caller, (state, tx) => {
