@@ -244,3 +244,23 @@ test "after each run, everyone has been charged just what the model says is due"
   set_time_limit(120s)
   play_year(seed)
 }
+
+test "a run whose own lines are over the quota isn't blamed on corrections" {
+  var twins = Twins {}
+  for i in 0..1_000 { twins.set_billed("A-{i}", 1, true) }
+
+  // Each apartment has 30 lines of one entry, and 9 percentages of 31.
+  bases = List.filled_by(30, i => "rate_{i}")
+  for name in bases { twins.set_rule(name, 1, Rule { way: :rate(1, none) }) }
+  for i in 0..9 {
+    twins.set_rule("tax_{i}", 1, Rule { way: :percent(1, bases) })
+  }
+
+  _ = draft(twins.state, treasurer(), month(1), now) catch refusal {
+    expect refusal.sentence() is some((_, [(_, message)]))
+      and message == "A run can have 300,000 entries, and the lines for 2026-01 alone are more."
+    return
+  }
+
+  panic("309,000 entries are too many")
+}
