@@ -24,6 +24,10 @@ pub fn check_turn(last_issued: YearMonth?, month: YearMonth, now: Moment) {
 pub const max_entries = 300_000
 pub data TooManyEntries {}
 
+pub fn TooManyEntries.message(self) -> Text {
+  "A run can have {max_entries.with_commas()} entries. Correct fewer months at a time."
+}
+
 // The bills so far, one for each apartment, and how many more entries they may have.
 type Drafts { bills: List<(Text, Bill)>, room: Int }
 

@@ -99,3 +99,20 @@ test "lines, adjustments and a percentage's parts all count toward a run's quota
   expect draft(society, month(2), [month(1)], Ledger(3), room: 18).size == 3
   expect draft(society, month(2), [month(1)], Ledger(3), room: 17) fails TooManyEntries {}
 }
+
+// February's run, when all of the `issued` months' charges are missing.
+fn quota_refusal(society: Society, issued: [YearMonth], room: Int) -> Text? {
+  _ = draft(society, month(2), issued, Ledger(3), room) catch TooManyEntries(it) {
+    return it.message()
+  }
+
+  none
+}
+
+test "the quota's refusal blames corrections just when the run would fit without them" {
+  var society = society_with_water()
+  set_terms(edit society, "tax", 1, `{"method":{"type":"percent","percent":18,"of":["water"]}}`)
+  room = each(0..18)
+  message = quota_refusal(society, [month(1)], room) else panic("the run has 18 entries")
+  expect message.contains("Correct") == (quota_refusal(society, [], room) is none)
+}

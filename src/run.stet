@@ -51,10 +51,7 @@ pub fn draft(state: State, viewer: Viewer, month: YearMonth, now: Moment) -> Dra
   drafted = billing.draft(society, month, issued, charged) catch e {
     fail match e {
       Unbillable(it) => errors.conflict(it.reason.code(), it.message())
-      TooManyEntries(_) => errors.conflict(
-        "too_many",
-        "A run can have {billing.max_entries.with_commas()} entries. Correct fewer months at a time.",
-      )
+      TooManyEntries(it) => errors.conflict("too_many", it.message())
     }
   }
 
