@@ -22,18 +22,24 @@ pub fn check_turn(last_issued: YearMonth?, month: YearMonth, now: Moment) {
 
 // A run is saved in one change, so it has a quota of entries.
 pub const max_entries = 300_000
-pub data TooManyEntries {}
+
+// What was being added when the quota ran out. The month's own lines go first.
+pub type TooManyEntries = lines(YearMonth) | adjustments
 
 pub fn TooManyEntries.message(self) -> Text {
-  "A run can have {max_entries.with_commas()} entries. Correct fewer months at a time."
+  quota = "A run can have {max_entries.with_commas()} entries"
+  match self {
+    :lines(month) => "{quota}, and the lines for {month} alone are more."
+    :adjustments => "{quota}. Correct fewer months at a time."
+  }
 }
 
 // The bills so far, one for each apartment, and how many more entries they may have.
 type Drafts { bills: List<(Text, Bill)>, room: Int }
 
-fn Drafts.make_room(edit self, working: Working?) {
+fn Drafts.make_room(edit self, working: Working?, if_full: TooManyEntries) {
   @room -= bill.entry_count(working)
-  if @room < 0 { fail TooManyEntries {} }
+  if @room < 0 { fail if_full }
 }
 
 // Returns each apartment's bill, leaving out those that have nothing on them. `issued` is the
@@ -173,7 +179,7 @@ fn Drafts.add_head_lines(edit self, society: Society, month: YearMonth, due: She
 
   for row in 0..society.apartments.size {
     line = due.line(position, row) else continue
-    @make_room(line.working)
+    @make_room(line.working, if_full: :lines(month))
     @bills[row].1.lines.push(line)
   }
 }
@@ -245,7 +251,7 @@ fn Drafts.add_head_adjustments(
     }
 
     line = due.line(position, row)
-    @make_room(line?.working)
+    @make_room(line?.working, if_full: :adjustments)
     @bills[row].1.adjustments.push(Adjustment {
       month,
       head: name,

@@ -97,7 +97,7 @@ test "lines, adjustments and a percentage's parts all count toward a run's quota
   var society = society_with_water()
   set_terms(edit society, "tax", 1, `{"method":{"type":"percent","percent":18,"of":["water"]}}`)
   expect draft(society, month(2), [month(1)], Ledger(3), room: 18).size == 3
-  expect draft(society, month(2), [month(1)], Ledger(3), room: 17) fails TooManyEntries {}
+  expect draft(society, month(2), [month(1)], Ledger(3), room: 17) fails :adjustments
 }
 
 // February's run, when all of the `issued` months' charges are missing.
