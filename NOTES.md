@@ -16,6 +16,17 @@ SPEC.md is a short brief. These are the answers taken for now.
    or one was corrected, it reveals a figure that rule 6 would hide (README.md, "What a share gives
    away"). Leaving it out would help only with those who are capped or have no weight, since any
    other payer can work it out from their amount.
+6. **May a correction be too large for the next bill?** Yes, though rule 4 says otherwise. A run over
+   its quota is refused, and no bills go out until the correction is cut back. For 300 apartments
+   with nine shares by area and a tax on them, one corrected area fits for about four years back. If
+   a month's lines take over half of the quota, even one month's correction may never fit. The
+   alternative is to save a run in several steps, and have no quota.
+7. **Can an admin be removed?** No. A former admin can still appoint officers, even a second account
+   of their own, and so see and change everything. The office is handed over only by passing on the
+   account and changing its password. The alternative is for a new `ADMIN_NAME` to replace the old.
+8. **Can a first run for the wrong month be taken back?** No. If it's years early, every month since
+   has to be issued too, and if it's late, the months before it are never billed. The alternative is
+   for the treasurer to set the first month beforehand.
 
 ## Rules that must always hold
 1. A shared cost is divided to the last paisa, whoever is exempt or capped.
@@ -30,6 +41,7 @@ SPEC.md is a short brief. These are the answers taken for now.
 - Months are issued in order with no gaps, and at most one month ahead of the date in Mumbai. The
   same goes for a preview. The first run may be for any month up to then, but can't be empty.
 - Nothing is ever charged for a month before the first run, however far back a correction is dated.
+- Withdrawing an apartment's detail from a month that has no entry succeeds, and changes nothing.
 - A month is the smallest unit. A change in mid-month isn't prorated.
 - A run is refused whole if its month, or any issued one, can't be worked out: a payer lacks a value
   that has no default, a share can't be collected, or a line is over ₹100 crore. The edit that causes
@@ -45,12 +57,15 @@ SPEC.md is a short brief. These are the answers taken for now.
 - Fields, heads and apartments are never deleted. Stop a head, or set an apartment's `billed` to false.
 - Anyone may sign up, under a name without an @, and sees nothing until the secretary links them to
   an apartment. Someone who forgets their password signs up under a new name and is linked again.
-- A member has one role, and several may hold the same office. The admin only appoints, and sees no
-  bills but those of an apartment they're linked to. Starting with a new `ADMIN_NAME` adds another.
+- A member has one role, and several may hold the same office. A change of role applies even to a
+  request that's still arriving.
+- The admin only appoints, and that account sees no bills but those of an apartment it's linked to.
+  Starting with a new `ADMIN_NAME` adds another (question 7).
 - Field and head names have lower-case letters, digits and underscores, and apartment ids have
   capitals, digits and hyphens, up to 32. A label has up to 80 characters.
 - A field's number has two places and is 0 to 1,000,000. A rate or a percentage has four places, and
   a percentage is at most 1,000, of at most 30 heads. Nothing but an adjustment or a total is negative.
 - The quotas are 1,000 apartments, 100 heads, 50 fields, and 600 dated entries for each head or
   detail. A run has at most 300,000 entries, counting lines, adjustments and each line that a
-  percentage lists. A larger correction has to be spread over several runs, some months at a time.
+  percentage lists. A larger correction has to be spread over several runs, some months at a time
+  (question 6).

@@ -139,7 +139,8 @@ has moved since.
 - Only a treasurer changes fields, heads and bills, and only a secretary changes apartments and
   their residents. They have to hold that office when the change is made.
 - An apartment's stored details and bills can be opened only for an officer or one of its residents.
-  That trusts sign-in, and that a route asks on behalf of its own caller.
+  That trusts sign-in, and that a route asks on behalf of its own caller. The admin decides who the
+  officers are.
 
 **Proved of smaller parts:**
 - Looking up an apartment's details or one bill gives a resident the same answer, or the same
@@ -163,4 +164,6 @@ that it's a percentage of; and that a new bill's apartment exists.
 - That no reply tells a resident a neighbor's flag that only a rate depends on, or which neighbor's
   correction changed a share's sum. In that test there are no odd paise, which can hint at which.
 - Runs that race with corrections, crashes, a failing disk and retries.
-- The largest run that's allowed, on the built program. It takes about a second and under 1 GB.
+- The largest run that's allowed, on the built program, after two issued months. It takes about a
+  second and under 1 GB. Every bill stays in memory, and each run reads them all: measured by hand,
+  ten years of 1,000 apartments and 100 heads take 3 GB, and a run then takes 2 to 3 seconds.
