@@ -1,0 +1,72 @@
+// The built server, on real sockets and files. Its path is in PROGRAM, and its address in URL.
+import exec
+import json { Json }
+import settings
+import web
+
+pub type Money = Decimal(2)
+
+pub data Correction { month: Text, head: Text, apartments: Int, net: Money }
+pub data Totals is Json { total: Money, corrections: List<Correction>, bills: Map<Text, Money> }
+
+pub type Service {
+  data: Text,
+  server: exec.Child,
+  pub readonly treasurer: web.Client,
+  pub readonly secretary: web.Client,
+}
+
+// Starts a new society, which has its two officers, with its data in this folder.
+pub fn Service.new(data: Str) -> Service {
+  server = start(data)
+  admin = signed_in("/login", "chair")
+  (treasurer, secretary) = (signed_in("/join", "tara"), signed_in("/join", "sam"))
+  send(admin, "PUT", "/members/tara/role", "\{'role':'treasurer'}")
+  send(admin, "PUT", "/members/sam/role", "\{'role':'secretary'}")
+  Service { data, server, treasurer, secretary }
+}
+
+pub fn Service.kill_and_restart(edit self) {
+  _ = exec.stop(@server, :kill, 0s)
+  @server = start(@data)
+}
+
+pub fn Service.stop(self) {
+  if exec.stop(@server, :term, 60s) is not :exited(0) { panic("the server didn't stop cleanly") }
+}
+
+pub fn Service.issue(self, month: Str) { send(@treasurer, "POST", "/runs", "\{'month':'{month}'}") }
+
+// The body is JSON with single quotes, which need no escapes.
+pub fn send(client: web.Client, method: Str, path: Url, body: Str) {
+  text = body.replace("'", "\"")
+  _ = client.request(path, web.Request { method, body: :bytes("application/json", text) })
+}
+
+fn start(data: Str) -> exec.Child {
+  program = settings.program("PROGRAM") else panic("PROGRAM isn't set")
+  options = exec.Start {
+    output: :pipe,
+    error: :discard,
+    env: [
+      exec.Variable { name: "DATA", value: data },
+      exec.Variable { name: "ADMIN_NAME", value: "chair" },
+      exec.Variable { name: "ADMIN_PASSWORD", value: "chair password" },
+    ],
+    overrides: exec.any_environment(),
+  }
+
+  :started(server) = exec.start(program, options) else panic("the server didn't start")
+  if Exec.stream(server, :output)?.next() is none { panic("the server didn't start") }
+  server
+}
+
+data Session is Json { token: Text }
+
+fn signed_in(path: Url, name: Str) -> web.Client {
+  url = settings.url("URL") else panic("URL isn't set")
+  var client = web.Client { site: web.site(url), timeout: 120s }
+  login = json.object().put("name", name).put("password", "{name} password").finish()
+  client.auth = web.bearer_from_secret(client.post_json<Session>(path, login).token, url)
+  client
+}
