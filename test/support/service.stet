@@ -43,6 +43,10 @@ pub fn send(client: web.Client, method: Str, path: Url, body: Str) {
   _ = client.request(path, web.Request { method, body: :bytes("application/json", text) })
 }
 
+pub fn check(holds: Bool, what: Str) {
+  if not holds { panic("expected that {what}") }
+}
+
 fn start(data: Str) -> exec.Child {
   program = settings.program("PROGRAM") else panic("PROGRAM isn't set")
   options = exec.Start {
