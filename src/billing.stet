@@ -20,14 +20,16 @@ pub fn check_turn(last_issued: YearMonth?, month: YearMonth, now: Moment) {
   if time.date(now + india_offset).year_month().months_until(month) > 1 { fail OutOfTurn.too_early }
 }
 
-// A run is saved in one change, so it has a quota of entries.
-pub const max_entries = 300_000
+// How many entries a run may have, of each kind. It's limited because it's saved in one change.
+pub data Quota { lines: Int, adjustments: Int }
+
+const run_quota = Quota { lines: 300_000, adjustments: 1_000_000 }
 
 // What was being added when the quota ran out. The month's own lines go first.
 pub type TooManyEntries = lines(YearMonth) | adjustments
 
 pub fn TooManyEntries.message(self) -> Text {
-  quota = "A run can have {max_entries.with_commas()} entries"
+  quota = "A run can have {run_quota.lines.with_commas()} entries"
   match self {
     :lines(month) => "{quota}, and the lines for {month} alone are more."
     :adjustments => "{quota}. Correct fewer months at a time."
@@ -49,7 +51,7 @@ pub fn draft(
   month: YearMonth,
   issued: [YearMonth],
   charged: Ledger,
-  room: Int = max_entries,
+  quota: Quota = run_quota,
 ) -> List<(Text, Bill)> {
   proved require society.has_no_repeats() and issued.all_distinct(it => it)
   claim if succeeds { can_work_out(society, issued + [month]) }
@@ -67,7 +69,11 @@ pub fn draft(
     }
   }
 
-  var drafts = Drafts { bills: society.apartments.map(((id, _)) => (id, Bill {})), room }
+  var drafts = Drafts {
+    bills: society.apartments.map(((id, _)) => (id, Bill {})),
+    room: quota.lines,
+  }
+
   drafts.add_lines(society, month)
   for at, past in issued {
     invariant can_work_out(society, issued[..at])

@@ -96,13 +96,20 @@ test "an apartment that should never have been billed gets a bill with just its 
 test "lines, adjustments and a percentage's parts all count toward a run's quota" {
   var society = society_with_water()
   set_terms(edit society, "tax", 1, `{"method":{"type":"percent","percent":18,"of":["water"]}}`)
-  expect draft(society, month(2), [month(1)], Ledger(3), room: 18).size == 3
-  expect draft(society, month(2), [month(1)], Ledger(3), room: 17) fails :adjustments
+  expect draft(society, month(2), [month(1)], Ledger(3), Quota { lines: 18, adjustments: 0 }).size
+    == 3
+  expect draft(society, month(2), [month(1)], Ledger(3), Quota {
+    lines: 17,
+    adjustments: 0,
+  }) fails :adjustments
 }
 
 // February's run, when all of the `issued` months' charges are missing.
 fn quota_refusal(society: Society, issued: [YearMonth], room: Int) -> Text? {
-  _ = draft(society, month(2), issued, Ledger(3), room) catch TooManyEntries(it) {
+  _ = draft(society, month(2), issued, Ledger(3), Quota {
+    lines: room,
+    adjustments: 0,
+  }) catch TooManyEntries(it) {
     return it.message()
   }
 

@@ -1,6 +1,8 @@
 // A year of random edits and runs on the stored tables, checked against src/model.tests.
 import random { Rng }
 import ./apartment { Apartment }
+import ./bill { Working }
+import ./billing { Quota }
 import ./calculator
 import ./examples { change_by, month }
 import ./field { Field, Hundredths, Name, Value }
@@ -263,4 +265,48 @@ test "a run whose own lines are over the quota isn't blamed on corrections" {
   }
 
   panic("309,000 entries are too many")
+}
+
+// A line or an adjustment is one entry, and so is each line that its percentage lists.
+fn entries(workings: [Working?]) -> Int {
+  workings.size + workings.sum(it => if it is some(:percent(found)) { found.of.size } else { 0 })
+}
+
+// Drafts the same run again, under quotas on both sides of what it needs.
+fn Twins.check_quotas(self, ready: Draft) {
+  lines = ready.bills.sum(it => entries(it.1.lines.map(line => some(line.working))))
+  adjustments = ready.bills.sum(it => entries(it.1.adjustments.map(found => found.working)))
+  (society, issued) = (access.society(@state, treasurer()), @state.runs.all().keys())
+  charged = add_up(@state, treasurer(), society, issued)
+
+  for for_lines in [0, max(lines - 1, 0), lines, 1_000] {
+    for for_adjustments in [0, max(adjustments - 1, 0), adjustments, 1_000] {
+      quota = Quota { lines: for_lines, adjustments: for_adjustments }
+      if lines > quota.lines {
+        expect billing.draft(society, ready.month, issued, charged, quota) fails :lines(_)
+      } else if adjustments > quota.adjustments {
+        expect billing.draft(society, ready.month, issued, charged, quota) fails :adjustments
+      } else {
+        expect billing.draft(society, ready.month, issued, charged, quota) == ready.bills
+      }
+    }
+  }
+}
+
+test "a run is whole within both quotas, and otherwise names the first that it passes" (seed: u32) {
+  set_time_limit(120s)
+  var rng = random.new(seed), twins = Twins(edit rng), next = 1
+  for _ in 0..6 {
+    before = copy twins
+    for _ in 0..6 { twins.edit_at_random(edit rng, next) }
+    ready = draft(twins.state, treasurer(), month(next), now) catch _ {
+      expect twins.can_refuse(1, next)
+      twins = before
+      continue
+    }
+
+    twins.check_quotas(ready)
+    save(edit twins.state, ready, none, now)
+    next += 1
+  }
 }
