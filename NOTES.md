@@ -16,11 +16,6 @@ SPEC.md is a short brief. These are the answers taken for now.
    or one was corrected, it reveals a figure that rule 6 would hide (README.md, "What a share gives
    away"). Leaving it out would help only with those who are capped or have no weight, since any
    other payer can work it out from their amount.
-6. **May a correction be too large for the next bill?** Yes, though rule 4 says otherwise. A run over
-   its quota is refused, and no bills go out until the correction is cut back. For 300 apartments
-   with nine shares by area and a tax on them, one corrected area fits for about four years back. If
-   a month's lines take over half of the quota, even one month's correction may never fit. The
-   alternative is to save a run in several steps, and have no quota.
 7. **Can an admin be removed?** No. A former admin can still appoint officers, even a second account
    of their own, and so see and change everything. The office is handed over only by passing on the
    account and changing its password. The alternative is for a new `ADMIN_NAME` to replace the old.
@@ -32,7 +27,8 @@ SPEC.md is a short brief. These are the answers taken for now.
 1. A shared cost is divided to the last paisa, whoever is exempt or capped.
 2. I never pay more than the cap, and nothing for a head that I'm exempt from.
 3. A bill that I've been issued never changes, and I'm never billed twice for a month.
-4. A backdated correction reaches me exactly once, as an adjustment on my next bill.
+4. A backdated correction reaches me exactly once, and all of it on my next bill. A run that can't
+   hold it all issues nothing.
 5. Adjustments that only redistribute a shared cost add up to zero.
 6. No other resident sees my bills or my apartment's details.
 7. Only the treasurer sets charges and issues bills, and only the secretary changes apartments.
@@ -66,6 +62,4 @@ SPEC.md is a short brief. These are the answers taken for now.
 - A field's number has two places and is 0 to 1,000,000. A rate or a percentage has four places, and
   a percentage is at most 1,000, of at most 30 heads. Nothing but an adjustment or a total is negative.
 - The quotas are 1,000 apartments, 100 heads, 50 fields, and 600 dated entries for each head or
-  detail. A run has at most 300,000 entries, counting lines, adjustments and each line that a
-  percentage lists. A larger correction has to be spread over several runs, some months at a time
-  (question 6).
+  detail. README.md gives a run's two quotas.

@@ -72,6 +72,12 @@ past, set one from an earlier month. Each **run** issues one month's bills. It w
 months again, and wherever what's due differs from what has been charged, it adds an adjustment for
 that apartment, head and month.
 
+A run has two quotas, and neither uses up the other's room. The month's own lines may have
+**300,000 entries**, and the adjustments **1,000,000**. A line or an adjustment is one entry, and so
+is each line that its percentage lists. Beyond either, the run and its preview are refused whole
+with 409 `too_many`, and the message names the lines if they're over. For too many adjustments,
+date the correction from a later month, issue the run, and then date it further back.
+
 ## Routes
 Bodies are JSON, money is in rupees, and a month is written 2026-01. A refusal has an `error` code
 and a `message`. A write that's repeated with the same `Idempotency-Key` header is done only once.

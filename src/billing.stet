@@ -25,18 +25,19 @@ pub data Quota { lines: Int, adjustments: Int }
 
 const run_quota = Quota { lines: 300_000, adjustments: 1_000_000 }
 
-// What was being added when the quota ran out. The month's own lines go first.
+// Which quota was passed. The month's own lines go first.
 pub type TooManyEntries = lines(YearMonth) | adjustments
 
 pub fn TooManyEntries.message(self) -> Text {
-  quota = "A run can have {run_quota.lines.with_commas()} entries"
   match self {
-    :lines(month) => "{quota}, and the lines for {month} alone are more."
-    :adjustments => "{quota}. Correct fewer months at a time."
+    :lines(month) => "A run can have {run_quota.lines.with_commas()} entries, "
+      + "and the lines for {month} alone are more."
+    :adjustments => "A run's adjustments can have {run_quota.adjustments.with_commas()} entries. "
+      + "Correct fewer months at a time."
   }
 }
 
-// The bills so far, one for each apartment, and how many more entries they may have.
+// The bills so far, one for each apartment, and what's left of the quota that's being used.
 type Drafts { bills: List<(Text, Bill)>, room: Int }
 
 fn Drafts.make_room(edit self, working: Working?, if_full: TooManyEntries) {
@@ -75,6 +76,7 @@ pub fn draft(
   }
 
   drafts.add_lines(society, month)
+  drafts.room = quota.adjustments
   for at, past in issued {
     invariant can_work_out(society, issued[..at])
     invariant drafts.is_for(society) and every row, (_, bill) in drafts.bills {

@@ -96,30 +96,22 @@ test "an apartment that should never have been billed gets a bill with just its 
 test "lines, adjustments and a percentage's parts all count toward a run's quota" {
   var society = society_with_water()
   set_terms(edit society, "tax", 1, `{"method":{"type":"percent","percent":18,"of":["water"]}}`)
-  expect draft(society, month(2), [month(1)], Ledger(3), Quota { lines: 18, adjustments: 0 }).size
-    == 3
-  expect draft(society, month(2), [month(1)], Ledger(3), Quota {
-    lines: 17,
-    adjustments: 0,
-  }) fails :adjustments
+  expect quota_refusal(society, [month(1)], Quota { lines: 9, adjustments: 9 }) is none
+  expect quota_refusal(society, [month(1)], Quota { lines: 9, adjustments: 8 }) == :adjustments
+  expect quota_refusal(society, [month(1)], Quota { lines: 8, adjustments: 9 }) == :lines(month(2))
 }
 
 // February's run, when all of the `issued` months' charges are missing.
-fn quota_refusal(society: Society, issued: [YearMonth], room: Int) -> Text? {
-  _ = draft(society, month(2), issued, Ledger(3), Quota {
-    lines: room,
-    adjustments: 0,
-  }) catch TooManyEntries(it) {
-    return it.message()
-  }
-
+fn quota_refusal(society: Society, issued: [YearMonth], quota: Quota) -> TooManyEntries? {
+  bills = draft(society, month(2), issued, Ledger(3), quota) catch TooManyEntries(it) { return it }
+  expect bills.size == 3
   none
 }
 
 test "the quota's refusal blames corrections just when the run would fit without them" {
   var society = society_with_water()
   set_terms(edit society, "tax", 1, `{"method":{"type":"percent","percent":18,"of":["water"]}}`)
-  room = each(0..18)
-  message = quota_refusal(society, [month(1)], room) else panic("the run has 18 entries")
-  expect message.contains("Correct") == (quota_refusal(society, [], room) is none)
+  quota = Quota { lines: each(0..18), adjustments: each(0..9) }
+  refusal = quota_refusal(society, [month(1)], quota) else panic("its adjustments have 9 entries")
+  expect refusal.message().contains("Correct") == (quota_refusal(society, [], quota) is none)
 }
