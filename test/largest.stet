@@ -1,24 +1,40 @@
-// Runs the built server with the largest society and the largest run that it allows.
+// Runs the built server with the largest society and the largest run that it allows: both quotas
+// are full, and every name and label is as long as it can be.
 import web
-import ./support/service { Money, Service, Totals, send }
+import ./support/service { Money, Service, Totals, check, send }
 
 const apartment_count = 1_000
 const head_count = 100
+const share_count = 93
 const cost = 999_999_937
 const area = "floor_area_with_the_longest_name"
+
+fn name(number: Int) -> Text { number.zero_pad(32) }
 
 fn set_up(treasurer: web.Client, secretary: web.Client) {
   send(treasurer, "POST", "/fields", "\{'name':'{area}','kind':'number'}")
   for i in 0..apartment_count {
     details = "\{'{area}':{1_000_000 - i * 37}}"
-    send(secretary, "POST", "/apartments", "\{'id':'A-{i}','from':'2026-01','details':{details}}")
+    send(
+      secretary,
+      "POST",
+      "/apartments",
+      "\{'id':'{name(i)}','from':'2026-01','details':{details}}",
+    )
   }
 
   // Nobody reaches the cap until the correction, so that changes every share.
   terms = "\{'method':\{'type':'share','total':{cost},'by':'{area}'},'cap':1019000}"
   for i in 0..head_count {
-    names = "'name':'{i.zero_pad(32)}','label':'{"🏠".repeat(80)}'"
+    names = "'name':'{name(i)}','label':'{"🏠".repeat(80)}'"
     send(treasurer, "POST", "/heads", "\{{names},'from':'2026-01','terms':{terms}}")
+  }
+
+  // From November, the last seven heads list 200 lines, so that each bill's lines have 300 entries.
+  for i in share_count..head_count {
+    of = List.filled_by(if i == share_count { 20 } else { 30 }, name).join("','")
+    method = "\{'type':'percent','percent':1,'of':['{of}']}"
+    send(treasurer, "PUT", "/heads/{name(i)}/from/2026-11", "\{'method':{method}}")
   }
 }
 
@@ -26,20 +42,26 @@ fn main() {
   var society = Service("data")
   set_up(society.treasurer, society.secretary)
 
-  for month in ["2026-01", "2026-02"] { society.issue(month) }
-  send(society.secretary, "PATCH", "/apartments/A-0/from/2026-01", "\{'details':\{'{area}':0.01}}")
-  society.issue("2026-03")
+  for month in 1..=10 { society.issue("2026-{month.zero_pad(2)}") }
+  correction = "\{'details':\{'{area}':0.01}}"
+  send(society.secretary, "PATCH", "/apartments/{name(0)}/from/2026-01", correction)
+  preview = society.treasurer.get_json<Totals>("/previews/2026-11")
+  bill = society.treasurer.get("/previews/2026-11/bills/{name(0)}").body
+  society.issue("2026-11")
 
   // The run is really on the disk.
   society.kill_and_restart()
-  march = society.treasurer.get_json<Totals>("/runs/2026-03")
-  if march.total != Money(cost * head_count) { panic("the costs weren't divided exactly") }
-  if march.corrections.any(it => it.net != 0) { panic("a redistribution doesn't add up to zero") }
-  if march.corrections.sum(it => it.apartments) != 200_000 { panic("adjustments are missing") }
-  _ = society.secretary.get("/apartments/A-0/bills/2026-03/text")
-  if society.treasurer.get_json<Totals>("/previews/2026-04").corrections != [] {
-    panic("it's adjusted again")
-  }
-
+  run = society.treasurer.get_json<Totals>("/runs/2026-11")
+  check(run == preview and run.total == run.heads.values().sum(), "the preview is issued")
+  check(
+    every i in 0..share_count { run.heads[name(i)] == Money(cost) },
+    "costs are divided exactly",
+  )
+  check(run.corrections.all(it => it.net == 0), "each redistribution adds up to zero")
+  check(run.corrections.sum(it => it.apartments) == 1_000_000, "no adjustment is missing")
+  check(society.secretary.get("/apartments/{name(0)}/bills/2026-11").body == bill, "it reads back")
+  _ = society.secretary.get("/apartments/{name(0)}/bills/2026-11/text")
+  next = society.treasurer.get_json<Totals>("/previews/2026-12")
+  check(next.corrections == [], "it's adjusted once")
   society.stop()
 }

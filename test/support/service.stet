@@ -7,7 +7,12 @@ import web
 pub type Money = Decimal(2)
 
 pub data Correction { month: Text, head: Text, apartments: Int, net: Money }
-pub data Totals is Json { total: Money, corrections: List<Correction>, bills: Map<Text, Money> }
+pub data Totals is Json {
+  total: Money,
+  heads: Map<Text, Money>,
+  corrections: List<Correction>,
+  bills: Map<Text, Money>,
+}
 
 pub type Service {
   data: Text,
