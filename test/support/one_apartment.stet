@@ -1,0 +1,59 @@
+// A run whose adjustments all go on one apartment's bill, with the longest names and labels.
+import json { Json }
+import system
+import time { YearMonth }
+import web
+import ./service { Money, Service, Totals, check, send }
+
+const area = "floor_area_with_the_longest_name"
+const cost = 999_999_937
+const corrected = YearMonth { year: 2026, month: 11 }
+
+data BillTotal { total: Money }
+data Bills is Json { bills: List<BillTotal> }
+
+fn add_head(society: Service, number: Int, first: YearMonth, terms: Str) {
+  names = "'name':'{number.zero_pad(32)}','label':'{"🏠".repeat(80)}'"
+  send(society.treasurer, "POST", "/heads", "\{{names},'from':'{first}','terms':{terms}}")
+}
+
+// A reply may take 650 MB, so this keeps just how often `word` is in it, and how it ends.
+fn skim(society: Service, path: Url, word: Str) -> (Int, Text) {
+  reply = society.treasurer.request(path, web.Request { max_body: system.no_limit })
+  text = reply.text()
+  (text.count(word), Text(text.last_bytes(100)))
+}
+
+fn check_json(society: Service, path: Url, adjustments: Int, owed: Money) {
+  (count, end) = skim(society, path, `"charged":`)
+  check(count == adjustments and end.ends_with("\"total\":{owed}}"), "the bill is whole")
+}
+
+// Bills ₹1 for each of these months, and then corrects them all to have 100 shared costs.
+pub fn check_correction(months: Int) {
+  first = corrected.plus_months(-months) else panic("that's too far back")
+  var society = Service("data")
+  send(society.treasurer, "POST", "/fields", "\{'name':'{area}','kind':'number','default':1000000}")
+  send(society.secretary, "POST", "/apartments", "\{'id':'A','from':'{first}'}")
+  add_head(society, 0, first, "\{'method':\{'type':'rate','rate':1}}")
+  for month in first.through(corrected)[..months] { society.issue("{month}") }
+
+  terms = "\{'method':\{'type':'share','total':{cost},'by':'{area}'},'cap':1000000000}"
+  send(society.treasurer, "PUT", "/heads/{0.zero_pad(32)}/from/{first}", terms)
+  for number in 1..100 { add_head(society, number, first, terms) }
+  (adjustments, owed) = (100 * months, Money(100 * cost * (months + 1) - months))
+  check(skim(society, "/previews/2026-11", `"net":`).0 == adjustments, "it can be previewed")
+  check_json(society, "/previews/2026-11/bills/A", adjustments, owed)
+  society.issue("2026-11")
+
+  society.kill_and_restart()
+  check(skim(society, "/runs/2026-11", `"net":`).0 == adjustments, "the run's totals are whole")
+  check_json(society, "/apartments/A/bills/2026-11", adjustments, owed)
+  text = skim(society, "/apartments/A/bills/2026-11/text", "Should have been")
+  check(text.0 == adjustments, "the bill's text is whole")
+  listed = society.treasurer.get_json<Bills>("/apartments/A/bills").bills
+  check(listed.last()?.total == some(owed), "the bill is listed")
+  next = society.treasurer.get_json<Totals>("/previews/2026-12")
+  check(next.corrections == [], "it's adjusted once")
+  society.stop()
+}
