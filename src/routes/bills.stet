@@ -1,6 +1,7 @@
 // An apartment's bills, for its residents and the officers.
 import error
 import json { Json }
+import system
 import time { YearMonth }
 import server/http { Request, Response, SignedIn }
 import server/verbs { Verbs }
@@ -12,9 +13,12 @@ import /src/state { database }
 import /src/statement
 
 pub fn add_routes(edit router: http.Router<Text>) {
-  router.read("GET /apartments/:id/bills", list)
-  router.read("GET /apartments/:id/bills/:month", show)
-  router.read("GET /apartments/:id/bills/:month/text", show_text)
+  // One bill may have all of a run's adjustments.
+  router.with(http.Options { cpu: 60s, memory: system.no_limit }, group => {
+    group.read("GET /apartments/:id/bills", list)
+    group.read("GET /apartments/:id/bills/:month", show)
+    group.read("GET /apartments/:id/bills/:month/text", show_text)
+  })
 }
 
 data BillTotal is Json { month: YearMonth, total: Money }

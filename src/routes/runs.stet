@@ -2,6 +2,7 @@
 import error
 import format { Flat }
 import json { Json }
+import system
 import time { YearMonth }
 import server/http { Created, Request, Response, SignedIn }
 import server/verbs { Verbs }
@@ -15,8 +16,8 @@ import ./bills { BillView }
 pub fn add_routes(edit router: http.Router<Text>) {
   router.read("GET /runs", list)
 
-  // These go through every apartment's bills.
-  router.with(http.Options { time_limit: 120s, cpu: 10s, memory: 2 << 30 }, group => {
+  // These go through every apartment's bills. Only a run's quotas may limit its size.
+  router.with(http.Options { time_limit: 120s, cpu: 60s, memory: system.no_limit }, group => {
     group.read("GET /runs/:month", show)
     group.read("GET /previews/:month", preview)
     group.read("GET /previews/:month/bills/:id", preview_bill)

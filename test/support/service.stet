@@ -7,6 +7,7 @@ import web
 pub type Money = Decimal(2)
 
 pub data Correction { month: Text, head: Text, apartments: Int, net: Money }
+
 pub data Totals is Json {
   total: Money,
   heads: Map<Text, Money>,
