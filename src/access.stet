@@ -7,6 +7,7 @@ import server/private_rows { Reader }
 import server/saved_state { Tx }
 import ./apartment { Apartment }
 import ./bill { Bill }
+import ./pages
 import ./role { Role }
 import ./society { Society }
 import ./state { State, database }
@@ -83,16 +84,15 @@ pub fn apartment(state: State, viewer: Viewer, id: Str) -> Apartment {
 pub fn bill(state: State, viewer: Viewer, id: Str, month: YearMonth) -> Bill? {
   claim if succeeds { identical(result else Bill {}, state.bill(id, month)) }
 
-  reader = reader_for(state, viewer, id)
-  (try state.bills.get((id, month))).read(reader) else panic("an apartment owns its bills")
+  pages.read(state, reader_for(state, viewer, id), id, month)
 }
 
 // Visits the apartment's bills, oldest first.
 pub fn each_bill(state: State, viewer: Viewer, id: Str, visit: fn(YearMonth, Bill)) {
   reader = reader_for(state, viewer, id)
   if not state.apartments.has(id) { fail error.not_found() }
-  for row in state.bills.all().under(id) {
-    visit(row.key().1, row.value().read(reader) else panic("an apartment owns its bills"))
+  for (_, month) in state.bills.all().under(id).keys() {
+    visit(month, pages.read(state, reader, id, month) else panic("its key was just found"))
   }
 }
 

@@ -5,7 +5,8 @@ import time { YearMonth }
 import server/private_rows { Private }
 import ./access { Viewer }
 import ./apartment { Apartment }
-import ./bill { Bill }
+import ./bill { Adjustment, Bill }
+import ./pages { FirstPage }
 import ./state { State }
 
 // The lookups behind an apartment's details, and behind a bill as JSON or as text.
@@ -33,14 +34,31 @@ pub fn neighbor_changes_no_answer(
   neighbor: Text,
   details: Apartment,
   month: YearMonth,
-  bill: Bill,
+  first_page: FirstPage,
+  position: Int,
+  later_page: List<Adjustment>,
 ) -> ProofOnly<Bool> fails nothing {
   claim result
 
   spec is_outsider = viewer.is_outsider(state, neighbor)
+  spec was = state
   before = outcome(state, viewer, lookup)
   state.apartments.put(neighbor, Private(neighbor, details))
-  state.bills.put((neighbor, month), Private(neighbor, bill))
+  state.bills.put((neighbor, month), Private(neighbor, first_page))
+  state.later_pages.put((neighbor, month, position), Private(neighbor, later_page))
   after = outcome(state, viewer, lookup)
+  proof {
+    if lookup is :bill(id, billed) and id != neighbor {
+      prove every count: Int {
+        identical(
+          pages.joined(was.later_pages, id, billed, count),
+          pages.joined(state.later_pages, id, billed, count),
+        )
+      } by {
+        pages.joins_alike(was.later_pages, state.later_pages, id, billed, count)
+      }
+    }
+  }
+
   proof_only(not is_outsider or identical(before, after))
 }

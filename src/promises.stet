@@ -111,9 +111,12 @@ pub fn is_not_adjusted_again(
   month: YearMonth,
   next: YearMonth,
   now: Moment,
-) -> ProofOnly<Bool> {
+) -> Society {
   proved require state.is_valid()
-  claim if succeeds { result }
+  claim if succeeds {
+    state.holds(result)
+      and every (id, _) in result.apartments { state.bill(id, next).adjustments.size == 0 }
+  }
 
   was = issue(edit state, viewer, month, now)
   spec between = state
@@ -129,7 +132,7 @@ pub fn is_not_adjusted_again(
     }
   }
 
-  proof_only(every (id, _) in society.apartments { state.bill(id, next).adjustments.size == 0 })
+  society
 }
 
 // If a head shares out the same total for `past` as it did at the last run, the next run's
@@ -153,6 +156,7 @@ pub fn redistributes_to_zero(
   spec between = edited
   society = issue(edit edited, viewer, next, now)
   spec applies = identical(between.bills, state.bills)
+    and identical(between.later_pages, state.later_pages)
     and identical(between.runs, state.runs)
     and is_among(was.apartments, society.apartments)
     and state.issued().has(past)

@@ -1,11 +1,11 @@
 // Drafting a month's bills from the stored data, and saving them.
 import time { YearMonth }
-import server/private_rows { Private }
 import ./access { Viewer }
 import ./bill { Bill }
 import ./billing { TooManyEntries }
 import ./errors
 import ./ledger { Cell, Ledger }
+import ./pages
 import ./society { Society, Unbillable }
 import ./state { Run, State }
 
@@ -138,6 +138,9 @@ pub fn save(edit state: State, ready: Draft, previewed: Int?, now: Moment) {
   }
 
   claim if succeeds { ready.is_saved(old state, state, ready.bills.size) }
+  claim if succeeds {
+    pages.adds_pages(state.later_pages, old state.later_pages, ready.month)
+  }
 
   month = ready.month
   check_turn(state, month, now)
@@ -146,11 +149,13 @@ pub fn save(edit state: State, ready: Draft, previewed: Int?, now: Moment) {
   }
 
   state.runs.insert(month, Run { issued_at: now })
-  for (id, bill) in ready.bills {
+  for at, (id, bill) in ready.bills {
     invariant if (old state).is_valid() { state.is_valid() }
+    invariant ready.is_saved(old state, state, at)
+    invariant pages.adds_pages(state.later_pages, old state.later_pages, month)
 
     if not state.apartments.has(id) { panic("apartments are never removed") }
-    state.bills.insert((id, month), Private(id, bill))
+    pages.insert(edit state, id, month, bill)
   }
 }
 
@@ -159,9 +164,11 @@ spec fn Draft.is_saved(self, before: State, after: State, count: Int) -> Bool {
   every key: (Text, YearMonth) {
     if key.1 == @month and @bills.find_where(it => it.0 == key.0) is some(at) and at < count {
       before.bills.row(key) is none
-        and identical(after.bills.row(key), some(Private(key.0, @bills[at].1)))
+        and after.bills.row(key)?.owner == some(key.0)
+        and identical(after.bill(key.0, key.1), @bills[at].1)
     } else {
       identical(after.bills.row(key), before.bills.row(key))
+        and identical(after.bill(key.0, key.1), before.bill(key.0, key.1))
     }
   }
 }

@@ -1,5 +1,6 @@
 // A year of random edits and runs on the stored tables, checked against src/model.tests.
 import random { Rng }
+import server/private_rows { Private }
 import ./apartment { Apartment }
 import ./bill { Working }
 import ./billing { Quota }

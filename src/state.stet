@@ -7,6 +7,7 @@ import ./apartment { Apartment }
 import ./bill { Bill }
 import ./field { Field }
 import ./head { Head }
+import ./pages { FirstPage, LaterPages }
 import ./role { Role }
 import ./society { Society }
 
@@ -29,7 +30,8 @@ pub type State {
   pub residents: store.Table<(Text, Text), Residency, store.InMemory, ResidentIndexes> =
     store.Table(),
   pub runs: store.Table<YearMonth, Run> = store.Table(),
-  pub bills: store.Table<(Text, YearMonth), Private<Bill>> = store.Table(),
+  pub bills: store.Table<(Text, YearMonth), Private<FirstPage>> = store.Table(),
+  pub later_pages: LaterPages = store.Table(),
   // Counts the changes to whatever the next bills are worked out from.
   pub readonly revision: Int = 0,
 }
@@ -73,7 +75,15 @@ pub spec fn State.apartment(self, id: Text) -> Apartment? {
 // An apartment's bill for a month, which is empty if it has none.
 pub spec fn State.bill(self, id: Text, month: YearMonth) -> Bill {
   row = @bills.row((id, month)) else return Bill {}
-  row.read(private_rows.read_as(id)) else Bill {}
+  first = row.read(private_rows.read_as(id)) else return Bill {}
+  adjustments = first.adjustments + pages.joined(@later_pages, id, month, first.later_pages)
+
+  // No real list is that long, but a proof's may be.
+  if adjustments.size > Size.max_items() {
+    Bill {}
+  } else {
+    Bill { lines: first.lines, adjustments }
+  }
 }
 
 // All that an apartment's bills have charged for one head of one month, in paise.
@@ -110,10 +120,11 @@ pub State is saved_state.Stored {
 
   fn rules(before: State, after: State, edit tx: Tx) {
     // A new table won't compile until it's listed here.
-    State { fields, heads, apartments, residents, runs, bills, revision: _ } = after
+    State { fields, heads, apartments, residents, runs, bills, later_pages, revision: _ } = after
 
-    bills_are_fixed =
-      bills.all_old_rows(before.bills, _ => false) and runs.all_old_rows(before.runs, _ => false)
+    bills_are_fixed = bills.all_old_rows(before.bills, _ => false)
+      and later_pages.all_old_rows(before.later_pages, _ => false)
+      and runs.all_old_rows(before.runs, _ => false)
     kept_bills_are_fixed = tx.keeps_rule("an issued bill never changes", bills_are_fixed)
     proved require kept_bills_are_fixed
 
@@ -121,7 +132,10 @@ pub State is saved_state.Stored {
       "a bill is issued with its month's run, and belongs to its apartment",
       bills.all_changes(before.bills, ((id, month), _, row) => {
         runs.has(month) and not before.runs.has(month) and row is some(it) and it.owner == id
-      }),
+      })
+        and later_pages.all_changes(before.later_pages, ((id, month, _), _, row) => {
+          runs.has(month) and not before.runs.has(month) and row is some(it) and it.owner == id
+        }),
     )
     proved require kept_with_run
 
@@ -139,7 +153,8 @@ pub State is saved_state.Stored {
       fields.all_changes(before.fields, (_, _, _) => is_treasurer)
         and heads.all_changes(before.heads, (_, _, _) => is_treasurer)
         and runs.all_changes(before.runs, (_, _, _) => is_treasurer)
-        and bills.all_changes(before.bills, (_, _, _) => is_treasurer),
+        and bills.all_changes(before.bills, (_, _, _) => is_treasurer)
+        and later_pages.all_changes(before.later_pages, (_, _, _) => is_treasurer),
     )
     proved require kept_treasurer_only
 

@@ -3,7 +3,8 @@
 import ./examples { change_by, month }
 
 fn add_bill(edit state: State, id: Str, number: Int) {
-  state.bills.put((id, month(number)), Private(id, Bill { lines: [] }))
+  state.bills.put((id, month(number)), Private(id, FirstPage { later_pages: 1 }))
+  state.later_pages.put((id, month(number), 0), Private(id, []))
 }
 
 fn add_run(edit state: State, number: Int) {
@@ -93,12 +94,13 @@ test "a head is never removed, and there are at most 100" {
 test "an issued bill never changes" {
   line = bill.Line { head: "water", label: "Water", amount: 0, working: :exempt(bill.Exemption {}) }
   key = (Text("A"), month(3))
-  expect not is_allowed(:treasurer, state => state.bills.put(key, Private("A", Bill {
+  expect not is_allowed(:treasurer, state => state.bills.put(key, Private("A", FirstPage {
     lines: [line],
   })))
 
   expect not is_allowed(:treasurer, state => state.bills.remove(key))
   expect not is_allowed(:treasurer, state => state.runs.remove(month(3)))
+  expect not is_allowed(:treasurer, state => state.later_pages.remove(("A", month(3), 0)))
 }
 
 test "a bill is issued with its month's run, and belongs to its apartment" {
@@ -106,8 +108,18 @@ test "a bill is issued with its month's run, and belongs to its apartment" {
   expect not is_allowed(:treasurer, state => add_bill(edit state, "A", 4))
   expect not is_allowed(:treasurer, state => {
     add_run(edit state, 4)
-    state.bills.put(("B", month(4)), Private("A", Bill { lines: [] }))
+    state.bills.put(("B", month(4)), Private("A", FirstPage {}))
   })
+}
+
+test "a later page is issued with its month's run too, and belongs to its apartment" {
+  (number, owner) = (each(3, 4, 5), each("A", "B"))
+  is_saved = is_allowed(:treasurer, state => {
+    add_run(edit state, 4)
+    state.later_pages.put(("A", month(number), 1), Private(owner, []))
+  })
+
+  expect is_saved == (number == 4 and owner == "A")
 }
 
 test "months are billed in order, one at a time" {
