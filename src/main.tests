@@ -675,3 +675,45 @@ test "every route goes by the role that a member has once their request has arri
     }
   })
 }
+
+// An empty setting counts as one that isn't set.
+fn restart_with_admin(name: Str) {
+  start(["ADMIN_NAME={name}", "ADMIN_PASSWORD={name} password"])
+}
+
+// Each member's name and role, in the order that they joined.
+fn roles(by: TestClient) -> List<Text> {
+  page = by.get("/members")
+  List.filled_by(page.int_at("members.size"), i => {
+    "{page.text_at("members.{i}.name")} {page.text_at("members.{i}.role")}"
+  })
+}
+
+test "a new admin replaces the old, who is then an ordinary member for good" with scenarios {
+  with_server(() => {
+    secretary = set_up_society().secretary
+    (old_token, ann) = (log_in("chair"), move_in(secretary, "ann", "A-1"))
+    expect secretary.put("/apartments/A-1/residents/chair", "").status() == 204
+
+    restart_with_admin("meera")
+    meera = log_in("meera")
+    expected: List<Text> = [
+      "chair resident", "tara treasurer", "sam secretary", "ann resident", "meera admin",
+    ]
+    expect roles(meera) == expected
+    for chair in [old_token, log_in("chair")] {
+      expect set_role(chair, "ann", :treasurer).status() == 403
+      expect chair.get("/members").status() == 403
+      expect chair.get("/apartments/A-1").status() == 200
+      refusal = chair.get("/apartments/A-2")
+      expect refusal.status() == 404 and refusal.body == ann.get("/apartments/A-2").body
+    }
+
+    for name in ["chair", "tara", ""] {
+      restart_with_admin(name)
+      expect roles(meera) == expected
+    }
+
+    expect set_role(meera, "chair", :secretary).status() == 200
+  })
+}
