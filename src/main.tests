@@ -3,7 +3,10 @@ import json
 import tasks
 import server/access_test { Customer }
 import server/request_search
-import server/scenarios { Reply, TestClient, anonymous, as_user, kill, served_routes, start }
+import server/rules
+import server/scenarios {
+  Reply, TestClient, anonymous, as_user, kill, main_host, served_routes, start,
+}
 import server/two_worlds
 
 fn with_server(scene: fn()) {
@@ -715,5 +718,115 @@ test "a new admin replaces the old, who is then an ordinary member for good" wit
     }
 
     expect set_role(meera, "chair", :secretary).status() == 200
+  })
+}
+
+// Adds an admin beside the others while the service is down, as earlier releases did.
+fn store_extra_admin(name: Str) {
+  kill()
+  main_host().run_function(() => {
+    with saved_state.Store = database.open_in("data") {
+      password = members.hash_password("{name} password", database)
+      database.change(rules.no_caller(), (_, tx) => {
+        id = members.add_account(edit tx, name, password, database).id
+        members.set_role(edit tx, id, Role.admin.rank, members.allowed_by_app(), database)
+      })
+
+      database.close()
+    }
+  })
+}
+
+type Person = chair | meera | tara | ann
+
+type Event =
+  | joins(Person)
+  | appoints(by: Person, whom: Person, role: Role)
+  | was_added_by_old_release(Person)
+  | start_names(Person, in_capitals: Bool, has_password: Bool)
+  | start_names_nobody
+
+// Each member keeps the first token that they got.
+data Account { client: TestClient, role: Role }
+type Roll { accounts: Map<Person, Account> }
+
+fn Roll.is_admin(self, person: Person) -> Bool { @accounts.get(person)?.role == some(:admin) }
+
+// Does it to the service, and records what the ticket says should come of it.
+fn Roll.play(edit self, event: Event) {
+  match event {
+    :joins(person) => if not @accounts.has(person) {
+      @accounts[person] = Account { client: sign_up(person.name), role: :resident }
+    }
+    :appoints(by, whom, role) => {
+      reply = set_role((@accounts.get(by) else return).client, whom.name, role)
+      is_allowed =
+        @is_admin(by) and @accounts.has(whom) and not @is_admin(whom) and role is not :admin
+      expect (reply.status() == 200) == is_allowed
+      if is_allowed { @accounts[whom].role = role }
+    }
+    :was_added_by_old_release(person) => if not @accounts.has(person) {
+      store_extra_admin(person.name)
+      restart_with_admin("")
+      @accounts[person] = Account { client: log_in(person.name), role: :admin }
+    }
+    :start_names(person, in_capitals, has_password) => {
+      name = if in_capitals { person.name.upper_ascii() } else { Text(person.name) }
+      password = if has_password { "{person.name} password" } else { "" }
+      start(["ADMIN_NAME={name}", "ADMIN_PASSWORD={password}"])
+      if has_password and not @accounts.has(person) {
+        @accounts[person] = Account { client: log_in(person.name), role: :admin }
+      }
+
+      if not @is_admin(person) { return }
+      for other in @accounts.keys() {
+        if other != person and @is_admin(other) { @accounts[other].role = :resident }
+      }
+    }
+    :start_names_nobody => restart_with_admin("")
+  }
+}
+
+type Events = List<Event> where it.size <= 12
+
+test "whoever each start names, members have just the roles and powers that they should" (
+  events: Events,
+) with scenarios {
+  set_time_limit(120s)
+  with_server(() => {
+    var roll = Roll { accounts: Map() }
+    roll.accounts[:chair] = Account { client: log_in("chair"), role: :admin }
+    for event in events {
+      roll.play(event)
+      expect Person.all.any(person => roll.is_admin(person))
+      for _, Account { client, role } in roll.accounts {
+        expect client.get("/me").text_at("role") == role.name
+        expect (client.get("/members").status() == 200) == (role is :admin | :secretary)
+        expect (set_role(client, "nobody", :treasurer).status() == 403) == (role is not :admin)
+      }
+    }
+  })
+}
+
+test "every route treats a former admin as it does another member in their role" with scenarios {
+  role = each(Role.resident, :secretary, :treasurer)
+  with_server(() => {
+    Officers { treasurer, secretary } = set_up_heads()
+    _ = move_in(secretary, "ann", "A-1")
+    expect issue(treasurer, "2026-01").status() == 201
+    (former, member) = (log_in("chair"), sign_up("mo"))
+    restart_with_admin("meera")
+    for name in ["chair", "mo"] { expect set_role(log_in("meera"), name, role).status() == 200 }
+
+    for (method, pattern) in served_routes() {
+      if account_paths.has(pattern) { continue }
+      (path, body) = (example_path(pattern), example_body("{method} {pattern}"))
+      reply = member.call(method, path, body)
+
+      // A write that the role allows can't be made twice.
+      if method != "GET" and reply.status() < 300 { continue }
+      again = former.call(method, path, body)
+      expect again.status() == reply.status() and again.body == reply.body
+    }
   })
 }
