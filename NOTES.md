@@ -16,9 +16,6 @@ SPEC.md is a short brief. These are the answers taken for now.
    or one was corrected, it reveals a figure that rule 6 would hide (README.md, "What a share gives
    away"). Leaving it out would help only with those who are capped or have no weight, since any
    other payer can work it out from their amount.
-7. **Can an admin be removed?** No. A former admin can still appoint officers, even a second account
-   of their own, and so see and change everything. The office is handed over only by passing on the
-   account and changing its password. The alternative is for a new `ADMIN_NAME` to replace the old.
 8. **Can a first run for the wrong month be taken back?** No. If it's years early, every month since
    has to be issued too, and if it's late, the months before it are never billed. The alternative is
    for the treasurer to set the first month beforehand.
@@ -32,6 +29,8 @@ SPEC.md is a short brief. These are the answers taken for now.
 5. Adjustments that only redistribute a shared cost add up to zero.
 6. No other resident sees my bills or my apartment's details.
 7. Only the treasurer sets charges and issues bills, and only the secretary changes apartments.
+8. A former admin can appoint nobody, and sees no more than any other member in their role.
+9. A society is never left without an admin, and no route makes or unmakes one.
 
 ## Other rules
 - Months are issued in order with no gaps, and at most one month ahead of the date in Mumbai. The
@@ -56,7 +55,8 @@ SPEC.md is a short brief. These are the answers taken for now.
 - A member has one role, and several may hold the same office. A change of role applies even to a
   request that's still arriving.
 - The admin only appoints, and that account sees no bills but those of an apartment it's linked to.
-  Starting with a new `ADMIN_NAME` adds another (question 7).
+- `ADMIN_NAME` is matched whatever its case, and needs no `ADMIN_PASSWORD` if that admin is already
+  there. If the other admins' new roles can't be saved, the service doesn't start.
 - Field and head names have lower-case letters, digits and underscores, and apartment ids have
   capitals, digits and hyphens, up to 32. A label has up to 80 characters.
 - A field's number has two places and is 0 to 1,000,000. A rate or a percentage has four places, and

@@ -52,6 +52,20 @@ Adjustments to earlier months
   Total                                                       ₹416.67
 ```
 
+## Handing over the admin's office
+1. Restart the service with a new `ADMIN_NAME`, which no member has, and its `ADMIN_PASSWORD`. Before
+   any request is answered, that member is the only admin, and every other admin is a resident.
+2. Log in as the new admin, and check that `GET /me` says `admin`. If the name belongs to a member
+   who isn't an admin, even a former one, or the admin can't be added, as with too short a password,
+   then **no role has changed**. The log says why. Nor does any change if `ADMIN_NAME` isn't set.
+3. **Look through the officers** in `GET /members`, to its last page. They stay in office, and the
+   former admin may have appointed a second account of their own. Dismiss any that shouldn't be
+   there with `PUT /members/:name/role`, and have the secretary check the apartments' residents.
+
+A former admin is an ordinary member. They keep their password and their apartments, and can be
+appointed to an office, and their old tokens give only what their role now allows. If the data has
+several admins, from an earlier release, start with `ADMIN_NAME` set to the one who's to stay.
+
 ## How bills are worked out
 A **field** is a `number` or a `flag`, and may have a `default`. A head's **terms** have a `method`:
 

@@ -9,6 +9,7 @@ import server/members
 import server/private_rows
 import server/saved_state
 import ./access
+import ./admin
 import ./errors
 import ./privacy
 import ./promises
@@ -53,7 +54,7 @@ fn main() {
   // Check the settings first, since opening the data may upgrade it, and that can't be undone.
   http_config.validate(host)
   with saved_state.Store = database.open(store_options) {
-    members.add_admin_from_env("ADMIN_NAME", "ADMIN_PASSWORD", database, Role.admin.rank)
+    admin.install()
     cores.each(config.core_count(port), _ => {
       http.serve(
         host,

@@ -735,6 +735,8 @@ fn store_extra_admin(name: Str) {
       database.close()
     }
   })
+
+  restart_with_admin("")
 }
 
 type Person = chair | meera | tara | ann
@@ -767,7 +769,6 @@ fn Roll.play(edit self, event: Event) {
     }
     :was_added_by_old_release(person) => if not @accounts.has(person) {
       store_extra_admin(person.name)
-      restart_with_admin("")
       @accounts[person] = Account { client: log_in(person.name), role: :admin }
     }
     :start_names(person, in_capitals, has_password) => {
@@ -828,5 +829,47 @@ test "every route treats a former admin as it does another member in their role"
       again = former.call(method, path, body)
       expect again.status() == reply.status() and again.body == reply.body
     }
+  })
+}
+
+test "of several stored admins, the one who's named stays, even with no password given"
+    with scenarios {
+  with_server(() => {
+    for name in ["meera", "old@example.com"] { store_extra_admin(name) }
+    meera = log_in("meera")
+    expect roles(meera) == ["chair admin", "meera admin", "old@example.com admin"]
+
+    start(["ADMIN_NAME=Meera", "ADMIN_PASSWORD="])
+    expect roles(meera) == ["chair resident", "meera admin", "old@example.com resident"]
+  })
+}
+
+test "a new admin who can't be added replaces nobody" with scenarios {
+  with_server(() => {
+    start(["ADMIN_NAME=meera", "ADMIN_PASSWORD=short"])
+    expect roles(log_in("chair")) == ["chair admin"]
+  })
+}
+
+test "an admin who's named by an e-mail address can be replaced, and then appointed"
+    with scenarios {
+  with_server(() => {
+    restart_with_admin("meera@example.com")
+    expect roles(log_in("meera@example.com")) == ["chair resident", "meera@example.com admin"]
+    restart_with_admin("ravi")
+    expect set_role(log_in("ravi"), "meera@example.com", :secretary).status() == 200
+  })
+}
+
+test "whatever fails during a handover, the service has just one admin" with scenarios {
+  with_server(() => {
+    secretary = appoint("sam", :secretary)
+    simulate(() => restart_with_admin("meera"))
+    found = roles(secretary)
+    expect found == ["chair admin", "sam secretary"]
+      or found == ["chair resident", "sam secretary", "meera admin"]
+
+    restart_with_admin("meera")
+    expect roles(secretary) == ["chair resident", "sam secretary", "meera admin"]
   })
 }

@@ -68,7 +68,7 @@ fn list(caller: SignedIn<Text>, wanted: Wanted) -> MemberPage {
 data Appointment is Json { role: Role }
 
 fn appoint(admin: Staff<Text>, request: Request, name: Str, new: Appointment) -> Response {
-  // Nobody outranks an admin, so that appointment could never be taken back.
+  // Only a start makes an admin (src/admin.stet). `as_staff` stops this from unmaking one.
   if new.role is :admin {
     fail error.with_field(error.bad_request("can't be admin"), "role")
   }
