@@ -1,24 +1,7 @@
 # Notes
 
 ## Open questions
-SPEC.md is a short brief. These are the answers taken for now.
-
-1. **Who pays what a cap takes off a share?** The apartments that aren't capped, by their weights.
-   If nobody is left to pay, the month's bills are refused, and the society doesn't absorb the rest.
-2. **Whose is an adjustment after a sale?** The apartment's. Whoever is its resident now sees all of
-   its bills, old ones too, and buyer and seller settle between themselves.
-3. **Does a percentage of a shared cost have to net to zero too?** No. Each apartment's percentage
-   is rounded by itself, so those adjustments can leave a few paise. Only the share adds up to zero.
-4. **Are payments, arrears and interest part of it?** No. A bill whose credits exceed its charges has
-   a negative total, and nothing is carried forward.
-5. **May a share's working show the sum of the weights, when that can give away a neighbor's?** Yes,
-   since a resident can't check their share without it. But where only one neighbor is in the sum,
-   or one was corrected, it reveals a figure that rule 6 would hide (README.md, "What a share gives
-   away"). Leaving it out would help only with those who are capped or have no weight, since any
-   other payer can work it out from their amount.
-8. **Can a first run for the wrong month be taken back?** No. If it's years early, every month since
-   has to be issued too, and if it's late, the months before it are never billed. The alternative is
-   for the treasurer to set the first month beforehand.
+None.
 
 ## Rules that must always hold
 1. A shared cost is divided to the last paisa, whoever is exempt or capped.
@@ -27,12 +10,24 @@ SPEC.md is a short brief. These are the answers taken for now.
 4. A backdated correction reaches me exactly once, and all of it on my next bill. A run that can't
    hold it all issues nothing.
 5. Adjustments that only redistribute a shared cost add up to zero.
-6. No other resident sees my bills or my apartment's details.
+6. No other resident sees my bills or my apartment's details, beyond what a share's working shows.
 7. Only the treasurer sets charges and issues bills, and only the secretary changes apartments.
 8. A former admin can appoint nobody, and sees no more than any other member in their role.
 9. A society is never left without an admin, and no route makes or unmakes one.
 
 ## Other rules
+- What a cap takes off a share is paid by the apartments that aren't capped, by their weights. If
+  nobody is left to pay, the month's bills are refused, and the society doesn't absorb the rest.
+- An adjustment belongs to the apartment. After a sale, whoever is its resident now sees all of its
+  bills, old ones too, and buyer and seller settle between themselves.
+- Only a share's adjustments add up to zero. Each apartment's percentage of one is rounded by
+  itself, so those adjustments can leave a few paise.
+- There are no payments, arrears or interest. A bill whose credits exceed its charges has a negative
+  total, and nothing is carried forward.
+- A share's working shows the sum of the weights, even where that gives away a neighbor's, since a
+  resident can't check their share without it (README.md, "What a share gives away").
+- A first run can't be taken back. If it's years early, every month since has to be issued too, and
+  if it's late, the months before it are never billed.
 - Months are issued in order with no gaps, and at most one month ahead of the date in Mumbai. The
   same goes for a preview. The first run may be for any month up to then, but can't be empty.
 - Nothing is ever charged for a month before the first run, however far back a correction is dated.

@@ -86,6 +86,10 @@ past, set one from an earlier month. Each **run** issues one month's bills. It w
 months again, and wherever what's due differs from what has been charged, it adds an adjustment for
 that apartment, head and month.
 
+**The first run fixes for good where billing starts, so preview it first,** with
+`GET /previews/:month`. It can't be taken back. If its month is years too early, every month since
+has to be issued too, and if it's too late, the months before it are never billed.
+
 A run has two quotas, and neither uses up the other's room. The month's own lines may have
 **300,000 entries**, and the adjustments **1,000,000**. A line or an adjustment is one entry, and so
 is each line that its percentage lists. Beyond either, the run and its preview are refused whole
@@ -116,7 +120,7 @@ and a `message`. A write that's repeated with the same `Idempotency-Key` header 
 | | `GET /runs`, `/runs/:month`, `/previews/:month`, `/previews/:month/bills/:id` | |
 | Officers, its residents | `GET /apartments/:id`, and under it `/bills`, `/bills/:month`, `/bills/:month/text` | |
 
-NOTES.md has the open questions, the limits and the smaller rules.
+NOTES.md has the other limits and the smaller rules.
 
 ## What a share gives away
 A resident can't open a neighbor's details or bills. But a share's working shows the sum of the
