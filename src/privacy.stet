@@ -47,6 +47,8 @@ pub fn neighbor_changes_no_answer(
   state.bills.put((neighbor, month), Private(neighbor, first_page))
   state.later_pages.put((neighbor, month, position), Private(neighbor, later_page))
   after = outcome(state, viewer, lookup)
+
+  // Another apartment's bill is joined from the same pages as before.
   proof {
     if lookup is :bill(id, billed) and id != neighbor {
       prove every count: Int {
