@@ -96,6 +96,22 @@ is each line that its percentage lists. Beyond either, the run and its preview a
 with 409 `too_many`, and the message names the lines if they're over. For too many adjustments,
 date the correction from a later month, issue the run, and then date it further back.
 
+### The largest run
+Measured by hand on four cores, with both quotas full and the longest names and labels, for 1,000
+apartments and 100 heads that are corrected over ten months:
+
+| | Time | The server's peak memory |
+|-|-|-|
+| Previewing it | 1.5 s | 1.2 GB |
+| Issuing it, while other writes wait | 4 to 6 s | 2.8 GB |
+| Restarting afterward | 5 s | 2.1 GB |
+
+The data then takes 1 GB on disk. If all 1,000,000 adjustments are on one bill, each request takes
+up to 3 s and 2.3 GB. Allow 4 GB of memory for such a run: with `STET_MEMORY=2G` it failed, and
+nothing was issued. Every bill stays in memory too, and each run reads them all. Ten years of 1,000
+apartments and 100 heads with short labels take 3 GB, and a run then takes 2 to 3 s, or 3.5 s and
+3.5 GB with both quotas full.
+
 ## Routes
 Bodies are JSON, money is in rupees, and a month is written 2026-01. A refusal has an `error` code
 and a `message`. A write that's repeated with the same `Idempotency-Key` header is done only once.
@@ -170,6 +186,7 @@ has moved since.
 - Looking up an apartment's details or one bill gives a resident the same answer, or the same
   refusal, whatever is stored as a neighbor's details or bill (src/privacy.stet).
 - The dated entry in force is the latest that has begun. Setting or withdrawing one leaves the rest.
+- A bill that's stored over several rows reads back as it was saved (src/pages.stet).
 - A division is refused only if the payers can't cover the total under the cap.
 
 The proofs take the word of Stet's store that it keeps what it's given.
@@ -187,7 +204,15 @@ that it's a percentage of; and that a new bill's apartment exists.
   the request is arriving.
 - That no reply tells a resident a neighbor's flag that only a rate depends on, or which neighbor's
   correction changed a share's sum. In that test there are no odd paise, which can hint at which.
+- That a run is whole within both quotas, and is otherwise refused for the right one, over random
+  runs with small quotas, and at the real ones on the built program.
+- Who the admin is after each start, over random histories and through crashes, that no route makes
+  or unmakes one, and that every route treats a former admin as any other member in their role.
 - Runs that race with corrections, crashes, a failing disk and retries.
-- The largest run that's allowed, on the built program, after two issued months. It takes about a
-  second and under 1 GB. Every bill stays in memory, and each run reads them all: measured by hand,
-  ten years of 1,000 apartments and 100 heads take 3 GB, and a run then takes 2 to 3 seconds.
+- That the largest run can be previewed, issued and read back after a restart, on the built program.
+  `stet test --scripts` tries it with 1,000 apartments, and with 300,000 adjustments on one bill.
+  With all 1,000,000 on one it takes over a minute, so run that by hand:
+
+      stet build && stet build slow/longest_bill.stet --dev -o tmp/longest_bill
+      (top=$PWD; cd "$(mktemp -d)" &&
+        PROGRAM=$top/tmp/main PORT=8099 URL=http://127.0.0.1:8099 $top/tmp/longest_bill)
