@@ -865,11 +865,13 @@ test "whatever fails during a handover, the service has just one admin" with sce
   with_server(() => {
     secretary = appoint("sam", :secretary)
     simulate(() => restart_with_admin("meera"))
-    found = roles(secretary)
-    expect found == ["chair admin", "sam secretary"]
-      or found == ["chair resident", "sam secretary", "meera admin"]
+
+    // If the clock was set back, meera isn't listed last.
+    handed_over: List<Text> = ["chair resident", "meera admin", "sam secretary"]
+    found = roles(secretary).sorted()
+    expect found == handed_over or found == ["chair admin", "sam secretary"]
 
     restart_with_admin("meera")
-    expect roles(secretary) == ["chair resident", "sam secretary", "meera admin"]
+    expect roles(secretary).sorted() == handed_over
   })
 }
