@@ -1,7 +1,9 @@
 # Notes
 
 ## Open questions
-None.
+1. Should a bill that's issued after its due date bear interest? The ticket fixes the due date
+   "however late it's issued", so it does, though nobody could have paid it on time. Rule 12
+   therefore counts a month's charges as billed by that month's due date.
 
 ## Rules that must always hold
 1. A shared cost is divided to the last paisa, whoever is exempt or capped.
@@ -10,20 +12,35 @@ None.
 4. A backdated correction reaches me exactly once, and all of it on my next bill. A run that can't
    hold it all issues nothing.
 5. Adjustments that only redistribute a shared cost add up to zero.
-6. No other resident sees my bills or my apartment's details, beyond what a share's working shows.
-7. Only the treasurer sets charges and issues bills, and only the secretary changes apartments.
+6. No other resident sees my bills, my payments or my apartment's details, beyond what a share's
+   working shows.
+7. Only the treasurer sets charges and interest, records and reverses payments, and issues bills.
+   Only the secretary changes apartments.
 8. A former admin can appoint nobody, and sees no more than any other member in their role.
 9. A society is never left without an admin, and no route makes or unmakes one.
+10. My balance is all my bills' totals less my unreversed payments, to the paisa. Each payment and
+    reversal is on my next bill exactly once, and never changes.
+11. Once adjusted, my interest is the same however late a payment or reversal was recorded.
+12. If by each due date I've paid all charges billed so far, I owe no interest, whichever are
+    corrected later.
 
 ## Other rules
 - What a cap takes off a share is paid by the apartments that aren't capped, by their weights. If
   nobody is left to pay, the month's bills are refused, and the society doesn't absorb the rest.
 - An adjustment belongs to the apartment. After a sale, whoever is its resident now sees all of its
-  bills, old ones too, and buyer and seller settle between themselves.
+  bills and payments, old ones too, and buyer and seller settle between themselves.
 - Only a share's adjustments add up to zero. Each apartment's percentage of one is rounded by
   itself, so those adjustments can leave a few paise.
-- There are no payments, arrears or interest. A bill whose credits exceed its charges has a negative
-  total, and nothing is carried forward.
+- A bill whose credits exceed its charges has a negative total. A credit is carried forward, and
+  earns no interest.
+- A payment may exceed what's owed, be dated before the first run, or be for an apartment that isn't
+  billed. If the apartment gets no bill, its payments wait for the next one that it does get.
+- A reversal can't be undone. Record the payment again, under a new receipt.
+- Interest that rounds to ₹0.00 gets no line, and nor does an apartment that's exempt from it. An
+  adjustment to interest follows the others for its month, and has no working if none was due.
+- Interest of over ₹100 crore refuses the run, as any line does. Correcting the charges doesn't lower
+  it, since they count as issued, so exempt the apartment or lower that month's percent.
+- A run gets `not_yet_due` even if everyone has paid or is exempt, and even if it's also too early.
 - A share's working shows the sum of the weights, even where that gives away a neighbor's, since a
   resident can't check their share without it (README.md, "What a share gives away").
 - A first run can't be taken back. If it's years early, every month since has to be issued too, and
@@ -55,6 +72,6 @@ None.
 - Field and head names have lower-case letters, digits and underscores, and apartment ids have
   capitals, digits and hyphens, up to 32. A label has up to 80 characters.
 - A field's number has two places and is 0 to 1,000,000. A rate or a percentage has four places, and
-  a percentage is at most 1,000, of at most 30 heads. Nothing but an adjustment or a total is negative.
-- The quotas are 1,000 apartments, 100 heads, 50 fields, and 600 dated entries for each head or
-  detail. README.md gives a run's two quotas.
+  a percentage is at most 1,000, of at most 30 heads. None of these is negative.
+- The quotas are 1,000 apartments, 100 heads, 50 fields, and 600 dated entries for each head, for
+  each detail and for interest. README.md gives a run's two quotas.
