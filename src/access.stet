@@ -8,6 +8,7 @@ import server/saved_state { Tx }
 import ./apartment { Apartment }
 import ./bill { Bill }
 import ./pages
+import ./payment { Posting }
 import ./role { Role }
 import ./society { Society }
 import ./state { State, database }
@@ -40,13 +41,13 @@ pub fn writer_for(tx: Tx) -> Viewer {
   viewer_among(tx.members, tx.user_id)
 }
 
-pub type Action = see_books | set_charges | keep_register | see_members
+pub type Action = see_books | set_charges | record_payments | keep_register | see_members
 
 table may(role: Role, action: Action) -> Bool {
-  :treasurer | :see_books or :set_charges => true
+  :treasurer | :see_books or :set_charges or :record_payments => true
   :secretary | :see_books or :see_members or :keep_register => true
-  :admin     | :see_members               => true
-  _          | _                          => false
+  :admin     | :see_members => true
+  _          | _            => false
 }
 
 pub fn Viewer.permit(self, action: Action) {
@@ -94,6 +95,12 @@ pub fn each_bill(state: State, viewer: Viewer, id: Str, visit: fn(YearMonth, Bil
   for (_, month) in state.bills.all().under(id).keys() {
     visit(month, pages.read(state, reader, id, month) else panic("its key was just found"))
   }
+}
+
+pub fn posting(state: State, viewer: Viewer, id: Str, position: Int) -> Posting {
+  reader = reader_for(state, viewer, id)
+  row = state.postings.get((id, position)) else panic("postings have no gaps")
+  row.read(reader) else panic("an apartment owns its postings")
 }
 
 pub fn society(state: State, viewer: Viewer) -> Society {

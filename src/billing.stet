@@ -1,11 +1,14 @@
 // A run: one month's bills for the whole society.
-import time { YearMonth }
+import time { Date, YearMonth }
 import ./bill { Adjustment, Bill, Line, Working }
 import ./ledger { Cell, Difference, Ledger }
 import ./sheet { Sheet }
 import ./society { Society }
 
 const india_offset = 330m
+
+// The date in Mumbai.
+pub fn today(now: Moment) -> Date { time.date(now + india_offset) }
 
 pub type OutOfTurn = already_issued | earlier_month_first | too_early
 
@@ -17,7 +20,7 @@ pub fn check_turn(last_issued: YearMonth?, month: YearMonth, now: Moment) {
     if last.months_until(month) > 1 { fail OutOfTurn.earlier_month_first }
   }
 
-  if time.date(now + india_offset).year_month().months_until(month) > 1 { fail OutOfTurn.too_early }
+  if today(now).year_month().months_until(month) > 1 { fail OutOfTurn.too_early }
 }
 
 // How many entries a run may have, of each kind. It's limited because it's saved in one change.

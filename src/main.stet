@@ -19,6 +19,7 @@ import ./routes/apartments
 import ./routes/bills
 import ./routes/fields
 import ./routes/heads
+import ./routes/payments
 import ./routes/residents
 import ./routes/runs
 import ./state { database }
@@ -35,6 +36,7 @@ fn add_routes(edit router: http.Router<Text>) {
   heads.add_routes(edit router)
   runs.add_routes(edit router)
   bills.add_routes(edit router)
+  payments.add_routes(edit router)
   router.health("/healthz", () => true)
 }
 

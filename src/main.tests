@@ -1,6 +1,7 @@
 // These tests run the real server on a simulated network, disk and clock.
 import json
 import tasks
+import time
 import server/access_test { Customer }
 import server/request_search
 import server/rules
@@ -356,6 +357,8 @@ test "every kind of edit makes an earlier draft stale" with scenarios {
       (treasurer, "PATCH", "/heads/gas", `{"label":"Piped gas"}`),
       (treasurer, "PUT", "/heads/tax/from/2026-01", "TERMS"),
       (treasurer, "DELETE", "/heads/tax/from/2026-01", ""),
+      (treasurer, "POST", "/apartments/A-1/payments", `{"amount":1,"date":"2026-01-15"}`),
+      (treasurer, "POST", "/payments/1/reversal", `{"reason":"Bounced"}`),
     ] {
       seen = treasurer.get("/previews/2026-01").int_at("revision")
       expect officer.call(method, path, body.replace("TERMS", water_terms)).status() < 300
@@ -533,7 +536,11 @@ fn set_up_customer(name: Str) -> Customer {
   terms =
     `{"method":{"type":"rate","rate":1,"per":"area"},"only_if":["let_out"],"exempt_if":["let_out"]}`
   _ = define_head(treasurer, "head_{treasurer.get("/heads").int_at("heads.size")}", terms)
-  _ = treasurer.put("/heads/tax/from/2026-04", terms)
+  for month in ["2026-04", "2026-05"] { _ = treasurer.put("/heads/tax/from/{month}", terms) }
+  _ = treasurer.delete("/heads/tax/from/2026-05")
+  cheque = `{"amount":10,"date":"2026-02-01","reference":"From NAME"}`.replace("NAME", name)
+  receipt = treasurer.post("/apartments/{id}/payments", cheque).int_at("receipt")
+  _ = reverse_payment(treasurer, receipt, "Stopped by {name}")
   _ = treasurer.get("/previews/2026-03/bills/{id}")
   for path in ["", "/text"] { _ = resident.get("/apartments/{id}/bills/2026-02{path}") }
 
@@ -549,6 +556,8 @@ fn set_up_customer(name: Str) -> Customer {
       "/apartments",
       "/apartments/:id/from/*",
       "/apartments/:id/residents/*",
+      "/apartments/:id/payments",
+      "/payments/*",
     ],
     leavers: [
       (tenant, secretary.new_request("DELETE", "/apartments/{id}/residents/{name}-tenant", "")),
@@ -637,19 +646,22 @@ fn example_path(pattern: Str) -> Text {
     .replace(":id", "A-1")
     .replace("heads/:name", "heads/tax")
     .replace(":name", "ann")
+    .replace(":receipt", "1")
     .replace("previews/:month", "previews/2026-02")
     .replace(":month", "2026-01")
 }
 
 table example_body(route: Str) -> Str {
-  "PUT /members/:name/role"      => `{"role":"resident"}`
-  "POST /fields"                 => `{"name":"lifts","kind":"number"}`
-  "POST /apartments"             => `{"id":"C-1","from":"2026-01","details":{"area":1}}`
-  "POST /heads"                  => `{"name":"gas","label":"Gas","from":"2026-01","terms":{"method":{"type":"stopped"}}}`
-  "PATCH /heads/:name"           => `{"label":"Tax"}`
-  "PUT /heads/:name/from/:month" => `{"method":{"type":"stopped"}}`
-  "POST /runs"                   => `{"month":"2026-02"}`
-  else                           => `{}`
+  "PUT /members/:name/role"          => `{"role":"resident"}`
+  "POST /fields"                     => `{"name":"lifts","kind":"number"}`
+  "POST /apartments"                 => `{"id":"C-1","from":"2026-01","details":{"area":1}}`
+  "POST /heads"                      => `{"name":"gas","label":"Gas","from":"2026-01","terms":{"method":{"type":"stopped"}}}`
+  "PATCH /heads/:name"               => `{"label":"Tax"}`
+  "PUT /heads/:name/from/:month"     => `{"method":{"type":"stopped"}}`
+  "POST /runs"                       => `{"month":"2026-02"}`
+  "POST /apartments/:id/payments"    => `{"amount":1,"date":"2026-01-15"}`
+  "POST /payments/:receipt/reversal" => `{"reason":"Bounced"}`
+  else                               => `{}`
 }
 
 test "every route goes by the role that a member has once their request has arrived"
@@ -873,5 +885,80 @@ test "whatever fails during a handover, the service has just one admin" with sce
 
     restart_with_admin("meera")
     expect roles(secretary).sorted() == handed_over
+  })
+}
+
+// The body is built as text, so that a test can send an amount that isn't valid.
+fn pay(treasurer: TestClient, id: Str, amount: Str, date: Str) -> Reply {
+  body = `{"amount":AMOUNT,"date":"DATE"}`.replace("AMOUNT", amount).replace("DATE", date)
+  treasurer.post("/apartments/{id}/payments", body)
+}
+
+fn reverse_payment(treasurer: TestClient, receipt: Int, reason: Str = "Bounced") -> Reply {
+  treasurer.post("/payments/{receipt}/reversal", json.object().put("reason", reason).finish())
+}
+
+// A-1, A-2 and A-3, which each pay ₹1,000 a month from January 2026.
+fn set_up_flat_rate() -> Officers {
+  (treasurer, secretary) = (appoint("tara", :treasurer), appoint("sam", :secretary))
+  for id in ["A-1", "A-2", "A-3"] {
+    body = json.object().put("id", id).put("from", "2026-01").finish()
+    expect secretary.post("/apartments", body).status() == 201
+  }
+
+  expect define_head(treasurer, "upkeep", `{"method":{"type":"rate","rate":1000}}`).status() == 201
+  Officers { treasurer, secretary }
+}
+
+fn set_clock(to: Str) {
+  scenarios.move_clock((time.parse(to) else panic("that's a time")) - Clock.now())
+}
+
+test "a wrong payment or reversal is refused, and uses up no receipt" with scenarios {
+  with_server(() => {
+    Officers { treasurer, secretary } = set_up_flat_rate()
+    for amount in ["0", "-5", "1.005", "1000000000.01"] {
+      expect pay(treasurer, "A-1", amount, "2026-01-15").status() == 400
+    }
+
+    expect pay(treasurer, "A-1", "1", "2026-02-30").status() == 400
+    expect pay(treasurer, "C-1", "1", "2026-01-15").status() == 404
+    expect pay(secretary, "A-1", "1", "2026-01-15").status() == 403
+    expect pay(treasurer, "A-1", "0.01", "2026-01-15").int_at("receipt") == 1
+    for text in [Text(""), "two\nlines", "x".repeat(81)] {
+      body = json.object().put("amount", 1).put("date", "2026-01-15").put("reference", text)
+      expect treasurer.post("/apartments/A-1/payments", body.finish()).status() == 400
+      expect reverse_payment(treasurer, 1, text).status() == 400
+    }
+
+    for receipt in [-1, 0, 2] { expect reverse_payment(treasurer, receipt).status() == 404 }
+    expect reverse_payment(secretary, 1).status() == 403
+    expect pay(treasurer, "A-2", "1000000000", "2026-01-15").int_at("receipt") == 2
+  })
+}
+
+test "a payment may be dated up to today in Mumbai" with scenarios {
+  with_server(() => {
+    treasurer = set_up_flat_rate().treasurer
+    set_clock("2027-03-01T23:59:58+05:30")
+    expect pay(treasurer, "A-1", "1", "2027-03-01").status() == 201
+    refusal = pay(treasurer, "A-1", "1", "2027-03-02")
+    expect refusal.status() == 400 and refusal.text_at("field") == "date"
+    set_clock("2027-03-02T00:00:00+05:30")
+    expect pay(treasurer, "A-1", "1", "2027-03-02").status() == 201
+  })
+}
+
+test "payments sent at once get a receipt each, and one of two reversals succeeds" with scenarios {
+  with_server(() => {
+    treasurer = set_up_flat_rate().treasurer
+    _ = pay(treasurer, "A-1", "5", "2026-01-15")
+    replies = simulate(only: [], () => tasks.map_index(4, i => {
+      if i < 2 { pay(treasurer, "A-1", "1", "2026-01-15") } else { reverse_payment(treasurer, 1) }
+    }))
+
+    expect replies[..2].map(it => it.int_at("receipt")).sorted() == [2, 3]
+    expect replies[2..].map(it => it.status()).sorted() == [201, 409]
+    expect reverse_payment(treasurer, 1).text_at("error") == "already_reversed"
   })
 }

@@ -8,6 +8,7 @@ import ./bill { Bill }
 import ./field { Field }
 import ./head { Head }
 import ./pages { FirstPage, LaterPages }
+import ./payment { Posting, Postings }
 import ./role { Role }
 import ./society { Society }
 
@@ -32,6 +33,9 @@ pub type State {
   pub runs: store.Table<YearMonth, Run> = store.Table(),
   pub bills: store.Table<(Text, YearMonth), Private<FirstPage>> = store.Table(),
   pub later_pages: LaterPages = store.Table(),
+  pub postings: Postings = store.Table(),
+  // How many receipts have been given.
+  pub receipts: Int = 0,
   // Counts the changes to whatever the next bills are worked out from.
   pub readonly revision: Int = 0,
 }
@@ -53,6 +57,10 @@ pub fn State.last_issued(self) -> YearMonth? {
   }
 
   @runs.all().reversed().limit(1).keys().first()
+}
+
+pub fn State.post(edit self, id: Str, posting: Posting) {
+  @postings.insert((id, @postings.count_under(id)), Private(id, posting))
 }
 
 // Each bill is for an issued month and a known apartment, and adjusts only earlier months.
@@ -115,12 +123,24 @@ pub State is saved_state.Stored {
     is_same = after.heads.all_changes(before.heads, (_, _, _) => false)
       and after.apartments.all_changes(before.apartments, (_, _, _) => false)
       and after.runs.all_changes(before.runs, (_, _, _) => false)
+      and after.postings.all_changes(before.postings, (_, _, _) => false)
     if not is_same { after.revision += 1 }
   }
 
   fn rules(before: State, after: State, edit tx: Tx) {
     // A new table won't compile until it's listed here.
-    State { fields, heads, apartments, residents, runs, bills, later_pages, revision: _ } = after
+    State {
+      fields,
+      heads,
+      apartments,
+      residents,
+      runs,
+      bills,
+      later_pages,
+      postings,
+      receipts: _,
+      revision: _,
+    } = after
 
     bills_are_fixed = bills.all_old_rows(before.bills, _ => false)
       and later_pages.all_old_rows(before.later_pages, _ => false)
@@ -157,6 +177,20 @@ pub State is saved_state.Stored {
         and later_pages.all_changes(before.later_pages, (_, _, _) => is_treasurer),
     )
     proved require kept_treasurer_only
+
+    kept_payments_by_treasurer = tx.keeps_rule(
+      "only the treasurer records and reverses payments",
+      postings.all_changes(before.postings, (_, _, _) => is_treasurer),
+    )
+    proved require kept_payments_by_treasurer
+
+    kept_postings_are_fixed = tx.keeps_rule(
+      "a payment or a reversal never changes, and belongs to its apartment",
+      postings.all_changes(before.postings, ((id, _), was, row) => {
+        was is none and row is some(it) and it.owner == id
+      }),
+    )
+    proved require kept_postings_are_fixed
 
     is_secretary = holds_office(tx, :secretary)
     kept_secretary_only = tx.keeps_rule(

@@ -1,6 +1,7 @@
 // These break each rule in `State.rules` on purpose. The routes never do, so nothing else would
 // notice if a rule were weakened.
 import ./examples { change_by, month }
+import ./money { Money }
 
 fn add_bill(edit state: State, id: Str, number: Int) {
   state.bills.put((id, month(number)), Private(id, FirstPage { later_pages: 1 }))
@@ -18,6 +19,7 @@ fn society() -> State {
   state.heads.put("water", Head { label: "Water" })
   state.apartments.put("A", Private("A", Apartment {}))
   add_run(edit state, 3)
+  state.post("A", paid(1))
   state
 }
 
@@ -125,4 +127,19 @@ test "a later page is issued with its month's run too, and belongs to its apartm
 test "months are billed in order, one at a time" {
   expect not is_allowed(:treasurer, state => add_run(edit state, each(2, 5)))
   expect not is_allowed(:treasurer, state => for number in [4, 5] { add_run(edit state, number) })
+}
+
+fn paid(rupees: Int) -> Posting {
+  Posting { receipt: rupees, date: month(3).first_day(), amount: Money(rupees) }
+}
+
+test "only the treasurer records and reverses payments" {
+  (role, posting) = (each(Role.all), each(paid(2), paid(1).reversal("Bounced")))
+  expect is_allowed(role, state => state.post("A", posting)) == (role is :treasurer)
+}
+
+test "a payment or a reversal never changes, and belongs to its apartment" {
+  expect not is_allowed(:treasurer, state => state.postings.put(("A", 0), Private("A", paid(2))))
+  expect not is_allowed(:treasurer, state => state.postings.remove(("A", 0)))
+  expect not is_allowed(:treasurer, state => state.postings.put(("A", 1), Private("B", paid(2))))
 }
