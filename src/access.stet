@@ -98,9 +98,13 @@ pub fn each_bill(state: State, viewer: Viewer, id: Str, visit: fn(YearMonth, Bil
 }
 
 pub fn posting(state: State, viewer: Viewer, id: Str, position: Int) -> Posting {
+  state.posting(reader_for(state, viewer, id), position)
+}
+
+// The apartment's payments and reversals, in the order that they were recorded.
+pub fn postings(state: State, viewer: Viewer, id: Str) -> List<Posting> {
   reader = reader_for(state, viewer, id)
-  row = state.postings.get((id, position)) else panic("postings have no gaps")
-  row.read(reader) else panic("an apartment owns its postings")
+  List.filled_by(state.postings.count_under(id), position => state.posting(reader, position))
 }
 
 pub fn society(state: State, viewer: Viewer) -> Society {

@@ -558,6 +558,7 @@ fn set_up_customer(name: Str) -> Customer {
       "/apartments/:id/residents/*",
       "/apartments/:id/payments",
       "/payments/*",
+      "/arrears",
     ],
     leavers: [
       (tenant, secretary.new_request("DELETE", "/apartments/{id}/residents/{name}-tenant", "")),
@@ -960,5 +961,64 @@ test "payments sent at once get a receipt each, and one of two reversals succeed
     expect replies[..2].map(it => it.int_at("receipt")).sorted() == [2, 3]
     expect replies[2..].map(it => it.status()).sorted() == [201, 409]
     expect reverse_payment(treasurer, 1).text_at("error") == "already_reversed"
+  })
+}
+
+test "an account has its balance and every payment, for its residents and the officers"
+    with scenarios {
+  with_server(() => {
+    Officers { treasurer, secretary } = set_up_flat_rate()
+    ann = move_in(secretary, "ann", "A-1")
+    cheque = `{"amount":600,"date":"2026-01-20","reference":"Cheque 12"}`
+    expect treasurer.post("/apartments/A-1/payments", cheque).status() == 201
+    expect ann.get("/apartments/A-1/account").json_at("balance") == "-600.00"
+
+    _ = issue(treasurer, "2026-01")
+    _ = pay(treasurer, "A-2", "7", "2026-01-10")
+    _ = pay(treasurer, "A-1", "0.01", "2026-01-10")
+    _ = reverse_payment(treasurer, 1)
+    for reader in [ann, treasurer, secretary] {
+      expect reader.get("/apartments/A-1/account").body
+        == `{"apartment":"A-1","balance":999.99,"payments":[{"receipt":1,"date":"2026-01-20",`
+          + `"amount":600.00,"reference":"Cheque 12","reversal":{"reason":"Bounced"}},`
+          + `{"receipt":3,"date":"2026-01-10","amount":0.01}]}`
+      expect reader.get("/apartments/C-1/account").status() == 404
+    }
+
+    expect ann.get("/apartments/A-2/account").status() == 404
+    expect log_in("chair").get("/apartments/A-1/account").status() == 404
+    expect ann.get("/arrears").status() == 403
+  })
+}
+
+test "the arrears have those who owe, largest first and then by id" with scenarios {
+  with_server(() => {
+    Officers { treasurer, secretary } = set_up_flat_rate()
+    expect secretary.get("/arrears").body == `{"apartments":[],"total":0.00}`
+    _ = issue(treasurer, "2026-01")
+    _ = pay(treasurer, "A-1", "999.99", "2026-01-10")
+    expect secretary.get("/arrears").body
+      == `{"apartments":[{"id":"A-2","balance":1000.00},{"id":"A-3","balance":1000.00},`
+        + `{"id":"A-1","balance":0.01}],"total":2000.01}`
+
+    _ = pay(treasurer, "A-1", "0.01", "2026-01-10")
+    _ = pay(treasurer, "A-2", "5000", "2026-01-10")
+    expect treasurer.get("/arrears").body
+      == `{"apartments":[{"id":"A-3","balance":1000.00}],"total":1000.00}`
+  })
+}
+
+test "whatever fails, a payment is recorded once, and the receipts have no gap" with scenarios {
+  with_server(() => {
+    treasurer = set_up_flat_rate().treasurer
+    keyed = treasurer.with_header("idempotency-key", "cheque")
+    reply = simulate(() => pay(keyed, "A-1", "5", "2026-01-15"))
+    if reply.end is :status(201) {
+      expect treasurer.get("/apartments/A-1/account").json_at("balance") == "-5.00"
+    }
+
+    expect pay(keyed, "A-1", "5", "2026-01-15").int_at("receipt") == 1
+    expect pay(treasurer, "A-1", "1", "2026-01-15").int_at("receipt") == 2
+    expect treasurer.get("/apartments/A-1/account").json_at("balance") == "-6.00"
   })
 }

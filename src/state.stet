@@ -1,6 +1,6 @@
 // The stored data, and the rules that every change to it has to follow.
 import time { YearMonth }
-import server/private_rows { Private }
+import server/private_rows { Private, Reader }
 import server/saved_state { Tx }
 import server/store
 import ./apartment { Apartment }
@@ -61,6 +61,12 @@ pub fn State.last_issued(self) -> YearMonth? {
 
 pub fn State.post(edit self, id: Str, posting: Posting) {
   @postings.insert((id, @postings.count_under(id)), Private(id, posting))
+}
+
+// One of the reader's own postings.
+pub fn State.posting(self, reader: Reader, position: Int) -> Posting {
+  row = @postings.get((reader.owner, position)) else panic("postings have no gaps")
+  row.read(reader) else panic("an apartment owns its postings")
 }
 
 // Each bill is for an issued month and a known apartment, and adjusts only earlier months.

@@ -1,20 +1,27 @@
-// Recording and reversing payments.
+// Recording and reversing payments, and what each apartment owes.
 import error
 import json { Json }
+import system
 import time { Date }
 import server/http { Created, Request, Response, SignedIn }
 import server/verbs { Verbs }
-import /src/access
+import /src/access { Viewer }
 import /src/apartment { ApartmentId }
 import /src/billing
 import /src/head { Label }
 import /src/money { Money }
 import /src/payment { Paid, Posting }
-import /src/state { database }
+import /src/state { State, database }
 
 pub fn add_routes(edit router: http.Router<Text>) {
   router.write("POST /apartments/:id/payments", record)
   router.write("POST /payments/:receipt/reversal", reverse_payment)
+
+  // These add up bills, and one may have all of a run's adjustments.
+  router.with(http.Options { time_limit: 120s, cpu: 60s, memory: system.no_limit }, group => {
+    group.read("GET /apartments/:id/account", show_account)
+    group.read("GET /arrears", list_arrears)
+  })
 }
 
 data Reversal is Json { reason: Label }
@@ -71,5 +78,45 @@ fn reverse_payment(
     paid = access.posting(state, viewer, id, position)
     state.post(id, paid.reversal(reversal.reason))
     Created(PaymentView { ..view(paid), reversal }).respond()
+  })
+}
+
+fn balance(state: State, viewer: Viewer, id: Str) -> Money {
+  var billed = Money(0)
+  access.each_bill(state, viewer, id, (_, bill) => billed += bill.total())
+  billed - payment.total(access.postings(state, viewer, id))
+}
+
+data AccountView is Json { apartment: Text, balance: Money, payments: List<PaymentView> }
+
+fn show_account(caller: SignedIn<Text>, request: Request, id: ApartmentId) -> AccountView {
+  viewer = access.viewer_for(caller)
+  database.read(request, state => {
+    var payments = Map<Int, PaymentView>()
+    for posting in access.postings(state, viewer, id) {
+      if posting.is_reversal() {
+        reason = posting.note else panic("a reversal has a reason")
+        payments[posting.receipt].reversal = Reversal { reason }
+      } else {
+        payments[posting.receipt] = view(posting)
+      }
+    }
+
+    AccountView { apartment: id, balance: balance(state, viewer, id), payments: payments.values() }
+  })
+}
+
+data Debtor is Json { id: Text, balance: Money }
+data Arrears is Json { apartments: List<Debtor>, total: Money }
+
+fn list_arrears(caller: SignedIn<Text>, request: Request) -> Arrears {
+  viewer = access.viewer_for(caller)
+  viewer.permit(:see_books)
+  database.read(request, state => {
+    all = state.apartments.all()
+      .keys()
+      .map(id => Debtor { id, balance: balance(state, viewer, id) })
+    owing = all.filter(it => it.balance > 0).sorted_by(it => (-it.balance, it.id[..]))
+    Arrears { apartments: owing, total: owing.sum(it => it.balance) }
   })
 }
