@@ -1,12 +1,22 @@
 // What a resident is given. A line holds every figure that it was worked out from, so it can be
 // checked without the heads and details, which may have changed since.
 import json { Json }
-import time { YearMonth }
+import time { Date, YearMonth }
 import ./field { Hundredths }
 import ./head { Percent, Rate }
 import ./money { Amount, Money }
 
-pub data Bill { lines: List<Line> = [], adjustments: List<Adjustment> = [] }
+// `carried` is none on a bill that was issued before there were payments.
+pub data Bill {
+  lines: List<Line> = [],
+  adjustments: List<Adjustment> = [],
+  carried: Carried? = none,
+}
+
+// What a bill brings forward. It lists the apartment's postings from position `first` to just
+// before `end`. They never change, and nothing limits their number, so they aren't copied into its
+// row.
+pub data Carried { due_date: Date, previous_balance: Money, first: Size, end: Size }
 
 pub fn Bill.total(self) -> Money {
   @lines.sum(line => Money(line.amount)) + @adjustments.sum(it => it.amount)

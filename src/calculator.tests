@@ -57,8 +57,10 @@ pub fn check_statement(text: Str) {
       amount = due
     } else if line.starts_with("    ") {
       check_working(amount, line)
-    } else if line.starts_with("  Total") {
+    } else if line.starts_with("  Total") or line.starts_with("  Payable") {
       expect figures(line) == [total]
+    } else if line.starts_with("  Receipt") or line.starts_with("  Reversal") {
+      total -= figures(line).last() else panic("a payment ends with its amount")
     } else if line.starts_with("  ") {
       amount = figures(line).last() else panic("an entry ends with its amount")
       total += amount

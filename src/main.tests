@@ -1022,3 +1022,61 @@ test "whatever fails, a payment is recorded once, and the receipts have no gap" 
     expect treasurer.get("/apartments/A-1/account").json_at("balance") == "-6.00"
   })
 }
+
+test "a bill lists what was recorded since the last, and carries the balance forward"
+    with scenarios {
+  with_server(() => {
+    treasurer = set_up_flat_rate().treasurer
+    _ = pay(treasurer, "A-1", "300", "2026-06-01")
+    _ = issue(treasurer, "2026-01")
+    january = treasurer.get("/apartments/A-1/bills/2026-01").body
+    expect january.ends_with(
+      `"total":1000.00,"due_date":"2026-01-31","previous_balance":0.00,`
+        + `"payments":[{"receipt":1,"date":"2026-06-01","amount":300.00}],"payable":700.00}`
+    )
+
+    _ = pay(treasurer, "A-1", "2500", "2026-01-20")
+    _ = reverse_payment(treasurer, 1)
+    _ = pay(treasurer, "A-1", "0.01", "2025-12-31")
+    preview = treasurer.get("/previews/2026-02/bills/A-1").body
+    for month in ["2026-02", "2026-03"] { _ = issue(treasurer, month) }
+
+    expect treasurer.get("/apartments/A-1/bills/2026-01").body == january
+    expect treasurer.get("/apartments/A-1/bills/2026-02").body == preview
+    expect treasurer.get("/apartments/A-1/bills/2026-02/text").body == """
+      Bill for A-1, 2026-02
+
+      Charges
+        The upkeep charge                                         ₹1,000.00
+          ₹1000 an apartment is ₹1,000.00.
+
+        Total                                                     ₹1,000.00
+        Previous balance                                            ₹700.00
+
+      Less payments
+        Receipt 2, dated 2026-01-20                               ₹2,500.00
+        Reversal of receipt 1, dated 2026-06-01                    -₹300.00
+        Receipt 3, dated 2025-12-31                                   ₹0.01
+
+        Payable, due 2026-02-28                                    -₹500.01
+
+      """
+    expect treasurer.get("/apartments/A-1/bills/2026-03").body
+      .ends_with(`"previous_balance":-500.01,"payments":[],"payable":499.99}`)
+  })
+}
+
+test "a payment causes no bill, and waits for the apartment's next" with scenarios {
+  with_server(() => {
+    Officers { treasurer, secretary } = set_up_flat_rate()
+    _ = secretary.patch("/apartments/A-1/from/2026-02", `{"billed":false}`)
+    _ = secretary.patch("/apartments/A-1/from/2026-03", `{"billed":true}`)
+    _ = issue(treasurer, "2026-01")
+    _ = pay(treasurer, "A-1", "400", "2026-01-20")
+    for month in ["2026-02", "2026-03"] { _ = issue(treasurer, month) }
+
+    expect treasurer.get("/apartments/A-1/bills/2026-02").status() == 404
+    march = treasurer.get("/apartments/A-1/bills/2026-03")
+    expect march.int_at("payments.size") == 1 and march.json_at("payable") == "1600.00"
+  })
+}

@@ -3,7 +3,7 @@
 import time { YearMonth }
 import server/private_rows { Private, Reader }
 import server/store
-import ./bill { Adjustment, Bill, Line }
+import ./bill { Adjustment, Bill, Carried, Line }
 import ./state { State }
 
 // An adjustment takes under 2 KB, even if it lists 30 lines and has the longest names.
@@ -14,6 +14,7 @@ pub data FirstPage {
   lines: List<Line> = [],
   adjustments: List<Adjustment> = [],
   later_pages: Size = 0,
+  carried: Carried? = none,
 }
 
 // By apartment, month and position, from 0.
@@ -32,9 +33,10 @@ pub fn insert(edit state: State, id: Text, month: YearMonth, bill: Bill) {
 
   all = bill.adjustments
   var done = min(all.size, adjustments_per_page)
-  var first = FirstPage { lines: bill.lines, adjustments: all[..done] }
+  var first = FirstPage { lines: bill.lines, adjustments: all[..done], carried: bill.carried }
   while done < all.size {
     invariant 0 <= done <= all.size and identical(first.lines, bill.lines)
+    invariant first.carried == bill.carried
     invariant adds_pages(state.later_pages, old state.later_pages, month)
     invariant every key: (Text, YearMonth, Int) {
       key.0 == id or identical(state.later_pages.row(key), (old state).later_pages.row(key))
@@ -85,9 +87,10 @@ pub fn read(state: State, reader: Reader, id: Str, month: YearMonth) -> Bill? {
 
   row = try state.bills.get((id, month))
   first = row.read(reader) else panic("an apartment owns its bills")
-  var bill = Bill { lines: first.lines, adjustments: first.adjustments }
+  var bill = Bill { lines: first.lines, adjustments: first.adjustments, carried: first.carried }
   for at in 0..first.later_pages {
     invariant identical(bill.lines, first.lines)
+      and bill.carried == first.carried
       and identical(bill.adjustments, first.adjustments + joined(state.later_pages, id, month, at))
 
     page = state.later_pages.get((id, month, at)) else panic("a bill's pages are saved together")

@@ -1,6 +1,7 @@
 // Drafting a month's bills from the stored data, and saving them.
 import time { YearMonth }
 import ./access { Viewer }
+import ./account { Account }
 import ./bill { Bill }
 import ./billing { TooManyEntries }
 import ./errors
@@ -47,8 +48,8 @@ pub fn draft(state: State, viewer: Viewer, month: YearMonth, now: Moment) -> Dra
   check_turn(state, month, now)
 
   issued = state.runs.all().keys()
-  charged = add_up(state, viewer, society, issued)
-  drafted = billing.draft(society, month, issued, charged) catch e {
+  (charged, accounts) = add_up(state, viewer, society, issued)
+  var drafted = billing.draft(society, month, issued, charged) catch e {
     fail match e {
       Unbillable(it) => errors.conflict(it.reason.code(), it.message())
       TooManyEntries(it) => errors.conflict("too_many", it.message())
@@ -60,14 +61,21 @@ pub fn draft(state: State, viewer: Viewer, month: YearMonth, now: Moment) -> Dra
     fail errors.conflict("nothing_to_bill", "No apartment has a charge for {month}.")
   }
 
+  for edit it in drafted { it.1.carried = accounts[it.0].carry(month.last_day()) }
   Draft { month, revision: state.revision, bills: drafted, charged: proof_only(charged) }
 }
 
-fn add_up(state: State, viewer: Viewer, society: Society, issued: [YearMonth]) -> Ledger {
+// Reads each issued bill once, for both the ledger and its apartment's account.
+fn add_up(
+  state: State,
+  viewer: Viewer,
+  society: Society,
+  issued: [YearMonth],
+) -> (Ledger, Map<Text, Account>) {
   proved require issued == state.issued()
-  claim if succeeds { is_ledger(result, state, society) }
+  claim if succeeds { is_ledger(result.0, state, society) }
 
-  var charged = Ledger(society.apartments.size)
+  var charged = Ledger(society.apartments.size), accounts = Map<Text, Account>()
   for row, (id, _) in society.apartments {
     invariant every cell: Cell {
       charged.paise(cell)
@@ -78,6 +86,7 @@ fn add_up(state: State, viewer: Viewer, society: Society, issued: [YearMonth]) -
         }
     }
 
+    var account = Account { postings: access.postings(state, viewer, id) }
     spec earlier = charged
     for at, past in issued {
       invariant every cell: Cell {
@@ -91,11 +100,15 @@ fn add_up(state: State, viewer: Viewer, society: Society, issued: [YearMonth]) -
           }
       }
 
-      charged.add_bill(row, past, access.bill(state, viewer, id, past) else continue)
+      bill = access.bill(state, viewer, id, past) else Bill {}
+      charged.add_bill(row, past, bill)
+      account.add_bill(bill)
     }
+
+    accounts[id] = account
   }
 
-  charged
+  (charged, accounts)
 }
 
 spec fn is_ledger(charged: Ledger, state: State, society: Society) -> Bool {

@@ -234,7 +234,7 @@ fn play_year(seed: u32) {
 
     save(edit twins.state, ready, none, now)
     for (id, bill) in ready.bills {
-      calculator.check_statement(statement.text(id, month(next), bill))
+      calculator.check_statement(statement.text(id, month(next), bill, []))
     }
 
     twins.check_run(first, next, at_last_run.model)
@@ -278,7 +278,10 @@ fn Twins.check_quotas(self, ready: Draft) {
   lines = ready.bills.sum(it => entries(it.1.lines.map(line => some(line.working))))
   adjustments = ready.bills.sum(it => entries(it.1.adjustments.map(found => found.working)))
   (society, issued) = (access.society(@state, treasurer()), @state.runs.all().keys())
-  charged = add_up(@state, treasurer(), society, issued)
+  (charged, _) = add_up(@state, treasurer(), society, issued)
+
+  // Balances are carried forward afterward, and use no quota.
+  whole = ready.bills.map(((id, bill)) => (id, Bill { ..bill, carried: none }))
 
   for for_lines in [0, max(lines - 1, 0), lines, 1_000] {
     for for_adjustments in [0, max(adjustments - 1, 0), adjustments, 1_000] {
@@ -288,7 +291,7 @@ fn Twins.check_quotas(self, ready: Draft) {
       } else if adjustments > quota.adjustments {
         expect billing.draft(society, ready.month, issued, charged, quota) fails :adjustments
       } else {
-        expect billing.draft(society, ready.month, issued, charged, quota) == ready.bills
+        expect billing.draft(society, ready.month, issued, charged, quota) == whole
       }
     }
   }

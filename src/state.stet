@@ -96,7 +96,7 @@ pub spec fn State.bill(self, id: Text, month: YearMonth) -> Bill {
   if adjustments.size > Size.max_items() {
     Bill {}
   } else {
-    Bill { lines: first.lines, adjustments }
+    Bill { lines: first.lines, adjustments, carried: first.carried }
   }
 }
 

@@ -1,10 +1,12 @@
 // A bill as plain text, with each line's working in words.
 import time { YearMonth }
+import ./account { Dues }
 import ./bill { Bill, Exemption, ShareWorking, Working }
 import ./head { FourPlaces }
 import ./money { Amount, Money }
+import ./payment { Posting }
 
-pub fn text(id: Str, month: YearMonth, bill: Bill) -> Text {
+pub fn text(id: Str, month: YearMonth, bill: Bill, postings: [Posting]) -> Text {
   var out = "Bill for {id}, {month}\n"
   if not bill.lines.is_empty() { out.add("\nCharges\n") }
   for line in bill.lines {
@@ -20,7 +22,20 @@ pub fn text(id: Str, month: YearMonth, bill: Bill) -> Text {
     out.add("    {why}\n")
   }
 
-  out + "\n" + entry("Total", bill.total())
+  out.add("\n" + entry("Total", bill.total()))
+  if account.dues(bill, postings) is some(dues) { add_dues(edit out, dues) }
+  out
+}
+
+fn add_dues(edit out: Text, dues: Dues) {
+  out.add(entry("Previous balance", dues.previous_balance))
+  if not dues.payments.is_empty() { out.add("\nLess payments\n") }
+  for it in dues.payments {
+    label = if it.amount < 0 { "Reversal of receipt" } else { "Receipt" }
+    out.add(entry("{label} {it.receipt}, dated {it.date}", it.amount))
+  }
+
+  out.add("\n" + entry("Payable, due {dues.due_date}", dues.payable))
 }
 
 fn entry(label: Str, amount: Money) -> Text {

@@ -23,7 +23,7 @@ test "a statement explains each kind of line" {
   }
 
   bills = billing.draft(society, month(2), [month(1)], charged)
-  expect text("B-1", month(2), bills[2].1) == """
+  expect text("B-1", month(2), bills[2].1, []) == """
     Bill for B-1, 2026-02
 
     Charges
@@ -45,7 +45,7 @@ test "a statement explains each kind of line" {
 
     """
 
-  let_out = text("A-2", month(2), bills[1].1)
+  let_out = text("A-2", month(2), bills[1].1, [])
   expect let_out.contains("at the cap of ₹400.00 have paid, yours is ₹600.00 × 500 ÷ 1000.")
   expect let_out.contains("₹100 an apartment is ₹100.00.")
 }

@@ -2,13 +2,15 @@
 import error
 import json { Json }
 import system
-import time { YearMonth }
+import time { Date, YearMonth }
 import server/http { Request, Response, SignedIn }
 import server/verbs { Verbs }
 import /src/access
+import /src/account { Listed }
 import /src/apartment { ApartmentId }
 import /src/bill { Adjustment, Bill, Line }
 import /src/money { Money }
+import /src/payment { Posting }
 import /src/state { database }
 import /src/statement
 
@@ -42,22 +44,32 @@ pub data BillView is Json {
   lines: List<Line>,
   adjustments: List<Adjustment>,
   total: Money,
+  due_date: Date?,
+  previous_balance: Money?,
+  payments: List<Listed>?,
+  payable: Money?,
 }
 
-pub fn view(id: Str, month: YearMonth, bill: Bill) -> BillView {
+pub fn view(id: Str, month: YearMonth, bill: Bill, postings: [Posting]) -> BillView {
+  dues = account.dues(bill, postings)
   BillView {
     apartment: id,
     month,
     lines: bill.lines,
     adjustments: bill.adjustments,
     total: bill.total(),
+    due_date: dues?.due_date,
+    previous_balance: dues?.previous_balance,
+    payments: dues?.payments,
+    payable: dues?.payable,
   }
 }
 
 fn show(caller: SignedIn<Text>, request: Request, id: ApartmentId, month: YearMonth) -> BillView {
   viewer = access.viewer_for(caller)
   database.read(request, state => {
-    view(id, month, error.found(access.bill(state, viewer, id, month)))
+    bill = error.found(access.bill(state, viewer, id, month))
+    view(id, month, bill, access.postings(state, viewer, id))
   })
 }
 
@@ -70,6 +82,6 @@ fn show_text(
   viewer = access.viewer_for(caller)
   database.read(request, state => {
     bill = error.found(access.bill(state, viewer, id, month))
-    http.text(200, statement.text(id, month, bill))
+    http.text(200, statement.text(id, month, bill, access.postings(state, viewer, id)))
   })
 }

@@ -71,7 +71,8 @@ fn preview_bill(
   now = Clock.now()
   database.read(request, state => {
     next = run.draft(state, viewer, month, now)
-    bills.view(id, month, error.found(next.bills.first_where(it => it.0 == id)).1)
+    (_, bill) = error.found(next.bills.first_where(it => it.0 == id))
+    bills.view(id, month, bill, access.postings(state, viewer, id))
   })
 }
 

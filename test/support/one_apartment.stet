@@ -21,12 +21,12 @@ fn add_head(society: Service, number: Int, first: YearMonth, terms: Str) {
 fn skim(society: Service, path: Url, word: Str) -> (Int, Text) {
   reply = society.treasurer.request(path, web.Request { max_body: system.no_limit })
   text = reply.text()
-  (text.count(word), Text(text.last_bytes(100)))
+  (text.count(word), Text(text.last_bytes(200)))
 }
 
-fn check_json(society: Service, path: Url, adjustments: Int, owed: Money) {
+fn check_json(society: Service, path: Url, adjustments: Int, ending: Str) {
   (count, end) = skim(society, path, `"charged":`)
-  check(count == adjustments and end.ends_with("\"total\":{owed}}"), "the bill is whole")
+  check(count == adjustments and end.ends_with(ending), "the bill is whole")
 }
 
 // Bills ₹1 for each of these months, and then corrects them all to have 100 shared costs.
@@ -42,13 +42,15 @@ pub fn check_correction(months: Int) {
   send(society.treasurer, "PUT", "/heads/{0.zero_pad(32)}/from/{first}", terms)
   for number in 1..100 { add_head(society, number, first, terms) }
   (adjustments, owed) = (100 * months, Money(100 * cost * (months + 1) - months))
+  dues = "'previous_balance':{Money(months)},'payments':[],'payable':{owed + Money(months)}"
+  ending = "'total':{owed},'due_date':'2026-11-30',{dues}}".replace("'", "\"")
   check(skim(society, "/previews/2026-11", `"net":`).0 == adjustments, "it can be previewed")
-  check_json(society, "/previews/2026-11/bills/A", adjustments, owed)
+  check_json(society, "/previews/2026-11/bills/A", adjustments, ending)
   society.issue("2026-11")
 
   society.kill_and_restart()
   check(skim(society, "/runs/2026-11", `"net":`).0 == adjustments, "the run's totals are whole")
-  check_json(society, "/apartments/A/bills/2026-11", adjustments, owed)
+  check_json(society, "/apartments/A/bills/2026-11", adjustments, ending)
   text = skim(society, "/apartments/A/bills/2026-11/text", "Should have been")
   check(text.0 == adjustments, "the bill's text is whole")
   listed = society.treasurer.get_json<Bills>("/apartments/A/bills").bills

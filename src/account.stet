@@ -1,0 +1,40 @@
+// What an apartment has been billed and has paid, and how that's carried from bill to bill.
+import json { Json }
+import time { Date }
+import ./bill { Bill, Carried }
+import ./money { Money }
+import ./payment { Posting }
+
+// `billed` is the sum of the bills' totals, and `listed` is how many of the postings they list.
+pub data Account { postings: List<Posting>, billed: Money = 0, listed: Size = 0 }
+
+// Adds the apartment's bill for the next issued month.
+pub fn Account.add_bill(edit self, bill: Bill) {
+  @billed += bill.total()
+  if bill.carried is some(it) { @listed = it.end }
+}
+
+// What the next bill brings forward.
+pub fn Account.carry(self, due_date: Date) -> Carried {
+  previous_balance = @billed - payment.total(@postings[..@listed])
+  Carried { due_date, previous_balance, first: @listed, end: @postings.size }
+}
+
+// What a bill asks for, as a resident is shown it.
+pub data Dues { due_date: Date, previous_balance: Money, payments: List<Listed>, payable: Money }
+
+// The amount is negative for a reversal.
+pub data Listed { receipt: Int, date: Date, amount: Money }
+pub Listed is Json
+
+// `postings` is all of the apartment's. Returns none for a bill from before there were payments.
+pub fn dues(bill: Bill, postings: [Posting]) -> Dues? {
+  Carried { due_date, previous_balance, first, end } = try bill.carried
+  listed = postings[first..end]
+  Dues {
+    due_date,
+    previous_balance,
+    payments: listed.map(it => Listed { receipt: it.receipt, date: it.date, amount: it.amount }),
+    payable: previous_balance + bill.total() - payment.total(listed),
+  }
+}
