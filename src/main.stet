@@ -19,6 +19,7 @@ import ./routes/apartments
 import ./routes/bills
 import ./routes/fields
 import ./routes/heads
+import ./routes/interest_terms
 import ./routes/payments
 import ./routes/residents
 import ./routes/runs
@@ -34,6 +35,7 @@ fn add_routes(edit router: http.Router<Text>) {
   apartments.add_routes(edit router)
   residents.add_routes(edit router)
   heads.add_routes(edit router)
+  interest_terms.add_routes(edit router)
   runs.add_routes(edit router)
   bills.add_routes(edit router)
   payments.add_routes(edit router)

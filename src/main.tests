@@ -1,5 +1,6 @@
 // These tests run the real server on a simulated network, disk and clock.
 import json
+import sim
 import tasks
 import time
 import server/access_test { Customer }
@@ -359,6 +360,8 @@ test "every kind of edit makes an earlier draft stale" with scenarios {
       (treasurer, "DELETE", "/heads/tax/from/2026-01", ""),
       (treasurer, "POST", "/apartments/A-1/payments", `{"amount":1,"date":"2026-01-15"}`),
       (treasurer, "POST", "/payments/1/reversal", `{"reason":"Bounced"}`),
+      (treasurer, "PUT", "/interest/from/2026-01", interest_at_18),
+      (treasurer, "DELETE", "/interest/from/2026-01", ""),
     ] {
       seen = treasurer.get("/previews/2026-01").int_at("revision")
       expect officer.call(method, path, body.replace("TERMS", water_terms)).status() < 300
@@ -538,6 +541,11 @@ fn set_up_customer(name: Str) -> Customer {
   _ = define_head(treasurer, "head_{treasurer.get("/heads").int_at("heads.size")}", terms)
   for month in ["2026-04", "2026-05"] { _ = treasurer.put("/heads/tax/from/{month}", terms) }
   _ = treasurer.delete("/heads/tax/from/2026-05")
+  for month in ["2026-01", "2026-05"] {
+    _ = treasurer.put("/interest/from/{month}", interest_at_18)
+  }
+
+  _ = treasurer.delete("/interest/from/2026-05")
   cheque = `{"amount":10,"date":"2026-02-01","reference":"From NAME"}`.replace("NAME", name)
   receipt = treasurer.post("/apartments/{id}/payments", cheque).int_at("receipt")
   _ = reverse_payment(treasurer, receipt, "Stopped by {name}")
@@ -559,6 +567,7 @@ fn set_up_customer(name: Str) -> Customer {
       "/apartments/:id/payments",
       "/payments/*",
       "/arrears",
+      "/interest/*",
     ],
     leavers: [
       (tenant, secretary.new_request("DELETE", "/apartments/{id}/residents/{name}-tenant", "")),
@@ -576,15 +585,17 @@ test "no sequence of requests breaks a rule" (seed: request_search.Seed) with sc
   request_search.run(with_billing_server, seed, set_up_customer)
 }
 
-test "a detail or a head has at most 600 dated entries" with scenarios {
+test "a detail, a head or interest has at most 600 dated entries" with scenarios {
   set_time_limit(120s)
   with_server(() => {
     Officers { treasurer, secretary } = set_up_heads()
+    _ = set_interest(treasurer)
     for year in 3001..=3600 {
       status = if year < 3600 { 200 } else { 409 }
       expect secretary.patch("/apartments/A-1/from/{year}-01", `{"details":{"area":1}}`).status()
         == status
       expect treasurer.put("/heads/water/from/{year}-01", water_terms).status() == status
+      expect treasurer.put("/interest/from/{year}-01", interest_at_18).status() == status
     }
   })
 }
@@ -661,6 +672,7 @@ table example_body(route: Str) -> Str {
   "PUT /heads/:name/from/:month"     => `{"method":{"type":"stopped"}}`
   "POST /runs"                       => `{"month":"2026-02"}`
   "POST /apartments/:id/payments"    => `{"amount":1,"date":"2026-01-15"}`
+  "PUT /interest/from/:month"        => interest_at_18
   "POST /payments/:receipt/reversal" => `{"reason":"Bounced"}`
   else                               => `{}`
 }
@@ -1078,5 +1090,78 @@ test "a payment causes no bill, and waits for the apartment's next" with scenari
     expect treasurer.get("/apartments/A-1/bills/2026-02").status() == 404
     march = treasurer.get("/apartments/A-1/bills/2026-03")
     expect march.int_at("payments.size") == 1 and march.json_at("payable") == "1600.00"
+  })
+}
+
+const interest_at_18 = `{"percent":18,"due_day":15}`
+
+fn set_interest(treasurer: TestClient, terms: Str = interest_at_18) -> Reply {
+  treasurer.put("/interest/from/2026-01", terms)
+}
+
+test "interest's terms are checked, are set from a month, and can be withdrawn" with scenarios {
+  with_server(() => {
+    Officers { treasurer, secretary } = set_up_flat_rate()
+    for (terms, input) in [
+      (`{"percent":21.0001,"due_day":15}`, "percent"),
+      (`{"percent":-1,"due_day":15}`, "percent"),
+      (`{"percent":0.00001,"due_day":15}`, "percent"),
+      (`{"percent":18,"due_day":0}`, "due_day"),
+      (`{"percent":18,"due_day":29}`, "due_day"),
+      (`{"percent":18,"due_day":15,"exempt_apartments":["C-1"]}`, "exempt_apartments"),
+    ] {
+      refusal = set_interest(treasurer, terms)
+      expect refusal.status() == 400 and refusal.text_at("field") == input
+    }
+
+    expect set_interest(secretary).status() == 403
+    terms = `{"percent":21.0000,"due_day":28,"exempt_apartments":["A-2"]}`
+    expect set_interest(treasurer, terms).status() == 200
+    expect secretary.get("/interest").body == `{"terms":[{"from":"2026-01","value":` + terms + `}]}`
+    expect move_in(secretary, "ann", "A-1").get("/interest").status() == 403
+
+    expect secretary.delete("/interest/from/2026-01").status() == 403
+    expect treasurer.delete("/interest/from/2026-01").body == `{"terms":[]}`
+    expect treasurer.delete("/interest/from/2026-01").status() == 404
+  })
+}
+
+test "the next run waits until the last month's due date has passed in Mumbai" with scenarios {
+  sim.set_max_delay(0ms)  // This needs the very first moment of a day.
+  with_server(() => {
+    set_clock("2026-01-15T12:00:00+05:30")
+    treasurer = set_up_flat_rate().treasurer
+    _ = set_interest(treasurer)
+    _ = issue(treasurer, "2026-01")
+
+    // January's run has fixed its due date.
+    _ = set_interest(treasurer, `{"percent":18,"due_day":5}`)
+    set_clock("2026-01-15T23:59:58+05:30")
+    previews = ["/previews/2026-02", "/previews/2026-02/bills/A-1"]
+    for refusal in previews.map(path => treasurer.get(path)) + [issue(treasurer, "2026-02")] {
+      expect refusal.status() == 409 and refusal.text_at("error") == "not_yet_due"
+    }
+
+    expect issue(treasurer, "2026-01").text_at("error") == "already_issued"
+    expect issue(treasurer, "2026-03").text_at("error") == "earlier_month_first"
+
+    set_clock("2026-01-16T00:00:00+05:30")
+    for path in previews { expect treasurer.get(path).status() == 200 }
+    expect issue(treasurer, "2026-02").status() == 201
+    expect treasurer.get("/apartments/A-1/bills/2026-01").text_at("due_date") == "2026-01-15"
+    expect treasurer.get("/apartments/A-1/bills/2026-02").text_at("due_date") == "2026-02-05"
+  })
+}
+
+test "the next run doesn't wait for a month that bears no interest" with scenarios {
+  has_terms = each(true, false)
+  with_server(() => {
+    set_clock("2026-01-15T12:00:00+05:30")
+    treasurer = set_up_flat_rate().treasurer
+    if has_terms { _ = set_interest(treasurer, `{"percent":0,"due_day":15}`) }
+    _ = treasurer.put("/interest/from/2026-02", interest_at_18)
+    _ = issue(treasurer, "2026-01")
+    expect treasurer.get("/previews/2026-02").status() == 200
+    expect issue(treasurer, "2026-02").status() == 201
   })
 }

@@ -1,10 +1,11 @@
 // Drafting a month's bills from the stored data, and saving them.
-import time { YearMonth }
+import time { Date, YearMonth }
 import ./access { Viewer }
 import ./account { Account }
 import ./bill { Bill }
 import ./billing { TooManyEntries }
 import ./errors
+import ./interest
 import ./ledger { Cell, Ledger }
 import ./pages
 import ./society { Society, Unbillable }
@@ -27,9 +28,20 @@ fn check_turn(state: State, month: YearMonth, now: Moment) {
   }
 }
 
+// Until the last month's due date has passed, nobody knows what's overdue.
+fn check_due(state: State, month: YearMonth, now: Moment) {
+  last = state.last_issued() else return
+  due_date = (state.runs.get(last) else panic("it was just found")).due(last)
+  bears_interest = state.interest_terms().at(last) is some(terms) and terms.percent > 0
+  if last.months_until(month) == 1 and bears_interest and billing.today(now) <= due_date {
+    fail errors.conflict("not_yet_due", "The bills for {last} can be paid until {due_date}.")
+  }
+}
+
 // The bills that a month would get, as of this revision of the State.
 pub type Draft {
   pub readonly month: YearMonth,
+  pub readonly due_date: Date,
   pub readonly revision: Int,
   pub readonly bills: List<(Text, Bill)>,
   pub readonly charged: ProofOnly<Ledger>,
@@ -45,6 +57,7 @@ pub fn draft(state: State, viewer: Viewer, month: YearMonth, now: Moment) -> Dra
   }
 
   society = access.society(state, viewer)
+  check_due(state, month, now)
   check_turn(state, month, now)
 
   issued = state.runs.all().keys()
@@ -61,8 +74,9 @@ pub fn draft(state: State, viewer: Viewer, month: YearMonth, now: Moment) -> Dra
     fail errors.conflict("nothing_to_bill", "No apartment has a charge for {month}.")
   }
 
-  for edit it in drafted { it.1.carried = accounts[it.0].carry(month.last_day()) }
-  Draft { month, revision: state.revision, bills: drafted, charged: proof_only(charged) }
+  due_date = interest.due_date(state.interest_terms(), month)
+  for edit it in drafted { it.1.carried = accounts[it.0].carry(due_date) }
+  Draft { month, due_date, revision: state.revision, bills: drafted, charged: proof_only(charged) }
 }
 
 // Reads each issued bill once, for both the ledger and its apartment's account.
@@ -161,7 +175,7 @@ pub fn save(edit state: State, ready: Draft, previewed: Int?, now: Moment) {
     fail errors.conflict("changed", "Something changed after these bills were worked out.")
   }
 
-  state.runs.insert(month, Run { issued_at: now })
+  state.runs.insert(month, Run { issued_at: now, due_date: ready.due_date })
   for at, (id, bill) in ready.bills {
     invariant if (old state).is_valid() { state.is_valid() }
     invariant ready.is_saved(old state, state, at)

@@ -11,6 +11,7 @@ import ./head { ByPercent, ByRate, ByShare, FourPlaces, Head, Terms }
 import ./model { Fact, Flat, History, Model, Rule, Way }
 import ./money { Money }
 import ./statement
+import ./timeline { Timeline }
 
 const now = Moment.from_seconds(1_800_000_000)  // January 2027
 
@@ -313,4 +314,16 @@ test "a run is whole within both quotas, and otherwise names the first that it p
     save(edit twins.state, ready, none, now)
     next += 1
   }
+}
+
+test "a due date has passed from the first moment of the next day in Mumbai" {
+  var state = State(), terms = Timeline<interest.Terms>()
+  terms.set(month(1), interest.Terms { percent: 0.0001, due_day: 15 })
+  state.interest.put(interest.name, terms)
+
+  // A run from before there were payments was due on its month's last day.
+  state.runs.put(month(1), Run { issued_at: now })
+  midnight = time.parse("2026-02-01T00:00:00+05:30") else panic("that's a time")
+  expect check_due(state, month(2), midnight - 1us) fails _
+  check_due(state, month(2), midnight)
 }

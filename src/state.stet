@@ -1,5 +1,5 @@
 // The stored data, and the rules that every change to it has to follow.
-import time { YearMonth }
+import time { Date, YearMonth }
 import server/private_rows { Private, Reader }
 import server/saved_state { Tx }
 import server/store
@@ -7,10 +7,12 @@ import ./apartment { Apartment }
 import ./bill { Bill }
 import ./field { Field }
 import ./head { Head }
+import ./interest
 import ./pages { FirstPage, LaterPages }
 import ./payment { Posting, Postings }
 import ./role { Role }
 import ./society { Society }
+import ./timeline { Timeline }
 
 pub data Residency { since: Moment }
 pub data ResidentIndexes { member: store.Index<Text> }
@@ -19,12 +21,16 @@ pub ResidentIndexes is store.Indexes<(Text, Text), Residency> {
   fn add_keys(edit self, key: (Text, Text), _residency: Residency) { @member.add(key.1) }
 }
 
-// The record that a month has been billed.
-pub data Run { issued_at: Moment }
+// The record that a month has been billed. Runs from before there were payments have no `due_date`.
+pub data Run { issued_at: Moment, due_date: Date? = none }
+
+pub fn Run.due(self, month: YearMonth) -> Date { @due_date else month.last_day() }
 
 pub type State {
   pub fields: store.Table<Text, Field> = store.Table(),
   pub heads: store.Table<Text, Head> = store.Table(),
+  // It has at most one row, and is a table so that other changes don't copy it.
+  pub interest: store.Table<Text, Timeline<interest.Terms>> = store.Table(),
   // A private row's owner is its apartment's id.
   pub apartments: store.Table<Text, Private<Apartment>> = store.Table(),
   // By apartment and member.
@@ -57,6 +63,10 @@ pub fn State.last_issued(self) -> YearMonth? {
   }
 
   @runs.all().reversed().limit(1).keys().first()
+}
+
+pub fn State.interest_terms(self) -> Timeline<interest.Terms> {
+  @interest.get(interest.name) else Timeline()
 }
 
 pub fn State.post(edit self, id: Str, posting: Posting) {
@@ -127,6 +137,7 @@ pub State is saved_state.Stored {
 
   fn add_to_change(before: State, edit after: State, edit _tx: Tx) {
     is_same = after.heads.all_changes(before.heads, (_, _, _) => false)
+      and after.interest.all_changes(before.interest, (_, _, _) => false)
       and after.apartments.all_changes(before.apartments, (_, _, _) => false)
       and after.runs.all_changes(before.runs, (_, _, _) => false)
       and after.postings.all_changes(before.postings, (_, _, _) => false)
@@ -138,6 +149,7 @@ pub State is saved_state.Stored {
     State {
       fields,
       heads,
+      interest: interest_terms,
       apartments,
       residents,
       runs,
@@ -178,6 +190,7 @@ pub State is saved_state.Stored {
       "only the treasurer sets charges and issues bills",
       fields.all_changes(before.fields, (_, _, _) => is_treasurer)
         and heads.all_changes(before.heads, (_, _, _) => is_treasurer)
+        and interest_terms.all_changes(before.interest, (_, _, _) => is_treasurer)
         and runs.all_changes(before.runs, (_, _, _) => is_treasurer)
         and bills.all_changes(before.bills, (_, _, _) => is_treasurer)
         and later_pages.all_changes(before.later_pages, (_, _, _) => is_treasurer),

@@ -43,6 +43,8 @@ test "only the treasurer sets charges and issues bills" {
   expect is_allowed(role, state => add_fields(edit state, 1)) == (role is :treasurer)
   expect is_allowed(role, state => add_heads(edit state, 1)) == (role is :treasurer)
   expect is_allowed(role, state => add_run(edit state, 4)) == (role is :treasurer)
+  expect is_allowed(role, state => state.interest.put(interest.name, Timeline()))
+    == (role is :treasurer)
 }
 
 test "a field never changes" {

@@ -1,0 +1,54 @@
+// The treasurer's terms for interest.
+import error
+import json { Json }
+import time { YearMonth }
+import server/http { Request, Response, SignedIn }
+import server/verbs { Verbs }
+import /src/access
+import /src/interest { Terms }
+import /src/state { State, database }
+import /src/timeline { Dated, Timeline }
+
+pub fn add_routes(edit router: http.Router<Text>) {
+  router.read("GET /interest", list)
+  router.write("PUT /interest/from/:month", set_terms)
+  router.write("DELETE /interest/from/:month", withdraw_terms)
+}
+
+data TermsList is Json { terms: List<Dated<Terms>> }
+
+fn list(caller: SignedIn<Text>, request: Request) -> TermsList {
+  access.viewer_for(caller).permit(:see_books)
+  database.read(request, state => TermsList { terms: state.interest_terms().entries })
+}
+
+fn save(edit state: State, changed: Timeline<Terms>) -> Response {
+  if changed.entries.size > timeline.max_entries {
+    fail error.conflict("interest has at most {timeline.max_entries} entries", code: "too_many")
+  }
+
+  state.interest.put(interest.name, changed)
+  http.json_of(200, TermsList { terms: changed.entries })
+}
+
+fn set_terms(caller: SignedIn<Text>, request: Request, month: YearMonth, terms: Terms) -> Response {
+  database.write(request, caller, (state, tx) => {
+    access.writer_for(tx).permit(:set_charges)
+    if not terms.exempt_apartments.all(id => state.apartments.has(id)) {
+      fail error.with_field(error.bad_request("must name apartments"), "exempt_apartments")
+    }
+
+    var changed = state.interest_terms()
+    changed.set(month, terms)
+    save(edit state, changed)
+  })
+}
+
+fn withdraw_terms(caller: SignedIn<Text>, request: Request, month: YearMonth) -> Response {
+  database.write(request, caller, (state, tx) => {
+    access.writer_for(tx).permit(:set_charges)
+    var changed = state.interest_terms()
+    if not changed.withdraw(month) { fail error.not_found() }
+    save(edit state, changed)
+  })
+}
