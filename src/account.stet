@@ -2,16 +2,32 @@
 import json { Json }
 import time { Date }
 import ./bill { Bill, Carried }
+import ./interest
 import ./money { Money }
 import ./payment { Posting }
 
-// `billed` is the sum of the bills' totals, and `listed` is how many of the postings they list.
-pub data Account { postings: List<Posting>, billed: Money = 0, listed: Size = 0 }
+pub data Account {
+  postings: List<Posting>,
+  // The sum of the bills' totals, and how many of the postings they list.
+  billed: Money = 0,
+  listed: Size = 0,
+  // For each issued month, what its bill came to apart from interest.
+  charges: List<Money> = [],
+}
 
 // Adds the apartment's bill for the next issued month.
 pub fn Account.add_bill(edit self, bill: Bill) {
   @billed += bill.total()
   if bill.carried is some(it) { @listed = it.end }
+  @charges.push(
+    bill.lines.sum(it => if it.head == interest.name { Money(0) } else { Money(it.amount) })
+      + bill.adjustments.sum(it => if it.head == interest.name { Money(0) } else { it.amount })
+  )
+}
+
+// The unreversed payments that are dated on or before this day.
+pub fn Account.paid_by(self, date: Date) -> Money {
+  @postings.sum(it => if it.date <= date { it.amount } else { Money(0) })
 }
 
 // What the next bill brings forward.

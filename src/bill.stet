@@ -4,6 +4,7 @@ import json { Json }
 import time { Date, YearMonth }
 import ./field { Hundredths }
 import ./head { Percent, Rate }
+import ./interest { YearlyPercent }
 import ./money { Amount, Money }
 
 // `carried` is none on a bill that was issued before there were payments.
@@ -58,6 +59,7 @@ pub type Working =
   | share(ShareWorking)
   | percent(PercentWorking)
   | exempt(Exemption)
+  | interest(InterestWorking)
 
 pub Working is Json { tag = :member("type") }
 
@@ -77,6 +79,9 @@ pub data ShareWorking {
 pub data PercentWorking { percent: Percent, of: List<Part>, base: Money, before_cap: Money }
 pub data Part { head: Text, amount: Amount }
 
+// What was overdue on the last month's due date, and that month's percent.
+pub data InterestWorking { overdue: Money, percent: YearlyPercent, due_date: Date }
+
 // The flag that exempts the apartment, and its value. There's none if the head names the apartment.
 pub data Exemption { flag: Text? = none, value: Bool? = none }
 
@@ -95,6 +100,7 @@ pub spec fn Working.gives(self, amount: Amount, cap: Amount?) -> Bool {
       and is_capped(amount, it.before_cap, cap)
     :share(it) => it.gives(amount, cap)
     :exempt(_) => amount == 0
+    :interest(it) => is_rounded(amount.units, it.overdue.units * it.percent.units, 12_000_000)
   }
 }
 

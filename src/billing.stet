@@ -1,6 +1,7 @@
 // A run: one month's bills for the whole society.
 import time { Date, YearMonth }
 import ./bill { Adjustment, Bill, Line, Working }
+import ./interest { Accrued }
 import ./ledger { Cell, Difference, Ledger }
 import ./sheet { Sheet }
 import ./society { Society }
@@ -49,12 +50,14 @@ fn Drafts.make_room(edit self, working: Working?, if_full: TooManyEntries) {
 }
 
 // Returns each apartment's bill, leaving out those that have nothing on them. `issued` is the
-// months that have been billed, and `charged` is what their bills came to.
+// months that have been billed, and `charged` is what their bills came to. `accrued` has each
+// apartment's interest, by its row.
 pub fn draft(
   society: Society,
   month: YearMonth,
   issued: [YearMonth],
   charged: Ledger,
+  accrued: [Accrued],
   quota: Quota = run_quota,
 ) -> List<(Text, Bill)> {
   proved require society.has_no_repeats() and issued.all_distinct(it => it)
@@ -79,6 +82,7 @@ pub fn draft(
   }
 
   drafts.add_lines(society, month)
+  drafts.add_interest_lines(month, accrued)
   drafts.room = quota.adjustments
   for at, past in issued {
     invariant can_work_out(society, issued[..at])
@@ -87,6 +91,7 @@ pub fn draft(
     }
 
     drafts.add_adjustments(society, past, charged)
+    drafts.add_interest_adjustments(past, charged, accrued)
   }
 
   drafts.bills.retain(it => it.1 != Bill {})
@@ -271,6 +276,39 @@ fn Drafts.add_head_adjustments(
       charged: before[row],
       due: after[row],
       cap: line?.cap,
+      working: line?.working,
+    })
+  }
+}
+
+fn Drafts.add_interest_lines(edit self, month: YearMonth, accrued: [Accrued]) {
+  for row, lines in accrued {
+    line = lines.get(month) else continue
+    @make_room(line.working, if_full: :lines(month))
+    @bills[row].1.lines.push(line)
+  }
+}
+
+fn Drafts.add_interest_adjustments(
+  edit self,
+  month: YearMonth,
+  charged: Ledger,
+  accrued: [Accrued],
+) {
+  before = charged.amounts(month, interest.name)
+  for row, lines in accrued {
+    line = lines.get(month)
+    due = line?.amount else 0
+    if due == before[row] { continue }
+
+    @make_room(line?.working, if_full: :adjustments)
+    @bills[row].1.adjustments.push(Adjustment {
+      month,
+      head: interest.name,
+      label: interest.label,
+      amount: due - before[row],
+      charged: before[row],
+      due,
       working: line?.working,
     })
   }

@@ -1,4 +1,4 @@
-import ./examples { month, record, set_terms, three_apartments }
+import ./examples { month, no_interest, record, set_terms, three_apartments }
 
 fn turn(last: YearMonth?, number: Int, now: Str) -> OutOfTurn? {
   check_turn(last, month(number), time.parse(now) else panic("that's a time")) catch e { return e }
@@ -28,7 +28,13 @@ fn Runs.draft_next(self, society: Society) -> List<(Text, Bill)> {
     }
   }
 
-  draft(society, month(@all.size + 1), List.filled_by(@all.size, i => month(i + 1)), charged)
+  draft(
+    society,
+    month(@all.size + 1),
+    List.filled_by(@all.size, i => month(i + 1)),
+    charged,
+    no_interest,
+  )
 }
 
 // Issues the next month, and returns its adjustments.
@@ -103,7 +109,10 @@ test "lines, adjustments and a percentage's parts all count toward a run's quota
 
 // February's run, when all of the `issued` months' charges are missing.
 fn quota_refusal(society: Society, issued: [YearMonth], quota: Quota) -> TooManyEntries? {
-  bills = draft(society, month(2), issued, Ledger(3), quota) catch TooManyEntries(it) { return it }
+  bills = draft(society, month(2), issued, Ledger(3), no_interest, quota) catch TooManyEntries(it) {
+    return it
+  }
+
   expect bills.size == 3
   none
 }

@@ -32,6 +32,12 @@ fn check_share(amount: Int, working: Str) {
 
 fn check_working(amount: Int, working: Str) {
   if working.contains("is shared") { return check_share(amount, working) }
+  if working.contains("was overdue") {
+    [overdue, percent] = figures(working) else panic("interest has two figures")
+    expect amount == rounded(overdue * percent, 1_200 * rupee)
+    return
+  }
+
   (sum, answer) = working.cut_text(" is ")
   given = figures(sum)
   if given.is_empty() {

@@ -1165,3 +1165,175 @@ test "the next run doesn't wait for a month that bears no interest" with scenari
     expect issue(treasurer, "2026-02").status() == 201
   })
 }
+
+// A bill's interest, its adjustments by head and month, and what's payable.
+fn outline(officer: TestClient, id: Str, month: Str) -> Text {
+  bill = json.decode<bills.BillView>(officer.get("/apartments/{id}/bills/{month}").body)
+  interest = bill.lines.filter(it => it.head == "late-interest").map(it => "interest {it.amount}")
+  adjustments = bill.adjustments.map(it => "{it.head} {it.month} {it.amount}")
+  (interest + adjustments + ["payable {bill.payable else panic("the bill is new")}"]).join(", ")
+}
+
+fn issue_and_outline(treasurer: TestClient, month: Str, count: Int = 3) -> List<Text> {
+  expect issue(treasurer, month).status() == 201
+  List.filled_by(count, i => outline(treasurer, "A-{i + 1}", month))
+}
+
+// A-1 pays January's bill on its due date, A-2 a day late and A-3 not at all. February is issued.
+fn set_up_late_payers() -> Officers {
+  officers = set_up_flat_rate()
+  treasurer = officers.treasurer
+  expect set_interest(treasurer).status() == 200
+  expect issue(treasurer, "2026-01").status() == 201
+  expect pay(treasurer, "A-1", "1000", "2026-01-15").int_at("receipt") == 1
+  expect pay(treasurer, "A-2", "1000", "2026-01-16").int_at("receipt") == 2
+  expect issue_and_outline(treasurer, "2026-02")
+    == ["payable 1000.00", "interest 15.00, payable 1015.00", "interest 15.00, payable 2015.00"]
+  officers
+}
+
+test "what's unpaid on the due date bears a month's interest" with scenarios {
+  with_server(() => {
+    treasurer = set_up_late_payers().treasurer
+    for (id, total) in [("A-1", "1000.00"), ("A-2", "1015.00"), ("A-3", "1015.00")] {
+      bill = treasurer.get("/apartments/{id}/bills/2026-02")
+      expect bill.text_at("due_date") == "2026-02-15" and bill.json_at("total") == total
+      expect bill.json_at("previous_balance") == "1000.00"
+    }
+
+    expect treasurer.get("/apartments/A-2/bills/2026-02").json_at("lines.1")
+      == `{"head":"late-interest","label":"Interest","amount":15.00,"working":`
+        + `{"type":"interest","overdue":1000.00,"percent":18.0000,"due_date":"2026-01-15"}}`
+    expect treasurer.get("/apartments/A-2/bills/2026-02/text")
+      .contains("₹1,000.00 was overdue after 2026-01-15. This is a month's interest at 18% a year.")
+    run = treasurer.get("/runs/2026-02")
+    expect run.json_at("heads.late-interest") == "30.00" and run.json_at("total") == "3030.00"
+  })
+}
+
+test "a bounced cheque and an overlooked payment each adjust the interest once" with scenarios {
+  with_server(() => {
+    treasurer = set_up_late_payers().treasurer
+    _ = pay(treasurer, "A-3", "500", "2026-02-10")
+    expect pay(treasurer, "A-2", "1015", "2026-02-15").int_at("receipt") == 4
+    _ = pay(treasurer, "A-1", "3000", "2026-02-01")
+    expect issue_and_outline(treasurer, "2026-03")
+      == ["payable -1000.00", "payable 1000.00", "interest 22.73, payable 2537.73"]
+    expect treasurer.get("/apartments/A-3/bills/2026-03").json_at("lines.1.working")
+      == `{"type":"interest","overdue":1515.00,"percent":18.0000,"due_date":"2026-02-15"}`
+
+    paths = List.filled_by(9, i => "/apartments/A-{i / 3 + 1}/bills/2026-0{i % 3 + 1}")
+    earlier = paths.map(path => treasurer.get(path).body)
+    expect reverse_payment(treasurer, 4).status() == 201
+    _ = pay(treasurer, "A-3", "1000", "2026-01-10")
+    expect treasurer.get("/apartments/A-2/account").json_at("balance") == "2015.00"
+    kill()
+    start([])
+
+    expect issue_and_outline(treasurer, "2026-04") == [
+      "payable 0.00",
+      "interest 30.23, late-interest 2026-03 15.23, payable 3060.46",
+      "interest 22.50, late-interest 2026-02 -15.00, late-interest 2026-03 -15.23, payable 2530.00",
+    ]
+    expect treasurer.get("/apartments/A-2/bills/2026-04").json_at("payments")
+      == `[{"receipt":4,"date":"2026-02-15","amount":-1015.00}]`
+    expect treasurer.get("/arrears").body
+      == `{"apartments":[{"id":"A-2","balance":3060.46},{"id":"A-3","balance":2530.00}],`
+        + `"total":5590.46}`
+    expect paths.map(path => treasurer.get(path).body) == earlier
+    for id in ["A-1", "A-2", "A-3"] {
+      may = treasurer.get("/previews/2026-05/bills/{id}")
+      expect may.json_at("adjustments") == "[]" and may.json_at("payments") == "[]"
+    }
+  })
+}
+
+test "a correction bears interest only from the bill that it's on" with scenarios {
+  with_server(() => {
+    (treasurer, secretary) = (appoint("tara", :treasurer), appoint("sam", :secretary))
+    _ = treasurer.post("/fields", `{"name":"area","kind":"number"}`)
+    for id in ["A-1", "A-2"] {
+      body = `{"id":"ID","from":"2026-01","details":{"area":500}}`
+      _ = secretary.post("/apartments", body.replace("ID", id))
+    }
+
+    _ = define_head(treasurer, "water", water_terms)
+    _ = set_interest(treasurer)
+    for month in ["2026-01", "2026-02"] {
+      _ = issue(treasurer, month)
+      for id in ["A-1", "A-2"] { _ = pay(treasurer, id, "500", "{month}-10") }
+    }
+
+    _ = correct_area(secretary)
+    expect issue_and_outline(treasurer, "2026-03", 2) == [
+      "water 2026-01 250.00, water 2026-02 250.00, payable 1250.00",
+      "water 2026-01 -250.00, water 2026-02 -250.00, payable -250.00",
+    ]
+    expect issue_and_outline(treasurer, "2026-04", 2)
+      == ["interest 18.75, payable 2018.75", "payable 0.00"]
+  })
+}
+
+fn change_terms_and_issue_march(officers: Officers) -> List<Text> {
+  _ = set_interest(officers.treasurer, `{"percent":12,"due_day":5,"exempt_apartments":["A-2"]}`)
+  _ = officers.secretary.patch("/apartments/A-3/from/2026-03", `{"billed":false}`)
+  issue_and_outline(officers.treasurer, "2026-03")
+}
+
+test "new terms adjust past interest, and move no past due date" with scenarios {
+  with_server(() => {
+    officers = set_up_late_payers()
+    expect change_terms_and_issue_march(officers) == [
+      "interest 10.00, payable 2010.00",
+      "late-interest 2026-02 -15.00, payable 2000.00",
+      "interest 20.00, late-interest 2026-02 -5.00, payable 2030.00",
+    ]
+
+    march = officers.treasurer.get("/apartments/A-3/bills/2026-03")
+    expect march.int_at("lines.size") == 1 and march.text_at("due_date") == "2026-03-05"
+  })
+}
+
+test "a payment that's sent twice is recorded once, and is listed before its reversal"
+    with scenarios {
+  with_server(() => {
+    officers = set_up_late_payers()
+    _ = change_terms_and_issue_march(officers)
+    treasurer = officers.treasurer
+    seen = treasurer.get("/previews/2026-04").int_at("revision")
+    keyed = treasurer.with_header("idempotency-key", "cheque")
+    for _ in 0..2 {
+      expect pay(keyed, "A-1", "70", "2026-03-01").int_at("receipt") == 3
+    }
+
+    stale =
+      treasurer.post("/runs", json.object().put("month", "2026-04").put("revision", seen).finish())
+    expect stale.status() == 409 and stale.text_at("error") == "changed"
+    expect reverse_payment(treasurer, 3).status() == 201
+    again = reverse_payment(treasurer, 3)
+    expect again.status() == 409 and again.text_at("error") == "already_reversed"
+
+    expect issue(treasurer, "2026-04").status() == 201
+    expect treasurer.get("/apartments/A-1/bills/2026-04").json_at("payments")
+      == `[{"receipt":3,"date":"2026-03-01","amount":70.00},`
+        + `{"receipt":3,"date":"2026-03-01","amount":-70.00}]`
+  })
+}
+
+test "interest of over ₹100 crore refuses the run, as any line does" with scenarios {
+  with_server(() => {
+    treasurer = set_up_flat_rate().treasurer
+    for i in 0..60 {
+      _ = define_head(treasurer, "head_{i}", `{"method":{"type":"rate","rate":1000000000}}`)
+    }
+
+    _ = set_interest(treasurer, `{"percent":20,"due_day":15,"exempt_apartments":["A-2","A-3"]}`)
+    _ = issue(treasurer, "2026-01")
+    expect issue(treasurer, "2026-02").body
+      == `{"error":"too_large","message":"The head late-interest can't be charged for 2026-02, `
+        + `because a line would be over ₹100 crore."}`
+
+    _ = pay(treasurer, "A-1", "1000", "2026-01-15")
+    expect issue_and_outline(treasurer, "2026-02")[0].starts_with("interest 1000000000.00,")
+  })
+}

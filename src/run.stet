@@ -5,7 +5,7 @@ import ./account { Account }
 import ./bill { Bill }
 import ./billing { TooManyEntries }
 import ./errors
-import ./interest
+import ./interest { Accrued }
 import ./ledger { Cell, Ledger }
 import ./pages
 import ./society { Society, Unbillable }
@@ -62,7 +62,10 @@ pub fn draft(state: State, viewer: Viewer, month: YearMonth, now: Moment) -> Dra
 
   issued = state.runs.all().keys()
   (charged, accounts) = add_up(state, viewer, society, issued)
-  var drafted = billing.draft(society, month, issued, charged) catch e {
+  var drafted = {
+    accrued = accrue(state, society, accounts, issued + [month])
+    billing.draft(society, month, issued, charged, accrued)
+  } catch e {
     fail match e {
       Unbillable(it) => errors.conflict(it.reason.code(), it.message())
       TooManyEntries(it) => errors.conflict("too_many", it.message())
@@ -123,6 +126,18 @@ fn add_up(
   }
 
   (charged, accounts)
+}
+
+// Each apartment's interest, by its row. `months` is the issued months and then the next.
+fn accrue(
+  state: State,
+  society: Society,
+  accounts: Map<Text, Account>,
+  months: [YearMonth],
+) -> List<Accrued> {
+  terms = state.interest_terms()
+  due_dates = state.runs.all().to_list().map(((month, run)) => run.due(month))
+  society.apartments.map(((id, _)) => interest.accrue(terms, id, accounts[id], months, due_dates))
 }
 
 spec fn is_ledger(charged: Ledger, state: State, society: Society) -> Bool {

@@ -279,7 +279,8 @@ fn Twins.check_quotas(self, ready: Draft) {
   lines = ready.bills.sum(it => entries(it.1.lines.map(line => some(line.working))))
   adjustments = ready.bills.sum(it => entries(it.1.adjustments.map(found => found.working)))
   (society, issued) = (access.society(@state, treasurer()), @state.runs.all().keys())
-  (charged, _) = add_up(@state, treasurer(), society, issued)
+  (charged, accounts) = add_up(@state, treasurer(), society, issued)
+  accrued = accrue(@state, society, accounts, issued + [ready.month])
 
   // Balances are carried forward afterward, and use no quota.
   whole = ready.bills.map(((id, bill)) => (id, Bill { ..bill, carried: none }))
@@ -288,11 +289,13 @@ fn Twins.check_quotas(self, ready: Draft) {
     for for_adjustments in [0, max(adjustments - 1, 0), adjustments, 1_000] {
       quota = Quota { lines: for_lines, adjustments: for_adjustments }
       if lines > quota.lines {
-        expect billing.draft(society, ready.month, issued, charged, quota) fails :lines(_)
+        expect billing.draft(society, ready.month, issued, charged, accrued, quota) fails :lines(_)
       } else if adjustments > quota.adjustments {
-        expect billing.draft(society, ready.month, issued, charged, quota) fails :adjustments
+        expect billing.draft(
+          society, ready.month, issued, charged, accrued, quota,
+        ) fails :adjustments
       } else {
-        expect billing.draft(society, ready.month, issued, charged, quota) == whole
+        expect billing.draft(society, ready.month, issued, charged, accrued, quota) == whole
       }
     }
   }

@@ -69,6 +69,8 @@ fn explain(working: Working, cap: Amount?) -> Text {
     :exempt(Exemption { flag: some(flag), value }) =>
       "Exempt, since {flag} is {if value == some(true) { "yes" } else { "no" }}."
     :exempt(_) => "This apartment is exempt."
+    :interest(it) => "{rupees(it.overdue)} was overdue after {it.due_date}. "
+      + "This is a month's interest at {short(FourPlaces(it.percent))}% a year."
   }
 }
 
