@@ -42,7 +42,13 @@ fn Flat.fact(self, name: Str, month: Int) -> Int? {
   @facts.get(name)?.at(month) else (Fact.from_name(name) else panic("that's a fact")).default
 }
 
-pub data Model { flats: Map<Text, Flat> = Map(), heads: Map<Text, History<Rule>> = Map() }
+pub data Model {
+  flats: Map<Text, Flat> = Map(),
+  heads: Map<Text, History<Rule>> = Map(),
+  interest: History<InterestRule> = History {},
+  payments: List<Payment> = [],
+  runs: List<Issued> = [],
+}
 
 pub fn Model.ids(self) -> List<Text> { @flats.keys().sorted() }
 
@@ -130,4 +136,42 @@ fn shares(total: Int, weights: [Int], cap: Int) -> List<Int>? {
   }
 
   none
+}
+
+pub data InterestRule { percent: Int, due_day: Int, exempt: List<Text> }
+
+// A date is a month and a day. A payment's receipt is 1 more than its position.
+pub data Payment { id: Text, date: (Int, Int), paise: Int, is_reversed: Bool = false }
+
+// `charges` has each bill's lines and adjustments, apart from interest.
+pub data Issued { month: Int, due_day: Int, charges: Map<Text, Int> }
+
+pub fn Model.due_day(self, month: Int) -> Int {
+  @interest.at(month)?.due_day else [31, 28, 31, 30, 31, 30, 31, 31, 30, 31, 30, 31][month - 1]
+}
+
+pub fn Model.payments_by(self, id: Str) -> List<Payment> {
+  @payments.filter(it => it.id == id and not it.is_reversed)
+}
+
+// The interest that this apartment should have been charged in each of the runs.
+pub fn Model.interest_for(self, id: Str) -> List<Int> {
+  var found = List<Int>(), next = 0, interest = 0, charges = 0, uncounted = @payments_by(id)
+  for run in @runs {
+    found.push(next)
+    interest += next
+    charges += run.charges.get(id) else 0
+    for it in uncounted.filter(it => it.date <= (run.month, run.due_day)) {
+      charges -= max(it.paise - interest, 0)
+      interest = max(interest - it.paise, 0)
+    }
+
+    uncounted.retain(it => it.date > (run.month, run.due_day))
+    next = 0
+    if charges > 0 and @interest.at(run.month) is some(rule) and not rule.exempt.has(id) {
+      next = (charges * rule.percent + 6_000_000) / 12_000_000
+    }
+  }
+
+  found
 }

@@ -8,8 +8,9 @@ import ./calculator
 import ./examples { change_by, month }
 import ./field { Field, Hundredths, Name, Value }
 import ./head { ByPercent, ByRate, ByShare, FourPlaces, Head, Terms }
-import ./model { Fact, Flat, History, Model, Rule, Way }
+import ./model { Fact, Flat, History, InterestRule, Issued, Model, Payment, Rule, Way }
 import ./money { Money }
+import ./payment { Posting }
 import ./statement
 import ./timeline { Timeline }
 
@@ -19,8 +20,9 @@ fn treasurer() -> Viewer {
   access.writer_for(change_by(:treasurer, signed_in_as: :treasurer))
 }
 
-// The program's data and the model's, which are given the same edits.
-type Twins { state: State = State(), model: Model = Model {} }
+// The program's data and the model's, which are given the same edits. `unlisted` has the receipts
+// that no bill has shown yet, in the order that they were recorded, and negated for a reversal.
+type Twins { state: State = State(), model: Model = Model {}, unlisted: List<Int> = [] }
 
 fn value_of(fact: Fact, units: Int) -> Value {
   if fact.is_flag { :flag(units > 0) } else { :number(Hundredths.units(units)) }
@@ -85,6 +87,41 @@ fn Twins.set_rule(edit self, name: Str, from: Int, rule: Rule?) {
   if circular is not none { self = before }
 }
 
+fn Twins.set_interest(edit self, from: Int, rule: InterestRule?) {
+  @model.interest.edits.push((from, rule))
+  var terms = @state.interest_terms()
+  match rule {
+    some(it) => terms.set(month(from), interest.Terms {
+      percent: FourPlaces.units(it.percent),
+      due_day: it.due_day,
+      exempt_apartments: Set.of(it.exempt),
+    })
+    none => _ = terms.withdraw(month(from))
+  }
+
+  @state.interest.put(interest.name, terms)
+}
+
+fn date_of(date: (Int, Int)) -> Date { Date { year: 2026, month: date.0, day: date.1 } }
+
+fn posting_of(receipt: Int, paid: Payment) -> Posting {
+  Posting { receipt, date: date_of(paid.date), amount: Money.units(paid.paise) }
+}
+
+fn Twins.pay(edit self, paid: Payment) {
+  @model.payments.push(paid)
+  @unlisted.push(@model.payments.size)
+  @state.post(paid.id, posting_of(@model.payments.size, paid))
+}
+
+fn Twins.reverse_payment(edit self, receipt: Int) {
+  edit paid = @model.payments[receipt - 1]
+  if paid.is_reversed { return }
+  paid.is_reversed = true
+  @unlisted.push(-receipt)
+  @state.post(paid.id, posting_of(receipt, paid).reversal("Bounced"))
+}
+
 fn pick<T: Copy>(edit rng: Rng, choices: [T]) -> T { choices[rng.below(choices.size)] }
 
 // Each choice is taken one time in `odds`.
@@ -147,6 +184,12 @@ fn Twins.new(edit rng: Rng) -> Twins {
   }
 
   for _ in 0..6 { twins.enroll(edit rng, pick(edit rng, ids), 1) }
+
+  // The random heads come to so few paise that their interest would often round to nothing.
+  if rng.below(2) == 0 {
+    twins.set_rule("upkeep", 1, Rule { way: :rate(500_000, none) })
+  }
+
   twins
 }
 
@@ -161,6 +204,24 @@ fn Twins.edit_at_random(edit self, edit rng: Rng, next: Int) {
     3..=8 => @set_fact(id, fact, from, random_units(edit rng, fact))
     9 => @set_rule(pick(edit rng, names), from, none)
     else => @set_rule(pick(edit rng, names), from, random_rule(edit rng, @model))
+  }
+}
+
+// Days are few, so that a payment is often made just on a due date, or just after one.
+fn Twins.edit_accounts_at_random(edit self, edit rng: Rng, next: Int) {
+  (from, day) = (1 + rng.below(min(next + 1, 12)), pick(edit rng, [1, 15, 16, 28]))
+  match rng.below(8) {
+    0 => @set_interest(from, none)
+    1..=2 => @set_interest(from, InterestRule {
+      percent: pick(edit rng, [0, 120_000, 210_000, rng.below(210_001)]),
+      due_day: day,
+      exempt: some_of(edit rng, @model.ids(), 7),
+    })
+    3 if @model.payments.size > 0 => @reverse_payment(1 + rng.below(@model.payments.size))
+    else => {
+      paise = 1 + rng.below(pick(edit rng, [100, 30_000]))
+      @pay(Payment { id: pick(edit rng, @model.ids()), date: (from, day), paise })
+    }
   }
 }
 
@@ -209,6 +270,49 @@ fn Twins.check_run(self, first: Int, last: Int, before: Model) {
   }
 }
 
+// Tells the model of the run that was just saved. `check_run` checks the charges that it's given.
+fn Twins.note_run(edit self, ready: Draft) {
+  charges = Map.of(ready.bills, ((id, bill)) => {
+    lines = bill.lines.filter(it => @model.heads.has(it.head))
+    adjustments = bill.adjustments.filter(it => @model.heads.has(it.head))
+    (id, lines.sum(it => it.amount.units) + adjustments.sum(it => it.amount.units))
+  })
+
+  number = ready.month.month
+  @model.runs.push(Issued { month: number, due_day: @model.due_day(number), charges })
+}
+
+fn Twins.check_interest(self, id: Str, first: Int, last: Int) {
+  bills = List.filled_by(last, i => @bill(id, i + 1) else Bill {})
+  for at, due in @model.interest_for(id) {
+    paid = List.filled_by(last, i => paise_for(bills[i], i + 1, "late-interest", first + at))
+    expect paid.sum(it => it.sum()) == due
+    expect paid[last - 1].size <= 1 and not paid[last - 1].has(0)
+    if first + at == last and due > 0 { expect bills[last - 1].lines.last()?.label == "Interest" }
+  }
+}
+
+// Checks what the apartment's new bill, if it got one, carries forward.
+fn Twins.check_dues(edit self, id: Str, last: Int) {
+  bill = @bill(id, last) else return
+  expect bill.lines.size + bill.adjustments.size > 0
+  postings = access.postings(@state, treasurer(), id)
+  calculator.check_statement(statement.text(id, month(last), bill, postings))
+
+  dues = account.dues(bill, postings) else panic("the bill is new")
+  billed = List.filled_by(last, i => @bill(id, i + 1)?.total().units else 0).sum()
+  expect dues.payable.units == billed - @model.payments_by(id).sum(it => it.paise)
+  expect dues.due_date == date_of((last, @model.due_day(last)))
+
+  own = @unlisted.filter(it => @model.payments[it.abs() - 1].id == id)
+  expect dues.payments.map(it => (it.receipt, it.date, it.amount.units)) == own.map(it => {
+    paid = @model.payments[it.abs() - 1]
+    (it.abs(), date_of(paid.date), it.sign() * paid.paise)
+  })
+
+  @unlisted.retain(it => not own.has(it))
+}
+
 // Whether the model has a reason to refuse the run.
 fn Twins.can_refuse(self, first: Int, next: Int) -> Bool {
   is_empty =
@@ -226,6 +330,7 @@ fn play_year(seed: u32) {
   for _ in 0..40 {
     if next > 12 { break }
     for _ in 0..rng.below(6) { twins.edit_at_random(edit rng, next) }
+    for _ in 0..rng.below(6) { twins.edit_accounts_at_random(edit rng, next) }
 
     ready = draft(twins.state, treasurer(), month(next), now) catch _ {
       expect twins.can_refuse(first, next)
@@ -234,8 +339,10 @@ fn play_year(seed: u32) {
     }
 
     save(edit twins.state, ready, none, now)
-    for (id, bill) in ready.bills {
-      calculator.check_statement(statement.text(id, month(next), bill, []))
+    twins.note_run(ready)
+    for id in twins.model.ids() {
+      twins.check_interest(id, first, next)
+      twins.check_dues(id, next)
     }
 
     twins.check_run(first, next, at_last_run.model)
@@ -307,6 +414,7 @@ test "a run is whole within both quotas, and otherwise names the first that it p
   for _ in 0..6 {
     before = copy twins
     for _ in 0..6 { twins.edit_at_random(edit rng, next) }
+    for _ in 0..4 { twins.edit_accounts_at_random(edit rng, next) }
     ready = draft(twins.state, treasurer(), month(next), now) catch _ {
       expect twins.can_refuse(1, next)
       twins = before
