@@ -1,5 +1,6 @@
 // Runs the built server with the largest society and the largest run that it allows: both quotas
 // are full, and every name and label is as long as it can be.
+import json { Json }
 import web
 import ./support/service { Money, Service, Totals, check, send }
 
@@ -8,6 +9,8 @@ const head_count = 100
 const share_count = 93
 const cost = 999_999_937
 const area = "floor_area_with_the_longest_name"
+
+data Arrears is Json { total: Money }
 
 fn name(number: Int) -> Text { number.zero_pad(32) }
 
@@ -61,6 +64,8 @@ fn main() {
   check(run.corrections.sum(it => it.apartments) == 1_000_000, "no adjustment is missing")
   check(society.secretary.get("/apartments/{name(0)}/bills/2026-11").body == bill, "it reads back")
   _ = society.secretary.get("/apartments/{name(0)}/bills/2026-11/text")
+  arrears = society.secretary.get_json<Arrears>("/arrears")
+  check(arrears.total == run.total + Money(10 * head_count * cost), "all that was billed is owed")
   next = society.treasurer.get_json<Totals>("/previews/2026-12")
   check(next.corrections == [], "it's adjusted once")
   society.stop()

@@ -55,6 +55,8 @@ pub fn check_correction(months: Int) {
   check(text.0 == adjustments, "the bill's text is whole")
   listed = society.treasurer.get_json<Bills>("/apartments/A/bills").bills
   check(listed.last()?.total == some(owed), "the bill is listed")
+  balance = "\"balance\":{owed + Money(months)},"
+  check(skim(society, "/apartments/A/account", balance).0 == 1, "the account counts it")
   next = society.treasurer.get_json<Totals>("/previews/2026-12")
   check(next.corrections == [], "it's adjusted once")
   society.stop()

@@ -32,6 +32,13 @@ pub fn Service.new(data: Str) -> Service {
   Service { data, server, treasurer, secretary }
 }
 
+// Starts on the data of a society that has its officers already.
+pub fn Service.open(data: Str) -> Service {
+  server = start(data)
+  (treasurer, secretary) = (signed_in("/login", "tara"), signed_in("/login", "sam"))
+  Service { data, server, treasurer, secretary }
+}
+
 pub fn Service.kill_and_restart(edit self) {
   _ = exec.stop(@server, :kill, 0s)
   @server = start(@data)
