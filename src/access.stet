@@ -103,6 +103,8 @@ pub fn posting(state: State, viewer: Viewer, id: Str, position: Int) -> Posting 
 
 // The apartment's payments and reversals, in the order that they were recorded.
 pub fn postings(state: State, viewer: Viewer, id: Str) -> List<Posting> {
+  claim if succeeds { identical(result[..], state.posted(id)) }
+
   reader = reader_for(state, viewer, id)
   List.filled_by(state.postings.count_under(id), position => state.posting(reader, position))
 }

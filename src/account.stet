@@ -2,6 +2,7 @@
 import json { Json }
 import time { Date }
 import ./bill { Bill, Carried }
+import ./bylaws
 import ./interest
 import ./money { Money }
 import ./payment { Posting }
@@ -17,6 +18,11 @@ pub data Account {
 
 // Adds the apartment's bill for the next issued month.
 pub fn Account.add_bill(edit self, bill: Bill) {
+  claim identical(@postings, old @postings)
+  claim @charges.size == (old @charges).size + 1 and every at, it in @charges {
+    it.units == if (old @charges).get(at) is some(was) { was.units } else { bill.other_charges() }
+  }
+
   @billed += bill.total()
   if bill.carried is some(it) { @listed = it.end }
   @charges.push(
@@ -27,6 +33,8 @@ pub fn Account.add_bill(edit self, bill: Bill) {
 
 // The unreversed payments that are dated on or before this day.
 pub fn Account.paid_by(self, date: Date) -> Money {
+  claim result.units == bylaws.paid_by(@postings, date)
+
   @postings.sum(it => if it.date <= date { it.amount } else { Money(0) })
 }
 

@@ -35,6 +35,12 @@ pub spec fn Bill.charges(self, billed: YearMonth, month: YearMonth, head: Str) -
     + @adjustments_for(month, head).sum(it => it.amount.units)
 }
 
+// What it comes to apart from interest, in paise.
+pub spec fn Bill.other_charges(self) -> Int {
+  @lines.sum(it => if it.head == interest.name { 0 } else { it.amount.units })
+    + @adjustments.sum(it => if it.head == interest.name { 0 } else { it.amount.units })
+}
+
 pub data Line { head: Text, label: Text, amount: Amount, cap: Amount? = none, working: Working }
 pub Line is Json
 

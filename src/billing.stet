@@ -60,19 +60,23 @@ pub fn draft(
   accrued: [Accrued],
   quota: Quota = run_quota,
 ) -> List<(Text, Bill)> {
+  require accrued.size == society.apartments.size
+  require society.heads.all(it => it.0 != interest.name)
   proved require society.has_no_repeats() and issued.all_distinct(it => it)
+  proved require is_interest(accrued, month)
   claim if succeeds { can_work_out(society, issued + [month]) }
   claim if succeeds {
     every (id, bill) in result {
       any row, (owner, _) in society.apartments {
-        owner == id and is_right(bill, society, month, issued, charged, row)
+        owner == id and is_right(bill, society, month, issued, charged, accrued[row], row)
       }
     }
   }
 
   claim if succeeds {
     every row, (id, _) in society.apartments {
-      result.any(it => it.0 == id) or is_right(Bill {}, society, month, issued, charged, row)
+      result.any(it => it.0 == id)
+        or is_right(Bill {}, society, month, issued, charged, accrued[row], row)
     }
   }
 
@@ -87,11 +91,10 @@ pub fn draft(
   for at, past in issued {
     invariant can_work_out(society, issued[..at])
     invariant drafts.is_for(society) and every row, (_, bill) in drafts.bills {
-      is_right(bill, society, month, issued[..at], charged, row)
+      is_right(bill, society, month, issued[..at], charged, accrued[row], row)
     }
 
-    drafts.add_adjustments(society, past, charged)
-    drafts.add_interest_adjustments(past, charged, accrued)
+    drafts.add_adjustments(society, past, charged, accrued)
   }
 
   drafts.bills.retain(it => it.1 != Bill {})
@@ -106,11 +109,33 @@ pub spec fn is_right(
   month: YearMonth,
   issued: [YearMonth],
   charged: Ledger,
+  accrued: Accrued,
   row: Int,
 ) -> Bool {
   has_lines(bill, society, month, row)
+    and has_interest_line(bill, accrued.get(month))
     and (every past in issued { has_adjustments(bill, society, past, charged, row) })
-    and every it in bill.adjustments { issued.has(it.month) and society.has_head(it.head) }
+    and (every past in issued { has_interest_adjustment(bill, past, charged, accrued, row) })
+    and every it in bill.adjustments { issued.has(it.month) and is_known(society, it.head) }
+}
+
+pub proof fn ignores_carried(
+  bare: Bill,
+  bill: Bill,
+  society: Society,
+  month: YearMonth,
+  issued: [YearMonth],
+  charged: Ledger,
+  accrued: Accrued,
+  row: Int,
+) {
+  require identical(bill.lines, bare.lines), identical(bill.adjustments, bare.adjustments)
+  require is_right(bare, society, month, issued, charged, accrued, row)
+  claim is_right(bill, society, month, issued, charged, accrued, row)
+}
+
+pub spec fn is_known(society: Society, head: Str) -> Bool {
+  society.has_head(head) or head == interest.name
 }
 
 // The month's sheet, if it can be worked out and keeps to the bylaws.
@@ -131,7 +156,7 @@ pub spec fn has_lines(bill: Bill, society: Society, month: YearMonth, row: Int) 
     and (every position, (name, _) in society.heads {
       due.is_shown(position, row, bill.lines_for(name))
     })
-    and every line in bill.lines { society.has_head(line.head) }
+    and every line in bill.lines { is_known(society, line.head) }
 }
 
 pub spec fn has_adjustments(
@@ -151,6 +176,37 @@ pub spec fn has_adjustments(
   }
 }
 
+// Whether the bill's only interest is `due`, if that's anything, and is its last line.
+pub spec fn has_interest_line(bill: Bill, due: Line?) -> Bool {
+  found = bill.lines_for(interest.name)
+  line = due else return found.size == 0
+  found.size == 1 and found[0] == line and bill.lines.last() == due
+}
+
+// Whether the bill has exactly one adjustment for the difference between a month's interest and
+// what was charged for it, or none if there's no difference.
+pub spec fn has_interest_adjustment(
+  bill: Bill,
+  month: YearMonth,
+  charged: Ledger,
+  accrued: Accrued,
+  row: Int,
+) -> Bool {
+  line = accrued.get(month)
+  due = line?.amount.units else 0
+  was = charged.paise(Cell { row, month, head: interest.name })
+  found = bill.adjustments_for(month, interest.name)
+  if was == due { return found.size == 0 }
+  [it] = found else return false
+  it.charged.units == was and it.due.units == due and it.working == line?.working
+}
+
+spec fn is_interest(accrued: [Accrued], month: YearMonth) -> Bool {
+  every lines in accrued {
+    if lines.get(month) is some(line) { line.head == interest.name }
+  }
+}
+
 spec fn Drafts.is_for(self, society: Society) -> Bool {
   @bills.size == society.apartments.size
     and every row, (id, _) in @bills { id == society.apartments[row].0 }
@@ -162,7 +218,9 @@ fn Drafts.add_lines(edit self, society: Society, month: YearMonth) {
   claim if succeeds { sheet_for(society, month) is not none }
   claim if succeeds {
     @is_for(society) and every row, (_, bill) in @bills {
-      has_lines(bill, society, month, row) and bill.adjustments.size == 0
+      has_lines(bill, society, month, row)
+        and bill.adjustments.size == 0
+        and every line in bill.lines { society.has_head(line.head) }
     }
   }
 
@@ -200,8 +258,15 @@ fn Drafts.add_head_lines(edit self, society: Society, month: YearMonth, due: She
   }
 }
 
-fn Drafts.add_adjustments(edit self, society: Society, month: YearMonth, charged: Ledger) {
+fn Drafts.add_adjustments(
+  edit self,
+  society: Society,
+  month: YearMonth,
+  charged: Ledger,
+  accrued: [Accrued],
+) {
   proved require society.has_no_repeats() and @is_for(society)
+  proved require not society.has_head(interest.name) and accrued.size == @bills.size
   proved require every (_, bill) in @bills {
     every it in bill.adjustments { it.month != month }
   }
@@ -210,6 +275,7 @@ fn Drafts.add_adjustments(edit self, society: Society, month: YearMonth, charged
   claim if succeeds {
     @is_for(society) and every row, (_, bill) in @bills {
       has_adjustments(bill, society, month, charged, row)
+        and has_interest_adjustment(bill, month, charged, accrued[row], row)
         and adjusts_month(bill, (old @bills)[row].1, society, month)
     }
   }
@@ -217,19 +283,23 @@ fn Drafts.add_adjustments(edit self, society: Society, month: YearMonth, charged
   due = sheet.work_out(society, month)
   for at, position in due.order {
     invariant @is_for(society) and every row, (_, bill) in @bills {
-      adjusts_month(bill, (old @bills)[row].1, society, month) and every i, it in due.order {
-        head = society.heads[it].0
-        found = bill.adjustments_for(month, head)
-        if i < at {
-          due.is_corrected(it, row, charged.paise(Cell { row, month, head }), found)
-        } else {
-          found.size == 0
+      adjusts_month(bill, (old @bills)[row].1, society, month)
+        and bill.adjustments_for(month, interest.name).size == 0
+        and every i, it in due.order {
+          head = society.heads[it].0
+          found = bill.adjustments_for(month, head)
+          if i < at {
+            due.is_corrected(it, row, charged.paise(Cell { row, month, head }), found)
+          } else {
+            found.size == 0
+          }
         }
-      }
     }
 
     @add_head_adjustments(society, month, due, position, charged)
   }
+
+  @add_interest_adjustments(month, charged, accrued)
 }
 
 fn Drafts.add_head_adjustments(
@@ -282,6 +352,16 @@ fn Drafts.add_head_adjustments(
 }
 
 fn Drafts.add_interest_lines(edit self, month: YearMonth, accrued: [Accrued]) {
+  proved require @bills.size == accrued.size and is_interest(accrued, month)
+  proved require every (_, bill) in @bills { bill.lines_for(interest.name).size == 0 }
+  claim if succeeds {
+    @bills.size == accrued.size and every row, (id, bill) in @bills {
+      id == (old @bills)[row].0
+        and has_interest_line(bill, accrued[row].get(month))
+        and adds_lines(bill, (old @bills)[row].1, interest.name)
+    }
+  }
+
   for row, lines in accrued {
     line = lines.get(month) else continue
     @make_room(line.working, if_full: :lines(month))
@@ -295,6 +375,16 @@ fn Drafts.add_interest_adjustments(
   charged: Ledger,
   accrued: [Accrued],
 ) {
+  proved require @bills.size == accrued.size
+  proved require every (_, bill) in @bills { bill.adjustments_for(month, interest.name).size == 0 }
+  claim if succeeds {
+    @bills.size == accrued.size and every row, (id, bill) in @bills {
+      id == (old @bills)[row].0
+        and has_interest_adjustment(bill, month, charged, accrued[row], row)
+        and adjusts_head(bill, (old @bills)[row].1, month, interest.name)
+    }
+  }
+
   before = charged.amounts(month, interest.name)
   for row, lines in accrued {
     line = lines.get(month)
@@ -339,7 +429,7 @@ spec fn adjusts_head(bill: Bill, was: Bill, month: YearMonth, name: Str) -> Bool
 spec fn adjusts_month(bill: Bill, was: Bill, society: Society, month: YearMonth) -> Bool {
   identical(bill.lines, was.lines)
     and (every it in bill.adjustments {
-      (it.month == month and society.has_head(it.head)) or was.adjustments.has(it)
+      (it.month == month and is_known(society, it.head)) or was.adjustments.has(it)
     })
     and every past: YearMonth {
       every name: Text {

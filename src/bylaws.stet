@@ -1,11 +1,14 @@
-// Who pays a head in a month, and by what. These are the terms that claims use. They read the
-// timelines themselves, and share no other code with what they judge.
-import time { YearMonth }
-import ./bill { Exemption }
+// Who pays a head in a month and by what, and who owes interest. These are the terms that claims
+// use. They read the timelines themselves, and share no other code with what they judge.
+import time { Date, YearMonth }
+import ./bill { Exemption, Working }
 import ./charge
 import ./field { Value }
 import ./head { Terms }
+import ./interest
+import ./payment { Posting }
 import ./society { Society }
+import ./timeline { Timeline }
 
 // Returns none if the head hasn't begun, or is stopped.
 pub spec fn terms(society: Society, month: YearMonth, position: Int) -> Terms? {
@@ -80,4 +83,78 @@ pub spec fn allows(society: Society, month: YearMonth, row: Int, given: Terms, p
 
 pub spec fn pays(society: Society, month: YearMonth, row: Int, given: Terms) -> Bool {
   is_billed(society, month, row) and not is_exempt(society, month, row, given)
+}
+
+// One issued month of an apartment's account. `charges` is its bill as issued, apart from interest,
+// and `paid` is all that's dated up to its due date. Nothing here says when a payment was recorded.
+pub spec data Period { due_date: Date, percent: Int, charges: Int, paid: Int }
+
+pub spec fn period(
+  dated: Timeline<interest.Terms>,
+  id: Str,
+  month: YearMonth,
+  due_date: Date,
+  charges: Int,
+  postings: [Posting],
+) -> Period {
+  Period {
+    due_date,
+    percent: if dated.at(month) is some(it) and not it.exempt_apartments.has(id) {
+      it.percent.units
+    } else {
+      0
+    },
+    charges,
+    paid: paid_by(postings, due_date),
+  }
+}
+
+pub spec fn paid_by(postings: [Posting], date: Date) -> Int {
+  postings.sum(it => if it.date <= date { it.amount.units } else { 0 })
+}
+
+// What's unpaid after a due date, the payments counted so far, and the next month's interest.
+pub spec data Unpaid { interest: Int, charges: Int, counted: Int, next_interest: Int }
+
+pub spec fn unpaid(history: [Period]) -> Unpaid {
+  last = history.last() else return Unpaid { interest: 0, charges: 0, counted: 0, next_interest: 0 }
+  before = unpaid(history[..history.size - 1])
+  left = before.interest + before.next_interest - (last.paid - before.counted)
+  charges = before.charges + last.charges + min(left, 0)
+  Unpaid {
+    interest: max(left, 0),
+    charges,
+    counted: last.paid,
+    next_interest: monthly(max(charges, 0), last.percent),
+  }
+}
+
+// Paise × percent ÷ 1,200, with a half going up. The percent is in ten-thousandths.
+pub spec fn monthly(overdue: Int, percent: Int) -> Int {
+  (overdue * percent + 6_000_000) / 12_000_000
+}
+
+// Whether this is the interest for the month after `history`, with a true working if it's above 0.
+pub spec fn is_interest(history: [Period], paise: Int, working: Working?) -> Bool {
+  paise == unpaid(history).next_interest
+    and if paise == 0 {
+      working is none
+    } else {
+      working is some(:interest(it))
+        and history.last() is some(last)
+        and it.overdue.units == unpaid(history).charges
+        and it.percent.units == last.percent
+        and it.due_date == last.due_date
+    }
+}
+
+// Whoever has paid all the charges billed so far by each due date owes no interest.
+pub proof fn punctual_owe_nothing(history: [Period]) {
+  require every at, it in history { it.paid >= history[..at + 1].sum(past => past.charges) }
+
+  spec left = unpaid(history)
+  claim left.next_interest == 0
+  claim left.interest + left.charges == history.sum(it => it.charges) - left.counted
+
+  if history.size > 0 { punctual_owe_nothing(history[..history.size - 1]) }
 }

@@ -3,6 +3,7 @@ import json { Json }
 import time { Date, YearMonth }
 import ./account { Account }
 import ./bill { InterestWorking, Line }
+import ./bylaws { Period }
 import ./head { FourPlaces }
 import ./money { Amount, Money }
 import ./society { Unbillable }
@@ -42,9 +43,23 @@ pub fn accrue(
   months: [YearMonth],
   due_dates: [Date],
 ) -> Accrued {
+  require months.size == due_dates.size + 1 and account.charges.size == due_dates.size
+  spec history = periods(terms, id, account, months, due_dates)
+  proved require months.all_distinct(it => it)
+  claim if succeeds { is_accrued(result, months, history) }
+
   var accrued: Accrued = Map()
   var unpaid_interest = Money(0), unpaid_charges = Money(0), counted = Money(0)
   for at, due in due_dates {
+    spec so_far = bylaws.unpaid(history[..at])
+
+    invariant unpaid_interest.units == so_far.interest + so_far.next_interest
+      and unpaid_charges.units == so_far.charges
+      and counted.units == so_far.counted
+    invariant every i, it in months {
+      if i <= at { is_line(accrued.get(it), history[..i]) } else { accrued.get(it) is none }
+    }
+
     paid = account.paid_by(due) - counted
     cleared = min(paid, unpaid_interest)
     counted += paid
@@ -66,7 +81,36 @@ pub fn accrue(
 
 // A month's interest to the nearest paisa, or none if that's more than a line can be.
 fn amount_of(working: InterestWorking) -> Amount? {
+  claim if result is some(amount) and working.overdue >= 0 {
+    amount.units == bylaws.monthly(working.overdue.units, working.percent.units)
+  }
+
   paise =
     try working.overdue.units.mul_div(working.percent.units, FourPlaces(1_200).units, :half_up)
   Amount.of(Money.units(paise))
+}
+
+pub spec fn periods(
+  terms: Timeline<Terms>,
+  id: Str,
+  account: Account,
+  months: [YearMonth],
+  due_dates: [Date],
+) -> [Period] {
+  range_list(0, min(months.size, min(due_dates.size, account.charges.size))).map(at => {
+    bylaws.period(terms, id, months[at], due_dates[at], account.charges[at].units, account.postings)
+  })
+}
+
+// Whether each month has the interest that the periods before it give.
+pub spec fn is_accrued(accrued: Accrued, months: [YearMonth], history: [Period]) -> Bool {
+  months.size == history.size + 1
+    and every at, month in months { is_line(accrued.get(month), history[..at]) }
+}
+
+pub spec fn is_line(found: Line?, history: [Period]) -> Bool {
+  line = found else return bylaws.is_interest(history, 0, none)
+  line.head == name
+    and line.label == label
+    and bylaws.is_interest(history, line.amount.units, line.working)
 }

@@ -3,10 +3,12 @@
 import time { YearMonth }
 import ./access { Viewer }
 import ./apartment { Apartment }
+import ./bill { Adjustment }
 import ./billing { sheet_for }
-import ./bylaws
+import ./bylaws { Period }
 import ./charge
 import ./head { Terms }
+import ./interest
 import ./ledger { Cell }
 import ./money { Amount }
 import ./run { Draft }
@@ -42,7 +44,7 @@ pub fn issue(edit state: State, viewer: Viewer, month: YearMonth, now: Moment) -
   claim if succeeds {
     every (id, _) in result.apartments {
       every it in state.bill(id, month).adjustments {
-        (old state).issued().has(it.month) and result.has_head(it.head)
+        (old state).issued().has(it.month) and billing.is_known(result, it.head)
       }
     }
   }
@@ -66,6 +68,17 @@ pub fn issue(edit state: State, viewer: Viewer, month: YearMonth, now: Moment) -
           == state.bill(id, month).lines_for(name).sum(line => line.amount.units)
       }
     }
+  }
+
+  // Each new bill ends with the month's interest if that's above zero, and has one adjustment for
+  // each month whose interest differs from what was charged.
+  claim if succeeds {
+    every (id, _) in result.apartments { bills_interest(old state, state, id, month) }
+  }
+
+  // Afterward, each month's interest goes by the payments' dates, whenever they were recorded.
+  claim if succeeds {
+    every (id, _) in result.apartments { is_interest_settled(state, id) }
   }
 
   society = access.society(state, viewer)
@@ -101,7 +114,29 @@ pub fn issue(edit state: State, viewer: Viewer, month: YearMonth, now: Moment) -
     prove state.bill(id, month).adjustments_for(month, name).size == 0
   }
 
+  prove every row, (id, _) in society.apartments {
+    bills_interest(before, state, id, month) and is_interest_settled(state, id)
+  } by {
+    adjusts_interest(before, state, society, ready, row)
+    extends_history(before, state, id, month)
+    settles_interest(before, state, id, month)
+  }
+
   society
+}
+
+// After a run, an apartment that had paid all the charges billed so far by each due date has been
+// charged no interest. The charges are as issued, so a later correction makes no difference.
+pub proof fn punctual_bear_no_interest(state: State, id: Text, at: Int) {
+  require is_interest_settled(state, id), 0 <= at < state.issued().size
+
+  spec history = state.history(id)[..at]
+
+  require every i, it in history { it.paid >= history[..i + 1].sum(past => past.charges) }
+
+  claim state.charged(id, state.issued()[at], interest.name) == 0
+
+  bylaws.punctual_owe_nothing(history)
 }
 
 // A correction isn't billed again: if nothing is edited after a run, the next has no adjustments.
@@ -241,6 +276,33 @@ spec fn is_settled(state: State, society: Society, month: YearMonth) -> Bool {
     every position, (name, _) in society.heads {
       state.charged(id, month, name) == due.due(position, row)
     }
+  }
+}
+
+spec fn bills_interest(before: State, after: State, id: Text, month: YearMonth) -> Bool {
+  bill = after.bill(id, month)
+  line = bill.lines_for(interest.name).first()
+  billing.has_interest_line(bill, line)
+    and interest.is_line(line, before.history(id))
+    and every at, past in before.issued() {
+      charged = before.charged(id, past, interest.name)
+      is_interest_adjusted(
+        before.history(id)[..at],
+        charged,
+        bill.adjustments_for(past, interest.name),
+      )
+    }
+}
+
+spec fn is_interest_adjusted(history: [Period], charged: Int, found: [Adjustment]) -> Bool {
+  if charged == bylaws.unpaid(history).next_interest { return found.size == 0 }
+  [it] = found else return false
+  it.charged.units == charged and bylaws.is_interest(history, it.due.units, it.working)
+}
+
+pub spec fn is_interest_settled(state: State, id: Text) -> Bool {
+  every at, month in state.issued() {
+    state.charged(id, month, interest.name) == bylaws.unpaid(state.history(id)[..at]).next_interest
   }
 }
 

@@ -1,4 +1,5 @@
 // Drafting a month's bills from the stored data, and saving them.
+import error
 import time { Date, YearMonth }
 import ./access { Viewer }
 import ./account { Account }
@@ -45,6 +46,7 @@ pub type Draft {
   pub readonly revision: Int,
   pub readonly bills: List<(Text, Bill)>,
   pub readonly charged: ProofOnly<Ledger>,
+  pub readonly accrued: ProofOnly<List<Accrued>>,
 }
   claim every (_, bill) in @bills {
     every it in bill.adjustments { it.month < @month }
@@ -62,12 +64,10 @@ pub fn draft(state: State, viewer: Viewer, month: YearMonth, now: Moment) -> Dra
 
   issued = state.runs.all().keys()
   (charged, accounts) = add_up(state, viewer, society, issued)
-  var drafted = {
-    accrued = accrue(state, society, accounts, issued + [month])
-    billing.draft(society, month, issued, charged, accrued)
-  } catch e {
+  accrued = accrue(state, society, accounts, issued + [month]) catch e { fail refusal_for(e) }
+  var drafted = billing.draft(society, month, issued, charged, accrued) catch e {
     fail match e {
-      Unbillable(it) => errors.conflict(it.reason.code(), it.message())
+      Unbillable(it) => refusal_for(it)
       TooManyEntries(it) => errors.conflict("too_many", it.message())
     }
   }
@@ -78,9 +78,45 @@ pub fn draft(state: State, viewer: Viewer, month: YearMonth, now: Moment) -> Dra
   }
 
   due_date = interest.due_date(state.interest_terms(), month)
-  for edit it in drafted { it.1.carried = accounts[it.0].carry(due_date) }
-  Draft { month, due_date, revision: state.revision, bills: drafted, charged: proof_only(charged) }
+  spec bare = drafted
+  carry_forward(edit drafted, accounts, due_date)
+
+  // What a bill carries forward makes no difference to its lines and adjustments.
+  prove every row, (id, _) in society.apartments {
+    billing.is_right(bill_among(drafted, id), society, month, issued, charged, accrued[row], row)
+  } by {
+    prove drafted.find_where(it => it.0 == id) == bare.find_where(it => it.0 == id)
+    billing.ignores_carried(
+      bill_among(bare, id),
+      bill_among(drafted, id),
+      society,
+      month,
+      issued,
+      charged,
+      accrued[row],
+      row,
+    )
+  }
+
+  Draft {
+    month,
+    due_date,
+    revision: state.revision,
+    bills: drafted,
+    charged: proof_only(charged),
+    accrued: proof_only(accrued),
+  }
 }
+
+fn carry_forward(edit bills: List<(Text, Bill)>, accounts: Map<Text, Account>, due_date: Date) {
+  claim bills.size == (old bills).size and every at, (id, bill) in bills {
+    id == (old bills)[at].0 and identical(bill, Bill { ..(old bills)[at].1, carried: bill.carried })
+  }
+
+  for edit it in bills { it.1.carried = accounts[it.0].carry(due_date) }
+}
+
+fn refusal_for(it: Unbillable) -> error.Error { errors.conflict(it.reason.code(), it.message()) }
 
 // Reads each issued bill once, for both the ledger and its apartment's account.
 fn add_up(
@@ -90,7 +126,9 @@ fn add_up(
   issued: [YearMonth],
 ) -> (Ledger, Map<Text, Account>) {
   proved require issued == state.issued()
-  claim if succeeds { is_ledger(result.0, state, society) }
+  claim if succeeds {
+    is_ledger(result.0, state, society) and are_accounts(result.1, state)
+  }
 
   var charged = Ledger(society.apartments.size), accounts = Map<Text, Account>()
   for row, (id, _) in society.apartments {
@@ -102,6 +140,8 @@ fn add_up(
           0
         }
     }
+
+    invariant are_accounts(accounts, state)
 
     var account = Account { postings: access.postings(state, viewer, id) }
     spec earlier = charged
@@ -116,6 +156,8 @@ fn add_up(
             0
           }
       }
+
+      invariant is_account(account, state, id, issued[..at])
 
       bill = access.bill(state, viewer, id, past) else Bill {}
       charged.add_bill(row, past, bill)
@@ -135,9 +177,39 @@ fn accrue(
   accounts: Map<Text, Account>,
   months: [YearMonth],
 ) -> List<Accrued> {
+  proved require are_accounts(accounts, state)
+  proved require months.all_distinct(it => it) and state.issued().is_prefix_of(months)
+  claim if succeeds { are_accrued(result, state, society, months) }
+
   terms = state.interest_terms()
   due_dates = state.runs.all().to_list().map(((month, run)) => run.due(month))
   society.apartments.map(((id, _)) => interest.accrue(terms, id, accounts[id], months, due_dates))
+}
+
+spec fn are_accrued(
+  accrued: [Accrued],
+  state: State,
+  society: Society,
+  months: [YearMonth],
+) -> Bool {
+  accrued.size == society.apartments.size and every row, (id, _) in society.apartments {
+    interest.is_accrued(accrued[row], months, state.history(id))
+  }
+}
+
+spec fn are_accounts(accounts: Map<Text, Account>, state: State) -> Bool {
+  every id: Text {
+    if accounts.get(id) is some(it) { is_account(it, state, id, state.issued()) }
+  }
+}
+
+// Whether it has the apartment's postings, and its bills for these months.
+spec fn is_account(account: Account, state: State, id: Text, months: [YearMonth]) -> Bool {
+  identical(account.postings[..], state.posted(id))
+    and account.charges.size == months.size
+    and every at, month in months {
+      account.charges[at].units == state.bill(id, month).other_charges()
+    }
 }
 
 spec fn is_ledger(charged: Ledger, state: State, society: Society) -> Bool {
@@ -149,16 +221,19 @@ spec fn is_ledger(charged: Ledger, state: State, society: Society) -> Bool {
 }
 
 // The apartment's bill, which is empty if it gets none.
-pub spec fn Draft.bill(self, id: Text) -> Bill {
-  if @bills.find_where(it => it.0 == id) is some(at) { @bills[at].1 } else { Bill {} }
+pub spec fn Draft.bill(self, id: Text) -> Bill { bill_among(@bills, id) }
+
+spec fn bill_among(bills: [(Text, Bill)], id: Text) -> Bill {
+  if bills.find_where(it => it.0 == id) is some(at) { bills[at].1 } else { Bill {} }
 }
 
 // Whether these are the right bills for that society, after those that are stored.
 pub spec fn Draft.is_right(self, state: State, society: Society) -> Bool {
   is_ledger(@charged, state, society)
+    and are_accrued(@accrued, state, society, state.issued() + [@month])
     and billing.can_work_out(society, state.issued() + [@month])
     and every row, (id, _) in society.apartments {
-      billing.is_right(@bill(id), society, @month, state.issued(), @charged, row)
+      billing.is_right(@bill(id), society, @month, state.issued(), @charged, @accrued[row], row)
     }
 }
 
@@ -170,6 +245,18 @@ pub fn save(edit state: State, ready: Draft, previewed: Int?, now: Moment) {
   }
 
   claim if succeeds { identical(state.apartments, old state.apartments) }
+  claim if succeeds {
+    identical(state.interest, old state.interest) and identical(state.postings, old state.postings)
+  }
+
+  claim if succeeds {
+    identical(
+      state.runs.entries(),
+      (old state).runs.entries()
+        + [(ready.month, Run { issued_at: now, due_date: ready.due_date })],
+    )
+  }
+
   claim if succeeds {
     every past in (old state).issued() { past < ready.month }
   }

@@ -5,6 +5,7 @@ import server/saved_state { Tx }
 import server/store
 import ./apartment { Apartment }
 import ./bill { Bill }
+import ./bylaws { Period }
 import ./field { Field }
 import ./head { Head }
 import ./interest
@@ -113,6 +114,33 @@ pub spec fn State.bill(self, id: Text, month: YearMonth) -> Bill {
 // All that an apartment's bills have charged for one head of one month, in paise.
 pub spec fn State.charged(self, id: Text, month: YearMonth, head: Text) -> Int {
   @issued().sum(billed => @bill(id, billed).charges(billed, month, head))
+}
+
+pub spec fn State.posting_at(self, id: Text, position: Int) -> Posting? {
+  try (try @postings.row((id, position))).read(private_rows.read_as(id))
+}
+
+// An apartment's payments and reversals. Code that reads them panics at a gap, so the filler for
+// one is never used.
+pub spec fn State.posted(self, id: Text) -> [Posting] {
+  filler = Posting { receipt: 0, date: Date { year: 0, month: 1, day: 1 }, amount: 0 }
+  range_list(0, @postings.count_under(id)).map(position => @posting_at(id, position) else filler)
+}
+
+// All that an apartment's interest depends on.
+pub spec fn State.history(self, id: Text) -> [Period] {
+  @runs.entries().map(((month, run)) => @period(id, month, run.due(month)))
+}
+
+pub spec fn State.period(self, id: Text, month: YearMonth, due_date: Date) -> Period {
+  bylaws.period(
+    @interest_terms(),
+    id,
+    month,
+    due_date,
+    @bill(id, month).other_charges(),
+    @posted(id),
+  )
 }
 
 // Whether `society` has just the stored fields, heads and apartments.

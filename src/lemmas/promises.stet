@@ -146,3 +146,49 @@ proof fn sum_of_more(few: [(Text, Apartment)], all: [(Text, Apartment)], f: fn(T
     it => f(it.0),
   )
 }
+
+proof fn adjusts_interest(before: State, after: State, society: Society, ready: Draft, row: Int) {
+  require ready.is_right(before, society), 0 <= row < society.apartments.size
+
+  spec id = society.apartments[row].0
+
+  require identical(after.bill(id, ready.month), ready.bill(id))
+
+  claim bills_interest(before, after, id, ready.month)
+
+  months = before.issued() + [ready.month]
+  prove interest.is_accrued(ready.accrued[row], months, before.history(id))
+  prove months[before.issued().size] == ready.month
+  prove interest.is_line(ready.accrued[row].get(ready.month), before.history(id))
+  prove every at, past in before.issued() {
+    months[at] == past
+      and interest.is_line(ready.accrued[row].get(past), before.history(id)[..at])
+      and ready.charged.paise(Cell { row, month: past, head: interest.name })
+        == before.charged(id, past, interest.name)
+  }
+}
+
+proof fn extends_history(before: State, after: State, id: Text, month: YearMonth) {
+  require is_next(before, after, month), before.runs.entries().is_prefix_of(after.runs.entries())
+  require identical(after.interest, before.interest), identical(after.postings, before.postings)
+  claim before.history(id).is_prefix_of(after.history(id))
+
+  prove identical(after.posted(id), before.posted(id))
+  prove identical(after.interest_terms(), before.interest_terms())
+}
+
+proof fn settles_interest(before: State, after: State, id: Text, month: YearMonth) {
+  require before.is_valid(), after.is_valid(), is_next(before, after, month)
+  require after.issued() == before.issued() + [month]
+  require before.history(id).is_prefix_of(after.history(id)),
+    bills_interest(before, after, id, month)
+  claim is_interest_settled(after, id)
+
+  prove every at, past in after.issued() {
+    after.charged(id, past, interest.name) == bylaws.unpaid(after.history(id)[..at]).next_interest
+  } by {
+    adds_one_bill(before, after, month, id, past, interest.name)
+    prove after.bill(id, month).adjustments_for(month, interest.name).size == 0
+    prove after.history(id)[..at] == before.history(id)[..at]
+  }
+}
