@@ -19,6 +19,8 @@ pub data Account {
 // Adds the apartment's bill for the next issued month.
 pub fn Account.add_bill(edit self, bill: Bill) {
   claim identical(@postings, old @postings)
+  claim @billed.units == (old @billed).units + bill.paise()
+  claim @listed == (bill.carried?.end else old @listed)
   claim @charges.size == (old @charges).size + 1 and every at, it in @charges {
     it.units == if (old @charges).get(at) is some(was) { was.units } else { bill.other_charges() }
   }
@@ -53,6 +55,21 @@ pub Listed is Json
 
 // `postings` is all of the apartment's. Returns none for a bill from before there were payments.
 pub fn dues(bill: Bill, postings: [Posting]) -> Dues? {
+  claim if bill.carried is some(carried) {
+    carried.first <= carried.end <= postings.size
+      and result is some(it)
+      and it.due_date == carried.due_date
+      and it.previous_balance == carried.previous_balance
+      and it.payments.size == carried.end - carried.first
+      and (every at, paid in postings[carried.first..carried.end] {
+        it.payments[at] == Listed { receipt: paid.receipt, date: paid.date, amount: paid.amount }
+      })
+      and it.payable.units
+        == carried.previous_balance.units
+          + bill.paise()
+          - payment.paise(postings[carried.first..carried.end])
+  }
+
   Carried { due_date, previous_balance, first, end } = try bill.carried
   listed = postings[first..end]
   Dues {

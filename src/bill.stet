@@ -20,7 +20,13 @@ pub data Bill {
 pub data Carried { due_date: Date, previous_balance: Money, first: Size, end: Size }
 
 pub fn Bill.total(self) -> Money {
+  claim result.units == @paise()
+
   @lines.sum(line => Money(line.amount)) + @adjustments.sum(it => it.amount)
+}
+
+pub spec fn Bill.paise(self) -> Int {
+  @lines.sum(it => it.amount.units) + @adjustments.sum(it => it.amount.units)
 }
 
 pub spec fn Bill.lines_for(self, head: Str) -> List<Line> { @lines.filter(it => it.head == head) }

@@ -4,7 +4,7 @@ import time { Date, YearMonth }
 import ./bill { Exemption, Working }
 import ./charge
 import ./field { Value }
-import ./head { Terms }
+import ./head { Label, Terms }
 import ./interest
 import ./payment { Posting }
 import ./society { Society }
@@ -111,6 +111,20 @@ pub spec fn period(
 
 pub spec fn paid_by(postings: [Posting], date: Date) -> Int {
   postings.sum(it => if it.date <= date { it.amount.units } else { 0 })
+}
+
+// The order in which payments and reversals were recorded makes no difference to interest.
+pub proof fn order_is_ignored(a: [Posting], b: [Posting], date: Date) {
+  require is_permutation(a, b)
+  claim paid_by(a, date) == paid_by(b, date)
+}
+
+// A reversed payment counts as never made, in the balance and on every due date.
+pub proof fn reversal_cancels(others: [Posting], paid: Posting, reason: Label, date: Date) {
+  require paid.amount > 0
+
+  spec all = others + [paid, paid.reversal(reason)]
+  claim paid_by(all, date) == paid_by(others, date) and payment.paise(all) == payment.paise(others)
 }
 
 // What's unpaid after a due date, the payments counted so far, and the next month's interest.

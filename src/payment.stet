@@ -18,7 +18,13 @@ pub fn Posting.reversal(self, reason: Label) -> Posting {
   Posting { ..self, amount: -@amount, note: reason }
 }
 
-pub fn total(postings: [Posting]) -> Money { postings.sum(it => it.amount) }
+pub fn total(postings: [Posting]) -> Money {
+  claim result.units == paise(postings)
+
+  postings.sum(it => it.amount)
+}
+
+pub spec fn paise(postings: [Posting]) -> Int { postings.sum(it => it.amount.units) }
 
 // By apartment and position, from 0, in the order that they were recorded.
 pub type Postings = store.Table<(Text, Int), Private<Posting>, store.InMemory, ByReceipt>

@@ -7,26 +7,28 @@ import ./access { Viewer }
 import ./apartment { Apartment }
 import ./bill { Adjustment, Bill }
 import ./pages { FirstPage }
+import ./payment { Posting }
 import ./state { State }
 
-// The lookups behind an apartment's details, and behind a bill as JSON or as text.
-pub type Lookup = details(id: Text) | bill(id: Text, month: YearMonth)
+// The lookups behind an apartment's details and payments, and behind a bill as JSON or as text.
+pub type Lookup = details(id: Text) | bill(id: Text, month: YearMonth) | postings(id: Text)
 
-type Outcome = details(Apartment) | bill(Bill?) | refused(error.Error)
+type Outcome = details(Apartment) | bill(Bill?) | postings(List<Posting>) | refused(error.Error)
 
 fn outcome(state: State, viewer: Viewer, lookup: Lookup) -> Outcome {
   {
     match lookup {
       :details(id) => Outcome.details(access.apartment(state, viewer, id))
       :bill(id, month) => Outcome.bill(access.bill(state, viewer, id, month))
+      :postings(id) => Outcome.postings(access.postings(state, viewer, id))
     }
   } catch refusal {
     :refused(refusal)
   }
 }
 
-// Whatever a neighbor's details and bill are changed to, even from there being no such apartment,
-// each lookup gives the same answer or the same refusal.
+// Whatever a neighbor's details, bill and payment are changed to, even from there being no such
+// apartment, each lookup gives the same answer or the same refusal.
 pub fn neighbor_changes_no_answer(
   edit state: State,
   viewer: Viewer,
@@ -37,6 +39,7 @@ pub fn neighbor_changes_no_answer(
   first_page: FirstPage,
   position: Int,
   later_page: List<Adjustment>,
+  posting: Posting,
 ) -> ProofOnly<Bool> fails nothing {
   claim result
 
@@ -46,6 +49,7 @@ pub fn neighbor_changes_no_answer(
   state.apartments.put(neighbor, Private(neighbor, details))
   state.bills.put((neighbor, month), Private(neighbor, first_page))
   state.later_pages.put((neighbor, month, position), Private(neighbor, later_page))
+  state.postings.put((neighbor, position), Private(neighbor, posting))
   after = outcome(state, viewer, lookup)
 
   // Another apartment's bill is joined from the same pages as before.

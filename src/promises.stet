@@ -1,6 +1,6 @@
 // What a run promises, as claims about the stored bills. Nothing calls this code, and `stet prove`
 // proves it. Amounts are in paise.
-import time { YearMonth }
+import time { Date, YearMonth }
 import ./access { Viewer }
 import ./apartment { Apartment }
 import ./bill { Adjustment }
@@ -11,6 +11,7 @@ import ./head { Terms }
 import ./interest
 import ./ledger { Cell }
 import ./money { Amount }
+import ./payment
 import ./run { Draft }
 import ./society { Society }
 import ./state { State }
@@ -81,6 +82,21 @@ pub fn issue(edit state: State, viewer: Viewer, month: YearMonth, now: Moment) -
     every (id, _) in result.apartments { is_interest_settled(state, id) }
   }
 
+  // Each new bill lists the payments and reversals from where the last left off up to the latest.
+  claim if succeeds {
+    state.runs.row(month) is some(issued) and every (id, _) in result.apartments {
+      state.bills.row((id, month)) is none
+        or (old state).carries(id, state.bill(id, month).carried, issued.due(month))
+    }
+  }
+
+  // What it asks for is all the apartment's bills, less all its payments, net of reversals.
+  claim if succeeds {
+    every (id, _) in result.apartments {
+      state.bills.row((id, month)) is none or asks_for_balance(state, id, month)
+    }
+  }
+
   society = access.society(state, viewer)
   ready = run.draft(state, viewer, month, now)
   spec before = state
@@ -120,6 +136,15 @@ pub fn issue(edit state: State, viewer: Viewer, month: YearMonth, now: Moment) -
     adjusts_interest(before, state, society, ready, row)
     extends_history(before, state, id, month)
     settles_interest(before, state, id, month)
+  }
+
+  prove every id: Text {
+    if state.bills.row((id, month)) is not none {
+      before.carries(id, state.bill(id, month).carried, ready.due_date)
+        and asks_for_balance(state, id, month)
+    }
+  } by {
+    carries_balance(before, state, id, month, ready.due_date)
   }
 
   society
@@ -304,6 +329,15 @@ pub spec fn is_interest_settled(state: State, id: Text) -> Bool {
   every at, month in state.issued() {
     state.charged(id, month, interest.name) == bylaws.unpaid(state.history(id)[..at]).next_interest
   }
+}
+
+// `account.dues` claims that the sum on the left is what the bill shows as payable.
+spec fn asks_for_balance(state: State, id: Text, month: YearMonth) -> Bool {
+  (bill, posted) = (state.bill(id, month), state.posted(id))
+  bill.carried is some(it)
+    and it.first <= it.end <= posted.size
+    and it.previous_balance.units + bill.paise() - payment.paise(posted[it.first..it.end])
+      == state.billed(id, state.issued()) - payment.paise(posted)
 }
 
 // Whether `after` has the bills of `before`, and one later month's.

@@ -58,6 +58,10 @@ pub fn draft(state: State, viewer: Viewer, month: YearMonth, now: Moment) -> Dra
     access.society(state, viewer) returns society and result.is_right(state, society)
   }
 
+  claim if succeeds {
+    every (id, bill) in result.bills { state.carries(id, bill.carried, result.due_date) }
+  }
+
   society = access.society(state, viewer)
   check_due(state, month, now)
   check_turn(state, month, now)
@@ -79,7 +83,7 @@ pub fn draft(state: State, viewer: Viewer, month: YearMonth, now: Moment) -> Dra
 
   due_date = interest.due_date(state.interest_terms(), month)
   spec bare = drafted
-  carry_forward(edit drafted, accounts, due_date)
+  carry_forward(edit drafted, accounts, due_date, proof_only(state))
 
   // What a bill carries forward makes no difference to its lines and adjustments.
   prove every row, (id, _) in society.apartments {
@@ -108,10 +112,18 @@ pub fn draft(state: State, viewer: Viewer, month: YearMonth, now: Moment) -> Dra
   }
 }
 
-fn carry_forward(edit bills: List<(Text, Bill)>, accounts: Map<Text, Account>, due_date: Date) {
+fn carry_forward(
+  edit bills: List<(Text, Bill)>,
+  accounts: Map<Text, Account>,
+  due_date: Date,
+  state: ProofOnly<State>,
+) {
+  proved require are_accounts(accounts, state)
   claim bills.size == (old bills).size and every at, (id, bill) in bills {
     id == (old bills)[at].0 and identical(bill, Bill { ..(old bills)[at].1, carried: bill.carried })
   }
+
+  claim every (id, bill) in bills { state.carries(id, bill.carried, due_date) }
 
   for edit it in bills { it.1.carried = accounts[it.0].carry(due_date) }
 }
@@ -206,6 +218,8 @@ spec fn are_accounts(accounts: Map<Text, Account>, state: State) -> Bool {
 // Whether it has the apartment's postings, and its bills for these months.
 spec fn is_account(account: Account, state: State, id: Text, months: [YearMonth]) -> Bool {
   identical(account.postings[..], state.posted(id))
+    and account.billed.units == state.billed(id, months)
+    and account.listed == state.listed(id, months)
     and account.charges.size == months.size
     and every at, month in months {
       account.charges[at].units == state.bill(id, month).other_charges()

@@ -4,7 +4,7 @@ import server/private_rows { Private, Reader }
 import server/saved_state { Tx }
 import server/store
 import ./apartment { Apartment }
-import ./bill { Bill }
+import ./bill { Bill, Carried }
 import ./bylaws { Period }
 import ./field { Field }
 import ./head { Head }
@@ -125,6 +125,27 @@ pub spec fn State.posting_at(self, id: Text, position: Int) -> Posting? {
 pub spec fn State.posted(self, id: Text) -> [Posting] {
   filler = Posting { receipt: 0, date: Date { year: 0, month: 1, day: 1 }, amount: 0 }
   range_list(0, @postings.count_under(id)).map(position => @posting_at(id, position) else filler)
+}
+
+// The sum of the totals of an apartment's bills for these months, in paise.
+pub spec fn State.billed(self, id: Text, months: [YearMonth]) -> Int {
+  months.sum(month => @bill(id, month).paise())
+}
+
+// Where the last of those bills that lists postings left off.
+pub spec fn State.listed(self, id: Text, months: [YearMonth]) -> Int {
+  last = months.last() else return 0
+  if @bill(id, last).carried is some(it) { it.end } else { @listed(id, months[..months.size - 1]) }
+}
+
+// Whether this is what the apartment's next bill should bring forward.
+pub spec fn State.carries(self, id: Text, carried: Carried?, due_date: Date) -> Bool {
+  carried is some(it)
+    and it.due_date == due_date
+    and it.first == @listed(id, @issued())
+    and it.first <= it.end
+    and it.end == @posted(id).size
+    and it.previous_balance.units == @billed(id, @issued()) - payment.paise(@posted(id)[..it.first])
 }
 
 // All that an apartment's interest depends on.

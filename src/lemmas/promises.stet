@@ -192,3 +192,15 @@ proof fn settles_interest(before: State, after: State, id: Text, month: YearMont
     prove after.history(id)[..at] == before.history(id)[..at]
   }
 }
+
+proof fn carries_balance(before: State, after: State, id: Text, month: YearMonth, due_date: Date) {
+  require is_next(before, after, month), identical(after.postings, before.postings)
+  require before.carries(id, after.bill(id, month).carried, due_date)
+  claim asks_for_balance(after, id, month)
+
+  prove identical(after.posted(id), before.posted(id))
+
+  sum_same(before.issued(), it => after.bill(id, it).paise(), it => before.bill(id, it).paise())
+  prove after.billed(id, after.issued())
+    == before.billed(id, before.issued()) + after.bill(id, month).paise()
+}
