@@ -549,7 +549,10 @@ fn set_up_customer(name: Str) -> Customer {
   cheque = `{"amount":10,"date":"2026-02-01","reference":"From NAME"}`.replace("NAME", name)
   receipt = treasurer.post("/apartments/{id}/payments", cheque).int_at("receipt")
   _ = reverse_payment(treasurer, receipt, "Stopped by {name}")
-  _ = treasurer.get("/previews/2026-03/bills/{id}")
+
+  // A run bills every customer, so the second only repeats the first one's request.
+  _ = issue(treasurer.with_header("idempotency-key", "march"), "2026-03")
+  _ = treasurer.get("/previews/2026-04/bills/{id}")
   for path in ["", "/text"] { _ = resident.get("/apartments/{id}/bills/2026-02{path}") }
 
   Customer {
@@ -1335,5 +1338,28 @@ test "interest of over ₹100 crore refuses the run, as any line does" with scen
 
     _ = pay(treasurer, "A-1", "1000", "2026-01-15")
     expect issue_and_outline(treasurer, "2026-02")[0].starts_with("interest 1000000000.00,")
+  })
+}
+
+test "a payment and a reversal that race with a run are each on just one bill" with scenarios {
+  with_server(() => {
+    treasurer = set_up_late_payers().treasurer
+    replies = simulate(only: [], () => tasks.map_index(3, i => match i {
+      0 => issue(treasurer, "2026-03")
+      1 => pay(treasurer, "A-1", "400", "2026-01-10")
+      else => reverse_payment(treasurer, 1)
+    }))
+
+    if replies[0].status() != 201 {
+      expect replies[0].text_at("error") == "changed"
+      expect issue(treasurer, "2026-03").status() == 201
+    }
+
+    expect issue(treasurer, "2026-04").status() == 201
+    both = ["2026-03", "2026-04"].map(month => treasurer.get("/apartments/A-1/bills/{month}"))
+    expect both.sum(it => it.int_at("payments.size")) == 2
+
+    // In any order, the interest comes to 1.5% of ₹600, ₹1,600 and ₹2,600.
+    expect both[1].json_at("payable") == "3672.00"
   })
 }
