@@ -153,8 +153,6 @@ fn add_up(
         }
     }
 
-    invariant are_accounts(accounts, state)
-
     var account = Account { postings: access.postings(state, viewer, id) }
     spec earlier = charged
     for at, past in issued {

@@ -158,7 +158,6 @@ proof fn adjusts_interest(before: State, after: State, society: Society, ready: 
 
   months = before.issued() + [ready.month]
   prove interest.is_accrued(ready.accrued[row], months, before.history(id))
-  prove months[before.issued().size] == ready.month
   prove interest.is_line(ready.accrued[row].get(ready.month), before.history(id))
   prove every at, past in before.issued() {
     months[at] == past
@@ -172,9 +171,6 @@ proof fn extends_history(before: State, after: State, id: Text, month: YearMonth
   require is_next(before, after, month), before.runs.entries().is_prefix_of(after.runs.entries())
   require identical(after.interest, before.interest), identical(after.postings, before.postings)
   claim before.history(id).is_prefix_of(after.history(id))
-
-  prove identical(after.posted(id), before.posted(id))
-  prove identical(after.interest_terms(), before.interest_terms())
 }
 
 proof fn settles_interest(before: State, after: State, id: Text, month: YearMonth) {
