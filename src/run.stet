@@ -35,7 +35,10 @@ fn check_due(state: State, month: YearMonth, now: Moment) {
   due_date = (state.runs.get(last) else panic("it was just found")).due(last)
   bears_interest = state.interest_terms().at(last) is some(terms) and terms.percent > 0
   if last.months_until(month) == 1 and bears_interest and billing.today(now) <= due_date {
-    fail errors.conflict("not_yet_due", "The bills for {last} can be paid until {due_date}.")
+    fail errors.conflict(
+      "not_yet_due",
+      "The bills for {last} aren't overdue until after {due_date}.",
+    )
   }
 }
 
