@@ -3,7 +3,8 @@
 An HTTP service that bills the apartments of a housing society each month. The treasurer defines
 fields, such as floor area, and charge heads, which are the lines of a bill. The secretary keeps the
 apartments' details. Residents see their own bills, with the working of each line. An issued bill
-never changes, and a backdated correction becomes itemized adjustments on the next one.
+never changes, and a backdated correction becomes itemized adjustments on the next one. The
+treasurer records payments, and each bill carries the balance forward, with any interest on it.
 
 ## Running it
 
@@ -31,6 +32,10 @@ api $tara POST /heads '{"name":"water","label":"Water","from":"2026-01",
   "terms":{"method":{"type":"share","total":1000,"by":"area"}}}'
 api $tara POST /runs '{"month":"2026-01"}'
 
+# A-1 pays most of it on time, and the rest bears interest.
+api $tara POST /apartments/A-1/payments '{"amount":300,"date":"2026-01-15","reference":"Cheque 12"}'
+api $tara PUT /interest/from/2026-01 '{"percent":18,"due_day":15}'
+
 # A-1 turns out to have been 600 square feet all along.
 api $sam PATCH /apartments/A-1/from/2026-01 '{"details":{"area":600}}'
 api $tara GET /previews/2026-02
@@ -43,13 +48,21 @@ Bill for A-1, 2026-02
 Charges
   Water                                                       ₹375.00
     ₹1,000.00 is shared by area. Yours is ₹1,000.00 × 600 ÷ 1600.
+  Interest                                                      ₹0.50
+    ₹33.33 was overdue after 2026-01-31. This is a month's interest at 18% a year.
 
 Adjustments to earlier months
   Water, 2026-01                                               ₹41.67
     Should have been ₹375.00, and ₹333.33 was charged.
     ₹1,000.00 is shared by area. Yours is ₹1,000.00 × 600 ÷ 1600.
 
-  Total                                                       ₹416.67
+  Total                                                       ₹417.17
+  Previous balance                                            ₹333.33
+
+Less payments
+  Receipt 1, dated 2026-01-15                                 ₹300.00
+
+  Payable, due 2026-02-15                                     ₹450.50
 ```
 
 ## Handing over the admin's office
@@ -112,9 +125,55 @@ nothing was issued. Every bill stays in memory too, and each run reads them all.
 apartments and 100 heads with short labels take 3 GB, and a run then takes 2 to 3 s, or 3.5 s and
 3.5 GB with both quotas full.
 
+## Payments and balances
+A payment is ₹0.01 to ₹100 crore, and is dated no later than today in Mumbai. It gets the society's
+next `receipt`, from 1, and never changes. If it bounces or was mistyped, **reverse** it. It then
+stays on record but counts as never made, and a second reversal gets 409 `already_reversed`.
+
+An apartment's `balance` is all its bills' totals, less its unreversed payments. Its account has that
+and all its `payments`, each with any `reference`, and any `reversal` with its `reason`. The arrears
+list the apartments that owe, largest first. After its `total`, a bill has:
+
+| Field | Which is |
+|-|-|
+| `due_date` | The month's `due_day`, or its last day without terms for interest. Its run fixes that for good |
+| `previous_balance` | The earlier bills' totals, less the payments that they listed |
+| `payments` | What was recorded since the last bill, in that order, whatever its date. A reversal is negative |
+| `payable` | `previous_balance` + `total` − `payments`, which may be negative |
+
+A payment alone causes no bill. Bills from before there were payments read as they did, without
+those fields. They count as owed, and were due on their month's last day. Back up the data before
+you upgrade, since that release won't start on it afterward.
+
+## Interest
+**Record past payments before you set interest.** Every bill counts as unpaid until you do, so the
+next run would charge interest on them all. Later adjustments put that right, but the bill stays.
+**Issue each month before its due date** too, since a late run doesn't move it.
+
+Its terms are a yearly `percent` from 0 to 21, a `due_day` from 1 to 28, and any `exempt_apartments`.
+They're dated and withdrawn like a head's. Each run goes through the issued months in order, keeping
+an apartment's unpaid interest and unpaid charges apart:
+1. The month's interest, as it should have been, is added to the first. The rest of its bill, as it
+   was issued, is added to the second. So a correction bears interest only from the bill it's on.
+2. Payments dated up to its due date, and not yet counted, clear the interest and then the charges.
+3. Charges that are left are overdue. The next month's interest is that × `percent` ÷ 1,200, rounded
+   as a rate is, under the overdue month's terms. An apartment that's no longer billed bears it too.
+
+Interest above zero is the bill's last line, with the head `late-interest`. It counts in the totals
+and the quotas, but no percentage can include it. If a backdated payment, a reversal or new terms
+change an issued month's interest, the next bill has one adjustment for that month.
+
+If the last issued month's percent is above 0, the next run and its previews get 409 `not_yet_due`
+until that month's due date has passed in Mumbai.
+
+Measured by hand, ten years of 1,000 apartments with 10 heads and 120,000 payments take 0.3 s for a
+run that adjusts all their interest, and 0.1 s for the arrears, which read every bill. Nothing limits
+the number of payments, and an account with 300,000 takes 0.7 s.
+
 ## Routes
-Bodies are JSON, money is in rupees, and a month is written 2026-01. A refusal has an `error` code
-and a `message`. A write that's repeated with the same `Idempotency-Key` header is done only once.
+Bodies are JSON, money is in rupees, a month is written 2026-01, and a date 2026-01-15. A refusal has
+an `error` code and a `message`. A write that's repeated with the same `Idempotency-Key` header is
+done only once.
 
 | Who | Route | Body |
 |-|-|-|
@@ -129,12 +188,16 @@ and a `message`. A write that's repeated with the same `Idempotency-Key` header 
 | | `PATCH /heads/:name` | `label` |
 | | `PUT /heads/:name/from/:month`, and `DELETE` to withdraw | The whole of the terms |
 | | `POST /runs` | `month`, and a preview's `revision` to be refused if anything has changed since |
+| | `POST /apartments/:id/payments` | `amount`, `date`, and an optional `reference` of one line and up to 80 characters |
+| | `POST /payments/:receipt/reversal` | `reason`, with the same limits |
+| | `PUT /interest/from/:month`, and `DELETE` to withdraw | `percent`, `due_day`, `exempt_apartments` |
 | Secretary | `POST /apartments` | `id`, `from`, `details` |
 | | `PATCH /apartments/:id/from/:month` | `details`, and `billed` to stop or resume its bills. A null withdraws that month's entry |
 | | `PUT` or `DELETE /apartments/:id/residents/:name` | |
 | Both officers | `GET /fields`, `/heads`, `/heads/:name`, `/apartments`, `/apartments/:id/residents` | |
 | | `GET /runs`, `/runs/:month`, `/previews/:month`, `/previews/:month/bills/:id` | |
-| Officers, its residents | `GET /apartments/:id`, and under it `/bills`, `/bills/:month`, `/bills/:month/text` | |
+| | `GET /interest`, `/arrears` | |
+| Officers, its residents | `GET /apartments/:id`, and under it `/account`, `/bills`, `/bills/:month`, `/bills/:month/text` | |
 
 NOTES.md has the other limits and the smaller rules.
 
@@ -150,6 +213,9 @@ payers' weights, and under a cap, that sum and the amount left for those who are
 - A payer could work most of this out from their own amount. The working also tells it to one who is
   capped or whose weight is 0. An exempt apartment's line shows none of it.
 
+A resident can't open a neighbor's payments either. The gaps between their own receipts show how many
+others were recorded, but not whose or for how much.
+
 ## What's proved, and what's tested
 **Proved of the stored bills, after any run that's accepted** (src/promises.stet):
 - A correction is billed exactly once. For each apartment, head and issued month, the new bill has
@@ -158,8 +224,8 @@ payers' weights, and under a cap, that sum and the amount left for those who are
   adjustments.
 - If a head shares out the same total for a month as it did at the last run, the adjustments to it
   add up to zero, whatever details and terms were edited and whichever apartments were added.
-- Each billed apartment gets one line for each head in force, and no others. It pays unless it's
-  exempt, by its own details for that month or else the field's default.
+- Each billed apartment gets one line for each head in force, and no others but interest. It pays
+  unless it's exempt, by its own details for that month or else the field's default.
 - A share's lines add up to its total exactly. Nobody pays more than the cap or less than 0, and an
   apartment that's exempt or isn't billed pays 0. A rate, or a percentage of the apartment's own
   lines, is rounded to the nearest paisa before any cap. All of that also holds of each earlier
@@ -168,6 +234,14 @@ payers' weights, and under a cap, that sum and the amount left for those who are
   for a rate, a percentage or a cap, and to within a paisa for a share, at one rate for all who
   aren't capped. The reason given for an exemption is true. The only figures that come from other
   apartments' details are a share's, as above, and the amounts of a percentage's own lines.
+- A new bill lists the apartment's payments and reversals from where its last bill left off, up to the
+  latest. What's payable is all its bills' totals, less all its payments, plus all its reversals.
+- Each issued month's interest, counting its adjustments, is what the steps above give for the stored
+  due dates. That goes by the payments' dates, and not by when or in what order they were recorded.
+  The new bill has one adjustment for each month that differed, and its own interest last if that's
+  above zero, with a true working.
+- An apartment that had paid, by each month's due date, all the charges on the bills up to that
+  month's, is left with no interest, whatever was corrected later.
 
 Those proofs are about drafting a run and saving it with no edit in between, and stop at the stored
 bill. `POST /runs` makes the same two calls, and it's proved that a draft is refused if the revision
@@ -176,15 +250,17 @@ has moved since.
 **Proved of every route:**
 - None changes or removes an issued bill or a field, or removes a head or an apartment. Months are
   billed in order, and a bill is added only with its month's run and adjusts only earlier months.
-- Only a treasurer changes fields, heads and bills, and only a secretary changes apartments and
-  their residents. They have to hold that office when the change is made.
-- An apartment's stored details and bills can be opened only for an officer or one of its residents.
-  That trusts sign-in, and that a route asks on behalf of its own caller. The admin decides who the
-  officers are.
+- None changes or removes a payment or a reversal.
+- Only a treasurer changes fields, heads, interest, bills and payments, and only a secretary changes
+  apartments and their residents. They have to hold that office when the change is made.
+- An apartment's stored details, bills and payments can be opened only for an officer or one of its
+  residents, apart from the index of receipts. That trusts sign-in, and that a route asks on behalf of
+  its own caller. The admin decides who the officers are.
 
 **Proved of smaller parts:**
-- Looking up an apartment's details or one bill gives a resident the same answer, or the same
-  refusal, whatever is stored as a neighbor's details or bill (src/privacy.stet).
+- Looking up an apartment's details, its payments or one bill gives a resident the same answer, or the
+  same refusal, whatever is stored as a neighbor's details, bill or payment (src/privacy.stet).
+- A payment and its reversal cancel out, in the balance and on every due date.
 - The dated entry in force is the latest that has begun. Setting or withdrawing one leaves the rest.
 - A bill that's stored over several rows reads back as it was saved (src/pages.stet).
 - A division is refused only if the payers can't cover the total under the cap.
@@ -192,14 +268,19 @@ has moved since.
 The proofs take the word of Stet's store that it keeps what it's given.
 
 **Checked as it runs:** the quotas; that a run takes each head once, and a percentage after the heads
-that it's a percentage of; and that a new bill's apartment exists.
+that it's a percentage of; that a new bill's apartment exists; that no head is named `late-interest`;
+and that no receipt is given twice or reversed twice.
 
 **Only tested:**
 - That a run is refused only for a reason in NOTES.md, that no edit makes a circle of percentages,
   and who gets a share's odd paise. These, and the amounts, are compared with a separate model over
   random years with every kind of term, and with apartments and heads that are added late.
 - That the routes record the edit that was asked for, and that each such edit moves the revision.
-- A bill's total, its JSON and its text, whose sums are redone for each bill in those years.
+- A bill's JSON and its text, whose sums are redone for each bill in those years. The years have random
+  payments, reversals and terms for interest too.
+- That receipts have no gaps, and that a reversal is of the payment that was named.
+- An account's balance and its payments, the arrears, which due date a run gets, and `not_yet_due`.
+- That data from before there were payments opens and reads as it did, on files that release wrote.
 - Previews, a run's totals, and who may read the officers' routes, even if their role changes while
   the request is arriving.
 - That no reply tells a resident a neighbor's flag that only a rate depends on, or which neighbor's
@@ -208,7 +289,7 @@ that it's a percentage of; and that a new bill's apartment exists.
   runs with small quotas, and at the real ones on the built program.
 - Who the admin is after each start, over random histories and through crashes, that no route makes
   or unmakes one, and that every route treats a former admin as any other member in their role.
-- Runs that race with corrections, crashes, a failing disk and retries.
+- Runs that race with corrections or payments, crashes, a failing disk and retries.
 - That the largest run can be previewed, issued and read back after a restart, on the built program.
   `stet test --scripts` tries it with 1,000 apartments, and with 300,000 adjustments on one bill.
   With all 1,000,000 on one it takes over a minute, so run that by hand:
