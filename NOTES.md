@@ -1,9 +1,9 @@
 # Notes
 
 ## Open questions
-1. Should a bill that's issued after its due date bear interest? The ticket fixes the due date
-   "however late it's issued", so it does, though nobody could have paid it on time. Rule 12
-   therefore counts a month's charges as billed by that month's due date.
+1. What should happen to a shared cost that whole rupees can't add up to, such as ₹100.50, or ₹100
+   among three under a cap of ₹33.50? Rules 1 and 2 outrank the ticket's "no paise", so the terms
+   are accepted and some line keeps paise (rule 13). The other way is to refuse such terms.
 
 ## Rules that must always hold
 1. A shared cost is divided to the last paisa, whoever is exempt or capped.
@@ -22,7 +22,10 @@
     reversal is on my next bill exactly once, and never changes.
 11. Once adjusted, my interest is the same however late a payment or reversal was recorded.
 12. If by each due date I've paid all charges billed so far, I owe no interest, whichever are
-    corrected later.
+    corrected later. A month's charges count as billed by its due date, however late its run.
+13. Under whole rupees, my line is less than ₹1 from what it would exactly have come to. It has no
+    paise, unless it's a share of a cost that no such lines could add up to within the cap.
+14. A society that never sets `whole_rupees` gets just the bills that it got before there was one.
 
 ## Other rules
 - What a cap takes off a share is paid by the apartments that aren't capped, by their weights. If
@@ -30,12 +33,18 @@
 - An adjustment belongs to the apartment. After a sale, whoever is its resident now sees all of its
   bills and payments, old ones too, and buyer and seller settle between themselves.
 - Only a share's adjustments add up to zero. Each apartment's percentage of one is rounded by
-  itself, so those adjustments can leave a few paise.
+  itself, so those adjustments can leave a few paise, or a few rupees under whole rupees.
 - A bill whose credits exceed its charges has a negative total. A credit is carried forward, and
   earns no interest.
 - A payment may exceed what's owed, be dated before the first run, or be for an apartment that isn't
   billed. If the apartment gets no bill, its payments wait for the next one that it does get.
 - A reversal can't be undone. Record the payment again, under a new receipt.
+- A bill that's issued after its due date bears interest, since a society that enters past months
+  needs their real due dates. To spare residents, the treasurer sets that month's percent to 0, and
+  sets it back from the next.
+- Under whole rupees, a rate or a percentage that's capped at ₹100.50 comes to ₹100.
+- An exemption has neither `whole_rupees` nor the words "in whole rupees", and nor has an adjustment
+  with no working. A `whole_rupees` of null gets 400.
 - Interest that rounds to ₹0.00 gets no line, and nor does an apartment that's exempt from it. An
   adjustment to interest follows the others for its month, and has no working if none was due.
 - Interest of over ₹100 crore refuses the run, as any line does. Correcting the charges doesn't lower
