@@ -1,5 +1,5 @@
 // Dividing a cost by weights, to the last paisa, when nobody may pay more than a cap.
-import ./money { Amount, Money }
+import ./money { Amount, Money, rupee }
 
 pub type Weight = Int where it >= 0
 
@@ -149,4 +149,51 @@ pub fn divide(total: Amount, weights: [Weight], cap: Amount?) -> Division? {
   }
 
   Division { shares, pool }
+}
+
+// Like `divide`, but each exact share is rounded down to the rupee, and it's odd rupees that go to
+// those who lost most. The total and the cap come first, so if whole rupees can't meet both, the
+// next in line pay what's left over, paise and all.
+pub fn divide_in_rupees(total: Amount, weights: [Weight], cap: Amount?) -> Division? {
+  if total == 0 { return divide(total, weights, cap) }
+
+  limit = cap else total
+  pool = pool_after_cap(total, weights, limit)
+  if pool.weight == 0 { return none }
+
+  brackets = weights.map(weight => pool.bracket(limit, weight))
+  var order = List.filled_by(weights.size, row => row)
+  order.sort_by_int(row => -brackets[row].lost)
+
+  var shares = brackets.map(it => it.low)
+  top_up(edit shares, total, brackets, order, money.without_paise(limit))
+  top_up(edit shares, total, brackets, order, limit)
+  Division { shares, pool }
+}
+
+// An exact share, rounded down and up to the rupee. `lost` is what rounding down takes off it, in
+// paise times the pool's weight.
+data Bracket { low: Amount, high: Amount, lost: Int }
+
+fn Pool.bracket(self, cap: Amount, weight: Weight) -> Bracket {
+  exact = min(i128(@amount.units) * weight, i128(cap.units) * @weight)
+  scale = i128(@weight) * rupee
+  (low, lost) = (Money(Int(exact / scale)), Int(exact % scale))
+  Bracket { low, high: if lost > 0 { low + 1 } else { low }, lost }
+}
+
+// Rounds shares up in this order, though not past `limit`, until they reach the total.
+fn top_up(
+  edit shares: List<Amount>,
+  total: Amount,
+  brackets: [Bracket],
+  order: [Int],
+  limit: Amount,
+) {
+  var left = total - shares.sum(share => Money(share))
+  for row in order {
+    added = min(left, min(brackets[row].high, limit) - shares[row])
+    shares[row] += added
+    left -= added
+  }
 }

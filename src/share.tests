@@ -38,3 +38,62 @@ test "every small division adds up, keeps to the cap and asks no less of a large
     }
   }
 }
+
+fn rupees(total: Amount, weights: [Weight], cap: Amount? = none) -> Text {
+  division = divide_in_rupees(total, weights, cap) else return "refused"
+  division.shares.map(share => share.text().without_trailing_zeros()).join(" ")
+}
+
+expect rupees(100, [0, 1, 1, 1]) == "0 34 33 33"
+expect rupees(1, [1, 2]) == "0 1"
+expect rupees(0, [0, 0]) == "0 0"
+expect rupees(1, []) == "refused"
+expect rupees(100, [1, 3, 6], 35) == "30 35 35"
+expect rupees(106, [1, 3, 6, 0], 35) == "refused"
+expect rupees(1_000_000_000, [100_000_000, 1], 600_000_000) == "600000000 400000000"
+
+// Both are ₹0.50 to the paisa, but the second is more.
+expect rupees(1, [4_999, 5_001]) == "0 1"
+
+// The odd rupee passes over someone whom it would take past the cap.
+expect rupees(1_000, [1, 1, 2], 400.90) == "300 300 400"
+
+// Whole rupees can't add up to these.
+expect rupees(100.50, [1, 1, 1]) == "34 33.5 33"
+expect rupees(0.01, [0, 1]) == "0 0.01"
+expect rupees(100, [1, 1, 1], 33.50) == "33.5 33.5 33"
+
+// Here they could only if the first paid ₹2.70 over their exact share.
+expect rupees(100, [1, 9, 9, 9], 30.90) == "8 30.9 30.9 30.2"
+
+type Paise = Int where 1 <= it <= 2_000
+
+test "a division in rupees has paise only if no way of rounding its shares adds up" (
+  paise: Paise,
+  is_whole: Bool,
+  cap: Paise,
+  sizes: [u8; 4],
+) {
+  (total, weights) =
+    (if is_whole { paise.round_up(100) } else { paise }, sizes.map(it => Weight(it)))
+  divided = divide_in_rupees(Money.units(total), weights, Money.units(cap))
+  expect (divided is none) == (cap * weights.count(weight => weight > 0) < total)
+
+  division = divided else return
+  (paid, scale) = (division.shares.map(share => share.units), division.pool.weight)
+  expect paid.sum() == total
+
+  var sums: List<Int> = [0]
+  for i, weight in weights {
+    exact = min(division.pool.amount.units * weight, cap * scale)
+    expect paid[i] <= cap and (paid[i] * scale - exact).abs() < 100 * scale
+    near = List
+      .filled_by(cap / 100 + 1, n => n * 100)
+      .filter(it => (it * scale - exact).abs() < 100 * scale)
+    sums = sums.flat_map(sum => near.map(it => sum + it))
+  }
+
+  with_paise = paid.count(it => it % 100 != 0)
+  expect (with_paise == 0) == sums.has(total)
+  if cap % 100 == 0 { expect with_paise <= 1 }
+}
