@@ -47,11 +47,19 @@ pub spec fn Bill.other_charges(self) -> Int {
     + @adjustments.sum(it => if it.head == interest.name { 0 } else { it.amount.units })
 }
 
-pub data Line { head: Text, label: Text, amount: Amount, cap: Amount? = none, working: Working }
-pub Line is Json
+pub data Line {
+  head: Text,
+  label: Text,
+  amount: Amount,
+  cap: Amount? = none,
+  whole_rupees: Bool = false,
+  working: Working,
+}
+
+pub Line is Json { omits_defaults = true }
 
 // A correction to one head of an earlier month. `charged` is what earlier bills came to for it, and
-// `due` is what it should have been. `cap` and `working` explain `due`, and there's no working if
+// `due` is what it should have been. The fields after `due` explain it, and there's no working if
 // the line shouldn't have been charged at all.
 pub data Adjustment {
   month: YearMonth,
@@ -61,10 +69,11 @@ pub data Adjustment {
   charged: Money,
   due: Amount,
   cap: Amount? = none,
+  whole_rupees: Bool = false,
   working: Working? = none,
 } where amount.units == due.units - charged.units
 
-pub Adjustment is Json
+pub Adjustment is Json { omits_defaults = true }
 
 pub type Working =
   | rate(RateWorking)
@@ -103,37 +112,41 @@ pub fn entry_count(working: Working?) -> Int {
 }
 
 // Whether someone who does the sum in this working gets the amount.
-pub spec fn Working.gives(self, amount: Amount, cap: Amount?) -> Bool {
+pub spec fn Working.gives(self, amount: Amount, cap: Amount?, whole_rupees: Bool) -> Bool {
+  step = money.step(whole_rupees)
   match self {
-    :rate(it) => is_rounded(it.before_cap.units, it.quantity.units * it.rate.units, 10_000)
-      and is_capped(amount, it.before_cap, cap)
+    :rate(it) => is_rounded(it.before_cap.units, it.quantity.units * it.rate.units, 10_000, step)
+      and is_capped(amount, it.before_cap, cap, step)
     :percent(it) => it.base.units == it.of.sum(part => part.amount.units)
-      and is_rounded(it.before_cap.units, it.base.units * it.percent.units, 1_000_000)
-      and is_capped(amount, it.before_cap, cap)
-    :share(it) => it.gives(amount, cap)
+      and is_rounded(it.before_cap.units, it.base.units * it.percent.units, 1_000_000, step)
+      and is_capped(amount, it.before_cap, cap, step)
+    :share(it) => it.gives(amount, cap, step)
     :exempt(_) => amount == 0
-    :interest(it) => is_rounded(amount.units, it.overdue.units * it.percent.units, 12_000_000)
+    :interest(it) => is_rounded(amount.units, it.overdue.units * it.percent.units, 12_000_000, step)
   }
 }
 
-// Whether `paise` is `exact / scale` to the nearest whole number, with a half going up.
-spec fn is_rounded(paise: Int, exact: Int, scale: Int) -> Bool {
-  -scale < 2 * (paise * scale - exact) <= scale
+// Whether `paise` is `exact / scale` to the nearest multiple of `step`, with a half going up.
+spec fn is_rounded(paise: Int, exact: Int, scale: Int, step: Int) -> Bool {
+  step > 0 and paise % step == 0 and -step * scale < 2 * (paise * scale - exact) <= step * scale
 }
 
-spec fn is_capped(amount: Amount, full: Money, cap: Amount?) -> Bool {
-  amount.units == if cap is some(limit) { min(limit.units, full.units) } else { full.units }
+spec fn is_capped(amount: Amount, full: Money, cap: Amount?, step: Int) -> Bool {
+  limit = cap else return amount == full
+  step > 0 and amount.units == min(limit.units - limit.units % step, full.units)
 }
 
-// The working doesn't say who gets an odd paisa, so it gives a share only to within one.
-spec fn ShareWorking.gives(self, amount: Amount, cap: Amount?) -> Bool {
+// The working doesn't say who gets an odd paisa or rupee, so it gives a share only to within one.
+spec fn ShareWorking.gives(self, amount: Amount, cap: Amount?, step: Int) -> Bool {
   if @total == 0 { return amount == 0 }
   whole = @divided_weight.units
   excess = @divided.units * @weight.units - amount.units * whole
   whole > 0
     and if @is_capped {
-      cap == some(amount) and excess > 0
+      cap is some(limit)
+        and amount.units <= limit.units < amount.units + step
+        and @divided.units * @weight.units > limit.units * whole
     } else {
-      amount <= (cap else amount) and -whole < excess < whole
+      amount <= (cap else amount) and -step * whole < excess < step * whole
     }
 }

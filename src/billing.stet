@@ -346,6 +346,7 @@ fn Drafts.add_head_adjustments(
       charged: before[row],
       due: after[row],
       cap: line?.cap,
+      whole_rupees: line?.whole_rupees else false,
       working: line?.working,
     })
   }

@@ -76,7 +76,7 @@ pub spec fn allows(society: Society, month: YearMonth, row: Int, given: Terms, p
     and if given.method is :rate(by) {
       any units: Int {
         has_units(society, month, row, by.per, units)
-          and charge.is_priced(paise, units * by.rate.units, 10_000, given.cap)
+          and charge.is_priced(paise, units * by.rate.units, 10_000, given.cap, given.whole_rupees)
       }
     }
 }

@@ -17,18 +17,18 @@ fn price(method: Method) -> (Int, Int) {
   }
 }
 
-// What a rate or a percentage comes to for this weight, to the nearest paisa. Half goes up.
-pub fn before_cap(method: Method, weight: Weight) -> Money? {
-  claim if result is some(full) and method is :rate(by) {
-    is_priced(full.units, weight * by.rate.units, 10_000, none)
+// What a rate or a percentage comes to for this weight, to the nearest paisa or rupee.
+pub fn before_cap(terms: Terms, weight: Weight) -> Money? {
+  claim if result is some(full) and terms.method is :rate(by) {
+    is_priced(full.units, weight * by.rate.units, 10_000, none, terms.whole_rupees)
   }
 
-  claim if result is some(full) and method is :percent(by) {
-    is_priced(full.units, weight * by.percent.units, 1_000_000, none)
+  claim if result is some(full) and terms.method is :percent(by) {
+    is_priced(full.units, weight * by.percent.units, 1_000_000, none, terms.whole_rupees)
   }
 
-  (numerator, denominator) = price(method)
-  Money.units(try weight.mul_div(numerator, denominator, :half_up))
+  (numerator, denominator) = price(terms.method)
+  money.nearest(weight, numerator, denominator, terms.whole_rupees)
 }
 
 // A weight is what the method goes by, in hundredths: a field's value, or for a percentage the sum
@@ -51,20 +51,38 @@ pub fn charge(terms: Terms, weights: [Weight]) -> Charges {
 
   claim if succeeds and terms.method is :rate(by) {
     every i in 0..weights.size {
-      is_priced(result.amounts[i].units, weights[i] * by.rate.units, 10_000, terms.cap)
+      is_priced(
+        result.amounts[i].units,
+        weights[i] * by.rate.units,
+        10_000,
+        terms.cap,
+        terms.whole_rupees,
+      )
     }
   }
 
   claim if succeeds and terms.method is :percent(by) {
     every i in 0..weights.size {
-      is_priced(result.amounts[i].units, weights[i] * by.percent.units, 1_000_000, terms.cap)
+      is_priced(
+        result.amounts[i].units,
+        weights[i] * by.percent.units,
+        1_000_000,
+        terms.cap,
+        terms.whole_rupees,
+      )
     }
   }
 
   claim if succeeds { result.follow(terms, weights) }
 
   if terms.method is :share(by) {
-    division = share.divide(by.total, weights, terms.cap) else {
+    divided = if terms.whole_rupees {
+      share.divide_in_rupees(by.total, weights, terms.cap)
+    } else {
+      share.divide(by.total, weights, terms.cap)
+    }
+
+    division = divided else {
       fail if weights.any(it => it > 0) {
         Unchargeable.cap_too_low
       } else {
@@ -75,18 +93,29 @@ pub fn charge(terms: Terms, weights: [Weight]) -> Charges {
     return Charges { amounts: division.shares, pool: division.pool }
   }
 
+  cap = if terms.whole_rupees { terms.cap.map(it => money.without_paise(it)) } else { terms.cap }
   amounts = weights.map(weight => {
-    full = before_cap(terms.method, weight) else fail Unchargeable.too_large
-    Amount.of(min(full, terms.cap else full)) else fail Unchargeable.too_large
+    full = before_cap(terms, weight) else fail Unchargeable.too_large
+    Amount.of(min(full, cap else full)) else fail Unchargeable.too_large
   })
 
   Charges { amounts }
 }
 
-// Whether `paise` is `exact / scale` to the nearest whole number, or the cap if that's less.
-pub spec fn is_priced(paise: Int, exact: Int, scale: Int, cap: Amount?) -> Bool {
-  2 * paise * scale <= 2 * exact + scale
-    and (2 * exact < 2 * paise * scale + scale or (cap is some(limit) and paise == limit.units))
+// Whether `paise` is `exact / scale` to the nearest paisa or rupee, or as many of those as the cap
+// allows if that's less.
+pub spec fn is_priced(
+  paise: Int,
+  exact: Int,
+  scale: Int,
+  cap: Amount?,
+  whole_rupees: Bool,
+) -> Bool {
+  step = money.step(whole_rupees)
+  paise % step == 0
+    and 2 * paise * scale <= 2 * exact + step * scale
+    and (2 * exact < 2 * paise * scale + step * scale
+      or (cap is some(limit) and paise <= limit.units < paise + step))
 }
 
 // Whether these are what the terms come to, for these weights.
@@ -97,14 +126,20 @@ pub spec fn Charges.follow(self, terms: Terms, weights: [Weight]) -> Bool {
     })
     and match terms.method {
       :rate(by) => every row, amount in @amounts {
-        is_priced(amount.units, weights[row] * by.rate.units, 10_000, terms.cap)
+        is_priced(amount.units, weights[row] * by.rate.units, 10_000, terms.cap, terms.whole_rupees)
       }
       :percent(by) => every row, amount in @amounts {
-        is_priced(amount.units, weights[row] * by.percent.units, 1_000_000, terms.cap)
+        is_priced(
+          amount.units,
+          weights[row] * by.percent.units,
+          1_000_000,
+          terms.cap,
+          terms.whole_rupees,
+        )
       }
       :share(by) => @amounts.sum(amount => amount.units) == by.total.units
         and @pool is some(pool)
-        and pool.explains(@amounts, by.total, weights, terms.cap)
+        and pool.explains(@amounts, by.total, weights, terms.cap, terms.whole_rupees)
       :stopped => true
     }
 }

@@ -37,6 +37,7 @@ pub data Terms {
   only_if: Set<Text> = Set(),
   exempt_if: Set<Text> = Set(),
   exempt_apartments: Set<Text> = Set(),
+  whole_rupees: Bool = false,
 }
 
 pub Terms is Json

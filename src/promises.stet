@@ -270,7 +270,13 @@ spec fn keeps_terms(state: State, society: Society, month: YearMonth, position: 
       :percent(by) => every row, (id, _) in society.apartments {
         if bylaws.pays(society, month, row, terms) {
           exact = by.of.sum(base => state.charged(id, month, base)) * by.percent.units
-          charge.is_priced(state.charged(id, month, name), exact, 1_000_000, terms.cap)
+          charge.is_priced(
+            state.charged(id, month, name),
+            exact,
+            1_000_000,
+            terms.cap,
+            terms.whole_rupees,
+          )
         }
       }
       :rate(_) | :stopped => true

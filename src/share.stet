@@ -76,7 +76,9 @@ pub spec fn Pool.explains(
   total: Amount,
   weights: [Weight],
   cap: Amount?,
+  whole_rupees: Bool,
 ) -> Bool {
+  step = money.step(whole_rupees)
   shares.size == weights.size
     and @weights.size == weights.size
     and @weight == @weights.sum()
@@ -84,17 +86,19 @@ pub spec fn Pool.explains(
     and (total == 0 or @weight > 0)
     and every i in 0..weights.size {
       if @weights[i] == weights[i] {
-        total == 0 or is_within_a_paisa(shares[i].units, @amount.units * weights[i], @weight)
+        total == 0 or is_within(step, shares[i].units, @amount.units * weights[i], @weight)
       } else {
         @weights[i] == 0
-          and cap == some(shares[i])
-          and @amount.units * weights[i] > shares[i].units * @weight
+          and cap is some(limit)
+          and shares[i].units <= limit.units < shares[i].units + step
+          and @amount.units * weights[i] > limit.units * @weight
       }
     }
 }
 
-pub spec fn is_within_a_paisa(paise: Int, exact: Int, scale: Int) -> Bool {
-  -scale < paise * scale - exact < scale
+// Whether `paise` is less than `step` from `exact / scale`.
+pub spec fn is_within(step: Int, paise: Int, exact: Int, scale: Int) -> Bool {
+  -step * scale < paise * scale - exact < step * scale
 }
 
 // Returns none if the total can't be collected, because nobody has a weight or the cap is too low.
@@ -121,7 +125,9 @@ pub fn divide(total: Amount, weights: [Weight], cap: Amount?) -> Division? {
     }
   }
 
-  claim if result is some(Division { shares, pool }) { pool.explains(shares, total, weights, cap) }
+  claim if result is some(Division { shares, pool }) {
+    pool.explains(shares, total, weights, cap, whole_rupees: false)
+  }
 
   if total == 0 {
     pool = Pool { amount: total, weights: copy weights, weight: weights.sum() }

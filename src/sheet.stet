@@ -278,26 +278,29 @@ pub fn Sheet.line(self, position: Int, row: Int) -> Line? {
 
   column = try @columns[position]
   (name, head) = @society.heads[position]
-  (cap, working): (Amount?, Working) = match column.standings[row] {
+  (cap, whole_rupees, working): (Amount?, Bool, Working) = match column.standings[row] {
     :not_billed => return none
-    :exempt(exemption) => (none, :exempt(exemption))
-    :pays(weight) => (column.terms.cap, @working(column, row, weight))
+    :exempt(exemption) => (none, false, :exempt(exemption))
+    :pays(weight) => (column.terms.cap, column.terms.whole_rupees, @working(column, row, weight))
   }
 
   // Proving the working's two halves apart is much quicker.
-  prove if @is_right() { working.gives(column.charges.amounts[row], cap) } by {
+  prove if @is_right() {
+    working.gives(column.charges.amounts[row], cap, whole_rupees)
+  } by {
     cases column.terms.method
   }
 
-  prove if @is_right() { @is_working(position, row, working, cap) } by { cases column.terms.method }
+  prove if @is_right() { @is_working(position, row, working, cap, whole_rupees) } by {
+    cases column.terms.method
+  }
 
-  Line { head: name, label: head.label, amount: @amount(position, row), cap, working }
+  Line { head: name, label: head.label, amount: @amount(position, row), cap, whole_rupees, working }
 }
 
 fn Sheet.working(self, column: Column, row: Int, weight: Weight) -> Working {
-  method = column.terms.method
-  before_cap = charge.before_cap(method, weight) else panic("it has been charged")
-  match method {
+  before_cap = charge.before_cap(column.terms, weight) else panic("it has been charged")
+  match column.terms.method {
     :rate(by) => :rate(RateWorking {
       rate: by.rate,
       per: by.per,
@@ -359,9 +362,9 @@ pub spec fn Sheet.is_corrected(
     and it.amount.units == it.due.units - charged
     and match it.working {
       some(working) => @has_line(position, row)
-        and working.gives(it.due, it.cap)
-        and @is_working(position, row, working, it.cap)
-      none => not @has_line(position, row) and it.due == 0
+        and working.gives(it.due, it.cap, it.whole_rupees)
+        and @is_working(position, row, working, it.cap, it.whole_rupees)
+      none => not @has_line(position, row) and it.due == 0 and not it.whole_rupees
     }
 }
 
@@ -370,8 +373,8 @@ pub spec fn Sheet.is_line(self, position: Int, row: Int, line: Line) -> Bool {
     and line.head == name
     and line.label == head.label
     and line.amount.units == @due(position, row)
-    and line.working.gives(line.amount, line.cap)
-    and @is_working(position, row, line.working, line.cap)
+    and line.working.gives(line.amount, line.cap, line.whole_rupees)
+    and @is_working(position, row, line.working, line.cap, line.whole_rupees)
 }
 
 // Whether a working's figures are true: the terms in force, the apartment's own details or lines,
@@ -382,15 +385,17 @@ pub spec fn Sheet.is_working(
   row: Int,
   working: Working,
   cap: Amount?,
+  whole_rupees: Bool,
 ) -> Bool {
   terms = bylaws.terms(@society, @month, position) else return false
   if bylaws.is_exempt(@society, @month, row, terms) {
     return working is :exempt(reason)
       and bylaws.is_reason(@society, @month, row, terms, reason)
       and cap is none
+      and not whole_rupees
   }
 
-  cap == terms.cap and match (terms.method, working) {
+  cap == terms.cap and whole_rupees == terms.whole_rupees and match (terms.method, working) {
     (:rate(by), :rate(it)) => it.rate == by.rate
       and it.per == by.per
       and bylaws.has_units(@society, @month, row, by.per, it.quantity.units)
@@ -439,7 +444,13 @@ pub proof fn Sheet.keeps_bylaws(self, society: Society, month: YearMonth, positi
     head.are_bases(@bases(position), society.heads, terms) and every row in 0..rows {
       if bylaws.pays(society, month, row, terms) {
         base = @bases(position).sum(it => @due(it, row))
-        charge.is_priced(@due(position, row), base * by.percent.units, 1_000_000, terms.cap)
+        charge.is_priced(
+          @due(position, row),
+          base * by.percent.units,
+          1_000_000,
+          terms.cap,
+          terms.whole_rupees,
+        )
       }
     }
   }

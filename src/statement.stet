@@ -11,14 +11,19 @@ pub fn text(id: Str, month: YearMonth, bill: Bill, postings: [Posting]) -> Text 
   if not bill.lines.is_empty() { out.add("\nCharges\n") }
   for line in bill.lines {
     out.add(entry(line.label, line.amount))
-    out.add("    {explain(line.working, line.cap)}\n")
+    out.add("    {explain(line.working, line.amount, line.cap, line.whole_rupees)}\n")
   }
 
   if not bill.adjustments.is_empty() { out.add("\nAdjustments to earlier months\n") }
   for it in bill.adjustments {
     out.add(entry("{it.label}, {it.month}", it.amount))
     out.add("    Should have been {rupees(it.due)}, and {rupees(it.charged)} was charged.\n")
-    why = if it.working is some(working) { explain(working, it.cap) } else { "It didn't apply." }
+    why = if it.working is some(working) {
+      explain(working, it.due, it.cap, it.whole_rupees)
+    } else {
+      "It didn't apply."
+    }
+
     out.add("    {why}\n")
   }
 
@@ -55,17 +60,20 @@ fn rupees(amount: Money) -> Text {
 
 fn short<D: Decimal>(number: D) -> Text { number.text().without_trailing_zeros() }
 
-fn explain(working: Working, cap: Amount?) -> Text {
+fn explain(working: Working, amount: Amount, cap: Amount?, whole_rupees: Bool) -> Text {
+  rounding = if whole_rupees { ", in whole rupees" } else { "" }
   match working {
     :rate(it) => {
       units = if it.per is some(field) { "× {short(it.quantity)} {field}" } else { "an apartment" }
-      "₹{short(FourPlaces(it.rate))} {units} is {capped(it.before_cap, cap)}."
+      "₹{short(FourPlaces(it.rate))} {units} is {capped(it.before_cap, cap)}{rounding}."
     }
     :percent(it) => {
       parts = it.of.map(part => "{part.head} {rupees(part.amount)}").join(" + ")
-      "{short(FourPlaces(it.percent))}% of {parts} is {capped(it.before_cap, cap)}."
+      "{short(FourPlaces(it.percent))}% of {parts} is {capped(it.before_cap, cap)}{rounding}."
     }
-    :share(it) => explain_share(it, cap)
+    :share(it) if whole_rupees and amount != money.without_paise(amount) =>
+      "{explain_share(it, cap, rounding)} It has paise so that the shares add up."
+    :share(it) => explain_share(it, cap, rounding)
     :exempt(Exemption { flag: some(flag), value }) =>
       "Exempt, since {flag} is {if value == some(true) { "yes" } else { "no" }}."
     :exempt(_) => "This apartment is exempt."
@@ -82,9 +90,9 @@ fn capped(full: Money, cap: Amount?) -> Text {
   }
 }
 
-fn explain_share(share: ShareWorking, cap: Amount?) -> Text {
+fn explain_share(share: ShareWorking, cap: Amount?, rounding: Str) -> Text {
   how = if share.by is some(field) { "by {field}" } else { "equally" }
-  whole = "{rupees(share.total)} is shared {how}"
+  whole = "{rupees(share.total)} is shared {how}{rounding}"
   if share.total == 0 { return "{whole}." }
 
   portion = "{rupees(share.divided)} × {short(share.weight)} ÷ {short(share.divided_weight)}"

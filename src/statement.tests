@@ -49,3 +49,32 @@ test "a statement explains each kind of line" {
   expect let_out.contains("at the cap of ₹400.00 have paid, yours is ₹600.00 × 500 ÷ 1000.")
   expect let_out.contains("₹100 an apartment is ₹100.00.")
 }
+
+test "a statement says which lines are in whole rupees, and why a share still has paise" {
+  var society = three_apartments()
+  for (name, terms) in [
+    ("upkeep", `{"method":{"type":"rate","rate":2.5005,"per":"area"},"cap":2000.50`),
+    ("water", `{"method":{"type":"share","total":1000.50,"by":"area"},"cap":400`),
+  ] {
+    set_terms(edit society, name, 1, terms + `,"whole_rupees":true}`)
+  }
+
+  bills = billing.draft(society, month(1), [], Ledger(3), no_interest)
+  expect text("B-1", month(1), bills[2].1, []) == """
+    Bill for B-1, 2026-01
+
+    Charges
+      UPKEEP                                                    ₹2,000.00
+        ₹2.5005 × 1000 area is ₹2,501.00, capped at ₹2,000.50, in whole rupees.
+      WATER                                                       ₹400.00
+        ₹1,000.50 is shared by area, in whole rupees. ₹600.50 × 1000 ÷ 1000 is over the cap of ₹400.00.
+
+      Total                                                     ₹2,400.00
+
+    """
+
+  expect bills.map(it => "{it.1.lines[1].amount}") == ["300.50", "300.00", "400.00"]
+  expect text("A-1", month(1), bills[0].1, [])
+    .contains("yours is ₹600.50 × 500 ÷ 1000. It has paise so that the shares add up.")
+  expect not text("A-2", month(1), bills[1].1, []).contains("paise")
+}

@@ -7,7 +7,8 @@ import server/verbs { Verbs }
 import /src/access
 import /src/errors
 import /src/field { Kind, Name }
-import /src/head { ByRate, ByShare, Head, Label, Terms }
+import /src/head { ByRate, ByShare, Head, Label, Method, Terms }
+import /src/money { Amount }
 import /src/state { State, database }
 import /src/timeline { Dated }
 
@@ -31,10 +32,28 @@ fn list(caller: SignedIn<Text>, request: Request) -> HeadList {
   })
 }
 
-data HeadView is Json { name: Text, label: Text, terms: List<Dated<Terms>> }
+// Terms show `whole_rupees` only if it's true, but show their lists even if they're empty.
+data TermsView {
+  method: Method,
+  cap: Amount?,
+  only_if: Set<Text>,
+  exempt_if: Set<Text>,
+  exempt_apartments: Set<Text>,
+  whole_rupees: Bool = false,
+}
+
+TermsView is Json { omits_defaults = true }
+
+fn view_terms(terms: Terms) -> TermsView {
+  Terms { method, cap, only_if, exempt_if, exempt_apartments, whole_rupees } = terms
+  TermsView { method, cap, only_if, exempt_if, exempt_apartments, whole_rupees }
+}
+
+data HeadView is Json { name: Text, label: Text, terms: List<Dated<TermsView>> }
 
 fn view(name: Str, head: Head) -> HeadView {
-  HeadView { name, label: head.label, terms: head.terms.entries }
+  terms = head.terms.entries.map(it => Dated { from: it.from, value: view_terms(it.value) })
+  HeadView { name, label: head.label, terms }
 }
 
 fn show(caller: SignedIn<Text>, request: Request, name: Name) -> HeadView {
