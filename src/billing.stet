@@ -198,7 +198,10 @@ pub spec fn has_interest_adjustment(
   found = bill.adjustments_for(month, interest.name)
   if was == due { return found.size == 0 }
   [it] = found else return false
-  it.charged.units == was and it.due.units == due and it.working == line?.working
+  it.charged.units == was
+    and it.due.units == due
+    and it.working == line?.working
+    and it.whole_rupees == (line?.whole_rupees else false)
 }
 
 spec fn is_interest(accrued: [Accrued], month: YearMonth) -> Bool {
@@ -400,6 +403,7 @@ fn Drafts.add_interest_adjustments(
       amount: due - before[row],
       charged: before[row],
       due,
+      whole_rupees: line?.whole_rupees else false,
       working: line?.working,
     })
   }

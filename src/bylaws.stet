@@ -87,7 +87,7 @@ pub spec fn pays(society: Society, month: YearMonth, row: Int, given: Terms) -> 
 
 // One issued month of an apartment's account. `charges` is its bill as issued, apart from interest,
 // and `paid` is all that's dated up to its due date. Nothing here says when a payment was recorded.
-pub spec data Period { due_date: Date, percent: Int, charges: Int, paid: Int }
+pub spec data Period { due_date: Date, percent: Int, whole_rupees: Bool, charges: Int, paid: Int }
 
 pub spec fn period(
   dated: Timeline<interest.Terms>,
@@ -104,6 +104,7 @@ pub spec fn period(
     } else {
       0
     },
+    whole_rupees: dated.at(month) is some(it) and it.whole_rupees,
     charges,
     paid: paid_by(postings, due_date),
   }
@@ -139,26 +140,36 @@ pub spec fn unpaid(history: [Period]) -> Unpaid {
     interest: max(left, 0),
     charges,
     counted: last.paid,
-    next_interest: monthly(max(charges, 0), last.percent),
+    next_interest: monthly(max(charges, 0), last.percent, last.whole_rupees),
   }
 }
 
 // Paise × percent ÷ 1,200, with a half going up. The percent is in ten-thousandths.
-pub spec fn monthly(overdue: Int, percent: Int) -> Int {
+pub spec fn monthly(overdue: Int, percent: Int, whole_rupees: Bool) -> Int {
+  if whole_rupees {
+    return (overdue * percent + 600_000_000) / 1_200_000_000 * 100
+  }
+
   (overdue * percent + 6_000_000) / 12_000_000
 }
 
 // Whether this is the interest for the month after `history`, with a true working if it's above 0.
-pub spec fn is_interest(history: [Period], paise: Int, working: Working?) -> Bool {
+pub spec fn is_interest(
+  history: [Period],
+  paise: Int,
+  working: Working?,
+  whole_rupees: Bool,
+) -> Bool {
   paise == unpaid(history).next_interest
     and if paise == 0 {
-      working is none
+      working is none and not whole_rupees
     } else {
       working is some(:interest(it))
         and history.last() is some(last)
         and it.overdue.units == unpaid(history).charges
         and it.percent.units == last.percent
         and it.due_date == last.due_date
+        and whole_rupees == last.whole_rupees
     }
 }
 

@@ -16,7 +16,13 @@ pub const label = "Interest"
 pub type YearlyPercent = FourPlaces where 0 <= it <= 21
 pub type DueDay = Int where 1 <= it <= 28
 
-pub data Terms { percent: YearlyPercent, due_day: DueDay, exempt_apartments: Set<Text> = Set() }
+pub data Terms {
+  percent: YearlyPercent,
+  due_day: DueDay,
+  exempt_apartments: Set<Text> = Set(),
+  whole_rupees: Bool = false,
+}
+
 pub Terms is Json
 
 // When a month would be due if it were issued now.
@@ -67,27 +73,28 @@ pub fn accrue(
     unpaid_charges += account.charges[at] - (paid - cleared)
 
     percent = percent_for(terms, id, months[at])
+    whole_rupees = terms.at(months[at])?.whole_rupees else false
     working = InterestWorking { overdue: max(unpaid_charges, 0), percent, due_date: due }
     month = months[at + 1]
-    amount = amount_of(working) else fail Unbillable { month, head: name, reason: :too_large }
+    amount = amount_of(working, whole_rupees)
+      else fail Unbillable { month, head: name, reason: :too_large }
     unpaid_interest += amount
     if amount > 0 {
-      accrued[month] = Line { head: name, label, amount, working: :interest(working) }
+      accrued[month] = Line { head: name, label, amount, whole_rupees, working: :interest(working) }
     }
   }
 
   accrued
 }
 
-// A month's interest to the nearest paisa, or none if that's more than a line can be.
-fn amount_of(working: InterestWorking) -> Amount? {
+// A month's interest to the nearest paisa or rupee, or none if that's more than a line can be.
+fn amount_of(working: InterestWorking, whole_rupees: Bool) -> Amount? {
   claim if result is some(amount) and working.overdue >= 0 {
-    amount.units == bylaws.monthly(working.overdue.units, working.percent.units)
+    amount.units == bylaws.monthly(working.overdue.units, working.percent.units, whole_rupees)
   }
 
-  paise =
-    try working.overdue.units.mul_div(working.percent.units, FourPlaces(1_200).units, :half_up)
-  Amount.of(Money.units(paise))
+  scale = FourPlaces(1_200).units
+  Amount.of(try money.nearest(working.overdue.units, working.percent.units, scale, whole_rupees))
 }
 
 pub spec fn periods(
@@ -109,8 +116,8 @@ pub spec fn is_accrued(accrued: Accrued, months: [YearMonth], history: [Period])
 }
 
 pub spec fn is_line(found: Line?, history: [Period]) -> Bool {
-  line = found else return bylaws.is_interest(history, 0, none)
+  line = found else return bylaws.is_interest(history, 0, none, false)
   line.head == name
     and line.label == label
-    and bylaws.is_interest(history, line.amount.units, line.working)
+    and bylaws.is_interest(history, line.amount.units, line.working, line.whole_rupees)
 }

@@ -1112,12 +1112,15 @@ test "interest's terms are checked, are set from a month, and can be withdrawn" 
       (`{"percent":18,"due_day":0}`, "due_day"),
       (`{"percent":18,"due_day":29}`, "due_day"),
       (`{"percent":18,"due_day":15,"exempt_apartments":["C-1"]}`, "exempt_apartments"),
+      (`{"percent":18,"due_day":15,"whole_rupees":2}`, "whole_rupees"),
+      (`{"percent":18,"due_day":15,"whole_rupees":"maybe"}`, "whole_rupees"),
     ] {
       refusal = set_interest(treasurer, terms)
       expect refusal.status() == 400 and refusal.text_at("field") == input
     }
 
     expect set_interest(secretary).status() == 403
+    expect secretary.get("/interest").body == `{"terms":[]}`
     terms = `{"percent":21.0000,"due_day":28,"exempt_apartments":["A-2"]}`
     expect set_interest(treasurer, terms).status() == 200
     expect secretary.get("/interest").body == `{"terms":[{"from":"2026-01","value":` + terms + `}]}`
@@ -1465,5 +1468,52 @@ test "a head's whole_rupees is true or false, and is shown only if it's true" wi
     expect treasurer.get("/heads/sinking").json_at("terms") == shown + `,"whole_rupees":true}}]`
     unset = treasurer.put("/heads/sinking/from/2026-01", sinking_terms.replace("true", "false"))
     expect unset.json_at("terms") == shown + `}}]`
+  })
+}
+
+test "interest is in whole rupees by the overdue month's terms, which can be corrected"
+    with scenarios {
+  with_server(() => {
+    treasurer = set_up_sinking_fund().treasurer
+    _ = set_interest(treasurer, `{"percent":18,"due_day":15,"whole_rupees":true}`)
+    _ = treasurer.put("/interest/from/2026-02", interest_at_18)
+    shown = `{"percent":18.0000,"due_day":15,"exempt_apartments":[]`
+    expect treasurer.get("/interest").json_at("terms.0.value") == shown + `,"whole_rupees":true}`
+    expect treasurer.get("/interest").json_at("terms.1.value") == shown + `}`
+
+    _ = issue(treasurer, "2026-01")
+    for (id, amount) in [("A-1", "201"), ("A-2", "239"), ("A-3", "326")] {
+      _ = pay(treasurer, id, amount, "2026-01-10")
+    }
+
+    expect issue_and_outline(treasurer, "2026-02", 4) == [
+      "payable 267.00",
+      "interest 2.00, payable 441.00",
+      "payable 326.00",
+      "interest 5.00, payable 705.00",
+    ]
+    february = "/apartments/A-2/bills/2026-02"
+    expect treasurer.get(february).json_at("lines.1.whole_rupees") == "true"
+    expect treasurer.get("{february}/text").contains("interest at 18% a year, in whole rupees.")
+
+    _ = set_interest(treasurer, `{"percent":18,"due_day":15,"whole_rupees":false}`)
+    _ = issue(treasurer, "2026-03")
+    expect amounts_for(treasurer, "late-interest", "2026-03")
+      == ["4.01 0.50", "6.59 -0.50", "4.89", "10.50 0.25"]
+    march = treasurer.get("/apartments/A-2/bills/2026-03")
+    expect march.text_at("adjustments.0.month") == "2026-02"
+    expect march.body.count("whole_rupees") == 1  // That's the sinking fund's.
+  })
+}
+
+test "a bill that's issued late bears interest, unless its month's percent is 0" with scenarios {
+  with_server(() => {
+    set_clock("2026-03-20T12:00:00+05:30")
+    treasurer = set_up_flat_rate().treasurer
+    _ = set_interest(treasurer, `{"percent":0,"due_day":15}`)
+    _ = treasurer.put("/interest/from/2026-02", interest_at_18)
+    _ = issue(treasurer, "2026-01")
+    expect issue_and_outline(treasurer, "2026-02", 1) == ["payable 2000.00"]
+    expect issue_and_outline(treasurer, "2026-03", 1) == ["interest 30.00, payable 3030.00"]
   })
 }

@@ -328,7 +328,8 @@ spec fn bills_interest(before: State, after: State, id: Text, month: YearMonth) 
 spec fn is_interest_adjusted(history: [Period], charged: Int, found: [Adjustment]) -> Bool {
   if charged == bylaws.unpaid(history).next_interest { return found.size == 0 }
   [it] = found else return false
-  it.charged.units == charged and bylaws.is_interest(history, it.due.units, it.working)
+  it.charged.units == charged
+    and bylaws.is_interest(history, it.due.units, it.working, it.whole_rupees)
 }
 
 pub spec fn is_interest_settled(state: State, id: Text) -> Bool {

@@ -78,7 +78,7 @@ fn explain(working: Working, amount: Amount, cap: Amount?, whole_rupees: Bool) -
       "Exempt, since {flag} is {if value == some(true) { "yes" } else { "no" }}."
     :exempt(_) => "This apartment is exempt."
     :interest(it) => "{rupees(it.overdue)} was overdue after {it.due_date}. "
-      + "This is a month's interest at {short(FourPlaces(it.percent))}% a year."
+      + "This is a month's interest at {short(FourPlaces(it.percent))}% a year{rounding}."
   }
 }
 

@@ -5,7 +5,7 @@ import time { YearMonth }
 import server/http { Request, Response, SignedIn }
 import server/verbs { Verbs }
 import /src/access
-import /src/interest { Terms }
+import /src/interest { DueDay, Terms, YearlyPercent }
 import /src/state { State, database }
 import /src/timeline { Dated, Timeline }
 
@@ -15,11 +15,30 @@ pub fn add_routes(edit router: http.Router<Text>) {
   router.write("DELETE /interest/from/:month", withdraw_terms)
 }
 
-data TermsList is Json { terms: List<Dated<Terms>> }
+// As for a head, `whole_rupees` is shown only if it's true, and the list even if it's empty.
+data TermsView {
+  percent: YearlyPercent,
+  due_day: DueDay,
+  exempt_apartments: Set<Text>,
+  whole_rupees: Bool = false,
+}
+
+TermsView is Json { omits_defaults = true }
+
+data TermsList is Json { terms: List<Dated<TermsView>> }
+
+fn view(dated: Timeline<Terms>) -> TermsList {
+  terms = dated.entries.map(it => {
+    Terms { percent, due_day, exempt_apartments, whole_rupees } = it.value
+    Dated { from: it.from, value: TermsView { percent, due_day, exempt_apartments, whole_rupees } }
+  })
+
+  TermsList { terms }
+}
 
 fn list(caller: SignedIn<Text>, request: Request) -> TermsList {
   access.viewer_for(caller).permit(:see_books)
-  database.read(request, state => TermsList { terms: state.interest_terms().entries })
+  database.read(request, state => view(state.interest_terms()))
 }
 
 fn save(edit state: State, changed: Timeline<Terms>) -> Response {
@@ -28,7 +47,7 @@ fn save(edit state: State, changed: Timeline<Terms>) -> Response {
   }
 
   state.interest.put(interest.name, changed)
-  http.json_of(200, TermsList { terms: changed.entries })
+  http.json_of(200, view(changed))
 }
 
 fn set_terms(caller: SignedIn<Text>, request: Request, month: YearMonth, terms: Terms) -> Response {
