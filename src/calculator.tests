@@ -13,28 +13,32 @@ fn figures(line: Str) -> List<Int> {
   })
 }
 
-fn rounded(exact: Int, scale: Int) -> Int { (exact + scale * paisa / 2) / (scale * paisa) * paisa }
+fn rounded(exact: Int, scale: Int, step: Int) -> Int {
+  (exact + scale * step / 2) / (scale * step) * step
+}
 
-fn check_share(amount: Int, working: Str) {
+fn check_share(amount: Int, working: Str, step: Int) {
   match figures(working) {
     [total] => expect total == 0 and amount == 0
     [total, divided, weight, whole, cap] if working.contains("is over the cap") =>
-      expect divided < total and divided * weight > cap * whole and amount == cap
+      expect divided < total and divided * weight > cap * whole and amount <= cap < amount + step
     [total, cap, divided, weight, whole] => {
       expect working.contains("have paid") and divided < total and (total - divided) % cap == 0
-      expect amount <= cap and (amount * whole - divided * weight).abs() < paisa * whole
+      expect amount <= cap and (amount * whole - divided * weight).abs() < step * whole
     }
     [total, divided, weight, whole] =>
-      expect divided == total and (amount * whole - divided * weight).abs() < paisa * whole
+      expect divided == total and (amount * whole - divided * weight).abs() < step * whole
     else => panic("that isn't a share's working")
   }
 }
 
 fn check_working(amount: Int, working: Str) {
-  if working.contains("is shared") { return check_share(amount, working) }
+  step = if working.contains("in whole rupees") { rupee } else { paisa }
+  expect (amount % step != 0) == working.contains("It has paise so that the shares add up")
+  if working.contains("is shared") { return check_share(amount, working, step) }
   if working.contains("was overdue") {
     [overdue, percent] = figures(working) else panic("interest has two figures")
-    expect amount == rounded(overdue * percent, 1_200 * rupee)
+    expect amount == rounded(overdue * percent, 1_200 * rupee, step)
     return
   }
 
@@ -46,12 +50,16 @@ fn check_working(amount: Int, working: Str) {
   }
 
   full = if sum.contains("% of") {
-    rounded(given[0] * given[1..].sum(), 100 * rupee)
+    rounded(given[0] * given[1..].sum(), 100 * rupee, step)
   } else {
-    rounded(given[0] * (if sum.ends_with("an apartment") { rupee } else { given[1] }), rupee)
+    rounded(given[0] * (if sum.ends_with("an apartment") { rupee } else { given[1] }), rupee, step)
   }
 
-  expect figures(answer else "") == if amount < full { [full, amount] } else { [amount] }
+  match figures(answer else "") {
+    [shown] => expect shown == full and amount == full
+    [shown, cap] => expect shown == full and cap < full and amount == cap - cap % step
+    else => panic("that isn't a rate's or a percentage's answer")
+  }
 }
 
 pub fn check_statement(text: Str) {

@@ -14,6 +14,7 @@ pub data Rule {
   only_if: List<Text> = [],
   exempt_if: List<Text> = [],
   exempt: List<Text> = [],
+  whole_rupees: Bool = false,
 }
 
 // A flag is 100 if it's set, and 0 if it isn't.
@@ -104,17 +105,26 @@ pub fn Model.due(self, head: Str, month: Int) -> List<Int>? {
   }
 
   full = match rule.way {
-    :rate(rate, _) => units.map(it => (it * rate + 5_000) / 10_000)
-    :percent(percent, _) => units.map(it => (it * percent + 500_000) / 1_000_000)
-    :share(total, _) => return shares(total, units, rule.cap else total)
+    :rate(rate, _) => units.map(it => nearest(it * rate, 10_000, rule.whole_rupees))
+    :percent(percent, _) => units.map(it => nearest(it * percent, 1_000_000, rule.whole_rupees))
+    :share(total, _) => return shares(total, units, rule.cap else total, rule.whole_rupees)
     :stopped => panic("that was handled above")
   }
 
-  full.map(it => min(it, rule.cap else it))
+  capped = full.map(it => min(it, rule.cap else it))
+  if rule.whole_rupees { capped.map(it => it - it % 100) } else { capped }
+}
+
+fn nearest(exact: Int, scale: Int, whole_rupees: Bool) -> Int {
+  if whole_rupees {
+    (exact + 50 * scale) / (100 * scale) * 100
+  } else {
+    (exact + scale / 2) / scale
+  }
 }
 
 // Tries every set of apartments as the ones that are capped, until one is consistent.
-fn shares(total: Int, weights: [Int], cap: Int) -> List<Int>? {
+fn shares(total: Int, weights: [Int], cap: Int, whole_rupees: Bool) -> List<Int>? {
   if total == 0 { return weights.map(_ => 0) }
   count = weights.size
   for set in 0..(1 << count) {
@@ -123,6 +133,10 @@ fn shares(total: Int, weights: [Int], cap: Int) -> List<Int>? {
     (rest, whole) = (total - cap * is_capped.count(it => it), open.sum())
     if rest <= 0 or whole == 0 { continue }
     if is_capped != weights.map(weight => rest * weight > cap * whole) { continue }
+    if whole_rupees {
+      exact = List.filled_by(count, i => if is_capped[i] { cap * whole } else { rest * open[i] })
+      return in_rupees(total, exact, whole, cap)
+    }
 
     var paid = List.filled_by(count, i => if is_capped[i] { cap } else { rest * open[i] / whole })
     var lost = open.map(weight => rest * weight % whole)
@@ -138,7 +152,24 @@ fn shares(total: Int, weights: [Int], cap: Int) -> List<Int>? {
   none
 }
 
-pub data InterestRule { percent: Int, due_day: Int, exempt: List<Text> }
+// The exact shares are in paise times `scale`. What rounding them down leaves goes out a paisa at a
+// time, and last to those whose next rupee is over the cap.
+fn in_rupees(total: Int, exact: [Int], scale: Int, cap: Int) -> List<Int> {
+  down = exact.map(it => it / (100 * scale) * 100)
+  lost = exact.map(it => it % (100 * scale))
+  var paid = copy down
+  while paid.sum() < total {
+    open = List
+      .filled_by(paid.size, i => i)
+      .filter(i => lost[i] > 0 and paid[i] < min(down[i] + 100, cap))
+    next = open.min_by(i => (down[i] + 100 > cap, -lost[i], i)) else panic("someone has room")
+    paid[next] += 1
+  }
+
+  paid
+}
+
+pub data InterestRule { percent: Int, due_day: Int, exempt: List<Text>, whole_rupees: Bool }
 
 // A date is a month and a day. A payment's receipt is 1 more than its position.
 pub data Payment { id: Text, date: (Int, Int), paise: Int, is_reversed: Bool = false }
@@ -169,7 +200,7 @@ pub fn Model.interest_for(self, id: Str) -> List<Int> {
     uncounted.retain(it => it.date > (run.month, run.due_day))
     next = 0
     if charges > 0 and @interest.at(run.month) is some(rule) and not rule.exempt.has(id) {
-      next = (charges * rule.percent + 6_000_000) / 12_000_000
+      next = nearest(charges * rule.percent, 12_000_000, rule.whole_rupees)
     }
   }
 

@@ -22,7 +22,12 @@ fn treasurer() -> Viewer {
 
 // The program's data and the model's, which are given the same edits. `unlisted` has the receipts
 // that no bill has shown yet, in the order that they were recorded, and negated for a reversal.
-type Twins { state: State = State(), model: Model = Model {}, unlisted: List<Int> = [] }
+type Twins {
+  state: State = State(),
+  model: Model = Model {},
+  unlisted: List<Int> = [],
+  uses_rupees: Bool = false,
+}
 
 fn value_of(fact: Fact, units: Int) -> Value {
   if fact.is_flag { :flag(units > 0) } else { :number(Hundredths.units(units)) }
@@ -41,6 +46,7 @@ fn terms_of(rule: Rule) -> Terms {
     only_if: Set.of(rule.only_if),
     exempt_if: Set.of(rule.exempt_if),
     exempt_apartments: Set.of(rule.exempt),
+    whole_rupees: rule.whole_rupees,
   }
 
   if rule.cap is some(paise) { terms.cap = Money.units(paise) }
@@ -95,6 +101,7 @@ fn Twins.set_interest(edit self, from: Int, rule: InterestRule?) {
       percent: FourPlaces.units(it.percent),
       due_day: it.due_day,
       exempt_apartments: Set.of(it.exempt),
+      whole_rupees: it.whole_rupees,
     })
     none => _ = terms.withdraw(month(from))
   }
@@ -161,6 +168,19 @@ fn random_rule(edit rng: Rng, model: Model) -> Rule {
   }
 }
 
+// The same rule in whole rupees, and a hundred times as large. Its total and its cap may have
+// paise.
+fn in_rupees(edit rng: Rng, rule: Rule) -> Rule {
+  (on_total, on_cap) = (rng.below(2) * rng.below(100), rng.below(2) * rng.below(100))
+  way: Way = match rule.way {
+    :rate(rate, per) => :rate(100 * rate, per)
+    :share(total, by) => :share(100 * total + on_total, by)
+    :percent(_, _) | :stopped => rule.way
+  }
+
+  Rule { ..rule, way, cap: rule.cap.map(it => 100 * it + on_cap), whole_rupees: true }
+}
+
 // A new apartment or head may sort anywhere among the others, which moves their positions.
 const ids: List<Text> = ["A-1", "A-10", "A-2", "B-1", "B-2", "C-1"]
 const names: List<Text> = ["a", "b", "c", "d", "e"]
@@ -175,7 +195,8 @@ fn Twins.enroll(edit self, edit rng: Rng, id: Str, from: Int) {
 }
 
 fn Twins.new(edit rng: Rng) -> Twins {
-  var twins = Twins {}
+  // Half of the societies never set whole rupees.
+  var twins = Twins { uses_rupees: rng.below(2) == 0 }
   for fact in Fact.all {
     twins.state.fields.put(fact.name, Field {
       kind: if fact.is_flag { :flag } else { :number },
@@ -203,6 +224,10 @@ fn Twins.edit_at_random(edit self, edit rng: Rng, next: Int) {
     2 => @set_fact(id, fact, from, none)
     3..=8 => @set_fact(id, fact, from, random_units(edit rng, fact))
     9 => @set_rule(pick(edit rng, names), from, none)
+    10..=13 if @uses_rupees => {
+      rule = random_rule(edit rng, @model)
+      @set_rule(pick(edit rng, names), from, in_rupees(edit rng, rule))
+    }
     else => @set_rule(pick(edit rng, names), from, random_rule(edit rng, @model))
   }
 }
@@ -216,6 +241,7 @@ fn Twins.edit_accounts_at_random(edit self, edit rng: Rng, next: Int) {
       percent: pick(edit rng, [0, 120_000, 210_000, rng.below(210_001)]),
       due_day: day,
       exempt: some_of(edit rng, @model.ids(), 7),
+      whole_rupees: @uses_rupees and rng.below(2) == 0,
     })
     3 if @model.payments.size > 0 => @reverse_payment(1 + rng.below(@model.payments.size))
     else => {
