@@ -150,3 +150,21 @@ spec fn ShareWorking.gives(self, amount: Amount, cap: Amount?, step: Int) -> Boo
       amount <= (cap else amount) and -step * whole < excess < step * whole
     }
 }
+
+// Whatever the rounding and the cap do together, a line is less than ₹1 from its exact figure.
+pub proof fn Working.is_near_exact(self, amount: Amount, cap: Amount?, whole_rupees: Bool) {
+  require @gives(amount, cap, whole_rupees)
+  claim match self {
+    :rate(it) => is_near(amount, it.quantity.units * it.rate.units, 10_000, cap)
+    :percent(it) => is_near(amount, it.base.units * it.percent.units, 1_000_000, cap)
+    :share(it) if it.total > 0 =>
+      is_near(amount, it.divided.units * it.weight.units, it.divided_weight.units, cap)
+    :share(_) | :exempt(_) => amount == 0
+    :interest(it) => is_near(amount, it.overdue.units * it.percent.units, 12_000_000, none)
+  }
+}
+
+spec fn is_near(amount: Amount, exact: Int, scale: Int, cap: Amount?) -> Bool {
+  capped = if cap is some(limit) { min(exact, limit.units * scale) } else { exact }
+  -100 * scale < amount.units * scale - capped < 100 * scale
+}

@@ -73,11 +73,20 @@ pub spec fn allows(society: Society, month: YearMonth, row: Int, given: Terms, p
   if not pays(society, month, row, given) { return paise == 0 }
   0 <= paise
     and (if given.cap is some(cap) { paise <= cap.units })
+    and (if has_no_paise(given) { paise % 100 == 0 })
     and if given.method is :rate(by) {
       any units: Int {
         has_units(society, month, row, by.per, units)
           and charge.is_priced(paise, units * by.rate.units, 10_000, given.cap, given.whole_rupees)
       }
+    }
+}
+
+// Whether these terms rule out paise. A share whose total or cap has paise may need them to add up.
+pub spec fn has_no_paise(given: Terms) -> Bool {
+  given.whole_rupees
+    and if given.method is :share(by) {
+      by.total.units % 100 == 0 and (given.cap else by.total).units % 100 == 0
     }
 }
 
@@ -146,6 +155,10 @@ pub spec fn unpaid(history: [Period]) -> Unpaid {
 
 // Paise × percent ÷ 1,200, with a half going up. The percent is in ten-thousandths.
 pub spec fn monthly(overdue: Int, percent: Int, whole_rupees: Bool) -> Int {
+  claim if whole_rupees and overdue >= 0 and percent >= 0 {
+    result % 100 == 0 and (result * 12_000_000 - overdue * percent).abs() < 100 * 12_000_000
+  }
+
   if whole_rupees {
     return (overdue * percent + 600_000_000) / 1_200_000_000 * 100
   }

@@ -2,6 +2,7 @@
 import ./head { Method, Terms }
 import ./money { Amount, Money }
 import ./share { Pool, Weight }
+import ./bylaws
 
 // `pool` is for a share, whose working shows it.
 pub data Charges { amounts: List<Amount>, pool: Pool? = none }
@@ -123,6 +124,9 @@ pub spec fn Charges.follow(self, terms: Terms, weights: [Weight]) -> Bool {
   @amounts.size == weights.size
     and (every row, amount in @amounts {
       amount <= (terms.cap else amount) and (weights[row] > 0 or amount == 0)
+    })
+    and (if bylaws.has_no_paise(terms) {
+      every amount in @amounts { amount.units % 100 == 0 }
     })
     and match terms.method {
       :rate(by) => every row, amount in @amounts {

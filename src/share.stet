@@ -161,6 +161,24 @@ pub fn divide(total: Amount, weights: [Weight], cap: Amount?) -> Division? {
 // those who lost most. The total and the cap come first, so if whole rupees can't meet both, the
 // next in line pay what's left over, paise and all.
 pub fn divide_in_rupees(total: Amount, weights: [Weight], cap: Amount?) -> Division? {
+  claim (result is none) == (total.units > (cap else total).units * payers(weights))
+  claim if result is some(Division { shares, pool }) {
+    shares.sum(share => share.units) == total.units
+      and pool.explains(shares, total, weights, cap, whole_rupees: true)
+  }
+
+  claim if result is some(Division { shares, .. }) {
+    every i in 0..weights.size {
+      shares[i] <= (cap else total) and (weights[i] > 0 or shares[i] == 0)
+    }
+  }
+
+  claim if result is some(Division { shares, .. })
+      and is_whole(total)
+      and is_whole(cap else total) {
+    every share in shares { is_whole(share) }
+  }
+
   if total == 0 { return divide(total, weights, cap) }
 
   limit = cap else total
@@ -168,20 +186,62 @@ pub fn divide_in_rupees(total: Amount, weights: [Weight], cap: Amount?) -> Divis
   if pool.weight == 0 { return none }
 
   brackets = weights.map(weight => pool.bracket(limit, weight))
-  var order = List.filled_by(weights.size, row => row)
+  proof brackets_span(pool, total, weights, limit, brackets, weights.size)
+  shares = round_to_total(total, brackets, limit)
+  prove every i, share in shares {
+    is_within(100, share.units, pool.exact(limit, weights[i]), pool.weight)
+  }
+
+  proof within_cap(shares, weights, limit, weights.size)
+  Division { shares, pool }
+}
+
+fn round_to_total(total: Amount, brackets: [Bracket], cap: Amount) -> List<Amount> {
+  proved require brackets.sum(it => it.low.units)
+    <= total.units
+    <= brackets.sum(it => min(it.high, cap).units)
+  proved require every it in brackets {
+    is_whole(it.low) and is_whole(it.high) and it.low <= min(it.high, cap)
+  }
+
+  claim result.size == brackets.size and result.sum(share => share.units) == total.units
+  claim every row, share in result { brackets[row].low <= share <= min(brackets[row].high, cap) }
+  claim if is_whole(total) and is_whole(cap) {
+    every share in result { is_whole(share) }
+  }
+
+  var order = List.filled_by(brackets.size, row => row)
   order.sort_by_int(row => -brackets[row].lost)
 
   var shares = brackets.map(it => it.low)
-  top_up(edit shares, total, brackets, order, money.without_paise(limit))
-  top_up(edit shares, total, brackets, order, limit)
-  Division { shares, pool }
+  top_up(edit shares, total, brackets, order, money.without_paise(cap))
+  top_up(edit shares, total, brackets, order, cap)
+  shares
 }
 
 // An exact share, rounded down and up to the rupee. `lost` is what rounding down takes off it, in
 // paise times the pool's weight.
 data Bracket { low: Amount, high: Amount, lost: Int }
 
+spec fn is_whole(amount: Amount) -> Bool { amount.units % 100 == 0 }
+
+// Whether this is the bracket for `exact / scale` paise, which is no more than the cap.
+spec fn Bracket.holds(self, exact: Int, scale: Int, cap: Amount) -> Bool {
+  is_whole(@low)
+    and is_whole(@high)
+    and @low <= min(@high, cap)
+    and exact - 100 * scale < @low.units * scale <= exact
+    and exact <= @high.units * scale < exact + 100 * scale
+}
+
+spec fn Pool.exact(self, cap: Amount, weight: Weight) -> Int {
+  min(@amount.units * weight, cap.units * @weight)
+}
+
 fn Pool.bracket(self, cap: Amount, weight: Weight) -> Bracket {
+  require @weight > 0
+  claim result.holds(@exact(cap, weight), @weight, cap)
+
   exact = min(i128(@amount.units) * weight, i128(cap.units) * @weight)
   scale = i128(@weight) * rupee
   (low, lost) = (Money(Int(exact / scale)), Int(exact % scale))
@@ -196,10 +256,64 @@ fn top_up(
   order: [Int],
   limit: Amount,
 ) {
+  proved require shares.size == brackets.size and shares.sum(share => share.units) <= total.units
+  proved require every row, share in shares {
+    order.has(row) and share <= min(brackets[row].high, limit)
+  }
+
+  claim shares.size == brackets.size and shares.sum(share => share.units) <= total.units
+  claim every row, share in shares { (old shares)[row] <= share <= min(brackets[row].high, limit) }
+  claim shares.sum(share => share.units) == total.units
+    or every row, share in shares { share == min(brackets[row].high, limit) }
+  spec are_whole = is_whole(total)
+    and is_whole(limit)
+    and every row, share in old shares { is_whole(share) and is_whole(brackets[row].high) }
+  claim if are_whole {
+    every share in shares { is_whole(share) }
+  }
+
   var left = total - shares.sum(share => Money(share))
-  for row in order {
+  for at, row in order {
+    invariant 0 <= left.units == total.units - shares.sum(share => share.units)
+    invariant left == 0
+      or every done in order[..at] { shares[done] == min(brackets[done].high, limit) }
+    invariant if are_whole {
+      left.units % 100 == 0 and every share in shares { is_whole(share) }
+    }
+
     added = min(left, min(brackets[row].high, limit) - shares[row])
     shares[row] += added
     left -= added
   }
+}
+
+// The first `count` exact shares add up to no less than their lows, and no more than their highs.
+proof fn brackets_span(
+  pool: Pool,
+  total: Amount,
+  weights: [Weight],
+  cap: Amount,
+  brackets: [Bracket],
+  count: Int,
+) {
+  require is_left(pool, total, weights, cap), 0 <= count <= weights.size == brackets.size
+  require every weight in pool.weights { pool.amount.units * weight <= cap.units * pool.weight }
+  require every i, it in brackets { it.holds(pool.exact(cap, weights[i]), pool.weight, cap) }
+
+  spec capped = payers(weights[..count]) - payers(pool.weights[..count])
+  spec exact = pool.amount.units * pool.weights[..count].sum() + cap.units * pool.weight * capped
+  claim brackets[..count].sum(it => it.low.units) * pool.weight <= exact
+  claim exact <= brackets[..count].sum(it => min(it.high, cap).units) * pool.weight
+
+  if count > 0 {
+    brackets_span(pool, total, weights, cap, brackets, count - 1)
+  }
+}
+
+proof fn within_cap(shares: [Amount], weights: [Weight], cap: Amount, count: Int) {
+  require 0 <= count <= weights.size == shares.size
+  require every i, share in shares { share <= cap and (weights[i] > 0 or share == 0) }
+  claim shares[..count].sum(share => share.units) <= cap.units * payers(weights[..count])
+
+  if count > 0 { within_cap(shares, weights, cap, count - 1) }
 }
