@@ -109,6 +109,24 @@ is each line that its percentage lists. Beyond either, the run and its preview a
 with 409 `too_many`, and the message names the lines if they're over. For too many adjustments,
 date the correction from a later month, issue the run, and then date it further back.
 
+### Whole rupees
+Any head's terms, and the terms for interest, may have `"whole_rupees":true`. It's false if it's left
+out, and is shown only when it's true. It's dated with the rest of the terms, so backdating it gives
+adjustments, which may have paise. So may payments. Under such terms:
+- **A rate, a percentage or interest** is rounded once, from the exact figure to the nearest rupee, so
+  ₹10.495 is ₹10 and ₹10.50 is ₹11. That's the working's `before_cap`. Nobody is rounded up past a cap.
+- **A share** is rounded down to the rupee, and the odd rupees go out as odd paise do, passing over
+  anyone whom that would take past the cap. So the lines still add up to the total.
+- **Give a share a total and a cap with no paise,** or a line may have some, since the cost is always
+  divided in full. Those next in line pay what's left over, and their text says why. Among three,
+  ₹100.50 is ₹34, ₹33.50 and ₹33, and ₹100 under a cap of ₹33.50 is ₹33.50, ₹33.50 and ₹33.
+- A line or an adjustment has `"whole_rupees":true` beside its working, and its text says "in whole
+  rupees", unless it's an exemption. Amounts still show two places.
+
+A percentage is of its lines as rounded, and is in whole rupees only if its own terms say so. Older
+data opens as it is, but back it up before you upgrade, since an earlier release refuses the terms
+and bills that this one saves.
+
 ### The largest run
 Measured by hand on four cores, with both quotas full and the longest names and labels, for 1,000
 apartments and 100 heads that are corrected over ten months:
@@ -150,9 +168,9 @@ you upgrade, since that release won't start on it afterward.
 next run would charge interest on them all. Later adjustments put that right, but the bill stays.
 **Issue each month before its due date** too, since a late run doesn't move it.
 
-Its terms are a yearly `percent` from 0 to 21, a `due_day` from 1 to 28, and any `exempt_apartments`.
-They're dated and withdrawn like a head's. Each run goes through the issued months in order, keeping
-an apartment's unpaid interest and unpaid charges apart:
+Its terms are a yearly `percent` from 0 to 21, a `due_day` from 1 to 28, and optionally
+`exempt_apartments` and `whole_rupees`. They're dated and withdrawn like a head's. Each run goes
+through the issued months in order, keeping an apartment's unpaid interest and unpaid charges apart:
 1. The month's interest, as it should have been, is added to the first. The rest of its bill, as it
    was issued, is added to the second. So a correction bears interest only from the bill it's on.
 2. Payments dated up to its due date, and not yet counted, clear the interest and then the charges.
@@ -190,7 +208,7 @@ done only once.
 | | `POST /runs` | `month`, and a preview's `revision` to be refused if anything has changed since |
 | | `POST /apartments/:id/payments` | `amount`, `date`, and an optional `reference` of one line and up to 80 characters |
 | | `POST /payments/:receipt/reversal` | `reason`, with the same limits |
-| | `PUT /interest/from/:month`, and `DELETE` to withdraw | `percent`, `due_day`, `exempt_apartments` |
+| | `PUT /interest/from/:month`, and `DELETE` to withdraw | `percent`, `due_day`, `exempt_apartments`, `whole_rupees` |
 | Secretary | `POST /apartments` | `id`, `from`, `details` |
 | | `PATCH /apartments/:id/from/:month` | `details`, and `billed` to stop or resume its bills. A null withdraws that month's entry |
 | | `PUT` or `DELETE /apartments/:id/residents/:name` | |
@@ -228,12 +246,16 @@ others were recorded, but not whose or for how much.
   unless it's exempt, by its own details for that month or else the field's default.
 - A share's lines add up to its total exactly. Nobody pays more than the cap or less than 0, and an
   apartment that's exempt or isn't billed pays 0. A rate, or a percentage of the apartment's own
-  lines, is rounded to the nearest paisa before any cap. All of that also holds of each earlier
-  month, counting its adjustments.
+  lines, is rounded to the nearest paisa before any cap, or under whole rupees to the nearest rupee.
+  A line in whole rupees has no paise, unless it's a share whose total or cap has some. All of that
+  also holds of each earlier month, counting its adjustments.
 - The figures in a line's or an adjustment's working are the true ones, and give its amount: exactly
   for a rate, a percentage or a cap, and to within a paisa for a share, at one rate for all who
   aren't capped. The reason given for an exemption is true. The only figures that come from other
   apartments' details are a share's, as above, and the amounts of a percentage's own lines.
+- A line or an adjustment is marked as in whole rupees just when its terms are, and it has a working
+  that isn't an exemption. Its working then gives a cap or a share only to within a rupee. Every line
+  is less than ₹1 from its exact figure, or from the cap if that's less.
 - A new bill lists the apartment's payments and reversals from where its last bill left off, up to the
   latest. What's payable is all its bills' totals, less all its payments, plus all its reversals.
 - Each issued month's interest, counting its adjustments, is what the steps above give for the stored
@@ -273,14 +295,16 @@ and that no receipt is given twice or reversed twice.
 
 **Only tested:**
 - That a run is refused only for a reason in NOTES.md, that no edit makes a circle of percentages,
-  and who gets a share's odd paise. These, and the amounts, are compared with a separate model over
-  random years with every kind of term, and with apartments and heads that are added late.
+  and who gets a share's odd paise or rupees. These, and the amounts, are compared with a separate
+  model over random years with every kind of term, and with apartments and heads that are added late.
+- That a share whose cap has paise is still in whole rupees whenever such lines can add up.
 - That the routes record the edit that was asked for, and that each such edit moves the revision.
 - A bill's JSON and its text, whose sums are redone for each bill in those years. The years have random
   payments, reversals and terms for interest too.
 - That receipts have no gaps, and that a reversal is of the payment that was named.
 - An account's balance and its payments, the arrears, which due date a run gets, and `not_yet_due`.
-- That data from before there were payments opens and reads as it did, on files that release wrote.
+- That data from before there were payments, or whole rupees, opens and reads as it did, on files that
+  those releases wrote.
 - Previews, a run's totals, and who may read the officers' routes, even if their role changes while
   the request is arriving.
 - That no reply tells a resident a neighbor's flag that only a rate depends on, or which neighbor's
