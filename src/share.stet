@@ -196,6 +196,7 @@ pub fn divide_in_rupees(total: Amount, weights: [Weight], cap: Amount?) -> Divis
   Division { shares, pool }
 }
 
+// A share whose next rupee is over the cap is raised only once all the others have been rounded up.
 fn round_to_total(total: Amount, brackets: [Bracket], cap: Amount) -> List<Amount> {
   proved require brackets.sum(it => it.low.units)
     <= total.units
