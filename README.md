@@ -238,36 +238,40 @@ others were recorded, but not whose or for how much.
 **Proved of the stored bills, after any run that's accepted** (src/promises.stet):
 - A correction is billed exactly once. For each apartment, head and issued month, the new bill has
   one adjustment if the earlier bills differ from what's now due, for just that difference, and
-  otherwise none. The bills then add up to what's due, and if nothing is edited, the next run has no
-  adjustments.
+  otherwise none. If nothing more is edited, paid or reversed, the next run has no adjustments.
 - If a head shares out the same total for a month as it did at the last run, the adjustments to it
-  add up to zero, whatever details and terms were edited and whichever apartments were added.
+  add up to zero, whatever else was edited. Those to a percentage of that head may not.
 - Each billed apartment gets one line for each head in force, and no others but interest. It pays
   unless it's exempt, by its own details for that month or else the field's default.
-- A share's lines add up to its total exactly. Nobody pays more than the cap or less than 0, and an
-  apartment that's exempt or isn't billed pays 0. A rate, or a percentage of the apartment's own
-  lines, is rounded to the nearest paisa before any cap, or under whole rupees to the nearest rupee.
-  A line in whole rupees has no paise, unless it's a share whose total or cap has some. All of that
-  also holds of each earlier month, counting its adjustments.
-- The figures in a line's or an adjustment's working are the true ones, and give its amount: exactly
-  for a rate, a percentage or a cap, and to within a paisa for a share, at one rate for all who
-  aren't capped. The reason given for an exemption is true. The only figures that come from other
-  apartments' details are a share's, as above, and the amounts of a percentage's own lines.
-- A line or an adjustment is marked as in whole rupees just when its terms are, and it has a working
-  that isn't an exemption. Its working then gives a cap or a share only to within a rupee. Every line
-  is less than ₹1 from its exact figure, or from the cap if that's less.
+- In every issued month, counting its adjustments:
+  - A share's lines add up to its total exactly.
+  - Nobody pays more than a head's cap or less than 0. An apartment that's exempt from the head, or
+    isn't billed, pays 0 for it.
+  - A rate, or a percentage of the apartment's own lines, is rounded to the nearest paisa before any
+    cap, or under whole rupees to the nearest rupee.
+  - A line in whole rupees has no paise, unless it's a share whose total or cap has some.
+- The working of a line or an adjustment has the true figures, or the true reason for an exemption.
+  All of a share's payers who aren't capped pay at one rate.
+- A working gives its amount exactly, or a share to within a paisa. Under whole rupees, it gives a
+  share or a capped line only to within a rupee. Either way, a line is less than ₹1 from its exact
+  figure, or from the cap if that's less.
+- A neighbor's details reach a working only through a share (see "What a share gives away"), or
+  through a percentage of one.
+- A line or an adjustment is marked `whole_rupees` if its terms have that, and otherwise isn't. An
+  exemption is never marked, and nor is an adjustment with no working.
 - A new bill lists the apartment's payments and reversals from where its last bill left off, up to the
   latest. What's payable is all its bills' totals, less all its payments, plus all its reversals.
-- Each issued month's interest, counting its adjustments, is what the steps above give for the stored
-  due dates. That goes by the payments' dates, and not by when or in what order they were recorded.
-  The new bill has one adjustment for each month that differed, and its own interest last if that's
-  above zero, with a true working.
-- An apartment that had paid, by each month's due date, all the charges on the bills up to that
-  month's, is left with no interest, whatever was corrected later.
+- Each issued month's interest, counting its adjustments, is what the steps under "Interest" give for
+  the stored due dates. That goes by the payments' dates, and not by when they were recorded. The new
+  bill has one adjustment for each month that differed, and its own interest last if that's above zero.
+- An apartment is left with no interest if, by each month's due date, its unreversed payments cover
+  all the charges on the bills up to that month's. That holds whichever charges are corrected later.
+  A bill that's issued after its due date still counts, so paying it at once isn't enough.
 
-Those proofs are about drafting a run and saving it with no edit in between, and stop at the stored
-bill. `POST /runs` makes the same two calls, and it's proved that a draft is refused if the revision
-has moved since.
+Those proofs are about drafting a run and saving it with no edit or payment in between, and stop at
+the stored bill. That `POST /runs` keeps to this is partly proved: a draft is refused if the data's
+revision has moved since. It's only tested that each edit or payment moves the revision, and that a
+run is refused if the preview's `revision` that's sent with it is out of date.
 
 **Proved of every route:**
 - None changes or removes an issued bill or a field, or removes a head or an apartment. Months are
@@ -276,16 +280,20 @@ has moved since.
 - Only a treasurer changes fields, heads, interest, bills and payments, and only a secretary changes
   apartments and their residents. They have to hold that office when the change is made.
 - An apartment's stored details, bills and payments can be opened only for an officer or one of its
-  residents, apart from the index of receipts. That trusts sign-in, and that a route asks on behalf of
-  its own caller. The admin decides who the officers are.
+  residents. This proof doesn't cover looking up which apartment a receipt belongs to, or whether it
+  was reversed.
+
+The last two trust sign-in, and that a route asks on behalf of its own caller. It's only tested that
+nobody but the admin appoints officers.
 
 **Proved of smaller parts:**
 - Looking up an apartment's details, its payments or one bill gives a resident the same answer, or the
   same refusal, whatever is stored as a neighbor's details, bill or payment (src/privacy.stet).
 - A payment and its reversal cancel out, in the balance and on every due date.
-- The dated entry in force is the latest that has begun. Setting or withdrawing one leaves the rest.
-- A bill that's stored over several rows reads back as it was saved (src/pages.stet).
-- A division is refused only if the payers can't cover the total under the cap.
+- The terms or details in force in a month are the latest that have begun. Setting or withdrawing one
+  month's entry leaves the other entries as they were.
+- A bill that's too long to store in one piece reads back as it was saved (src/pages.stet).
+- Dividing a shared cost fails only if nobody has a share, or the payers can't cover it under the cap.
 
 The proofs take the word of Stet's store that it keeps what it's given.
 
@@ -298,7 +306,7 @@ and that no receipt is given twice or reversed twice.
   and who gets a share's odd paise or rupees. These, and the amounts, are compared with a separate
   model over random years with every kind of term, and with apartments and heads that are added late.
 - That a share whose cap has paise is still in whole rupees whenever such lines can add up.
-- That the routes record the edit that was asked for, and that each such edit moves the revision.
+- That the routes record the edit or the payment that was asked for.
 - A bill's JSON and its text, whose sums are redone for each bill in those years. The years have random
   payments, reversals and terms for interest too.
 - That receipts have no gaps, and that a reversal is of the payment that was named.
