@@ -51,3 +51,54 @@ An owner could have wanted each of these, but each could hurt someone. The costl
 
 A bill that was issued after its due date bore interest though it was paid that day. The last ticket
 settled that.
+
+## 2027-01-07, at 2e41200: one bug, in a very large society
+
+### What I tried
+I looked where the review above didn't, on the built program.
+- **Upgrades.** I built b7e1c83, a979201 and ad882b0, and took 40 random societies from the first of
+  them to today's, by steps and in one jump. No issued bill's JSON or text changed. All 5,451 bills
+  matched a society that began on today's program, and that one matched ad882b0 byte for byte.
+- **Long histories of terms,** up to the quota of 600 entries, with long lists of exemptions and with
+  percentages of 30 heads. That found the bug.
+- **Sessions and repeats.** Logging out and changing a password, through a kill, and guessing one. An
+  `Idempotency-Key` reused with another apartment, amount or member, and on a reply of over 1 MB.
+- **Dates and paths.** The hours when Mumbai is a day ahead of UTC, for payments and `not_yet_due`. The
+  years 0000 and 9999, `..` and escapes in paths, and joiners in Marathi labels.
+- **Data in use.** With the folder or its files replaced or removed, writes got 503. It worked through a
+  link, and 20 copies made during payments each opened with all that had been acknowledged.
+- **The largest run, with `STET_MEMORY=4G`.** It was issued once and matched its preview, also beside
+  another preview and through a SIGTERM. Sent three times at once, two ran out of memory, harmlessly.
+- **README.md's example** prints the bill that it shows.
+
+### Bug: within every quota, the treasurer can no longer set a month's terms
+It takes a very large society and some years. No data is lost, and the refusal is plain to see.
+
+**Input.** Add 1,000 apartments from 2023-01 in ten wings, A-101 to A-200 and so on to J-200. Give each
+wing ten heads, `a0` to `j9`. Each is a cost that just that wing shares, so its terms are
+`{"method":{"type":"share","total":1000},"exempt_apartments":[the other 900 ids]}`. Every month, raise
+each head's total by ₹100 with `PUT /heads/:name/from/:month`, going round the wings, and issue the run.
+Each body is about 7 KB.
+
+**The right answer** is 200 each time. NOTES.md allows 1,000 apartments, 100 heads and 600 dated entries
+for each head, and neither it nor README.md limits the exemptions. These heads have at most 44 entries.
+
+**What it did.** For 2026-08, the last 13 of the 100 edits got 413 `over_memory`: "this needs more than a
+request's memory limit of 268435456 bytes: nothing was saved, so ask for less at once". For 2026-09 all
+100 did, and a restart didn't help, even with `STET_MEMORY=16G`. Runs still succeed, at the old totals,
+so September billed ₹5,28,700 where the costs were ₹5,40,000. Replacing a past entry still works, and
+a few with shorter lists were accepted. With three heads a wing, it began in the 140th month.
+
+### For the owner to decide
+The eight points above are still open, and these two follow README.md and NOTES.md as they're written.
+
+9. **A payment dated in the wrong year cancels a year's interest.** At ₹1,000 a month and 18 percent, a
+   resident pays nothing in 2026, and then pays all ₹12,990 on 2027-01-05. That's typed as 2026-01-05,
+   an easy slip in January. The next bill credits ₹990 of interest, and asks for ₹10 in place of ₹1,180.
+   Even 0026-01-15 is accepted. A reversal puts it right if someone notices. Should a payment that's
+   dated months back need confirming?
+10. **Backdated interest compounds before it's ever billed.** January's ₹1,000 is paid a day late, and
+    the next ten months on time. In December, 18 percent is set from January. Besides the ₹15, the bill
+    has ten more items of ₹0.23 to ₹0.26, and says "₹17.16 was overdue after 2026-11-30" to a resident
+    whose balance was ₹0 that day. Should interest count as owed only from the bill that it's on, as a
+    corrected charge does?
