@@ -1254,17 +1254,24 @@ test "a bounced cheque and an overlooked payment each adjust the interest once" 
   })
 }
 
-test "a correction bears interest only from the bill that it's on" with scenarios {
-  with_server(() => {
-    (treasurer, secretary) = (appoint("tara", :treasurer), appoint("sam", :secretary))
-    _ = treasurer.post("/fields", `{"name":"area","kind":"number"}`)
-    for id in ["A-1", "A-2"] {
-      body = `{"id":"ID","from":"2026-01","details":{"area":500}}`
-      _ = secretary.post("/apartments", body.replace("ID", id))
-    }
+// A-1 and on, with these areas, and interest at 18 percent. There are no heads yet.
+fn set_up_areas(areas: [Int]) -> Officers {
+  (treasurer, secretary) = (appoint("tara", :treasurer), appoint("sam", :secretary))
+  expect treasurer.post("/fields", `{"name":"area","kind":"number"}`).status() == 201
+  for i, area in areas {
+    body = `{"id":"ID","from":"2026-01","details":{"area":AREA}}`.replace("AREA", "{area}")
+    expect secretary.post("/apartments", body.replace("ID", "A-{i + 1}")).status() == 201
+  }
 
+  expect set_interest(treasurer).status() == 200
+  Officers { treasurer, secretary }
+}
+
+test "a correction that raises charges bears interest only from the bill that it's on"
+    with scenarios {
+  with_server(() => {
+    Officers { treasurer, secretary } = set_up_areas([500, 500])
     _ = define_head(treasurer, "water", water_terms)
-    _ = set_interest(treasurer)
     for month in ["2026-01", "2026-02"] {
       _ = issue(treasurer, month)
       for id in ["A-1", "A-2"] { _ = pay(treasurer, id, "500", "{month}-10") }
@@ -1277,6 +1284,94 @@ test "a correction bears interest only from the bill that it's on" with scenario
     ]
     expect issue_and_outline(treasurer, "2026-04", 2)
       == ["interest 18.75, payable 2018.75", "payable 0.00"]
+  })
+}
+
+// A-1's area of 500 is typed as 50000, so January's bill is ₹1,00,000. It pays ₹1,000 on time.
+fn set_up_overcharge() -> Officers {
+  officers = set_up_areas([50_000])
+  _ = define_head(officers.treasurer, "upkeep", `{"method":{"type":"rate","rate":2,"per":"area"}}`)
+  expect issue(officers.treasurer, "2026-01").status() == 201
+  expect pay(officers.treasurer, "A-1", "1000", "2026-01-10").status() == 201
+  officers
+}
+
+test "an overcharge that's corrected before the next run bears no interest" with scenarios {
+  with_server(() => {
+    Officers { treasurer, secretary } = set_up_overcharge()
+    _ = set_details(secretary, "A-1", `{"area":500}`)
+    preview = treasurer.get("/previews/2026-02/bills/A-1").body
+    expect issue_and_outline(treasurer, "2026-02", 1)
+      == ["upkeep 2026-01 -99000.00, payable 1000.00"]
+    bill = treasurer.get("/apartments/A-1/bills/2026-02")
+    expect bill.body == preview and bill.json_at("lines.0.amount") == "1000.00"
+  })
+}
+
+test "interest on an overcharge is given back once, with the overcharge" with scenarios {
+  with_server(() => {
+    Officers { treasurer, secretary } = set_up_overcharge()
+    expect issue_and_outline(treasurer, "2026-02", 1) == ["interest 1485.00, payable 200485.00"]
+    _ = pay(treasurer, "A-1", "1000", "2026-02-10")
+    _ = set_details(secretary, "A-1", `{"area":500}`)
+    kill()
+    start([])
+
+    expect issue_and_outline(treasurer, "2026-03", 1) == [
+      "upkeep 2026-01 -99000.00, upkeep 2026-02 -99000.00, late-interest 2026-02 -1485.00, "
+        + "payable 1000.00",
+    ]
+    expect treasurer.get("/apartments/A-1/bills/2026-03").json_at("lines.0.amount") == "1000.00"
+    expect treasurer.get("/previews/2026-04").json_at("corrections") == "[]"
+  })
+}
+
+// What a bill's interest, which is at this position among its lines, was charged on.
+fn overdue(officer: TestClient, id: Str, month: Str, line: Int = 1) -> Text {
+  officer.get("/apartments/{id}/bills/{month}").json_at("lines.{line}.working.overdue")
+}
+
+test "a redistribution gives back interest to whoever was overcharged, until it's undone"
+    with scenarios {
+  with_server(() => {
+    Officers { treasurer, secretary } = set_up_areas([500, 500])
+    _ = define_head(treasurer, "water", water_terms)
+    _ = issue(treasurer, "2026-01")
+    expect issue_and_outline(treasurer, "2026-02", 2)
+      .all(it => it == "interest 7.50, payable 1007.50")
+
+    _ = correct_area(secretary)
+    expect issue_and_outline(treasurer, "2026-03", 2) == [
+      "interest 15.00, water 2026-01 250.00, water 2026-02 250.00, payable 2272.50",
+      "interest 7.50, water 2026-01 -250.00, water 2026-02 -250.00, late-interest 2026-02 -3.75, "
+        + "payable 761.25",
+    ]
+    expect ["A-1", "A-2"].map(id => overdue(treasurer, id, "2026-03")) == ["1000.00", "500.00"]
+
+    _ = set_details(secretary, "A-1", `{"area":500}`)
+    expect issue_and_outline(treasurer, "2026-04", 2) == [
+      "interest 22.50, water 2026-01 -250.00, water 2026-02 -250.00, water 2026-03 -250.00, "
+        + "payable 2045.00",
+      "interest 11.25, water 2026-01 250.00, water 2026-02 250.00, late-interest 2026-02 3.75, "
+        + "water 2026-03 250.00, late-interest 2026-03 7.50, payable 2033.75",
+    ]
+  })
+}
+
+test "corrections to different heads are added up before they count for interest" with scenarios {
+  with_server(() => {
+    treasurer = set_up_areas([500]).treasurer
+    terms = `{"method":{"type":"rate","rate":RATE}}`
+    for name in ["lift", "guard"] {
+      _ = define_head(treasurer, name, terms.replace("RATE", "1000"))
+    }
+
+    _ = issue(treasurer, "2026-01")
+    _ = treasurer.put("/heads/lift/from/2026-01", terms.replace("RATE", "600"))
+    _ = treasurer.put("/heads/guard/from/2026-01", terms.replace("RATE", "1300"))
+    expect issue_and_outline(treasurer, "2026-02", 1)
+      == ["interest 28.50, guard 2026-01 300.00, lift 2026-01 -400.00, payable 3828.50"]
+    expect overdue(treasurer, "A-1", "2026-02", line: 2) == "1900.00"
   })
 }
 

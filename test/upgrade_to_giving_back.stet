@@ -1,0 +1,66 @@
+// Starts the built server on files from the last release that kept interest on an overcharge. In
+// them, A-1's bill for January 2026 was ₹1,00,000 in place of ₹1,000, and it paid ₹1,000 on time.
+// February's corrected that, and charged ₹1,485 of interest. A-1 then paid ₹500 twice, as "Cash".
+import io
+import ./support/service { Service, check }
+
+const old_files = embed "support/before_giving_back/"
+
+// What that release answered.
+const old_json = `{"apartment":"A-1","month":"2026-02","lines":[{"head":"upkeep","label":"Upkeep",`
+  + `"amount":1000.00,"working":{"type":"rate","rate":2.0000,"per":"area","quantity":500.00,`
+  + `"before_cap":1000.00}},{"head":"late-interest","label":"Interest","amount":1485.00,`
+  + `"working":{"type":"interest","overdue":99000.00,"percent":18.0000,"due_date":"2026-01-15"}}],`
+  + `"adjustments":[{"month":"2026-01","head":"upkeep","label":"Upkeep","amount":-99000.00,`
+  + `"charged":100000.00,"due":1000.00,"working":{"type":"rate","rate":2.0000,"per":"area",`
+  + `"quantity":500.00,"before_cap":1000.00}}],"total":-96515.00,"due_date":"2026-02-15",`
+  + `"previous_balance":100000.00,"payments":[{"receipt":1,"date":"2026-01-10","amount":1000.00}],`
+  + `"payable":2485.00}`
+
+const old_text = """
+  Bill for A-1, 2026-02
+
+  Charges
+    Upkeep                                                    ₹1,000.00
+      ₹2 × 500 area is ₹1,000.00.
+    Interest                                                  ₹1,485.00
+      ₹99,000.00 was overdue after 2026-01-15. This is a month's interest at 18% a year.
+
+  Adjustments to earlier months
+    Upkeep, 2026-01                                         -₹99,000.00
+      Should have been ₹1,000.00, and ₹1,00,000.00 was charged.
+      ₹2 × 500 area is ₹1,000.00.
+
+    Total                                                   -₹96,515.00
+    Previous balance                                       ₹1,00,000.00
+
+  Less payments
+    Receipt 1, dated 2026-01-10                               ₹1,000.00
+
+    Payable, due 2026-02-15                                   ₹2,485.00
+
+  """
+
+const march = `{"apartment":"A-1","month":"2026-03","lines":[{"head":"upkeep","label":"Upkeep",`
+  + `"amount":1000.00,"working":{"type":"rate","rate":2.0000,"per":"area","quantity":500.00,`
+  + `"before_cap":1000.00}}],"adjustments":[{"month":"2026-02","head":"late-interest",`
+  + `"label":"Interest","amount":-1485.00,"charged":1485.00,"due":0.00}],"total":-485.00,`
+  + `"due_date":"2026-03-15","previous_balance":2485.00,"payments":[`
+  + `{"receipt":2,"date":"2026-02-10","amount":500.00},`
+  + `{"receipt":3,"date":"2026-02-10","amount":500.00}],"payable":1000.00}`
+
+fn bill(society: Service, month: Str) -> Text {
+  society.treasurer.get("/apartments/A-1/bills/{month}").text()
+}
+
+fn main() {
+  io.make_folders("data")
+  for (name, contents) in old_files { io.save("data/{name}", contents) }
+  society = Service.open("data")
+  society.issue("2026-03")
+  check(bill(society, "2026-03") == march, "the interest is given back, and both payments count")
+  check(bill(society, "2026-02") == old_json, "an old bill's JSON is as it was")
+  text = society.treasurer.get("/apartments/A-1/bills/2026-02/text").text()
+  check(text == old_text, "an old bill's text is as it was")
+  society.stop()
+}
