@@ -185,22 +185,35 @@ pub fn Model.payments_by(self, id: Str) -> List<Payment> {
   @payments.filter(it => it.id == id and not it.is_reversed)
 }
 
-// The interest that this apartment should have been charged in each of the runs.
-pub fn Model.interest_for(self, id: Str) -> List<Int> {
-  var found = List<Int>(), next = 0, interest = 0, charges = 0, uncounted = @payments_by(id)
-  for run in @runs {
+// What each apartment's lines for each of the runs should have come to, as things are known now.
+pub fn Model.corrected(self) -> Map<Text, List<Int>> {
+  by_run = @runs.map(run => {
+    @heads.map((head, _) => @due(head, run.month) else panic("an issued month can be charged"))
+  })
+
+  var found = Map<Text, List<Int>>()
+  for row, id in @ids() { found[id] = by_run.map(heads => heads.sum(it => it[row])) }
+  found
+}
+
+// The interest that this apartment should have been charged in each of the runs, given its
+// `corrected` lines.
+pub fn Model.interest_for(self, id: Str, corrected: [Int]) -> List<Int> {
+  var found = List<Int>(), next = 0, interest = 0, toward_charges = 0, uncounted = @payments_by(id)
+  for at, run in @runs {
     found.push(next)
     interest += next
-    charges += run.charges.get(id) else 0
     for it in uncounted.filter(it => it.date <= (run.month, run.due_day)) {
-      charges -= max(it.paise - interest, 0)
+      toward_charges += max(it.paise - interest, 0)
       interest = max(interest - it.paise, 0)
     }
 
     uncounted.retain(it => it.date > (run.month, run.due_day))
+    as_issued = @runs[..at + 1].sum(it => it.charges.get(id) else 0)
+    overdue = min(as_issued, corrected[..at + 1].sum()) - toward_charges
     next = 0
-    if charges > 0 and @interest.at(run.month) is some(rule) and not rule.exempt.has(id) {
-      next = nearest(charges * rule.percent, 12_000_000, rule.whole_rupees)
+    if overdue > 0 and @interest.at(run.month) is some(rule) and not rule.exempt.has(id) {
+      next = nearest(overdue * rule.percent, 12_000_000, rule.whole_rupees)
     }
   }
 

@@ -82,6 +82,15 @@ pub fn issue(edit state: State, viewer: Viewer, month: YearMonth, now: Moment) -
     every (id, _) in result.apartments { is_interest_settled(state, id) }
   }
 
+  // Whoever paid on time what the months should have come to is left with no interest.
+  claim if succeeds {
+    every (id, _) in result.apartments {
+      every at, past in state.issued() {
+        if paid_what_was_due(state, result, id, at) { state.charged(id, past, interest.name) == 0 }
+      }
+    }
+  }
+
   // Each new bill lists the payments and reversals from where the last left off up to the latest.
   claim if succeeds {
     state.runs.row(month) is some(issued) and every (id, _) in result.apartments {
@@ -336,6 +345,20 @@ pub spec fn is_interest_settled(state: State, id: Text) -> Bool {
   every at, month in state.issued() {
     state.charged(id, month, interest.name) == bylaws.unpaid(state.history(id)[..at]).next_interest
   }
+}
+
+// Whether, by each of the first `count` due dates, the apartment had paid all that its bills now
+// charge for the heads of the months up to that one, counting their adjustments.
+spec fn paid_what_was_due(state: State, society: Society, id: Text, count: Int) -> Bool {
+  every at, (month, issued) in state.runs.entries() {
+    at >= count
+      or bylaws.paid_by(state.posted(id), issued.due(month))
+        >= state.issued()[..at + 1].sum(past => corrected(state, society, id, past))
+  }
+}
+
+spec fn corrected(state: State, society: Society, id: Text, month: YearMonth) -> Int {
+  society.heads.sum(it => state.charged(id, month, it.0))
 }
 
 // `account.dues` claims that the sum on the left is what the bill shows as payable.

@@ -308,9 +308,9 @@ fn Twins.note_run(edit self, ready: Draft) {
   @model.runs.push(Issued { month: number, due_day: @model.due_day(number), charges })
 }
 
-fn Twins.check_interest(self, id: Str, first: Int, last: Int) {
+fn Twins.check_interest(self, id: Str, corrected: [Int], first: Int, last: Int) {
   bills = List.filled_by(last, i => @bill(id, i + 1) else Bill {})
-  for at, due in @model.interest_for(id) {
+  for at, due in @model.interest_for(id, corrected) {
     paid = List.filled_by(last, i => paise_for(bills[i], i + 1, "late-interest", first + at))
     expect paid.sum(it => it.sum()) == due
     expect paid[last - 1].size <= 1 and not paid[last - 1].has(0)
@@ -366,8 +366,8 @@ fn play_year(seed: u32) {
 
     save(edit twins.state, ready, none, now)
     twins.note_run(ready)
-    for id in twins.model.ids() {
-      twins.check_interest(id, first, next)
+    for id, corrected in twins.model.corrected() {
+      twins.check_interest(id, corrected, first, next)
       twins.check_dues(id, next)
     }
 
@@ -380,6 +380,56 @@ fn play_year(seed: u32) {
 test "after each run, everyone has been charged just what the model says is due" (seed: u32) {
   set_time_limit(120s)
   play_year(seed)
+}
+
+// Issues the month after the last. Returns false if that's refused.
+fn Twins.issue_next(edit self) -> Bool {
+  next = @model.runs.size + 1
+  ready = draft(@state, treasurer(), month(next), now) catch _ {
+    expect @can_refuse(1, next)
+    return false
+  }
+
+  save(edit @state, ready, none, now)
+  @note_run(ready)
+  true
+}
+
+test "whoever paid on time what the months should have come to is left with no interest" (
+  seed: u32,
+) {
+  set_time_limit(120s)
+  var rng = random.new(seed), twins = Twins(edit rng)
+  twins.set_rule("upkeep", 1, Rule { way: :rate(500_000, none) })
+  twins.set_interest(1, InterestRule {
+    percent: 210_000,
+    due_day: 15,
+    exempt: [],
+    whole_rupees: false,
+  })
+
+  for _ in 0..6 {
+    before = copy twins
+    for _ in 0..6 { twins.edit_at_random(edit rng, twins.model.runs.size + 1) }
+    if not twins.issue_next() { twins = before }
+  }
+
+  // The payments are recorded late, since only now is it known what the right ones were.
+  for id, corrected in twins.model.corrected() {
+    for at, paise in corrected {
+      if paise > 0 { twins.pay(Payment { id, date: (at + 1, 15), paise }) }
+    }
+  }
+
+  if not twins.issue_next() { return }
+  last = twins.model.runs.size
+  for id in twins.model.ids() {
+    bills = List.filled_by(last, i => twins.bill(id, i + 1) else Bill {})
+    for past in 1..=last {
+      paid = List.filled_by(last, i => paise_for(bills[i], i + 1, "late-interest", past))
+      expect paid.sum(it => it.sum()) == 0
+    }
+  }
 }
 
 test "a run whose own lines are over the quota isn't blamed on corrections" {
