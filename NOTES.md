@@ -22,10 +22,12 @@
     reversal is on my next bill exactly once, and never changes.
 11. Once adjusted, my interest is the same however late a payment or reversal was recorded.
 12. If by each due date I've paid all charges billed so far, I owe no interest, whichever are
-    corrected later. A month's charges count as billed by its due date, however late its run.
+    corrected later. If I've paid what the months so far should have come to, then once they're
+    corrected I owe none either. A month's charges count by its due date, however late its run.
 13. Under whole rupees, my line is less than ₹1 from what it would exactly have come to. It has no
     paise, unless it's a share of a cost that no such lines could add up to within the cap.
-14. A society that never sets `whole_rupees` gets just the bills that it got before there was one.
+14. A society that never sets `whole_rupees` gets just the bills that it got before there was one,
+    apart from interest on an overcharge, which is given back.
 
 ## Other rules
 - What a cap takes off a share is paid by the apartments that aren't capped, by their weights. If
@@ -47,8 +49,8 @@
   with no working. A `whole_rupees` of null gets 400.
 - Interest that rounds to ₹0.00 gets no line, and nor does an apartment that's exempt from it. An
   adjustment to interest follows the others for its month, and has no working if none was due.
-- Interest of over ₹100 crore refuses the run, as any line does. Correcting the charges doesn't lower
-  it, since they count as issued, so exempt the apartment or lower that month's percent.
+- Interest of over ₹100 crore refuses the run, as any line does. Correct the charges, exempt the
+  apartment or lower that month's percent.
 - A run gets `not_yet_due` even if everyone has paid or is exempt, and even if it's also too early.
 - A share's working shows the sum of the weights, even where that gives away a neighbor's, since a
   resident can't check their share without it (README.md, "What a share gives away").

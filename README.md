@@ -171,15 +171,19 @@ next run would charge interest on them all. Later adjustments put that right, bu
 Its terms are a yearly `percent` from 0 to 21, a `due_day` from 1 to 28, and optionally
 `exempt_apartments` and `whole_rupees`. They're dated and withdrawn like a head's. Each run goes
 through the issued months in order, keeping an apartment's unpaid interest and unpaid charges apart:
-1. The month's interest, as it should have been, is added to the first. The rest of its bill, as it
-   was issued, is added to the second. So a correction bears interest only from the bill it's on.
+1. The month's interest, as it should have been, is added to the first. The charges that count by its
+   due date are the lesser of two sums, both without interest: what the bills up to that month's
+   charged as issued, and what the lines for the months up to that one should have been, with every
+   correction so far. So an overcharge bears no interest once it's corrected, and a correction that
+   only raises charges bears it only from the bill it's on.
 2. Payments dated up to its due date, and not yet counted, clear the interest and then the charges.
 3. Charges that are left are overdue. The next month's interest is that × `percent` ÷ 1,200, rounded
    as a rate is, under the overdue month's terms. An apartment that's no longer billed bears it too.
 
 Interest above zero is the bill's last line, with the head `late-interest`. It counts in the totals
-and the quotas, but no percentage can include it. If a backdated payment, a reversal or new terms
-change an issued month's interest, the next bill has one adjustment for that month.
+and the quotas, but no percentage can include it. If a correction, a backdated payment, a reversal
+or new terms change an issued month's interest, the next bill has one adjustment for that month. So
+the first run after an upgrade gives back any interest that an earlier release kept on an overcharge.
 
 If the last issued month's percent is above 0, the next run and its previews get 409 `not_yet_due`
 until that month's due date has passed in Mumbai.

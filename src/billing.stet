@@ -3,6 +3,7 @@ import time { Date, YearMonth }
 import ./bill { Adjustment, Bill, Line, Working }
 import ./interest { Accrued }
 import ./ledger { Cell, Difference, Ledger }
+import ./money { Money }
 import ./sheet { Sheet }
 import ./society { Society }
 
@@ -22,6 +23,17 @@ pub fn check_turn(last_issued: YearMonth?, month: YearMonth, now: Moment) {
   }
 
   if today(now).year_month().months_until(month) > 1 { fail OutOfTurn.too_early }
+}
+
+// What each apartment's lines for a month should come to, apart from interest, by its row.
+pub fn totals_due(society: Society, month: YearMonth) -> List<Money> {
+  claim if succeeds {
+    result.size == society.apartments.size
+      and every row, total in result { total.units == total_due(society, month, row) }
+  }
+
+  due = sheet.work_out(society, month)
+  List.filled_by(society.apartments.size, row => due.total(row))
 }
 
 // How many entries a run may have, of each kind. It's limited because it's saved in one change.
@@ -145,6 +157,11 @@ pub spec fn sheet_for(society: Society, month: YearMonth) -> Sheet? {
   } else {
     none
   }
+}
+
+// What an apartment's lines for a month should come to, apart from interest, in paise.
+pub spec fn total_due(society: Society, month: YearMonth, row: Int) -> Int {
+  sheet_for(society, month)?.total_due(row) else 0
 }
 
 pub spec fn can_work_out(society: Society, months: [YearMonth]) -> Bool {

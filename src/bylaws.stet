@@ -94,9 +94,17 @@ pub spec fn pays(society: Society, month: YearMonth, row: Int, given: Terms) -> 
   is_billed(society, month, row) and not is_exempt(society, month, row, given)
 }
 
-// One issued month of an apartment's account. `charges` is its bill as issued, apart from interest,
-// and `paid` is all that's dated up to its due date. Nothing here says when a payment was recorded.
-pub spec data Period { due_date: Date, percent: Int, whole_rupees: Bool, charges: Int, paid: Int }
+// One issued month of an apartment's account. `charges` is its bill as issued, and `corrected` is
+// what its lines should have been, both apart from interest. `paid` is all that's dated up to its
+// due date. Nothing here says when a payment was recorded.
+pub spec data Period {
+  due_date: Date,
+  percent: Int,
+  whole_rupees: Bool,
+  charges: Int,
+  corrected: Int,
+  paid: Int,
+}
 
 pub spec fn period(
   dated: Timeline<interest.Terms>,
@@ -104,6 +112,7 @@ pub spec fn period(
   month: YearMonth,
   due_date: Date,
   charges: Int,
+  corrected: Int,
   postings: [Posting],
 ) -> Period {
   Period {
@@ -115,6 +124,7 @@ pub spec fn period(
     },
     whole_rupees: dated.at(month) is some(it) and it.whole_rupees,
     charges,
+    corrected,
     paid: paid_by(postings, due_date),
   }
 }
@@ -137,14 +147,20 @@ pub proof fn reversal_cancels(others: [Posting], paid: Posting, reason: Label, d
   claim paid_by(all, date) == paid_by(others, date) and payment.paise(all) == payment.paise(others)
 }
 
+// The charges that count by the last of these months' due dates.
+pub spec fn chargeable(history: [Period]) -> Int {
+  min(history.sum(it => it.charges), history.sum(it => it.corrected))
+}
+
 // What's unpaid after a due date, the payments counted so far, and the next month's interest.
 pub spec data Unpaid { interest: Int, charges: Int, counted: Int, next_interest: Int }
 
 pub spec fn unpaid(history: [Period]) -> Unpaid {
   last = history.last() else return Unpaid { interest: 0, charges: 0, counted: 0, next_interest: 0 }
-  before = unpaid(history[..history.size - 1])
+  earlier = history[..history.size - 1]
+  before = unpaid(earlier)
   left = before.interest + before.next_interest - (last.paid - before.counted)
-  charges = before.charges + last.charges + min(left, 0)
+  charges = before.charges + chargeable(history) - chargeable(earlier) + min(left, 0)
   Unpaid {
     interest: max(left, 0),
     charges,
@@ -186,13 +202,14 @@ pub spec fn is_interest(
     }
 }
 
-// Whoever has paid all the charges billed so far by each due date owes no interest.
+// Whoever has paid the charges so far by each due date, as billed or as corrected, owes no
+// interest.
 pub proof fn punctual_owe_nothing(history: [Period]) {
-  require every at, it in history { it.paid >= history[..at + 1].sum(past => past.charges) }
+  require every at, it in history { it.paid >= chargeable(history[..at + 1]) }
 
   spec left = unpaid(history)
   claim left.next_interest == 0
-  claim left.interest + left.charges == history.sum(it => it.charges) - left.counted
+  claim left.interest + left.charges == chargeable(history) - left.counted
 
   if history.size > 0 { punctual_owe_nothing(history[..history.size - 1]) }
 }

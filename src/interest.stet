@@ -41,26 +41,32 @@ fn percent_for(terms: Timeline<Terms>, id: Str, month: YearMonth) -> YearlyPerce
 // The line of interest that an apartment should have on each month's bill, where it's above zero.
 pub type Accrued = Map<YearMonth, Line>
 
-// `months` is the issued months and then the next, and `due_dates` has the issued months' own.
+// `months` is the issued months and then the next. For each issued one, `corrected` has what the
+// apartment's lines should have come to, and `due_dates` has when it was due.
 pub fn accrue(
   terms: Timeline<Terms>,
   id: Str,
   account: Account,
+  corrected: [Money],
   months: [YearMonth],
   due_dates: [Date],
 ) -> Accrued {
   require months.size == due_dates.size + 1 and account.charges.size == due_dates.size
-  spec history = periods(terms, id, account, months, due_dates)
+  require corrected.size == due_dates.size
+  spec history = periods(terms, id, account, corrected, months, due_dates)
   proved require months.all_distinct(it => it)
   claim if succeeds { is_accrued(result, months, history) }
 
   var accrued: Accrued = Map()
-  var unpaid_interest = Money(0), unpaid_charges = Money(0), counted = Money(0)
+  var as_issued = Money(0), as_corrected = Money(0)
+  var unpaid_interest = Money(0), counted = Money(0), toward_charges = Money(0)
   for at, due in due_dates {
     spec so_far = bylaws.unpaid(history[..at])
 
+    invariant as_issued.units == history[..at].sum(it => it.charges)
+      and as_corrected.units == history[..at].sum(it => it.corrected)
     invariant unpaid_interest.units == so_far.interest + so_far.next_interest
-      and unpaid_charges.units == so_far.charges
+      and bylaws.chargeable(history[..at]) - toward_charges.units == so_far.charges
       and counted.units == so_far.counted
     invariant every i, it in months {
       if i <= at { is_line(accrued.get(it), history[..i]) } else { accrued.get(it) is none }
@@ -70,7 +76,12 @@ pub fn accrue(
     cleared = min(paid, unpaid_interest)
     counted += paid
     unpaid_interest -= cleared
-    unpaid_charges += account.charges[at] - (paid - cleared)
+    toward_charges += paid - cleared
+
+    // An overcharge was never owed, and an undercharge is owed only once it's billed.
+    as_issued += account.charges[at]
+    as_corrected += corrected[at]
+    unpaid_charges = min(as_issued, as_corrected) - toward_charges
 
     percent = percent_for(terms, id, months[at])
     whole_rupees = terms.at(months[at])?.whole_rupees else false
@@ -101,11 +112,14 @@ pub spec fn periods(
   terms: Timeline<Terms>,
   id: Str,
   account: Account,
+  corrected: [Money],
   months: [YearMonth],
   due_dates: [Date],
 ) -> [Period] {
-  range_list(0, min(months.size, min(due_dates.size, account.charges.size))).map(at => {
-    bylaws.period(terms, id, months[at], due_dates[at], account.charges[at].units, account.postings)
+  count = min(min(months.size, due_dates.size), min(account.charges.size, corrected.size))
+  range_list(0, count).map(at => {
+    (charges, due) = (account.charges[at].units, corrected[at].units)
+    bylaws.period(terms, id, months[at], due_dates[at], charges, due, account.postings)
   })
 }
 

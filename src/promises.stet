@@ -74,19 +74,24 @@ pub fn issue(edit state: State, viewer: Viewer, month: YearMonth, now: Moment) -
   // Each new bill ends with the month's interest if that's above zero, and has one adjustment for
   // each month whose interest differs from what was charged.
   claim if succeeds {
-    every (id, _) in result.apartments { bills_interest(old state, state, id, month) }
+    every row, (id, _) in result.apartments {
+      bills_interest(old state, state, id, month, (old state).history(result, row))
+    }
   }
 
   // Afterward, each month's interest goes by the payments' dates, whenever they were recorded.
   claim if succeeds {
-    every (id, _) in result.apartments { is_interest_settled(state, id) }
+    every row, (id, _) in result.apartments {
+      is_interest_settled(state, id, state.history(result, row))
+    }
   }
 
-  // Whoever paid on time what the months should have come to is left with no interest.
+  // Whoever paid on time what the months should have come to is left with no interest. So is
+  // whoever paid what they were billed, whichever charges are corrected later.
   claim if succeeds {
     every (id, _) in result.apartments {
       every at, past in state.issued() {
-        if paid_what_was_due(state, result, id, at) { state.charged(id, past, interest.name) == 0 }
+        if paid_on_time(state, result, id, at) { state.charged(id, past, interest.name) == 0 }
       }
     }
   }
@@ -140,11 +145,20 @@ pub fn issue(edit state: State, viewer: Viewer, month: YearMonth, now: Moment) -
   }
 
   prove every row, (id, _) in society.apartments {
-    bills_interest(before, state, id, month) and is_interest_settled(state, id)
+    bills_interest(before, state, id, month, before.history(society, row))
+      and is_interest_settled(state, id, state.history(society, row))
   } by {
     adjusts_interest(before, state, society, ready, row)
-    extends_history(before, state, id, month)
-    settles_interest(before, state, id, month)
+    extends_history(before, state, society, row, month)
+    settles_interest(before, state, society, row, month)
+  }
+
+  prove every row, (id, _) in society.apartments {
+    every at, past in state.issued() {
+      if paid_on_time(state, society, id, at) { state.charged(id, past, interest.name) == 0 }
+    }
+  } by {
+    if paid_on_time(state, society, id, at) { spares_punctual(state, society, row, at) }
   }
 
   prove every id: Text {
@@ -157,20 +171,6 @@ pub fn issue(edit state: State, viewer: Viewer, month: YearMonth, now: Moment) -
   }
 
   society
-}
-
-// After a run, an apartment that had paid all the charges billed so far by each due date has been
-// charged no interest. The charges are as issued, so a later correction makes no difference.
-pub proof fn punctual_bear_no_interest(state: State, id: Text, at: Int) {
-  require is_interest_settled(state, id), 0 <= at < state.issued().size
-
-  spec history = state.history(id)[..at]
-
-  require every i, it in history { it.paid >= history[..i + 1].sum(past => past.charges) }
-
-  claim state.charged(id, state.issued()[at], interest.name) == 0
-
-  bylaws.punctual_owe_nothing(history)
 }
 
 // A correction isn't billed again: if nothing is edited after a run, the next has no adjustments.
@@ -319,18 +319,21 @@ spec fn is_settled(state: State, society: Society, month: YearMonth) -> Bool {
   }
 }
 
-spec fn bills_interest(before: State, after: State, id: Text, month: YearMonth) -> Bool {
+spec fn bills_interest(
+  before: State,
+  after: State,
+  id: Text,
+  month: YearMonth,
+  history: [Period],
+) -> Bool {
   bill = after.bill(id, month)
   line = bill.lines_for(interest.name).first()
-  billing.has_interest_line(bill, line)
-    and interest.is_line(line, before.history(id))
+  history.size == before.issued().size
+    and billing.has_interest_line(bill, line)
+    and interest.is_line(line, history)
     and every at, past in before.issued() {
       charged = before.charged(id, past, interest.name)
-      is_interest_adjusted(
-        before.history(id)[..at],
-        charged,
-        bill.adjustments_for(past, interest.name),
-      )
+      is_interest_adjusted(history[..at], charged, bill.adjustments_for(past, interest.name))
     }
 }
 
@@ -341,19 +344,20 @@ spec fn is_interest_adjusted(history: [Period], charged: Int, found: [Adjustment
     and bylaws.is_interest(history, it.due.units, it.working, it.whole_rupees)
 }
 
-pub spec fn is_interest_settled(state: State, id: Text) -> Bool {
-  every at, month in state.issued() {
-    state.charged(id, month, interest.name) == bylaws.unpaid(state.history(id)[..at]).next_interest
+spec fn is_interest_settled(state: State, id: Text, history: [Period]) -> Bool {
+  history.size == state.issued().size and every at, month in state.issued() {
+    state.charged(id, month, interest.name) == bylaws.unpaid(history[..at]).next_interest
   }
 }
 
-// Whether, by each of the first `count` due dates, the apartment had paid all that its bills now
-// charge for the heads of the months up to that one, counting their adjustments.
-spec fn paid_what_was_due(state: State, society: Society, id: Text, count: Int) -> Bool {
+// Whether, by each of the first `count` due dates, the apartment had paid all the charges for the
+// months so far: either as their bills were issued, or as adjustments have corrected them since.
+spec fn paid_on_time(state: State, society: Society, id: Text, count: Int) -> Bool {
   every at, (month, issued) in state.runs.entries() {
+    (paid, months) = (bylaws.paid_by(state.posted(id), issued.due(month)), state.issued()[..at + 1])
     at >= count
-      or bylaws.paid_by(state.posted(id), issued.due(month))
-        >= state.issued()[..at + 1].sum(past => corrected(state, society, id, past))
+      or paid >= months.sum(past => state.bill(id, past).other_charges())
+      or paid >= months.sum(past => corrected(state, society, id, past))
   }
 }
 

@@ -196,7 +196,14 @@ fn accrue(
 
   terms = state.interest_terms()
   due_dates = state.runs.all().to_list().map(((month, run)) => run.due(month))
-  society.apartments.map(((id, _)) => interest.accrue(terms, id, accounts[id], months, due_dates))
+
+  // The next month is worked out too, and first, so that it's the one that a refusal names.
+  _ = billing.totals_due(society, months[due_dates.size])
+  totals = months[..due_dates.size].map(past => billing.totals_due(society, past))
+  List.filled_by(society.apartments.size, row => {
+    id = society.apartments[row].0
+    interest.accrue(terms, id, accounts[id], totals.map(it => it[row]), months, due_dates)
+  })
 }
 
 spec fn are_accrued(
@@ -205,8 +212,8 @@ spec fn are_accrued(
   society: Society,
   months: [YearMonth],
 ) -> Bool {
-  accrued.size == society.apartments.size and every row, (id, _) in society.apartments {
-    interest.is_accrued(accrued[row], months, state.history(id))
+  accrued.size == society.apartments.size and every row, lines in accrued {
+    interest.is_accrued(lines, months, state.history(society, row))
   }
 }
 

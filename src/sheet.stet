@@ -264,6 +264,15 @@ pub fn Sheet.amounts(self, position: Int) -> List<Amount> {
   @columns[position]?.charges.amounts else List.filled(@society.apartments.size, Amount(0))
 }
 
+// What all of an apartment's lines come to.
+pub fn Sheet.total(self, row: Int) -> Money {
+  claim if @is_right() { result.units == @total_due(row) }
+
+  var total = Money(0)
+  for position in 0..@columns.size { total += @amount(position, row) }
+  total
+}
+
 pub fn Sheet.amount(self, position: Int, row: Int) -> Amount {
   claim result.units == @due(position, row)
 
@@ -332,6 +341,10 @@ fn Sheet.working(self, column: Column, row: Int, weight: Weight) -> Working {
 
 // What's due from an apartment for a head, in paise.
 pub spec fn Sheet.due(self, position: Int, row: Int) -> Int { paise_in(@columns, position, row) }
+
+pub spec fn Sheet.total_due(self, row: Int) -> Int {
+  range_list(0, @society.heads.size).sum(position => @due(position, row))
+}
 
 pub spec fn Sheet.has_line(self, position: Int, row: Int) -> Bool {
   bylaws.terms(@society, @month, position) is not none and bylaws.is_billed(@society, @month, row)

@@ -5,6 +5,7 @@ import server/saved_state { Tx }
 import server/store
 import ./apartment { Apartment }
 import ./bill { Bill, Carried }
+import ./billing
 import ./bylaws { Period }
 import ./field { Field }
 import ./head { Head }
@@ -148,18 +149,28 @@ pub spec fn State.carries(self, id: Text, carried: Carried?, due_date: Date) -> 
     and it.previous_balance.units == @billed(id, @issued()) - payment.paise(@posted(id)[..it.first])
 }
 
-// All that an apartment's interest depends on.
-pub spec fn State.history(self, id: Text) -> [Period] {
-  @runs.entries().map(((month, run)) => @period(id, month, run.due(month)))
+// All that the interest depends on, for the apartment in this row of the society.
+pub spec fn State.history(self, society: Society, row: Int) -> [Period] {
+  (id, _) = society.apartments.get(row) else return []
+  @runs.entries().map(((month, run)) => {
+    @period(id, month, run.due(month), billing.total_due(society, month, row))
+  })
 }
 
-pub spec fn State.period(self, id: Text, month: YearMonth, due_date: Date) -> Period {
+pub spec fn State.period(
+  self,
+  id: Text,
+  month: YearMonth,
+  due_date: Date,
+  corrected: Int,
+) -> Period {
   bylaws.period(
     @interest_terms(),
     id,
     month,
     due_date,
     @bill(id, month).other_charges(),
+    corrected,
     @posted(id),
   )
 }

@@ -154,39 +154,90 @@ proof fn adjusts_interest(before: State, after: State, society: Society, ready: 
 
   require identical(after.bill(id, ready.month), ready.bill(id))
 
-  claim bills_interest(before, after, id, ready.month)
+  claim bills_interest(before, after, id, ready.month, before.history(society, row))
 
   months = before.issued() + [ready.month]
-  prove interest.is_accrued(ready.accrued[row], months, before.history(id))
-  prove interest.is_line(ready.accrued[row].get(ready.month), before.history(id))
+  prove interest.is_accrued(ready.accrued[row], months, before.history(society, row))
+  prove interest.is_line(ready.accrued[row].get(ready.month), before.history(society, row))
   prove every at, past in before.issued() {
     months[at] == past
-      and interest.is_line(ready.accrued[row].get(past), before.history(id)[..at])
+      and interest.is_line(ready.accrued[row].get(past), before.history(society, row)[..at])
       and ready.charged.paise(Cell { row, month: past, head: interest.name })
         == before.charged(id, past, interest.name)
   }
 }
 
-proof fn extends_history(before: State, after: State, id: Text, month: YearMonth) {
+proof fn extends_history(
+  before: State,
+  after: State,
+  society: Society,
+  row: Int,
+  month: YearMonth,
+) {
   require is_next(before, after, month), before.runs.entries().is_prefix_of(after.runs.entries())
   require identical(after.interest, before.interest), identical(after.postings, before.postings)
-  claim before.history(id).is_prefix_of(after.history(id))
+  claim before.history(society, row).is_prefix_of(after.history(society, row))
 }
 
-proof fn settles_interest(before: State, after: State, id: Text, month: YearMonth) {
+proof fn settles_interest(
+  before: State,
+  after: State,
+  society: Society,
+  row: Int,
+  month: YearMonth,
+) {
+  require 0 <= row < society.apartments.size
+
+  spec id = society.apartments[row].0
+
   require before.is_valid(), after.is_valid(), is_next(before, after, month)
   require after.issued() == before.issued() + [month]
-  require before.history(id).is_prefix_of(after.history(id)),
-    bills_interest(before, after, id, month)
-  claim is_interest_settled(after, id)
+  require before.history(society, row).is_prefix_of(after.history(society, row)),
+    bills_interest(before, after, id, month, before.history(society, row))
+
+  claim is_interest_settled(after, id, after.history(society, row))
 
   prove every at, past in after.issued() {
-    after.charged(id, past, interest.name) == bylaws.unpaid(after.history(id)[..at]).next_interest
+    after.charged(id, past, interest.name)
+      == bylaws.unpaid(after.history(society, row)[..at]).next_interest
   } by {
     adds_one_bill(before, after, month, id, past, interest.name)
     prove after.bill(id, month).adjustments_for(month, interest.name).size == 0
-    prove after.history(id)[..at] == before.history(id)[..at]
+    prove after.history(society, row)[..at] == before.history(society, row)[..at]
   }
+}
+
+proof fn spares_punctual(state: State, society: Society, row: Int, count: Int) {
+  require 0 <= row < society.apartments.size, 0 <= count < state.issued().size
+
+  spec id = society.apartments[row].0
+  spec history = state.history(society, row)
+
+  require every past in state.issued() { is_settled(state, society, past) }
+  require is_interest_settled(state, id, history), paid_on_time(state, society, id, count)
+
+  claim state.charged(id, state.issued()[count], interest.name) == 0
+
+  prove every past in state.issued() {
+    corrected(state, society, id, past) == billing.total_due(society, past, row)
+  } by {
+    if sheet_for(society, past) is some(due) {
+      same_sum(
+        society.heads,
+        it => state.charged(id, past, it.0),
+        range_list(0, society.heads.size),
+        position => due.due(position, row),
+      )
+    }
+  }
+
+  prove every at in 0..count { history[at].paid >= bylaws.chargeable(history[..at + 1]) } by {
+    (periods, months) = (history[..at + 1], state.issued()[..at + 1])
+    same_sum(periods, it => it.charges, months, past => state.bill(id, past).other_charges())
+    same_sum(periods, it => it.corrected, months, past => corrected(state, society, id, past))
+  }
+
+  bylaws.punctual_owe_nothing(history[..count])
 }
 
 proof fn carries_balance(before: State, after: State, id: Text, month: YearMonth, due_date: Date) {
