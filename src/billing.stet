@@ -25,15 +25,63 @@ pub fn check_turn(last_issued: YearMonth?, month: YearMonth, now: Moment) {
   if today(now).year_month().months_until(month) > 1 { fail OutOfTurn.too_early }
 }
 
-// What each apartment's lines for a month should come to, apart from interest, by its row.
-pub fn totals_due(society: Society, month: YearMonth) -> List<Money> {
+// The issued months, worked out again. `totals` has what each apartment's lines should have come
+// to, by month and then by row. `settled` has the months in which no head needs an adjustment.
+pub data Review { totals: List<List<Money>> = [], settled: Set<YearMonth> = Set() }
+
+// Interest depends on every month's corrections, so they're found before any bill is drafted.
+pub fn review(society: Society, month: YearMonth, issued: [YearMonth], charged: Ledger) -> Review {
+  claim if succeeds { are_totals(result.totals, society, issued) }
   claim if succeeds {
-    result.size == society.apartments.size
-      and every row, total in result { total.units == total_due(society, month, row) }
+    every past in result.settled { is_settled(society, past, charged) }
   }
 
-  due = sheet.work_out(society, month)
-  List.filled_by(society.apartments.size, row => due.total(row))
+  // If the month itself can't be worked out, that's the one to name.
+  _ = sheet.work_out(society, month)
+
+  var found = Review {}
+  for at, past in issued {
+    invariant are_totals(found.totals, society, issued[..at])
+    invariant every it in found.settled { is_settled(society, it, charged) }
+
+    due = sheet.work_out(society, past)
+    found.totals.push(due.totals())
+    if is_charged(due, society, past, charged) { found.settled.add(past) }
+  }
+
+  found
+}
+
+fn is_charged(due: Sheet, society: Society, month: YearMonth, charged: Ledger) -> Bool {
+  proved require due.is_right() and due.is_for(society, month)
+  claim if result { has_charged(due, society, month, charged) }
+
+  for position, (name, _) in society.heads {
+    if not ledger.differences(charged.amounts(month, name), due.amounts(position)).is_empty() {
+      return false
+    }
+  }
+
+  true
+}
+
+pub spec fn are_totals(totals: [List<Money>], society: Society, months: [YearMonth]) -> Bool {
+  totals.size == months.size and every at, by_row in totals {
+    by_row.size == society.apartments.size
+      and every row, total in by_row { total.units == total_due(society, months[at], row) }
+  }
+}
+
+pub spec fn is_settled(society: Society, month: YearMonth, charged: Ledger) -> Bool {
+  sheet_for(society, month) is some(due) and has_charged(due, society, month, charged)
+}
+
+spec fn has_charged(due: Sheet, society: Society, month: YearMonth, charged: Ledger) -> Bool {
+  every position, (head, _) in society.heads {
+    every row in 0..society.apartments.size {
+      charged.paise(Cell { row, month, head }) == due.due(position, row)
+    }
+  }
 }
 
 // How many entries a run may have, of each kind. It's limited because it's saved in one change.
@@ -63,7 +111,7 @@ fn Drafts.make_room(edit self, working: Working?, if_full: TooManyEntries) {
 
 // Returns each apartment's bill, leaving out those that have nothing on them. `issued` is the
 // months that have been billed, and `charged` is what their bills came to. `accrued` has each
-// apartment's interest, by its row.
+// apartment's interest, by its row. The `settled` months aren't worked out again.
 pub fn draft(
   society: Society,
   month: YearMonth,
@@ -71,11 +119,13 @@ pub fn draft(
   charged: Ledger,
   accrued: [Accrued],
   quota: Quota = run_quota,
+  settled: Set<YearMonth> = Set(),
 ) -> List<(Text, Bill)> {
   require accrued.size == society.apartments.size
   require society.heads.all(it => it.0 != interest.name)
   proved require society.has_no_repeats() and issued.all_distinct(it => it)
   proved require is_interest(accrued, month)
+  proved require every past in settled { is_settled(society, past, charged) }
   claim if succeeds { can_work_out(society, issued + [month]) }
   claim if succeeds {
     every (id, bill) in result {
@@ -106,7 +156,7 @@ pub fn draft(
       is_right(bill, society, month, issued[..at], charged, accrued[row], row)
     }
 
-    drafts.add_adjustments(society, past, charged, accrued)
+    drafts.add_adjustments(society, past, charged, accrued, settled.has(past))
   }
 
   drafts.bills.retain(it => it.1 != Bill {})
@@ -284,7 +334,9 @@ fn Drafts.add_adjustments(
   month: YearMonth,
   charged: Ledger,
   accrued: [Accrued],
+  is_known_settled: Bool,
 ) {
+  proved require if is_known_settled { is_settled(society, month, charged) }
   proved require society.has_no_repeats() and @is_for(society)
   proved require not society.has_head(interest.name) and accrued.size == @bills.size
   proved require every (_, bill) in @bills {
@@ -299,6 +351,8 @@ fn Drafts.add_adjustments(
         and adjusts_month(bill, (old @bills)[row].1, society, month)
     }
   }
+
+  if is_known_settled { return @add_interest_adjustments(month, charged, accrued) }
 
   due = sheet.work_out(society, month)
   for at, position in due.order {

@@ -291,6 +291,17 @@ test "a month that can't be worked out is refused, with the reason" with scenari
   })
 }
 
+test "a refusal names the run's own month ahead of an issued one" with scenarios {
+  with_server(() => {
+    Officers { treasurer, secretary } = set_up_heads()
+    _ = issue(treasurer, "2026-01")
+    _ = secretary.post("/apartments", `{"id":"C-1","from":"2026-01"}`)
+    expect issue(treasurer, "2026-02").contains("can't be charged for 2026-02")
+    _ = secretary.patch("/apartments/C-1/from/2026-02", `{"details":{"area":1}}`)
+    expect issue(treasurer, "2026-02").contains("can't be charged for 2026-01")
+  })
+}
+
 test "a backdated correction leaves the issued bill alone, and is adjusted once" with scenarios {
   with_server(() => {
     Officers { treasurer, secretary } = set_up_heads()

@@ -4,10 +4,11 @@ import time { Date, YearMonth }
 import ./access { Viewer }
 import ./account { Account }
 import ./bill { Bill }
-import ./billing { TooManyEntries }
+import ./billing { Review, TooManyEntries }
 import ./errors
 import ./interest { Accrued }
 import ./ledger { Cell, Ledger }
+import ./money { Money }
 import ./pages
 import ./society { Society, Unbillable }
 import ./state { Run, State }
@@ -71,8 +72,15 @@ pub fn draft(state: State, viewer: Viewer, month: YearMonth, now: Moment) -> Dra
 
   issued = state.runs.all().keys()
   (charged, accounts) = add_up(state, viewer, society, issued)
-  accrued = accrue(state, society, accounts, issued + [month]) catch e { fail refusal_for(e) }
-  var drafted = billing.draft(society, month, issued, charged, accrued) catch e {
+  Review { totals, settled } = billing.review(society, month, issued, charged) catch e {
+    fail refusal_for(e)
+  }
+
+  accrued = accrue(state, society, accounts, totals, issued + [month]) catch e {
+    fail refusal_for(e)
+  }
+
+  var drafted = billing.draft(society, month, issued, charged, accrued, settled: settled) catch e {
     fail match e {
       Unbillable(it) => refusal_for(it)
       TooManyEntries(it) => errors.conflict("too_many", it.message())
@@ -188,18 +196,16 @@ fn accrue(
   state: State,
   society: Society,
   accounts: Map<Text, Account>,
+  totals: [List<Money>],
   months: [YearMonth],
 ) -> List<Accrued> {
+  proved require billing.are_totals(totals, society, state.issued())
   proved require are_accounts(accounts, state)
   proved require months.all_distinct(it => it) and state.issued().is_prefix_of(months)
   claim if succeeds { are_accrued(result, state, society, months) }
 
   terms = state.interest_terms()
   due_dates = state.runs.all().to_list().map(((month, run)) => run.due(month))
-
-  // The next month is worked out too, and first, so that it's the one that a refusal names.
-  _ = billing.totals_due(society, months[due_dates.size])
-  totals = months[..due_dates.size].map(past => billing.totals_due(society, past))
   List.filled_by(society.apartments.size, row => {
     id = society.apartments[row].0
     interest.accrue(terms, id, accounts[id], totals.map(it => it[row]), months, due_dates)

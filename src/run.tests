@@ -463,7 +463,8 @@ fn Twins.check_quotas(self, ready: Draft) {
   adjustments = ready.bills.sum(it => entries(it.1.adjustments.map(found => found.working)))
   (society, issued) = (access.society(@state, treasurer()), @state.runs.all().keys())
   (charged, accounts) = add_up(@state, treasurer(), society, issued)
-  accrued = accrue(@state, society, accounts, issued + [ready.month])
+  totals = billing.review(society, ready.month, issued, charged).totals
+  accrued = accrue(@state, society, accounts, totals, issued + [ready.month])
 
   // Balances are carried forward afterward, and use no quota.
   whole = ready.bills.map(((id, bill)) => (id, Bill { ..bill, carried: none }))

@@ -264,13 +264,18 @@ pub fn Sheet.amounts(self, position: Int) -> List<Amount> {
   @columns[position]?.charges.amounts else List.filled(@society.apartments.size, Amount(0))
 }
 
-// What all of an apartment's lines come to.
-pub fn Sheet.total(self, row: Int) -> Money {
-  claim if @is_right() { result.units == @total_due(row) }
+// What each apartment's lines come to.
+pub fn Sheet.totals(self) -> List<Money> {
+  claim result.size == @society.apartments.size
+  claim every row, total in result { total.units == @total_due(row) }
 
-  var total = Money(0)
-  for position in 0..@columns.size { total += @amount(position, row) }
-  total
+  List.filled_by(@society.apartments.size, row => {
+    @columns.sum(it => if it is some(column) {
+      Money(column.charges.amounts[row])
+    } else {
+      Money(0)
+    })
+  })
 }
 
 pub fn Sheet.amount(self, position: Int, row: Int) -> Amount {
