@@ -156,7 +156,13 @@ pub fn draft(
       is_right(bill, society, month, issued[..at], charged, accrued[row], row)
     }
 
+    spec was = drafts.bills
     drafts.add_adjustments(society, past, charged, accrued, settled.has(past))
+    prove every row, (_, bill) in drafts.bills {
+      is_right(bill, society, month, issued[..at + 1], charged, accrued[row], row)
+    } by {
+      adjusts_one_more(was[row].1, bill, society, month, issued, at, charged, accrued[row], row)
+    }
   }
 
   drafts.bills.retain(it => it.1 != Bill {})
@@ -179,6 +185,25 @@ pub spec fn is_right(
     and (every past in issued { has_adjustments(bill, society, past, charged, row) })
     and (every past in issued { has_interest_adjustment(bill, past, charged, accrued, row) })
     and every it in bill.adjustments { issued.has(it.month) and is_known(society, it.head) }
+}
+
+proof fn adjusts_one_more(
+  was: Bill,
+  bill: Bill,
+  society: Society,
+  month: YearMonth,
+  issued: [YearMonth],
+  at: Int,
+  charged: Ledger,
+  accrued: Accrued,
+  row: Int,
+) {
+  require 0 <= at < issued.size, issued.all_distinct(it => it)
+  require is_right(was, society, month, issued[..at], charged, accrued, row)
+  require adjusts_month(bill, was, society, issued[at])
+  require has_adjustments(bill, society, issued[at], charged, row)
+  require has_interest_adjustment(bill, issued[at], charged, accrued, row)
+  claim is_right(bill, society, month, issued[..at + 1], charged, accrued, row)
 }
 
 pub proof fn ignores_carried(

@@ -158,7 +158,7 @@ pub fn issue(edit state: State, viewer: Viewer, month: YearMonth, now: Moment) -
       if paid_on_time(state, society, id, at) { state.charged(id, past, interest.name) == 0 }
     }
   } by {
-    if paid_on_time(state, society, id, at) { spares_punctual(state, society, row, at) }
+    if paid_on_time(state, society, id, at) { spares_punctual(state, society, row, id, at) }
   }
 
   prove every id: Text {

@@ -206,10 +206,20 @@ fn accrue(
 
   terms = state.interest_terms()
   due_dates = state.runs.all().to_list().map(((month, run)) => run.due(month))
-  List.filled_by(society.apartments.size, row => {
-    id = society.apartments[row].0
-    interest.accrue(terms, id, accounts[id], totals.map(it => it[row]), months, due_dates)
-  })
+  var accrued = List<Accrued>()
+  for row, (id, _) in society.apartments {
+    invariant accrued.size == row and every i, lines in accrued {
+      interest.is_accrued(lines, months, state.history(society, i))
+    }
+
+    corrected = totals.map(it => it[row])
+    account = accounts[id]
+    prove interest.periods(terms, id, account, corrected, months, due_dates)
+      == state.history(society, row)
+    accrued.push(interest.accrue(terms, id, account, corrected, months, due_dates))
+  }
+
+  accrued
 }
 
 spec fn are_accrued(

@@ -267,7 +267,9 @@ pub fn Sheet.amounts(self, position: Int) -> List<Amount> {
 // What each apartment's lines come to.
 pub fn Sheet.totals(self) -> List<Money> {
   claim result.size == @society.apartments.size
-  claim every row, total in result { total.units == @total_due(row) }
+  claim if @is_right() {
+    every row, total in result { total.units == @total_due(row) }
+  }
 
   List.filled_by(@society.apartments.size, row => {
     @columns.sum(it => if it is some(column) {

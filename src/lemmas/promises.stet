@@ -207,10 +207,10 @@ proof fn settles_interest(
   }
 }
 
-proof fn spares_punctual(state: State, society: Society, row: Int, count: Int) {
-  require 0 <= row < society.apartments.size, 0 <= count < state.issued().size
+proof fn spares_punctual(state: State, society: Society, row: Int, id: Text, count: Int) {
+  require 0 <= row < society.apartments.size, society.apartments[row].0 == id
+  require 0 <= count < state.issued().size
 
-  spec id = society.apartments[row].0
   spec history = state.history(society, row)
 
   require every past in state.issued() { is_settled(state, society, past) }
