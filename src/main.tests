@@ -1049,6 +1049,77 @@ test "whatever fails, a payment is recorded once, and the receipts have no gap" 
   })
 }
 
+fn pay_by(treasurer: TestClient, id: Str, amount: Str, date: Str, reference: Str) -> Reply {
+  body = `{"amount":AMOUNT,"date":"DATE","reference":"REFERENCE"}`
+  filled = body.replace("AMOUNT", amount).replace("DATE", date).replace("REFERENCE", reference)
+  treasurer.post("/apartments/{id}/payments", filled)
+}
+
+fn is_refused_as(reply: Reply, receipt: Int) -> Bool {
+  reply.status() == 409
+    and reply.text_at("error") == "already_recorded"
+    and reply.text_at("message") == "That payment has already been recorded, as receipt {receipt}."
+}
+
+test "a cheque gets one receipt, however it's sent, until it's reversed" with scenarios {
+  with_server(() => {
+    (tara, tom) = (set_up_flat_rate().treasurer, appoint("tom", :treasurer))
+    keyed = tara.with_header("idempotency-key", "cheque")
+    for _ in 0..2 {
+      expect pay_by(keyed, "A-1", "300", "2026-01-15", "Cheque 12").int_at("receipt") == 1
+    }
+
+    for _ in 0..2 {
+      for (by, amount) in [
+        (tara, "300"),
+        (tom.with_header("idempotency-key", "cheque"), "300"),
+        (tara, "300.00"),
+      ] {
+        expect is_refused_as(pay_by(by, "A-1", amount, "2026-01-15", "Cheque 12"), 1)
+      }
+
+      kill()
+      start([])
+    }
+
+    expect pay_by(tara, "A-2", "300", "2026-01-15", "Cheque 12").int_at("receipt") == 2
+    expect pay_by(tara, "A-1", "301", "2026-01-15", "Cheque 12").int_at("receipt") == 3
+    expect pay_by(tara, "A-1", "300", "2026-01-16", "Cheque 12").int_at("receipt") == 4
+    expect pay_by(tara, "A-1", "300", "2026-01-15", "Cheque 13").int_at("receipt") == 5
+    for receipt in [6, 7] {
+      expect pay(tara, "A-1", "300", "2026-01-15").int_at("receipt") == receipt
+    }
+
+    expect reverse_payment(tara, 1).status() == 201
+    replies = simulate(only: [], () => {
+      tasks.map_index(10, _ => pay_by(tara, "A-1", "300", "2026-01-15", "Cheque 12"))
+    })
+
+    expect replies.count(it => it.status() == 201 and it.int_at("receipt") == 8) == 1
+    expect replies.count(it => is_refused_as(it, 8)) == 9
+    expect tara.get("/apartments/A-1/account").json_at("balance") == "-1801.00"
+  })
+}
+
+test "a key lasts a day and belongs to one member, and a reference outlasts it" with scenarios {
+  with_server(() => {
+    (tara, tom) = (set_up_flat_rate().treasurer, appoint("tom", :treasurer))
+    cash = tara.with_header("idempotency-key", "cash")
+    cheque = tara.with_header("idempotency-key", "cheque")
+    for _ in 0..2 {
+      expect pay(cash, "A-1", "300", "2026-01-15").int_at("receipt") == 1
+      expect pay_by(cheque, "A-1", "300", "2026-01-15", "Cheque 12").int_at("receipt") == 2
+      scenarios.move_clock(23h)
+    }
+
+    expect pay(cash, "A-1", "300", "2026-01-15").int_at("receipt") == 3
+    expect pay(tom.with_header("idempotency-key", "cash"), "A-1", "300", "2026-01-15")
+        .int_at("receipt")
+      == 4
+    expect is_refused_as(pay_by(cheque, "A-1", "300", "2026-01-15", "Cheque 12"), 2)
+  })
+}
+
 test "a bill lists what was recorded since the last, and carries the balance forward"
     with scenarios {
   with_server(() => {
