@@ -1120,6 +1120,80 @@ test "a key lasts a day and belongs to one member, and a reference outlasts it" 
   })
 }
 
+// There are few values of each part, so that payments often differ in just one, or in none.
+table Reference | text: Str {
+  left_out      | ""
+  cheque        | "Cheque 12"
+  in_lower_case | "cheque 12"
+}
+
+data Slip { is_neighbors: Bool, is_larger: Bool, is_later: Bool, reference: Reference }
+
+type Entry =
+  | records(Slip, by_colleague: Bool)
+  | records_again(u8, by_colleague: Bool)
+  | reverses(u8)
+  | restart
+
+type Entries = List<Entry> where it.size <= 30
+
+// The payments that should be on record, by their receipts from 1, and the reversed receipts.
+type ReceiptBook { slips: List<Slip> = [], reversed: Set<Int> = Set() }
+
+fn ReceiptBook.record(edit self, by: TestClient, slip: Slip) {
+  id = if slip.is_neighbors { "A-2" } else { "A-1" }
+  amount = if slip.is_larger { "300.01" } else { "300" }
+  date = if slip.is_later { "2026-01-16" } else { "2026-01-15" }
+  reply = if slip.reference is :left_out {
+    pay(by, id, amount, date)
+  } else {
+    pay_by(by, id, amount, date, slip.reference.text)
+  }
+
+  for at, it in @slips {
+    if it == slip and slip.reference is not :left_out and not @reversed.has(at + 1) {
+      expect is_refused_as(reply, at + 1)
+      return
+    }
+  }
+
+  @slips.push(slip)
+  expect reply.int_at("receipt") == @slips.size
+}
+
+test "a payment is refused just when an unreversed one has the same details and reference" (
+  entries: Entries,
+) with scenarios {
+  set_time_limit(120s)
+  with_server(() => {
+    (tara, tom) = (set_up_flat_rate().treasurer, appoint("tom", :treasurer))
+    var book = ReceiptBook {}
+    for entry in entries {
+      match entry {
+        :records(slip, by_colleague) => book.record(if by_colleague { tom } else { tara }, slip)
+        :records_again(n, by_colleague) => if not book.slips.is_empty() {
+          book.record(if by_colleague { tom } else { tara }, book.slips[n % book.slips.size])
+        }
+        :reverses(n) => if not book.slips.is_empty() {
+          receipt = 1 + n % book.slips.size
+
+          // A reason that reads like a reference isn't one.
+          status = reverse_payment(tara, receipt, "Cheque 12").status()
+          expect status == if book.reversed.has(receipt) { 409 } else { 201 }
+          book.reversed.add(receipt)
+        }
+        :restart => {
+          kill()
+          start([])
+        }
+      }
+    }
+
+    accounts = ["A-1", "A-2"].map(id => tara.get("/apartments/{id}/account"))
+    expect accounts.sum(it => it.int_at("payments.size")) == book.slips.size
+  })
+}
+
 test "a bill lists what was recorded since the last, and carries the balance forward"
     with scenarios {
   with_server(() => {

@@ -1,6 +1,6 @@
 // What apartments have paid.
 import time { Date }
-import server/private_rows { Private }
+import server/private_rows { Private, Reader }
 import server/store
 import ./head { Label }
 import ./money { Money }
@@ -27,17 +27,59 @@ pub fn total(postings: [Posting]) -> Money {
 pub spec fn paise(postings: [Posting]) -> Int { postings.sum(it => it.amount.units) }
 
 // By apartment and position, from 0, in the order that they were recorded.
-pub type Postings = store.Table<(Text, Int), Private<Posting>, store.InMemory, ByReceipt>
+pub type Postings = store.Table<(Text, Int), Private<Posting>, store.InMemory, PostingIndexes>
 
-pub data ByReceipt { payment: store.Index<Int>, reversal: store.Index<Int> }
+// A payment and its reversal are found by receipt. `details` has the apartment, date, paise and
+// reference of each payment that has one. It can't be unique, since a reversed payment may be
+// recorded again, and earlier releases stored repeats.
+pub data PostingIndexes {
+  payment: store.Index<Int>,
+  reversal: store.Index<Int>,
+  details: store.Index<(Text, Date, Int, Text)>,
+}
 
-pub ByReceipt is store.Indexes<(Text, Int), Private<Posting>> {
-  fn add_keys(edit self, _key: (Text, Int), stored: Private<Posting>) {
+pub PostingIndexes is store.Indexes<(Text, Int), Private<Posting>> {
+  fn add_keys(edit self, key: (Text, Int), stored: Private<Posting>) {
     posting = stored.read_for_index(@payment)
     if posting.is_reversal() {
       @reversal.add_unique(posting.receipt)
     } else {
       @payment.add_unique(posting.receipt)
+      if posting.note is some(reference) {
+        @details.add((key.0, posting.date, posting.amount.units, reference))
+      }
     }
   }
+}
+
+pub fn is_reversed(postings: Postings, receipt: Int) -> Bool {
+  postings.count_by(it => it.reversal, receipt) > 0
+}
+
+// The receipt of the reader's first unreversed payment that `paid` repeats, if there is one.
+pub fn repeated_receipt(postings: Postings, reader: Reader, paid: Posting) -> Int? {
+  claim (result is none)
+    == every position: Int { not is_repeat_of(postings, reader, position, paid) }
+
+  details = (reader.owner, paid.date, paid.amount.units, try paid.note)
+  for row in postings.all_with_key(it => it.details, details).values() {
+    other = row.read(reader) else panic("an apartment owns its postings")
+    if other.receipt != paid.receipt and not is_reversed(postings, other.receipt) {
+      return other.receipt
+    }
+  }
+
+  none
+}
+
+// Whether the reader has another payment at this position, with the same amount, date and
+// reference, that no reversal names.
+spec fn is_repeat_of(postings: Postings, reader: Reader, position: Int, paid: Posting) -> Bool {
+  row = postings.row((reader.owner, position)) else return false
+  other = row.read(reader) else return false
+  other.amount >= 0
+    and other.note is not none
+    and (other.amount, other.date, other.note) == (paid.amount, paid.date, paid.note)
+    and other.receipt != paid.receipt
+    and postings.rows_with(it => it.reversal, other.receipt).size() == 0
 }

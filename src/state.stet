@@ -3,6 +3,7 @@ import time { Date, YearMonth }
 import server/private_rows { Private, Reader }
 import server/saved_state { Tx }
 import server/store
+import ./access
 import ./apartment { Apartment }
 import ./bill { Bill, Carried }
 import ./billing
@@ -192,6 +193,14 @@ fn holds_office(tx: Tx, office: Role) -> Bool {
   tx.members.get(tx.user_id) is some(member) and member.role == office.rank
 }
 
+// Whether saving this row leaves no two unreversed payments that repeat each other.
+fn is_no_repeat(state: State, tx: Tx, id: Str, row: Private<Posting>) -> Bool {
+  reader = access.reader_for(state, access.writer_for(tx), id) catch _ { return false }
+  posting = row.read(reader) else return false
+  counts = posting.amount > 0 and not payment.is_reversed(state.postings, posting.receipt)
+  not counts or payment.repeated_receipt(state.postings, reader, posting) is none
+}
+
 pub State is saved_state.Stored {
   keeps_members = true
 
@@ -270,6 +279,14 @@ pub State is saved_state.Stored {
       }),
     )
     proved require kept_postings_are_fixed
+
+    kept_recorded_once = tx.keeps_rule(
+      "a payment with a reference isn't recorded again unless it was reversed",
+      postings.all_changes(before.postings, ((id, _), _, row) => {
+        is_treasurer and row is some(it) and is_no_repeat(after, tx, id, it)
+      }),
+    )
+    proved require kept_recorded_once
 
     is_secretary = holds_office(tx, :secretary)
     kept_secretary_only = tx.keeps_rule(

@@ -145,3 +145,15 @@ test "a payment or a reversal never changes, and belongs to its apartment" {
   expect not is_allowed(:treasurer, state => state.postings.remove(("A", 0)))
   expect not is_allowed(:treasurer, state => state.postings.put(("A", 1), Private("B", paid(2))))
 }
+
+fn cheque(receipt: Int) -> Posting { Posting { ..paid(300), receipt, note: "Cheque 12" } }
+
+test "a payment with a reference isn't recorded again unless it was reversed" {
+  expect not is_allowed(
+    :treasurer,
+    state => for receipt in [2, 3] { state.post("A", cheque(receipt)) },
+  )
+  expect is_allowed(:treasurer, state => {
+    for it in [cheque(2), cheque(2).reversal("Cheque 12"), cheque(3)] { state.post("A", it) }
+  })
+}

@@ -71,7 +71,7 @@ fn reverse_payment(
     viewer = access.writer_for(tx)
     viewer.permit(:record_payments)
     ((id, position), _) = error.found(state.postings.find(it => it.payment, receipt))
-    if state.postings.count_by(it => it.reversal, receipt) > 0 {
+    if payment.is_reversed(state.postings, receipt) {
       fail error.conflict("that payment has been reversed", code: "already_reversed")
     }
 
