@@ -28,6 +28,7 @@
     paise, unless it's a share of a cost that no such lines could add up to within the cap.
 14. A society that never sets `whole_rupees` gets just the bills that it got before there was one,
     apart from interest on an overcharge, which is given back.
+15. However it's sent, a payment with a reference isn't recorded again unless it was reversed.
 
 ## Other rules
 - What a cap takes off a share is paid by the apartments that aren't capped, by their weights. If
@@ -41,6 +42,8 @@
 - A payment may exceed what's owed, be dated before the first run, or be for an apartment that isn't
   billed. If the apartment gets no bill, its payments wait for the next one that it does get.
 - A reversal can't be undone. Record the payment again, under a new receipt.
+- Where an earlier release stored a payment twice, `already_recorded` names the first receipt that
+  isn't reversed. The payment can be recorded again only once they all are.
 - A bill that's issued after its due date bears interest, since a society that enters past months
   needs their real due dates. To spare residents, the treasurer sets that month's percent to 0, and
   sets it back from the next.

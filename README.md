@@ -148,6 +148,15 @@ A payment is ₹0.01 to ₹100 crore, and is dated no later than today in Mumbai
 next `receipt`, from 1, and never changes. If it bounces or was mistyped, **reverse** it. It then
 stays on record but counts as never made, and a second reversal gets 409 `already_reversed`.
 
+**Give each payment a `reference`,** such as its cheque's number. A payment gets 409
+`already_recorded` if an unreversed one has the same apartment, amount, date and exactly the same
+reference, whoever sent it and whenever. The message names that receipt, and no new one is used.
+- That can't catch a payment with no reference, or a repeat that's typed differently: "cheque 12" or
+  "Cheque 12 " for "Cheque 12", or with another date, amount or apartment. Reverse the extra one.
+- Two real payments that match in all four need references that differ, like "Cash 1" and "Cash 2".
+- A retry that its `Idempotency-Key` covers gets its first answer (see "Routes").
+- Repeats that an earlier release stored stay, and count until they're reversed.
+
 An apartment's `balance` is all its bills' totals, less its unreversed payments. Its account has that
 and all its `payments`, each with any `reference`, and any `reversal` with its `reason`. The arrears
 list the apartments that owe, largest first. After its `total`, a bill has:
@@ -194,8 +203,9 @@ the number of payments, and an account with 300,000 takes 0.7 s.
 
 ## Routes
 Bodies are JSON, money is in rupees, a month is written 2026-01, and a date 2026-01-15. A refusal has
-an `error` code and a `message`. A write that's repeated with the same `Idempotency-Key` header is
-done only once.
+an `error` code and a `message`. A write that's retried with the same `Idempotency-Key` header gets
+its first answer, and isn't done again. **A key lasts 24 hours, and belongs to the member who sent
+it.** After that, or from another member, the same key counts as new.
 
 | Who | Route | Body |
 |-|-|-|

@@ -15,6 +15,9 @@ pub data Posting { receipt: Int, date: Date, amount: Money, note: Label? = none 
 pub fn Posting.is_reversal(self) -> Bool { @amount < 0 }
 
 pub fn Posting.reversal(self, reason: Label) -> Posting {
+  require @amount > 0
+  claim result.is_reversal()
+
   Posting { ..self, amount: -@amount, note: reason }
 }
 
@@ -58,8 +61,7 @@ pub fn is_reversed(postings: Postings, receipt: Int) -> Bool {
 
 // The receipt of the reader's first unreversed payment that `paid` repeats, if there is one.
 pub fn repeated_receipt(postings: Postings, reader: Reader, paid: Posting) -> Int? {
-  claim (result is none)
-    == every position: Int { not is_repeat_of(postings, reader, position, paid) }
+  claim (result is none) == is_unrepeated(postings, reader.owner, paid)
 
   details = (reader.owner, paid.date, paid.amount.units, try paid.note)
   for row in postings.all_with_key(it => it.details, details).values() {
@@ -72,14 +74,16 @@ pub fn repeated_receipt(postings: Postings, reader: Reader, paid: Posting) -> In
   none
 }
 
-// Whether the reader has another payment at this position, with the same amount, date and
-// reference, that no reversal names.
-spec fn is_repeat_of(postings: Postings, reader: Reader, position: Int, paid: Posting) -> Bool {
-  row = postings.row((reader.owner, position)) else return false
-  other = row.read(reader) else return false
-  other.amount >= 0
-    and other.note is not none
-    and (other.amount, other.date, other.note) == (paid.amount, paid.date, paid.note)
-    and other.receipt != paid.receipt
-    and postings.rows_with(it => it.reversal, other.receipt).size() == 0
+// Whether a reversal names each of the apartment's other payments that has this one's amount, date
+// and reference.
+pub spec fn is_unrepeated(postings: Postings, id: Text, paid: Posting) -> Bool {
+  paid.note is none or every position: Int {
+    if postings.row((id, position)) is some(row)
+        and row.read(private_rows.read_as(id)) is some(other)
+        and other.amount >= 0
+        and (other.amount, other.date, other.note) == (paid.amount, paid.date, paid.note)
+        and other.receipt != paid.receipt {
+      postings.rows_with(it => it.reversal, other.receipt).size() > 0
+    }
+  }
 }

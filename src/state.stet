@@ -73,6 +73,11 @@ pub fn State.interest_terms(self) -> Timeline<interest.Terms> {
 }
 
 pub fn State.post(edit self, id: Str, posting: Posting) {
+  claim @posting_at(id, (old @postings).count_under(id)) == some(posting)
+  claim if payment.is_unrepeated(old @postings, id, posting) {
+    payment.is_unrepeated(@postings, id, posting)
+  }
+
   @postings.insert((id, @postings.count_under(id)), Private(id, posting))
 }
 
@@ -195,6 +200,10 @@ fn holds_office(tx: Tx, office: Role) -> Bool {
 
 // Whether saving this row leaves no two unreversed payments that repeat each other.
 fn is_no_repeat(state: State, tx: Tx, id: Str, row: Private<Posting>) -> Bool {
+  claim if holds_office(tx, :treasurer) and row.read(private_rows.read_as(id)) is some(it) {
+    if it.is_reversal() or payment.is_unrepeated(state.postings, id, it) { result }
+  }
+
   reader = access.reader_for(state, access.writer_for(tx), id) catch _ { return false }
   posting = row.read(reader) else return false
   counts = posting.amount > 0 and not payment.is_reversed(state.postings, posting.receipt)

@@ -8,6 +8,7 @@ import server/verbs { Verbs }
 import /src/access { Viewer }
 import /src/apartment { ApartmentId }
 import /src/billing
+import /src/errors
 import /src/head { Label }
 import /src/money { Money }
 import /src/payment { Paid, Posting }
@@ -42,7 +43,8 @@ data NewPayment is Json { amount: Paid, date: Date, reference: Label? = none }
 
 fn record(caller: SignedIn<Text>, request: Request, id: ApartmentId, new: NewPayment) -> Response {
   database.write(request, caller, (state, tx) => {
-    access.writer_for(tx).permit(:record_payments)
+    viewer = access.writer_for(tx)
+    viewer.permit(:record_payments)
     if not state.apartments.has(id) { fail error.not_found() }
     if new.date > billing.today(tx.now) {
       fail error.with_field(error.bad_request("can't be after today"), "date")
@@ -54,6 +56,12 @@ fn record(caller: SignedIn<Text>, request: Request, id: ApartmentId, new: NewPay
       date: new.date,
       amount: new.amount,
       note: new.reference,
+    }
+
+    reader = access.reader_for(state, viewer, id)
+    if payment.repeated_receipt(state.postings, reader, paid) is some(receipt) {
+      message = "That payment has already been recorded, as receipt {receipt}."
+      fail errors.conflict("already_recorded", message)
     }
 
     state.post(id, paid)
