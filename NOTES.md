@@ -29,6 +29,8 @@
 14. A society that never sets `whole_rupees` gets just the bills that it got before there was one,
     apart from interest on an overcharge, which is given back.
 15. However it's sent, a payment with a reference isn't recorded again unless it was reversed.
+16. The treasurer can add a head, and set or withdraw its terms, however long the other heads'
+    histories and lists are.
 
 ## Other rules
 - What a cap takes off a share is paid by the apartments that aren't capped, by their weights. If

@@ -49,7 +49,7 @@ pub fn set_terms(edit society: Society, name: Str, from: Int, terms: Str) {
 
   for edit row in society.heads {
     if row.0 == name {
-      row.1.terms.set(month(from), json.decode_strict<Terms>(terms))
+      row.1.terms.set(month(from), Frozen.of(json.decode_strict<Terms>(terms)))
     }
   }
 }

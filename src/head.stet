@@ -42,7 +42,8 @@ pub data Terms {
 
 pub Terms is Json
 
-pub data Head { label: Label, terms: Timeline<Terms> = Timeline() }
+// An entry may list every apartment, so the terms are shared, and copying a head doesn't copy them.
+pub data Head { label: Label, terms: Timeline<Frozen<Terms>> = Timeline() }
 
 // The positions of the heads that these terms are a percentage of. Here and below, `heads` is in
 // the order of their names.
@@ -77,15 +78,40 @@ pub fn order(heads: [(Text, Head)], month: YearMonth) -> List<u32>? {
   Graph.of_lists(edges).reverse_toposort() catch _ { return none }
 }
 
-// Returns the first month in which a head is a percentage of itself, directly or through others.
-pub fn first_circular_month(heads: [(Text, Head)]) -> YearMonth? {
-  // A circle can only begin in a month when one of its percentages does.
-  var starts = Set<YearMonth>()
-  for (_, head) in heads {
+// Returns the first month in which a head is a percentage of itself, directly or through others,
+// after an edit to the head `name` that's dated `from`. Any circle has to pass through that head,
+// and can't begin earlier.
+pub fn first_circular_month(heads: [(Text, Head)], name: Str, from: YearMonth) -> YearMonth? {
+  var changes = List<(YearMonth, Int)>()
+  for position, (_, head) in heads {
+    changes.push((from, position))
     for entry in head.terms.entries {
-      if entry.value.method is :percent(_) { starts.add(entry.from) }
+      if entry.from > from { changes.push((entry.from, position)) }
     }
   }
 
-  starts.keys().sorted().first_where(month => order(heads, month) is none)
+  changes.sort_by(it => it.0)
+  edited = heads.find_where(it => it.0 == name) else panic("the head has been saved")
+  var bases = List.filled(heads.size, List<Int>())
+  for in_month in changes.chunks_by(it => it.0) {
+    for (month, position) in in_month {
+      bases[position] = base_positions(heads, heads[position].1.terms.at(month) else continue)
+    }
+
+    if depends_on_itself(bases, edited) { return in_month[0].0 }
+  }
+
+  none
+}
+
+fn depends_on_itself(bases: [List<Int>], start: Int) -> Bool {
+  var is_reached = List.filled(bases.size, false), waiting: List<Int> = [start]
+  while waiting.pop() is some(position) {
+    for base in bases[position] {
+      if not is_reached[base] { waiting.push(base) }
+      is_reached[base] = true
+    }
+  }
+
+  is_reached[start]
 }

@@ -83,13 +83,14 @@ fn Twins.set_rule(edit self, name: Str, from: Int, rule: Rule?) {
   @model.heads.get_or_insert(name, History {}).edits.push((from, rule))
   var changed = @state.heads.get(name) else Head { label: name }
   match rule {
-    some(given) => changed.terms.set(month(from), terms_of(given))
+    some(given) => changed.terms.set(month(from), Frozen.of(terms_of(given)))
     none => _ = changed.terms.withdraw(month(from))
   }
 
   @state.heads.put(name, changed)
   circular = List.filled_by(12, i => i + 1).first_where(it => @model.is_circular(name, it))
-  expect head.first_circular_month(@state.heads.all().to_list()) == circular.map(it => month(it))
+  expect head.first_circular_month(@state.heads.all().to_list(), name, month(from))
+    == circular.map(it => month(it))
   if circular is not none { self = before }
 }
 

@@ -15,10 +15,14 @@ import /src/timeline { Dated }
 pub fn add_routes(edit router: http.Router<Text>) {
   router.read("GET /heads", list)
   router.read("GET /heads/:name", show)
-  router.write("POST /heads", define)
   router.write("PATCH /heads/:name", relabel)
-  router.write("PUT /heads/:name/from/:month", set_terms)
-  router.write("DELETE /heads/:name/from/:month", withdraw_terms)
+
+  // These look for a circle in each later month in which any head changes, and there may be 60,000.
+  router.with(http.Options { cpu: 10s }, group => {
+    group.write("POST /heads", define)
+    group.write("PUT /heads/:name/from/:month", set_terms)
+    group.write("DELETE /heads/:name/from/:month", withdraw_terms)
+  })
 }
 
 data HeadName is Json { name: Text, label: Text }
@@ -87,13 +91,14 @@ fn check_terms(state: State, terms: Terms) {
   check_input(are_apartments, "exempt_apartments", "must name apartments")
 }
 
-fn save(edit state: State, name: Str, changed: Head) {
+// `from` is the month whose terms were set or withdrawn, if any were.
+fn save(edit state: State, name: Str, changed: Head, from: YearMonth?) {
   if changed.terms.entries.size > timeline.max_entries {
     fail error.conflict("a head has at most {timeline.max_entries} entries", code: "too_many")
   }
 
   state.heads.put(name, changed)
-  if head.first_circular_month(state.heads.all().to_list()) is some(month) {
+  if head.first_circular_month(state.heads.all().to_list(), name, from else return) is some(month) {
     fail errors.conflict("circular", "A head would be a percentage of itself in {month}.")
   }
 }
@@ -107,8 +112,8 @@ fn define(caller: SignedIn<Text>, request: Request, new: NewHead) -> Response {
     check_terms(state, new.terms)
 
     var defined = Head { label: new.label }
-    defined.terms.set(new.from, new.terms)
-    save(edit state, new.name, defined)
+    defined.terms.set(new.from, Frozen.of(new.terms))
+    save(edit state, new.name, defined, new.from)
     Created(view(new.name, defined)).respond()
   })
 }
@@ -117,13 +122,14 @@ fn edit_head(
   caller: SignedIn<Text>,
   request: Request,
   name: Name,
+  from: YearMonth?,
   change: pure fn(State, edit Head) fails error.Error,
 ) -> Response {
   database.write(request, caller, (state, tx) => {
     access.writer_for(tx).permit(:set_charges)
     var changed = error.found(state.heads.get(name))
     change(state, edit changed)
-    save(edit state, name, changed)
+    save(edit state, name, changed, from)
     http.json_of(200, view(name, changed))
   })
 }
@@ -131,7 +137,7 @@ fn edit_head(
 data NewLabel is Json { label: Label }
 
 fn relabel(caller: SignedIn<Text>, request: Request, name: Name, new: NewLabel) -> Response {
-  edit_head(caller, request, name, (_, changed) => changed.label = new.label)
+  edit_head(caller, request, name, none, (_, changed) => changed.label = new.label)
 }
 
 fn set_terms(
@@ -141,9 +147,9 @@ fn set_terms(
   month: YearMonth,
   terms: Terms,
 ) -> Response {
-  edit_head(caller, request, name, (state, changed) => {
+  edit_head(caller, request, name, month, (state, changed) => {
     check_terms(state, terms)
-    changed.terms.set(month, terms)
+    changed.terms.set(month, Frozen.of(terms))
   })
 }
 
@@ -153,7 +159,7 @@ fn withdraw_terms(
   name: Name,
   month: YearMonth,
 ) -> Response {
-  edit_head(caller, request, name, (_, changed) => {
+  edit_head(caller, request, name, month, (_, changed) => {
     if not changed.terms.withdraw(month) { fail error.not_found() }
   })
 }

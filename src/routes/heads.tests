@@ -9,16 +9,16 @@ fn month_at(count: Int) -> YearMonth {
 }
 
 // A percentage of the `bases` heads before this one, or a rate if that's none.
-fn terms_for(number: Int, bases: Int, exempt: Int) -> Terms {
+fn terms_for(number: Int, bases: Int, exempt: Int) -> Frozen<Terms> {
   of = List.filled_by(min(number, bases), i => name_of(number - 1 - i))
-  Terms {
+  Frozen.of(Terms {
     method: if of.is_empty() {
       :rate(ByRate { rate: 1 })
     } else {
       :percent(ByPercent { percent: 1, of })
     },
     exempt_apartments: Set.of(List.filled_by(exempt, i => i.zero_pad(32))),
-  }
+  })
 }
 
 // 99 heads, of which no two change in the same month.
@@ -44,13 +44,13 @@ test "a head is added, and a circle refused, in little time and memory whatever 
   tasks.isolated(limits: budget, () => {
     var edited = copy state, added = Head { label: "Head" }
     added.terms.set(month_at(0), terms_for(99, 30, 1_000))
-    save(edit edited, name_of(99), added)
+    save(edit edited, name_of(99), added, month_at(0))
 
     // This makes a circle of two, after every other entry. One is withdrawn to leave room for it.
     var other = edited.heads.get(name_of(98)) else panic("it was added")
     _ = other.terms.withdraw(month_at(98))
     other.terms.set(month_at(60_000), terms_for(100, 1, 0))
-    save(edit edited, name_of(98), other) catch refusal {
+    save(edit edited, name_of(98), other, month_at(98)) catch refusal {
       expect refusal.sentence() is some((_, [(_, message)]))
         and message == "A head would be a percentage of itself in 7000-01."
       return
