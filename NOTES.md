@@ -1,9 +1,7 @@
 # Notes
 
 ## Open questions
-1. What should happen to a shared cost that whole rupees can't add up to, such as ₹100.50, or ₹100
-   among three under a cap of ₹33.50? Rules 1 and 2 outrank the ticket's "no paise", so the terms
-   are accepted and some line keeps paise (rule 13). The other way is to refuse such terms.
+None.
 
 ## Rules that must always hold
 1. A shared cost is divided to the last paisa, whoever is exempt or capped.
@@ -49,11 +47,13 @@
 - A bill that's issued after its due date bears interest, since a society that enters past months
   needs their real due dates. To spare residents, the treasurer sets that month's percent to 0, and
   sets it back from the next.
+- A share that whole rupees can't add up to is accepted, and some line keeps paise (rule 13).
 - Under whole rupees, a rate or a percentage that's capped at ₹100.50 comes to ₹100.
 - An exemption has neither `whole_rupees` nor the words "in whole rupees", and nor has an adjustment
   with no working. A `whole_rupees` of null gets 400.
 - Interest that rounds to ₹0.00 gets no line, and nor does an apartment that's exempt from it. An
   adjustment to interest follows the others for its month, and has no working if none was due.
+- Interest that was given back on an overcharge is charged again if the correction is undone.
 - Interest of over ₹100 crore refuses the run, as any line does. Correct the charges, exempt the
   apartment or lower that month's percent.
 - A run gets `not_yet_due` even if everyone has paid or is exempt, and even if it's also too early.

@@ -143,10 +143,17 @@ nothing was issued. Every bill stays in memory too, and each run reads them all.
 apartments and 100 heads with short labels take 3 GB, and a run then takes 2 to 3 s, or 3.5 s and
 3.5 GB with both quotas full.
 
+Long histories of terms add little. If each of those heads exempts 900 apartments by id and is set
+every month, then in the tenth year an edit takes 0.02 s and a run 2 s, and the server holds 3.3 GB.
+The slowest edit is one that's dated before 60,000 entries of percentages, and takes 0.3 s.
+
 ## Payments and balances
 A payment is ₹0.01 to ₹100 crore, and is dated no later than today in Mumbai. It gets the society's
 next `receipt`, from 1, and never changes. If it bounces or was mistyped, **reverse** it. It then
 stays on record but counts as never made, and a second reversal gets 409 `already_reversed`.
+
+**A payment's date is taken as typed, even in the wrong year.** 2026-01-05 for 2027-01-05 counts as
+paid a year earlier, and the next bill gives back the interest since. Reverse it, and record it again.
 
 **Give each payment a `reference`,** such as its cheque's number. A payment gets 409
 `already_recorded` if an unreversed one has the same apartment, amount, date and exactly the same
@@ -193,6 +200,11 @@ Interest above zero is the bill's last line, with the head `late-interest`. It c
 and the quotas, but no percentage can include it. If a correction, a backdated payment, a reversal
 or new terms change an issued month's interest, the next bill has one adjustment for that month. So
 the first run after an upgrade gives back any interest that an earlier release kept on an overcharge.
+
+**Payments clear backdated interest as if it had been billed on time.** So if you set interest from a
+past month, part of each later payment goes to it, and leaves that much of the charges overdue. A
+resident who paid one bill late and the rest on time can then bear a little interest in each later
+month, even for a day on which their balance was ₹0.
 
 If the last issued month's percent is above 0, the next run and its previews get 409 `not_yet_due`
 until that month's due date has passed in Mumbai.
@@ -279,8 +291,9 @@ others were recorded, but not whose or for how much.
   the stored due dates. That goes by the payments' dates, and not by when they were recorded. The new
   bill has one adjustment for each month that differed, and its own interest last if that's above zero.
 - An apartment is left with no interest if, by each month's due date, its unreversed payments cover
-  all the charges on the bills up to that month's. That holds whichever charges are corrected later.
-  A bill that's issued after its due date still counts, so paying it at once isn't enough.
+  what the months up to that one should have come to, with every correction so far. The same holds if
+  they cover all the charges on the bills up to that month's, whichever are corrected later. A bill
+  that's issued after its due date still counts, so paying it at once isn't enough.
 
 Those proofs are about drafting a run and saving it with no edit or payment in between, and stop at
 the stored bill. That `POST /runs` keeps to this is partly proved: a draft is refused if the data's
@@ -291,11 +304,13 @@ run is refused if the preview's `revision` that's sent with it is out of date.
 - None changes or removes an issued bill or a field, or removes a head or an apartment. Months are
   billed in order, and a bill is added only with its month's run and adjusts only earlier months.
 - None changes or removes a payment or a reversal.
+- None adds a payment with a reference if an unreversed one, under another receipt, has the same
+  apartment, amount, date and reference.
 - Only a treasurer changes fields, heads, interest, bills and payments, and only a secretary changes
   apartments and their residents. They have to hold that office when the change is made.
 - An apartment's stored details, bills and payments can be opened only for an officer or one of its
-  residents. This proof doesn't cover looking up which apartment a receipt belongs to, or whether it
-  was reversed.
+  residents. This proof doesn't cover looking up which apartment a receipt belongs to, whether it was
+  reversed, or whether a payment with a given apartment, amount, date and reference is stored.
 
 The last two trust sign-in, and that a route asks on behalf of its own caller. It's only tested that
 nobody but the admin appoints officers.
@@ -323,10 +338,14 @@ and that no receipt is given twice or reversed twice.
 - That the routes record the edit or the payment that was asked for.
 - A bill's JSON and its text, whose sums are redone for each bill in those years. The years have random
   payments, reversals and terms for interest too.
+- That a repeated payment gets 409 `already_recorded` with the right receipt, and that no other
+  payment does, over random histories. Also how long a key lasts, and whose it is.
 - That receipts have no gaps, and that a reversal is of the payment that was named.
 - An account's balance and its payments, the arrears, which due date a run gets, and `not_yet_due`.
-- That data from before there were payments, or whole rupees, opens and reads as it did, on files that
-  those releases wrote.
+- That data from before there were payments, whole rupees or refunds of interest on an overcharge
+  opens and reads as it did, on files that those releases wrote.
+- That an edit to a head needs little memory and time, with the other heads' histories and lists at
+  their quotas.
 - Previews, a run's totals, and who may read the officers' routes, even if their role changes while
   the request is arriving.
 - That no reply tells a resident a neighbor's flag that only a rate depends on, or which neighbor's
@@ -343,3 +362,7 @@ and that no receipt is given twice or reversed twice.
       stet build && stet build slow/longest_bill.stet --dev -o tmp/longest_bill
       (top=$PWD; cd "$(mktemp -d)" &&
         PROGRAM=$top/tmp/main PORT=8099 URL=http://127.0.0.1:8099 $top/tmp/longest_bill)
+
+- That 100 heads which each exempt 900 apartments can be set every month, read and billed, on the
+  built program. `stet test --scripts` tries 46 months. For ten years, which take two minutes, run
+  slow/ten_years_of_terms.stet in the same way.
