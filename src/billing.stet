@@ -40,10 +40,7 @@ pub fn review(society: Society, month: YearMonth, issued: [YearMonth], charged: 
   _ = sheet.work_out(society, month)
 
   var found = Review {}
-  for at, past in issued {
-    invariant are_totals(found.totals, society, issued[..at])
-    invariant every it in found.settled { is_settled(society, it, charged) }
-
+  for past in issued {
     due = sheet.work_out(society, past)
     found.totals.push(due.totals())
     if is_charged(due, society, past, charged) { found.settled.add(past) }

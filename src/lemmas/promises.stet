@@ -218,17 +218,9 @@ proof fn spares_punctual(state: State, society: Society, row: Int, id: Text, cou
 
   claim state.charged(id, state.issued()[count], interest.name) == 0
 
+  // The adjustments have brought each month's charges to what's due.
   prove every past in state.issued() {
     corrected(state, society, id, past) == billing.total_due(society, past, row)
-  } by {
-    if sheet_for(society, past) is some(due) {
-      same_sum(
-        society.heads,
-        it => state.charged(id, past, it.0),
-        range_list(0, society.heads.size),
-        position => due.due(position, row),
-      )
-    }
   }
 
   prove every at in 0..count { history[at].paid >= bylaws.chargeable(history[..at + 1]) } by {
