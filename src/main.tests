@@ -2,7 +2,6 @@
 import json
 import sim
 import tasks
-import time
 import server/access_test { Customer }
 import server/request_search
 import server/rules
@@ -10,29 +9,14 @@ import server/scenarios {
   Reply, TestClient, anonymous, as_user, kill, main_host, served_routes, start,
 }
 import server/two_worlds
+import ./scenes/steps {
+  Officers, appoint, credentials, define_head, interest_at_18, issue, issue_and_outline, log_in,
+  move_in, pay, restart_with_admin, reverse_payment, set_clock, set_details, set_interest, set_role,
+  set_up_areas, set_up_flat_rate, set_up_heads, set_up_society, sign_up, tax_terms, water_terms,
+}
 
 fn with_server(scene: fn()) {
   scenarios.run(main, settings: ["ADMIN_NAME=chair", "ADMIN_PASSWORD=chair password"], scene)
-}
-
-fn credentials(name: Str) -> Text { "name={name}&password={name}+password" }
-
-fn sign_up(name: Str) -> TestClient {
-  as_user(name).with_login(anonymous().post("/join", credentials(name), :form))
-}
-
-fn log_in(name: Str) -> TestClient {
-  as_user(name).with_login(anonymous().post("/login", credentials(name), :form))
-}
-
-fn set_role(by: TestClient, name: Str, role: Role) -> Reply {
-  by.put("/members/{name}/role", json.object().put("role", role.name).finish())
-}
-
-fn appoint(name: Str, role: Role) -> TestClient {
-  officer = sign_up(name)
-  expect set_role(log_in("chair"), name, role).status() == 200
-  officer
 }
 
 test "only the admin appoints officers, and an office ends at once" with scenarios {
@@ -91,30 +75,6 @@ test "a field's name and default are checked" with scenarios {
   })
 }
 
-data Officers { treasurer: TestClient, secretary: TestClient }
-
-// Three apartments, of 500, 500 and 1,000 square feet, which are billed from January 2026.
-fn set_up_society() -> Officers {
-  (treasurer, secretary) = (appoint("tara", :treasurer), appoint("sam", :secretary))
-  for field in [
-    `{"name":"area","kind":"number"}`,
-    `{"name":"parking","kind":"number","default":0}`,
-    `{"name":"let_out","kind":"flag","default":false}`,
-  ] {
-    expect treasurer.post("/fields", field).status() == 201
-  }
-
-  for apartment in [
-    `{"id":"A-1","from":"2026-01","details":{"area":500,"parking":1}}`,
-    `{"id":"A-2","from":"2026-01","details":{"area":500,"let_out":true}}`,
-    `{"id":"B-1","from":"2026-01","details":{"area":1000,"parking":2}}`,
-  ] {
-    expect secretary.post("/apartments", apartment).status() == 201
-  }
-
-  Officers { treasurer, secretary }
-}
-
 test "a detail is recorded from a month, and can be withdrawn" with scenarios {
   with_server(() => {
     Officers { treasurer, secretary } = set_up_society()
@@ -150,12 +110,6 @@ test "a wrong apartment or detail is refused, and changes nothing" with scenario
   })
 }
 
-fn move_in(secretary: TestClient, name: Str, apartment: Str) -> TestClient {
-  resident = sign_up(name)
-  expect secretary.put("/apartments/{apartment}/residents/{name}", "").status() == 204
-  resident
-}
-
 test "a resident sees their own apartment, until they move out" with scenarios {
   with_server(() => {
     secretary = set_up_society().secretary
@@ -172,14 +126,6 @@ test "a resident sees their own apartment, until they move out" with scenarios {
     expect ann.get("/apartments/A-1").status() == 404
   })
 }
-
-fn define_head(treasurer: TestClient, name: Str, terms: Str) -> Reply {
-  body = `{"name":"NAME","label":"The NAME charge","from":"2026-01","terms":TERMS}`
-  treasurer.post("/heads", body.replace("NAME", name).replace("TERMS", terms))
-}
-
-const water_terms = `{"method":{"type":"share","total":1000,"by":"area"}}`
-const tax_terms = `{"method":{"type":"percent","percent":18,"of":["water"]}}`
 
 test "a head's terms are set from a month, and can be withdrawn" with scenarios {
   with_server(() => {
@@ -237,18 +183,6 @@ test "no edit makes a head a percentage of itself, in any month" with scenarios 
   })
 }
 
-fn issue(treasurer: TestClient, month: Str) -> Reply {
-  treasurer.post("/runs", json.object().put("month", month).finish())
-}
-
-// The society of `set_up_society`, with ₹1,000 of water shared by area and 18% tax on that.
-fn set_up_heads() -> Officers {
-  officers = set_up_society()
-  expect define_head(officers.treasurer, "water", water_terms).status() == 201
-  expect define_head(officers.treasurer, "tax", tax_terms).status() == 201
-  officers
-}
-
 test "bills are issued in order, and a resident sees the working of their own" with scenarios {
   with_server(() => {
     Officers { treasurer, secretary } = set_up_heads()
@@ -281,7 +215,7 @@ test "a month that can't be worked out is refused, with the reason" with scenari
       == `{"error":"missing_detail","message":`
         + `"The head water can't be charged for 2026-01, because C-1 has no area."}`
 
-    _ = secretary.patch("/apartments/C-1/from/2026-01", `{"details":{"area":1}}`)
+    _ = set_details(secretary, "C-1", `{"area":1}`)
     _ = treasurer.put(
       "/heads/water/from/2026-01",
       `{"method":{"type":"share","total":1000},"cap":249.99}`,
@@ -333,7 +267,7 @@ test "a preview shows what will be issued, and its revision guards against chang
     ann = move_in(secretary, "ann", "A-1")
     _ = issue(treasurer, "2026-01")
     stale = treasurer.get("/previews/2026-02").int_at("revision")
-    _ = secretary.patch("/apartments/B-1/from/2026-01", `{"details":{"area":500}}`)
+    _ = set_details(secretary, "B-1", `{"area":500}`)
     body = `{"month":"2026-02","revision":N}`
     expect treasurer.post("/runs", body.replace("N", "{stale}")).text_at("error") == "changed"
 
@@ -394,16 +328,16 @@ fn january_water(treasurer: TestClient) -> List<Text> {
   amounts
 }
 
-fn correct_area(secretary: TestClient) -> Reply {
-  secretary.patch("/apartments/A-1/from/2026-01", `{"details":{"area":1500}}`)
-}
-
 test "two runs and a correction at once give one set of bills, and one adjustment" with scenarios {
   with_server(() => {
     Officers { treasurer, secretary } = set_up_heads()
     _ = issue(treasurer, "2026-01")
     replies = simulate(only: [], () => tasks.map_index(3, i => {
-      if i == 1 { correct_area(secretary) } else { issue(treasurer, "2026-02") }
+      if i == 1 {
+        set_details(secretary, "A-1", `{"area":1500}`)
+      } else {
+        issue(treasurer, "2026-02")
+      }
     }))
 
     // A run that the correction overtook is refused, and is tried again.
@@ -420,7 +354,7 @@ test "whatever fails, a run is saved whole or not at all, and a retry doesn't re
   with_server(() => {
     Officers { treasurer, secretary } = set_up_heads()
     _ = issue(treasurer, "2026-01")
-    _ = correct_area(secretary)
+    _ = set_details(secretary, "A-1", `{"area":1500}`)
     keyed = treasurer.with_header("idempotency-key", "february")
     reply = simulate(() => issue(keyed, "2026-02"))
 
@@ -448,17 +382,13 @@ test "a resident can't tell whether a neighbor has let out their apartment" with
     _ = worlds.secretly(
       owner: secretary,
       outsiders: [ann, anonymous()],
-      () => secretary.patch("/apartments/B-1/from/2026-01", `{"details":{"let_out":true}}`),
+      () => set_details(secretary, "B-1", `{"let_out":true}`),
     )
 
     _ = issue(treasurer, "2026-01")
     _ = ann.put("/heads/water/from/2026-01", water_terms)
     worlds.also_get(["/apartments/B-1/bills/2026-01/text", "/previews/2026-02/bills/B-1"])
   })
-}
-
-fn set_details(secretary: TestClient, id: Str, details: Str) -> Reply {
-  secretary.patch("/apartments/{id}/from/2026-01", `{"details":` + details + `}`)
 }
 
 // Each sum of weights comes out the same in both worlds, and there are no odd paise.
@@ -718,11 +648,6 @@ test "every route goes by the role that a member has once their request has arri
   })
 }
 
-// An empty setting counts as one that isn't set.
-fn restart_with_admin(name: Str) {
-  start(["ADMIN_NAME={name}", "ADMIN_PASSWORD={name} password"])
-}
-
 // Each member's name and role, in the order that they joined.
 fn roles(by: TestClient) -> List<Text> {
   page = by.get("/members")
@@ -793,7 +718,7 @@ type Roll { accounts: Map<Person, Account> }
 
 fn Roll.is_admin(self, person: Person) -> Bool { @accounts.get(person)?.role == some(:admin) }
 
-// Does it to the service, and records what the ticket says should come of it.
+// Does it to the service, and records the roles that README.md says should come of it.
 fn Roll.play(edit self, event: Event) {
   match event {
     :joins(person) => if not @accounts.has(person) {
@@ -915,32 +840,6 @@ test "whatever fails during a handover, the service has just one admin" with sce
   })
 }
 
-// The body is built as text, so that a test can send an amount that isn't valid.
-fn pay(treasurer: TestClient, id: Str, amount: Str, date: Str) -> Reply {
-  body = `{"amount":AMOUNT,"date":"DATE"}`.replace("AMOUNT", amount).replace("DATE", date)
-  treasurer.post("/apartments/{id}/payments", body)
-}
-
-fn reverse_payment(treasurer: TestClient, receipt: Int, reason: Str = "Bounced") -> Reply {
-  treasurer.post("/payments/{receipt}/reversal", json.object().put("reason", reason).finish())
-}
-
-// A-1, A-2 and A-3, which each pay ₹1,000 a month from January 2026.
-fn set_up_flat_rate() -> Officers {
-  (treasurer, secretary) = (appoint("tara", :treasurer), appoint("sam", :secretary))
-  for id in ["A-1", "A-2", "A-3"] {
-    body = json.object().put("id", id).put("from", "2026-01").finish()
-    expect secretary.post("/apartments", body).status() == 201
-  }
-
-  expect define_head(treasurer, "upkeep", `{"method":{"type":"rate","rate":1000}}`).status() == 201
-  Officers { treasurer, secretary }
-}
-
-fn set_clock(to: Str) {
-  scenarios.move_clock((time.parse(to) else panic("that's a time")) - Clock.now())
-}
-
 test "a wrong payment or reversal is refused, and uses up no receipt" with scenarios {
   with_server(() => {
     Officers { treasurer, secretary } = set_up_flat_rate()
@@ -1049,12 +948,6 @@ test "whatever fails, a payment is recorded once, and the receipts have no gap" 
   })
 }
 
-fn pay_by(treasurer: TestClient, id: Str, amount: Str, date: Str, reference: Str) -> Reply {
-  body = `{"amount":AMOUNT,"date":"DATE","reference":"REFERENCE"}`
-  filled = body.replace("AMOUNT", amount).replace("DATE", date).replace("REFERENCE", reference)
-  treasurer.post("/apartments/{id}/payments", filled)
-}
-
 fn is_refused_as(reply: Reply, receipt: Int) -> Bool {
   reply.status() == 409
     and reply.text_at("error") == "already_recorded"
@@ -1066,7 +959,7 @@ test "a cheque gets one receipt, however it's sent, until it's reversed" with sc
     (tara, tom) = (set_up_flat_rate().treasurer, appoint("tom", :treasurer))
     keyed = tara.with_header("idempotency-key", "cheque")
     for _ in 0..2 {
-      expect pay_by(keyed, "A-1", "300", "2026-01-15", "Cheque 12").int_at("receipt") == 1
+      expect pay(keyed, "A-1", "300", "2026-01-15", "Cheque 12").int_at("receipt") == 1
     }
 
     for _ in 0..2 {
@@ -1075,24 +968,24 @@ test "a cheque gets one receipt, however it's sent, until it's reversed" with sc
         (tom.with_header("idempotency-key", "cheque"), "300"),
         (tara, "300.00"),
       ] {
-        expect is_refused_as(pay_by(by, "A-1", amount, "2026-01-15", "Cheque 12"), 1)
+        expect is_refused_as(pay(by, "A-1", amount, "2026-01-15", "Cheque 12"), 1)
       }
 
       kill()
       start([])
     }
 
-    expect pay_by(tara, "A-2", "300", "2026-01-15", "Cheque 12").int_at("receipt") == 2
-    expect pay_by(tara, "A-1", "301", "2026-01-15", "Cheque 12").int_at("receipt") == 3
-    expect pay_by(tara, "A-1", "300", "2026-01-16", "Cheque 12").int_at("receipt") == 4
-    expect pay_by(tara, "A-1", "300", "2026-01-15", "Cheque 13").int_at("receipt") == 5
+    expect pay(tara, "A-2", "300", "2026-01-15", "Cheque 12").int_at("receipt") == 2
+    expect pay(tara, "A-1", "301", "2026-01-15", "Cheque 12").int_at("receipt") == 3
+    expect pay(tara, "A-1", "300", "2026-01-16", "Cheque 12").int_at("receipt") == 4
+    expect pay(tara, "A-1", "300", "2026-01-15", "Cheque 13").int_at("receipt") == 5
     for receipt in [6, 7] {
       expect pay(tara, "A-1", "300", "2026-01-15").int_at("receipt") == receipt
     }
 
     expect reverse_payment(tara, 1).status() == 201
     replies = simulate(only: [], () => {
-      tasks.map_index(10, _ => pay_by(tara, "A-1", "300", "2026-01-15", "Cheque 12"))
+      tasks.map_index(10, _ => pay(tara, "A-1", "300", "2026-01-15", "Cheque 12"))
     })
 
     expect replies.count(it => it.status() == 201 and it.int_at("receipt") == 8) == 1
@@ -1108,7 +1001,7 @@ test "a key lasts a day and belongs to one member, and a reference outlasts it" 
     cheque = tara.with_header("idempotency-key", "cheque")
     for _ in 0..2 {
       expect pay(cash, "A-1", "300", "2026-01-15").int_at("receipt") == 1
-      expect pay_by(cheque, "A-1", "300", "2026-01-15", "Cheque 12").int_at("receipt") == 2
+      expect pay(cheque, "A-1", "300", "2026-01-15", "Cheque 12").int_at("receipt") == 2
       scenarios.move_clock(23h)
     }
 
@@ -1116,13 +1009,13 @@ test "a key lasts a day and belongs to one member, and a reference outlasts it" 
     expect pay(tom.with_header("idempotency-key", "cash"), "A-1", "300", "2026-01-15")
         .int_at("receipt")
       == 4
-    expect is_refused_as(pay_by(cheque, "A-1", "300", "2026-01-15", "Cheque 12"), 2)
+    expect is_refused_as(pay(cheque, "A-1", "300", "2026-01-15", "Cheque 12"), 2)
   })
 }
 
 // There are few values of each part, so that payments often differ in just one, or in none.
-table Reference | text: Str {
-  left_out      | ""
+table Reference | text: Str? {
+  left_out      | none
   cheque        | "Cheque 12"
   in_lower_case | "cheque 12"
 }
@@ -1144,12 +1037,7 @@ fn ReceiptBook.record(edit self, by: TestClient, slip: Slip) {
   id = if slip.is_neighbors { "A-2" } else { "A-1" }
   amount = if slip.is_larger { "300.01" } else { "300" }
   date = if slip.is_later { "2026-01-16" } else { "2026-01-15" }
-  reply = if slip.reference is :left_out {
-    pay(by, id, amount, date)
-  } else {
-    pay_by(by, id, amount, date, slip.reference.text)
-  }
-
+  reply = pay(by, id, amount, date, slip.reference.text)
   for at, it in @slips {
     if it == slip and slip.reference is not :left_out and not @reversed.has(at + 1) {
       expect is_refused_as(reply, at + 1)
@@ -1252,12 +1140,6 @@ test "a payment causes no bill, and waits for the apartment's next" with scenari
   })
 }
 
-const interest_at_18 = `{"percent":18,"due_day":15}`
-
-fn set_interest(treasurer: TestClient, terms: Str = interest_at_18) -> Reply {
-  treasurer.put("/interest/from/2026-01", terms)
-}
-
 test "interest's terms are checked, are set from a month, and can be withdrawn" with scenarios {
   with_server(() => {
     Officers { treasurer, secretary } = set_up_flat_rate()
@@ -1326,19 +1208,6 @@ test "the next run doesn't wait for a month that bears no interest" with scenari
     expect treasurer.get("/previews/2026-02").status() == 200
     expect issue(treasurer, "2026-02").status() == 201
   })
-}
-
-// A bill's interest, its adjustments by head and month, and what's payable.
-fn outline(officer: TestClient, id: Str, month: Str) -> Text {
-  bill = json.decode<bills.BillView>(officer.get("/apartments/{id}/bills/{month}").body)
-  interest = bill.lines.filter(it => it.head == "late-interest").map(it => "interest {it.amount}")
-  adjustments = bill.adjustments.map(it => "{it.head} {it.month} {it.amount}")
-  (interest + adjustments + ["payable {bill.payable else panic("the bill is new")}"]).join(", ")
-}
-
-fn issue_and_outline(treasurer: TestClient, month: Str, count: Int = 3) -> List<Text> {
-  expect issue(treasurer, month).status() == 201
-  List.filled_by(count, i => outline(treasurer, "A-{i + 1}", month))
 }
 
 // A-1 pays January's bill on its due date, A-2 a day late and A-3 not at all. February is issued.
@@ -1410,30 +1279,24 @@ test "a bounced cheque and an overlooked payment each adjust the interest once" 
   })
 }
 
-// A-1 and on, with these areas, and interest at 18 percent. There are no heads yet.
-fn set_up_areas(areas: [Int]) -> Officers {
-  (treasurer, secretary) = (appoint("tara", :treasurer), appoint("sam", :secretary))
-  expect treasurer.post("/fields", `{"name":"area","kind":"number"}`).status() == 201
-  for i, area in areas {
-    body = `{"id":"ID","from":"2026-01","details":{"area":AREA}}`.replace("AREA", "{area}")
-    expect secretary.post("/apartments", body.replace("ID", "A-{i + 1}")).status() == 201
-  }
-
-  expect set_interest(treasurer).status() == 200
-  Officers { treasurer, secretary }
+// The society of `set_up_areas`, with interest at 18 percent.
+fn set_up_with_interest(areas: [Int]) -> Officers {
+  officers = set_up_areas(areas)
+  expect set_interest(officers.treasurer).status() == 200
+  officers
 }
 
 test "a correction that raises charges bears interest only from the bill that it's on"
     with scenarios {
   with_server(() => {
-    Officers { treasurer, secretary } = set_up_areas([500, 500])
+    Officers { treasurer, secretary } = set_up_with_interest([500, 500])
     _ = define_head(treasurer, "water", water_terms)
     for month in ["2026-01", "2026-02"] {
       _ = issue(treasurer, month)
       for id in ["A-1", "A-2"] { _ = pay(treasurer, id, "500", "{month}-10") }
     }
 
-    _ = correct_area(secretary)
+    _ = set_details(secretary, "A-1", `{"area":1500}`)
     expect issue_and_outline(treasurer, "2026-03", 2) == [
       "water 2026-01 250.00, water 2026-02 250.00, payable 1250.00",
       "water 2026-01 -250.00, water 2026-02 -250.00, payable -250.00",
@@ -1445,7 +1308,7 @@ test "a correction that raises charges bears interest only from the bill that it
 
 // A-1's area of 500 is typed as 50000, so January's bill is ₹1,00,000. It pays ₹1,000 on time.
 fn set_up_overcharge() -> Officers {
-  officers = set_up_areas([50_000])
+  officers = set_up_with_interest([50_000])
   _ = define_head(officers.treasurer, "upkeep", `{"method":{"type":"rate","rate":2,"per":"area"}}`)
   expect issue(officers.treasurer, "2026-01").status() == 201
   expect pay(officers.treasurer, "A-1", "1000", "2026-01-10").status() == 201
@@ -1490,13 +1353,13 @@ fn overdue(officer: TestClient, id: Str, month: Str, line: Int = 1) -> Text {
 test "a redistribution gives back interest to whoever was overcharged, until it's undone"
     with scenarios {
   with_server(() => {
-    Officers { treasurer, secretary } = set_up_areas([500, 500])
+    Officers { treasurer, secretary } = set_up_with_interest([500, 500])
     _ = define_head(treasurer, "water", water_terms)
     _ = issue(treasurer, "2026-01")
     expect issue_and_outline(treasurer, "2026-02", 2)
       .all(it => it == "interest 7.50, payable 1007.50")
 
-    _ = correct_area(secretary)
+    _ = set_details(secretary, "A-1", `{"area":1500}`)
     expect issue_and_outline(treasurer, "2026-03", 2) == [
       "interest 15.00, water 2026-01 250.00, water 2026-02 250.00, payable 2272.50",
       "interest 7.50, water 2026-01 -250.00, water 2026-02 -250.00, late-interest 2026-02 -3.75, "
@@ -1516,7 +1379,7 @@ test "a redistribution gives back interest to whoever was overcharged, until it'
 
 test "corrections to different heads are added up before they count for interest" with scenarios {
   with_server(() => {
-    treasurer = set_up_areas([500]).treasurer
+    treasurer = set_up_with_interest([500]).treasurer
     terms = `{"method":{"type":"rate","rate":RATE}}`
     for name in ["lift", "guard"] {
       _ = define_head(treasurer, name, terms.replace("RATE", "1000"))
@@ -1622,15 +1485,9 @@ const sinking_terms = `{"method":{"type":"rate","rate":0.5208,"per":"area"},"who
 
 // A-1 to A-4, which pay into a sinking fund in whole rupees from January 2026.
 fn set_up_sinking_fund() -> Officers {
-  (treasurer, secretary) = (appoint("tara", :treasurer), appoint("sam", :secretary))
-  expect treasurer.post("/fields", `{"name":"area","kind":"number"}`).status() == 201
-  for i, area in [450, 650, 625, 673] {
-    body = `{"id":"ID","from":"2026-01","details":{"area":AREA}}`.replace("AREA", "{area}")
-    expect secretary.post("/apartments", body.replace("ID", "A-{i + 1}")).status() == 201
-  }
-
-  expect define_head(treasurer, "sinking", sinking_terms).status() == 201
-  Officers { treasurer, secretary }
+  officers = set_up_areas([450, 650, 625, 673])
+  expect define_head(officers.treasurer, "sinking", sinking_terms).status() == 201
+  officers
 }
 
 // What each of the four bills has for one head: its line, and then any adjustments.
@@ -1690,8 +1547,8 @@ test "a correction under whole rupees is adjusted only if it changes the rupee" 
   with_server(() => {
     Officers { treasurer, secretary } = set_up_sinking_fund()
     _ = issue(treasurer, "2026-01")
-    _ = secretary.patch("/apartments/A-1/from/2026-01", `{"details":{"area":451}}`)
-    _ = secretary.patch("/apartments/A-2/from/2026-01", `{"details":{"area":651}}`)
+    _ = set_details(secretary, "A-1", `{"area":451}`)
+    _ = set_details(secretary, "A-2", `{"area":651}`)
     kill()
     start([])
 
