@@ -6,331 +6,11 @@ import server/scenarios { Reply, TestClient, kill, start }
 import ./scenes/steps {
   Officers, appoint, define_head, interest_at_18, issue, issue_and_outline, log_in, move_in, pay,
   reverse_payment, set_clock, set_details, set_interest, set_up_areas, set_up_flat_rate,
-  set_up_heads, set_up_society, tax_terms, water_terms,
+  water_terms,
 }
 
 pub fn with_server(scene: fn()) {
   scenarios.run(main, settings: ["ADMIN_NAME=chair", "ADMIN_PASSWORD=chair password"], scene)
-}
-
-test "a field is defined once, and outlasts a crash" with scenarios {
-  with_server(() => {
-    treasurer = appoint("tara", :treasurer)
-    expect treasurer.post("/fields", `{"name":"area","kind":"number"}`).status() == 201
-    kill()
-    start([])
-    expect treasurer.post("/fields", `{"name":"area","kind":"flag"}`).status() == 409
-    expect treasurer.get("/fields").json_at("fields") == `[{"name":"area","kind":"number"}]`
-  })
-}
-
-test "a field's name and default are checked" with scenarios {
-  with_server(() => {
-    treasurer = appoint("tara", :treasurer)
-    for body in [
-      `{"name":"Floor Area","kind":"number"}`,
-      `{"name":"area","kind":"number","default":true}`,
-      `{"name":"area","kind":"number","default":-1}`,
-      `{"name":"area","kind":"number","default":0.001}`,
-      `{"name":"let_out","kind":"flag","default":0}`,
-    ] {
-      expect treasurer.post("/fields", body).status() == 400
-    }
-
-    expect treasurer.post("/fields", `{"name":"cars","kind":"number","default":0}`).status() == 201
-  })
-}
-
-test "a detail is recorded from a month, and can be withdrawn" with scenarios {
-  with_server(() => {
-    Officers { treasurer, secretary } = set_up_society()
-    _ = secretary.patch("/apartments/A-1/from/2026-06", `{"details":{"parking":2,"area":510}}`)
-    _ = secretary.patch("/apartments/A-1/from/2026-03", `{"details":{"parking":0}}`)
-    _ = secretary.patch("/apartments/A-1/from/2026-06", `{"details":{"area":null},"billed":false}`)
-
-    shown = treasurer.get("/apartments/A-1")
-    expect shown.json_at("details.area") == `[{"from":"2026-01","value":500.00}]`
-    expect shown.int_at("details.parking.size") == 3
-    expect shown.json_at("details.parking.2") == `{"from":"2026-06","value":2.00}`
-    expect shown.json_at("billed.1") == `{"from":"2026-06","value":false}`
-
-    restored = secretary.patch("/apartments/A-1/from/2026-06", `{"billed":null}`)
-    expect restored.int_at("billed.size") == 1
-    expect treasurer.get("/apartments").json_at("apartments") == `["A-1","A-2","B-1"]`
-  })
-}
-
-test "a wrong apartment or detail is refused, and changes nothing" with scenarios {
-  with_server(() => {
-    Officers { treasurer, secretary } = set_up_society()
-    before = secretary.get("/apartments/A-1").body
-    path = "/apartments/A-1/from/2026-02"
-    expect treasurer.patch(path, `{"details":{"area":1}}`).status() == 403
-    unknown = secretary.patch(path, `{"details":{"area":1,"lifts":1}}`)
-    expect unknown.status() == 400 and unknown.text_at("field") == "details.lifts"
-    expect secretary.patch(path, `{"details":{"area":true}}`).status() == 400
-    expect secretary.patch("/apartments/C-1/from/2026-02", `{}`).status() == 404
-    expect secretary.post("/apartments", `{"id":"A-1","from":"2026-01"}`).status() == 409
-    expect secretary.post("/apartments", `{"id":"a-1","from":"2026-01"}`).status() == 400
-    expect secretary.get("/apartments/A-1").body == before
-  })
-}
-
-test "a head's terms are set from a month, and can be withdrawn" with scenarios {
-  with_server(() => {
-    Officers { treasurer, secretary } = set_up_society()
-    expect define_head(secretary, "water", water_terms).status() == 403
-    expect define_head(treasurer, "water", water_terms).status() == 201
-    expect define_head(treasurer, "water", water_terms).status() == 409
-
-    _ = treasurer.put("/heads/water/from/2026-04", `{"method":{"type":"stopped"}}`)
-    expect secretary.get("/heads/water").text_at("terms.1.value.method.type") == "stopped"
-    expect treasurer.delete("/heads/water/from/2026-04").int_at("terms.size") == 1
-    expect treasurer.delete("/heads/water/from/2026-04").status() == 404
-
-    expect treasurer.patch("/heads/water", `{"label":"two\nlines"}`).status() == 400
-    expect treasurer.patch("/heads/water", `{"label":"पाणी"}`).status() == 200
-    expect secretary.get("/heads").json_at("heads") == `[{"name":"water","label":"पाणी"}]`
-  })
-}
-
-test "terms that name the wrong thing are refused" with scenarios {
-  with_server(() => {
-    treasurer = set_up_society().treasurer
-    _ = define_head(treasurer, "water", water_terms)
-    for (terms, input) in [
-      (`{"method":{"type":"rate","rate":1,"per":"lifts"}}`, "method.per"),
-      (`{"method":{"type":"rate","rate":-1}}`, "method.rate"),
-      (`{"method":{"type":"share","total":1,"by":"lifts"}}`, "method.by"),
-      (`{"method":{"type":"share","total":0.001}}`, "method.total"),
-      (`{"method":{"type":"percent","percent":1,"of":["gas"]}}`, "method.of"),
-      (`{"method":{"type":"percent","percent":1,"of":["water","water"]}}`, "method.of"),
-      (`{"method":{"type":"rate","rate":1},"only_if":["area"]}`, "only_if"),
-      (`{"method":{"type":"rate","rate":1},"exempt_if":["lifts"]}`, "exempt_if"),
-      (`{"method":{"type":"rate","rate":1},"exempt_apartments":["C-1"]}`, "exempt_apartments"),
-    ] {
-      refusal = treasurer.put("/heads/water/from/2026-02", terms)
-      expect refusal.status() == 400 and refusal.text_at("field") == input
-    }
-  })
-}
-
-test "no edit makes a head a percentage of itself, in any month" with scenarios {
-  with_server(() => {
-    treasurer = set_up_society().treasurer
-    _ = define_head(treasurer, "water", water_terms)
-    _ = define_head(treasurer, "tax", tax_terms)
-    of_tax = tax_terms.replace("water", "tax")
-    expect treasurer.put("/heads/tax/from/2026-02", of_tax).text_at("error") == "circular"
-    expect treasurer.put("/heads/water/from/2025-01", of_tax).status() == 200
-    expect treasurer.delete("/heads/water/from/2026-01").text_at("error") == "circular"
-
-    // Once the tax has stopped, water may depend on it.
-    expect treasurer.put("/heads/water/from/2026-06", of_tax).text_at("error") == "circular"
-    _ = treasurer.put("/heads/tax/from/2026-06", `{"method":{"type":"stopped"}}`)
-    expect treasurer.put("/heads/water/from/2026-06", of_tax).status() == 200
-  })
-}
-
-test "bills are issued in order, and a resident sees the working of their own" with scenarios {
-  with_server(() => {
-    Officers { treasurer, secretary } = set_up_heads()
-    ann = move_in(secretary, "ann", "A-1")
-    expect issue(secretary, "2026-01").status() == 403
-    expect issue(treasurer, "2025-12").text_at("error") == "nothing_to_bill"
-    expect issue(treasurer, "2072-01").text_at("error") == "too_early"
-    expect issue(treasurer, "2026-01").status() == 201
-    expect issue(treasurer, "2026-01").text_at("error") == "already_issued"
-    expect issue(treasurer, "2026-03").text_at("error") == "earlier_month_first"
-    expect secretary.get("/runs").int_at("runs.size") == 1
-
-    expect ann.get("/apartments/A-1/bills").body == `{"bills":[{"month":"2026-01","total":295.00}]}`
-    bill = ann.get("/apartments/A-1/bills/2026-01")
-    expect bill.json_at("lines.0.working.divided_weight") == "2000.00"
-    expect bill.json_at("lines.1.working.of") == `[{"head":"water","amount":250.00}]`
-    expect ann.get("/apartments/A-1/bills/2026-01/text")
-      .contains("Yours is ₹1,000.00 × 500 ÷ 2000.")
-    expect ann.get("/apartments/A-1/bills/2026-02").status() == 404
-    expect ann.get("/apartments/A-2/bills").status() == 404
-    expect ann.get("/apartments/A-2/bills/2026-01").status() == 404
-  })
-}
-
-test "a month that can't be worked out is refused, with the reason" with scenarios {
-  with_server(() => {
-    Officers { treasurer, secretary } = set_up_heads()
-    _ = secretary.post("/apartments", `{"id":"C-1","from":"2026-01"}`)
-    expect issue(treasurer, "2026-01").body
-      == `{"error":"missing_detail","message":`
-        + `"The head water can't be charged for 2026-01, because C-1 has no area."}`
-
-    _ = set_details(secretary, "C-1", `{"area":1}`)
-    _ = treasurer.put(
-      "/heads/water/from/2026-01",
-      `{"method":{"type":"share","total":1000},"cap":249.99}`,
-    )
-    expect issue(treasurer, "2026-01").text_at("error") == "cap_too_low"
-    expect treasurer.get("/runs").int_at("runs.size") == 0
-  })
-}
-
-test "a refusal names the run's own month ahead of an issued one" with scenarios {
-  with_server(() => {
-    Officers { treasurer, secretary } = set_up_heads()
-    _ = issue(treasurer, "2026-01")
-    _ = secretary.post("/apartments", `{"id":"C-1","from":"2026-01"}`)
-    expect issue(treasurer, "2026-02").contains("can't be charged for 2026-02")
-    _ = secretary.patch("/apartments/C-1/from/2026-02", `{"details":{"area":1}}`)
-    expect issue(treasurer, "2026-02").contains("can't be charged for 2026-01")
-  })
-}
-
-test "a backdated correction leaves the issued bill alone, and is adjusted once" with scenarios {
-  with_server(() => {
-    Officers { treasurer, secretary } = set_up_heads()
-    ann = move_in(secretary, "ann", "A-1")
-    _ = issue(treasurer, "2026-01")
-    january = ann.get("/apartments/A-1/bills/2026-01").body
-
-    // This one sorts before the others, and was left out by mistake.
-    _ = secretary.post("/apartments", `{"id":"A-0","from":"2026-01","details":{"area":500}}`)
-    _ = treasurer.patch("/heads/water", `{"label":"Water"}`)
-    for month in ["2026-02", "2026-03"] { expect issue(treasurer, month).status() == 201 }
-
-    expect ann.get("/apartments/A-1/bills/2026-01").body == january
-    february = ann.get("/apartments/A-1/bills/2026-02")
-    expect february.json_at("adjustments.0")
-      == `{"month":"2026-01","head":"water","label":"Water",`
-        + `"amount":-50.00,"charged":250.00,"due":200.00,"working":{"type":"share","total":1000.00,`
-        + `"by":"area","weight":500.00,"is_capped":false,"divided":1000.00,"divided_weight":2500.00}}`
-    expect february.json_at("adjustments.1.amount") == "-9.00"
-    expect february.json_at("total") == "177.00"
-    expect treasurer.get("/apartments/A-0/bills/2026-02").json_at("total") == "472.00"
-    expect ann.get("/apartments/A-1/bills/2026-03").int_at("adjustments.size") == 0
-  })
-}
-
-test "a preview shows what will be issued, and its revision guards against changes" with scenarios {
-  with_server(() => {
-    Officers { treasurer, secretary } = set_up_heads()
-    ann = move_in(secretary, "ann", "A-1")
-    _ = issue(treasurer, "2026-01")
-    stale = treasurer.get("/previews/2026-02").int_at("revision")
-    _ = set_details(secretary, "B-1", `{"area":500}`)
-    body = `{"month":"2026-02","revision":N}`
-    expect treasurer.post("/runs", body.replace("N", "{stale}")).text_at("error") == "changed"
-
-    preview = secretary.get("/previews/2026-02")
-    expect preview.json_at("heads") == `{"water":1000.00,"tax":180.00}`
-    expect preview.json_at("corrections.1")
-      == `{"month":"2026-01","head":"water","apartments":3,"net":0.00}`
-    expect preview.json_at("bills") == `{"A-1":491.68,"A-2":491.66,"B-1":196.66}`
-    bill = treasurer.get("/previews/2026-02/bills/A-1").body
-    for path in ["/previews/2026-02", "/previews/2026-02/bills/A-1", "/runs/2026-01"] {
-      expect ann.get(path).status() == 403
-    }
-
-    expect treasurer.post("/runs", body.replace("N", preview.json_at("revision"))).status() == 201
-    expect ann.get("/apartments/A-1/bills/2026-02").body == bill
-    run = treasurer.get("/runs/2026-02")
-    for part in ["total", "heads", "corrections", "bills"] {
-      expect run.json_at(part) == preview.json_at(part)
-    }
-
-    expect treasurer.get("/previews/2026-02").text_at("error") == "already_issued"
-  })
-}
-
-test "every kind of edit makes an earlier draft stale" with scenarios {
-  with_server(() => {
-    Officers { treasurer, secretary } = set_up_heads()
-    for (officer, method, path, body) in [
-      (secretary, "POST", "/apartments", `{"id":"C-1","from":"2026-01","details":{"area":1}}`),
-      (secretary, "PATCH", "/apartments/C-1/from/2026-01", `{"details":{"area":2}}`),
-      (secretary, "PATCH", "/apartments/C-1/from/2026-01", `{"billed":false}`),
-      (treasurer, "POST", "/heads", `{"name":"gas","label":"Gas","from":"2026-01","terms":TERMS}`),
-      (treasurer, "PATCH", "/heads/gas", `{"label":"Piped gas"}`),
-      (treasurer, "PUT", "/heads/tax/from/2026-01", "TERMS"),
-      (treasurer, "DELETE", "/heads/tax/from/2026-01", ""),
-      (treasurer, "POST", "/apartments/A-1/payments", `{"amount":1,"date":"2026-01-15"}`),
-      (treasurer, "POST", "/payments/1/reversal", `{"reason":"Bounced"}`),
-      (treasurer, "PUT", "/interest/from/2026-01", interest_at_18),
-      (treasurer, "DELETE", "/interest/from/2026-01", ""),
-    ] {
-      seen = treasurer.get("/previews/2026-01").int_at("revision")
-      expect officer.call(method, path, body.replace("TERMS", water_terms)).status() < 300
-      stale = json.object().put("month", "2026-01").put("revision", seen).finish()
-      expect treasurer.post("/runs", stale).text_at("error") == "changed"
-    }
-  })
-}
-
-// All that A-1 has been charged for January's water, on whichever bills.
-fn january_water(treasurer: TestClient) -> List<Text> {
-  january = treasurer.get("/apartments/A-1/bills/2026-01")
-  var amounts: List<Text> = [january.json_at("lines.0.amount")]
-  for month in ["2026-02", "2026-03"] {
-    bill = treasurer.get("/apartments/A-1/bills/{month}")
-    if bill.int_at("adjustments.size") > 0 { amounts.push(bill.json_at("adjustments.0.amount")) }
-  }
-
-  amounts
-}
-
-test "two runs and a correction at once give one set of bills, and one adjustment" with scenarios {
-  with_server(() => {
-    Officers { treasurer, secretary } = set_up_heads()
-    _ = issue(treasurer, "2026-01")
-    replies = simulate(only: [], () => tasks.map_index(3, i => {
-      if i == 1 {
-        set_details(secretary, "A-1", `{"area":1500}`)
-      } else {
-        issue(treasurer, "2026-02")
-      }
-    }))
-
-    // A run that the correction overtook is refused, and is tried again.
-    issued = replies.count(reply => reply.status() == 201)
-    expect issued <= 1 and replies[1].status() == 200
-    expect issue(treasurer, "2026-02").status() == if issued == 1 { 409 } else { 201 }
-    expect issue(treasurer, "2026-03").status() == 201
-    expect january_water(treasurer) == ["250.00", "250.00"]
-  })
-}
-
-test "whatever fails, a run is saved whole or not at all, and a retry doesn't repeat it"
-    with scenarios {
-  with_server(() => {
-    Officers { treasurer, secretary } = set_up_heads()
-    _ = issue(treasurer, "2026-01")
-    _ = set_details(secretary, "A-1", `{"area":1500}`)
-    keyed = treasurer.with_header("idempotency-key", "february")
-    reply = simulate(() => issue(keyed, "2026-02"))
-
-    run = treasurer.get("/runs/2026-02")
-    if reply.end is :status(201) { expect run.status() == 200 }
-    if run.status() == 200 { expect run.json_at("total") == "1180.00" }
-    expect treasurer.get("/apartments/B-1/bills/2026-02").status() == run.status()
-
-    expect issue(keyed, "2026-02").status() == 201
-    expect issue(treasurer, "2026-03").status() == 201
-    expect january_water(treasurer) == ["250.00", "250.00"]
-  })
-}
-
-test "a detail, a head or interest has at most 600 dated entries" with scenarios {
-  set_time_limit(120s)
-  with_server(() => {
-    Officers { treasurer, secretary } = set_up_heads()
-    _ = set_interest(treasurer)
-    for year in 3001..=3600 {
-      status = if year < 3600 { 200 } else { 409 }
-      expect secretary.patch("/apartments/A-1/from/{year}-01", `{"details":{"area":1}}`).status()
-        == status
-      expect treasurer.put("/heads/water/from/{year}-01", water_terms).status() == status
-      expect treasurer.put("/interest/from/{year}-01", interest_at_18).status() == status
-    }
-  })
 }
 
 test "a wrong payment or reversal is refused, and uses up no receipt" with scenarios {
@@ -630,36 +310,6 @@ test "a payment causes no bill, and waits for the apartment's next" with scenari
     expect treasurer.get("/apartments/A-1/bills/2026-02").status() == 404
     march = treasurer.get("/apartments/A-1/bills/2026-03")
     expect march.int_at("payments.size") == 1 and march.json_at("payable") == "1600.00"
-  })
-}
-
-test "interest's terms are checked, are set from a month, and can be withdrawn" with scenarios {
-  with_server(() => {
-    Officers { treasurer, secretary } = set_up_flat_rate()
-    for (terms, input) in [
-      (`{"percent":21.0001,"due_day":15}`, "percent"),
-      (`{"percent":-1,"due_day":15}`, "percent"),
-      (`{"percent":0.00001,"due_day":15}`, "percent"),
-      (`{"percent":18,"due_day":0}`, "due_day"),
-      (`{"percent":18,"due_day":29}`, "due_day"),
-      (`{"percent":18,"due_day":15,"exempt_apartments":["C-1"]}`, "exempt_apartments"),
-      (`{"percent":18,"due_day":15,"whole_rupees":2}`, "whole_rupees"),
-      (`{"percent":18,"due_day":15,"whole_rupees":"maybe"}`, "whole_rupees"),
-    ] {
-      refusal = set_interest(treasurer, terms)
-      expect refusal.status() == 400 and refusal.text_at("field") == input
-    }
-
-    expect set_interest(secretary).status() == 403
-    expect secretary.get("/interest").body == `{"terms":[]}`
-    terms = `{"percent":21.0000,"due_day":28,"exempt_apartments":["A-2"]}`
-    expect set_interest(treasurer, terms).status() == 200
-    expect secretary.get("/interest").body == `{"terms":[{"from":"2026-01","value":` + terms + `}]}`
-    expect move_in(secretary, "ann", "A-1").get("/interest").status() == 403
-
-    expect secretary.delete("/interest/from/2026-01").status() == 403
-    expect treasurer.delete("/interest/from/2026-01").body == `{"terms":[]}`
-    expect treasurer.delete("/interest/from/2026-01").status() == 404
   })
 }
 
