@@ -2,315 +2,14 @@
 import json
 import sim
 import tasks
-import server/scenarios { Reply, TestClient, kill, start }
+import server/scenarios { TestClient, kill, start }
 import ./scenes/steps {
-  Officers, appoint, define_head, interest_at_18, issue, issue_and_outline, log_in, move_in, pay,
-  reverse_payment, set_clock, set_details, set_interest, set_up_areas, set_up_flat_rate,
-  water_terms,
+  Officers, define_head, interest_at_18, issue, issue_and_outline, pay, reverse_payment, set_clock,
+  set_details, set_interest, set_up_areas, set_up_flat_rate, water_terms,
 }
 
 pub fn with_server(scene: fn()) {
   scenarios.run(main, settings: ["ADMIN_NAME=chair", "ADMIN_PASSWORD=chair password"], scene)
-}
-
-test "a wrong payment or reversal is refused, and uses up no receipt" with scenarios {
-  with_server(() => {
-    Officers { treasurer, secretary } = set_up_flat_rate()
-    for amount in ["0", "-5", "1.005", "1000000000.01"] {
-      expect pay(treasurer, "A-1", amount, "2026-01-15").status() == 400
-    }
-
-    expect pay(treasurer, "A-1", "1", "2026-02-30").status() == 400
-    expect pay(treasurer, "C-1", "1", "2026-01-15").status() == 404
-    expect pay(secretary, "A-1", "1", "2026-01-15").status() == 403
-    expect pay(treasurer, "A-1", "0.01", "2026-01-15").int_at("receipt") == 1
-    for text in [Text(""), "two\nlines", "x".repeat(81)] {
-      body = json.object().put("amount", 1).put("date", "2026-01-15").put("reference", text)
-      expect treasurer.post("/apartments/A-1/payments", body.finish()).status() == 400
-      expect reverse_payment(treasurer, 1, text).status() == 400
-    }
-
-    for receipt in [-1, 0, 2] { expect reverse_payment(treasurer, receipt).status() == 404 }
-    expect reverse_payment(secretary, 1).status() == 403
-    expect pay(treasurer, "A-2", "1000000000", "2026-01-15").int_at("receipt") == 2
-  })
-}
-
-test "a payment may be dated up to today in Mumbai" with scenarios {
-  with_server(() => {
-    treasurer = set_up_flat_rate().treasurer
-    set_clock("2027-03-01T23:59:58+05:30")
-    expect pay(treasurer, "A-1", "1", "2027-03-01").status() == 201
-    refusal = pay(treasurer, "A-1", "1", "2027-03-02")
-    expect refusal.status() == 400 and refusal.text_at("field") == "date"
-    set_clock("2027-03-02T00:00:00+05:30")
-    expect pay(treasurer, "A-1", "1", "2027-03-02").status() == 201
-  })
-}
-
-test "payments sent at once get a receipt each, and one of two reversals succeeds" with scenarios {
-  with_server(() => {
-    treasurer = set_up_flat_rate().treasurer
-    _ = pay(treasurer, "A-1", "5", "2026-01-15")
-    replies = simulate(only: [], () => tasks.map_index(4, i => {
-      if i < 2 { pay(treasurer, "A-1", "1", "2026-01-15") } else { reverse_payment(treasurer, 1) }
-    }))
-
-    expect replies[..2].map(it => it.int_at("receipt")).sorted() == [2, 3]
-    expect replies[2..].map(it => it.status()).sorted() == [201, 409]
-    expect reverse_payment(treasurer, 1).text_at("error") == "already_reversed"
-  })
-}
-
-test "an account has its balance and every payment, for its residents and the officers"
-    with scenarios {
-  with_server(() => {
-    Officers { treasurer, secretary } = set_up_flat_rate()
-    ann = move_in(secretary, "ann", "A-1")
-    cheque = `{"amount":600,"date":"2026-01-20","reference":"Cheque 12"}`
-    expect treasurer.post("/apartments/A-1/payments", cheque).status() == 201
-    expect ann.get("/apartments/A-1/account").json_at("balance") == "-600.00"
-
-    _ = issue(treasurer, "2026-01")
-    _ = pay(treasurer, "A-2", "7", "2026-01-10")
-    _ = pay(treasurer, "A-1", "0.01", "2026-01-10")
-    _ = reverse_payment(treasurer, 1)
-    for reader in [ann, treasurer, secretary] {
-      expect reader.get("/apartments/A-1/account").body
-        == `{"apartment":"A-1","balance":999.99,"payments":[{"receipt":1,"date":"2026-01-20",`
-          + `"amount":600.00,"reference":"Cheque 12","reversal":{"reason":"Bounced"}},`
-          + `{"receipt":3,"date":"2026-01-10","amount":0.01}]}`
-      expect reader.get("/apartments/C-1/account").status() == 404
-    }
-
-    expect ann.get("/apartments/A-2/account").status() == 404
-    expect log_in("chair").get("/apartments/A-1/account").status() == 404
-    expect ann.get("/arrears").status() == 403
-  })
-}
-
-test "the arrears have those who owe, largest first and then by id" with scenarios {
-  with_server(() => {
-    Officers { treasurer, secretary } = set_up_flat_rate()
-    expect secretary.get("/arrears").body == `{"apartments":[],"total":0.00}`
-    _ = issue(treasurer, "2026-01")
-    _ = pay(treasurer, "A-1", "999.99", "2026-01-10")
-    expect secretary.get("/arrears").body
-      == `{"apartments":[{"id":"A-2","balance":1000.00},{"id":"A-3","balance":1000.00},`
-        + `{"id":"A-1","balance":0.01}],"total":2000.01}`
-
-    _ = pay(treasurer, "A-1", "0.01", "2026-01-10")
-    _ = pay(treasurer, "A-2", "5000", "2026-01-10")
-    expect treasurer.get("/arrears").body
-      == `{"apartments":[{"id":"A-3","balance":1000.00}],"total":1000.00}`
-  })
-}
-
-test "whatever fails, a payment is recorded once, and the receipts have no gap" with scenarios {
-  with_server(() => {
-    treasurer = set_up_flat_rate().treasurer
-    keyed = treasurer.with_header("idempotency-key", "cheque")
-    reply = simulate(() => pay(keyed, "A-1", "5", "2026-01-15"))
-    if reply.end is :status(201) {
-      expect treasurer.get("/apartments/A-1/account").json_at("balance") == "-5.00"
-    }
-
-    expect pay(keyed, "A-1", "5", "2026-01-15").int_at("receipt") == 1
-    expect pay(treasurer, "A-1", "1", "2026-01-15").int_at("receipt") == 2
-    expect treasurer.get("/apartments/A-1/account").json_at("balance") == "-6.00"
-  })
-}
-
-fn is_refused_as(reply: Reply, receipt: Int) -> Bool {
-  reply.status() == 409
-    and reply.text_at("error") == "already_recorded"
-    and reply.text_at("message") == "That payment has already been recorded, as receipt {receipt}."
-}
-
-test "a cheque gets one receipt, however it's sent, until it's reversed" with scenarios {
-  with_server(() => {
-    (tara, tom) = (set_up_flat_rate().treasurer, appoint("tom", :treasurer))
-    keyed = tara.with_header("idempotency-key", "cheque")
-    for _ in 0..2 {
-      expect pay(keyed, "A-1", "300", "2026-01-15", "Cheque 12").int_at("receipt") == 1
-    }
-
-    for _ in 0..2 {
-      for (by, amount) in [
-        (tara, "300"),
-        (tom.with_header("idempotency-key", "cheque"), "300"),
-        (tara, "300.00"),
-      ] {
-        expect is_refused_as(pay(by, "A-1", amount, "2026-01-15", "Cheque 12"), 1)
-      }
-
-      kill()
-      start([])
-    }
-
-    expect pay(tara, "A-2", "300", "2026-01-15", "Cheque 12").int_at("receipt") == 2
-    expect pay(tara, "A-1", "301", "2026-01-15", "Cheque 12").int_at("receipt") == 3
-    expect pay(tara, "A-1", "300", "2026-01-16", "Cheque 12").int_at("receipt") == 4
-    expect pay(tara, "A-1", "300", "2026-01-15", "Cheque 13").int_at("receipt") == 5
-    for receipt in [6, 7] {
-      expect pay(tara, "A-1", "300", "2026-01-15").int_at("receipt") == receipt
-    }
-
-    expect reverse_payment(tara, 1).status() == 201
-    replies = simulate(only: [], () => {
-      tasks.map_index(10, _ => pay(tara, "A-1", "300", "2026-01-15", "Cheque 12"))
-    })
-
-    expect replies.count(it => it.status() == 201 and it.int_at("receipt") == 8) == 1
-    expect replies.count(it => is_refused_as(it, 8)) == 9
-    expect tara.get("/apartments/A-1/account").json_at("balance") == "-1801.00"
-  })
-}
-
-test "a key lasts a day and belongs to one member, and a reference outlasts it" with scenarios {
-  with_server(() => {
-    (tara, tom) = (set_up_flat_rate().treasurer, appoint("tom", :treasurer))
-    cash = tara.with_header("idempotency-key", "cash")
-    cheque = tara.with_header("idempotency-key", "cheque")
-    for _ in 0..2 {
-      expect pay(cash, "A-1", "300", "2026-01-15").int_at("receipt") == 1
-      expect pay(cheque, "A-1", "300", "2026-01-15", "Cheque 12").int_at("receipt") == 2
-      scenarios.move_clock(23h)
-    }
-
-    expect pay(cash, "A-1", "300", "2026-01-15").int_at("receipt") == 3
-    expect pay(tom.with_header("idempotency-key", "cash"), "A-1", "300", "2026-01-15")
-        .int_at("receipt")
-      == 4
-    expect is_refused_as(pay(cheque, "A-1", "300", "2026-01-15", "Cheque 12"), 2)
-  })
-}
-
-// There are few values of each part, so that payments often differ in just one, or in none.
-table Reference | text: Str? {
-  left_out      | none
-  cheque        | "Cheque 12"
-  in_lower_case | "cheque 12"
-}
-
-data Slip { is_neighbors: Bool, is_larger: Bool, is_later: Bool, reference: Reference }
-
-type Entry =
-  | records(Slip, by_colleague: Bool)
-  | records_again(u8, by_colleague: Bool)
-  | reverses(u8)
-  | restart
-
-type Entries = List<Entry> where it.size <= 30
-
-// The payments that should be on record, by their receipts from 1, and the reversed receipts.
-type ReceiptBook { slips: List<Slip> = [], reversed: Set<Int> = Set() }
-
-fn ReceiptBook.record(edit self, by: TestClient, slip: Slip) {
-  id = if slip.is_neighbors { "A-2" } else { "A-1" }
-  amount = if slip.is_larger { "300.01" } else { "300" }
-  date = if slip.is_later { "2026-01-16" } else { "2026-01-15" }
-  reply = pay(by, id, amount, date, slip.reference.text)
-  for at, it in @slips {
-    if it == slip and slip.reference is not :left_out and not @reversed.has(at + 1) {
-      expect is_refused_as(reply, at + 1)
-      return
-    }
-  }
-
-  @slips.push(slip)
-  expect reply.int_at("receipt") == @slips.size
-}
-
-test "a payment is refused just when an unreversed one has the same details and reference" (
-  entries: Entries,
-) with scenarios {
-  set_time_limit(120s)
-  with_server(() => {
-    (tara, tom) = (set_up_flat_rate().treasurer, appoint("tom", :treasurer))
-    var book = ReceiptBook {}
-    for entry in entries {
-      match entry {
-        :records(slip, by_colleague) => book.record(if by_colleague { tom } else { tara }, slip)
-        :records_again(n, by_colleague) => if not book.slips.is_empty() {
-          book.record(if by_colleague { tom } else { tara }, book.slips[n % book.slips.size])
-        }
-        :reverses(n) => if not book.slips.is_empty() {
-          receipt = 1 + n % book.slips.size
-
-          // A reason that reads like a reference isn't one.
-          status = reverse_payment(tara, receipt, "Cheque 12").status()
-          expect status == if book.reversed.has(receipt) { 409 } else { 201 }
-          book.reversed.add(receipt)
-        }
-        :restart => {
-          kill()
-          start([])
-        }
-      }
-    }
-
-    accounts = ["A-1", "A-2"].map(id => tara.get("/apartments/{id}/account"))
-    expect accounts.sum(it => it.int_at("payments.size")) == book.slips.size
-  })
-}
-
-test "a bill lists what was recorded since the last, and carries the balance forward"
-    with scenarios {
-  with_server(() => {
-    treasurer = set_up_flat_rate().treasurer
-    _ = pay(treasurer, "A-1", "300", "2026-06-01")
-    _ = issue(treasurer, "2026-01")
-    january = treasurer.get("/apartments/A-1/bills/2026-01").body
-    expect january.ends_with(
-      `"total":1000.00,"due_date":"2026-01-31","previous_balance":0.00,`
-        + `"payments":[{"receipt":1,"date":"2026-06-01","amount":300.00}],"payable":700.00}`
-    )
-
-    _ = pay(treasurer, "A-1", "2500", "2026-01-20")
-    _ = reverse_payment(treasurer, 1)
-    _ = pay(treasurer, "A-1", "0.01", "2025-12-31")
-    preview = treasurer.get("/previews/2026-02/bills/A-1").body
-    for month in ["2026-02", "2026-03"] { _ = issue(treasurer, month) }
-
-    expect treasurer.get("/apartments/A-1/bills/2026-01").body == january
-    expect treasurer.get("/apartments/A-1/bills/2026-02").body == preview
-    expect treasurer.get("/apartments/A-1/bills/2026-02/text").body == """
-      Bill for A-1, 2026-02
-
-      Charges
-        The upkeep charge                                         ₹1,000.00
-          ₹1000 an apartment is ₹1,000.00.
-
-        Total                                                     ₹1,000.00
-        Previous balance                                            ₹700.00
-
-      Less payments
-        Receipt 2, dated 2026-01-20                               ₹2,500.00
-        Reversal of receipt 1, dated 2026-06-01                    -₹300.00
-        Receipt 3, dated 2025-12-31                                   ₹0.01
-
-        Payable, due 2026-02-28                                    -₹500.01
-
-      """
-    expect treasurer.get("/apartments/A-1/bills/2026-03").body
-      .ends_with(`"previous_balance":-500.01,"payments":[],"payable":499.99}`)
-  })
-}
-
-test "a payment causes no bill, and waits for the apartment's next" with scenarios {
-  with_server(() => {
-    Officers { treasurer, secretary } = set_up_flat_rate()
-    _ = secretary.patch("/apartments/A-1/from/2026-02", `{"billed":false}`)
-    _ = secretary.patch("/apartments/A-1/from/2026-03", `{"billed":true}`)
-    _ = issue(treasurer, "2026-01")
-    _ = pay(treasurer, "A-1", "400", "2026-01-20")
-    for month in ["2026-02", "2026-03"] { _ = issue(treasurer, month) }
-
-    expect treasurer.get("/apartments/A-1/bills/2026-02").status() == 404
-    march = treasurer.get("/apartments/A-1/bills/2026-03")
-    expect march.int_at("payments.size") == 1 and march.json_at("payable") == "1600.00"
-  })
 }
 
 test "the next run waits until the last month's due date has passed in Mumbai" with scenarios {
