@@ -6,8 +6,8 @@ import server/scenarios { Reply, TestClient, as_user, served_routes }
 import /src/main { with_server }
 import /src/role { Role }
 import ./steps {
-  Officers, define_head, interest_at_18, issue, log_in, move_in, restart_with_admin,
-  reverse_payment, set_role, set_up_heads, set_up_society, sign_up,
+  Officers, define_head, interest_at_18, issue, log_in, move_in, pay, restart_with_admin,
+  reverse_payment, set_role, set_up_flat_rate, set_up_heads, set_up_society, sign_up,
 }
 
 test "a resident sees their own apartment, until they move out" with scenarios {
@@ -24,6 +24,30 @@ test "a resident sees their own apartment, until they move out" with scenarios {
 
     expect secretary.delete("/apartments/A-1/residents/ann").status() == 204
     expect ann.get("/apartments/A-1").status() == 404
+  })
+}
+
+test "after a sale, the new resident sees the old bills and payments, and the seller doesn't"
+    with scenarios {
+  with_server(() => {
+    Officers { treasurer, secretary } = set_up_flat_rate(1)
+    ann = move_in(secretary, "ann", "A-1")
+    _ = issue(treasurer, "2026-01")
+    _ = pay(treasurer, "A-1", "400", "2026-01-10", "Cheque 12")
+    paths = ["/apartments/A-1/bills/2026-01", "/apartments/A-1/account"]
+    seen = paths.map(path => ann.get(path))
+    expect seen[0].json_at("total") == "1000.00" and seen[1].json_at("balance") == "600.00"
+    expect seen[1].text_at("payments.0.reference") == "Cheque 12"
+
+    expect secretary.delete("/apartments/A-1/residents/ann").status() == 204
+    bo = move_in(secretary, "bo", "A-1")
+    for i, path in paths {
+      expect bo.get(path).body == seen[i].body
+      expect ann.get(path).status() == 404
+    }
+
+    expect bo.post("/logout", "").status() == 204
+    for path in paths { expect bo.get(path).status() == 401 }
   })
 }
 

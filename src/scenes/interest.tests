@@ -148,6 +148,37 @@ test "a bounced cheque and an overlooked payment each adjust the interest once" 
   })
 }
 
+test "a payment that's dated a year early gives back interest, until it's put right"
+    with scenarios {
+  with_server(() => {
+    treasurer = set_up_flat_rate(1).treasurer
+    _ = set_interest(treasurer)
+    for month in ["2026-01", "2026-02", "2026-03"] { _ = issue(treasurer, month) }
+    _ = pay(treasurer, "A-1", "3045", "2025-03-10")
+    expect issue_and_outline(treasurer, "2026-04", 1)
+      == ["late-interest 2026-02 -15.00, late-interest 2026-03 -30.00, payable 955.00"]
+
+    _ = reverse_payment(treasurer, 1)
+    _ = pay(treasurer, "A-1", "3045", "2026-03-10")
+    expect issue_and_outline(treasurer, "2026-05", 1) == [
+      "interest 15.00, late-interest 2026-02 15.00, late-interest 2026-03 30.00, payable 2015.00",
+    ]
+  })
+}
+
+test "a payment clears backdated interest as if it had been billed on time" with scenarios {
+  with_server(() => {
+    treasurer = set_up_flat_rate(1).treasurer
+    for month in ["2026-01", "2026-02"] { _ = issue(treasurer, month) }
+    _ = pay(treasurer, "A-1", "2000", "2026-02-01")
+    _ = set_interest(treasurer)
+    expect issue_and_outline(treasurer, "2026-03", 1)
+      == ["interest 0.23, late-interest 2026-02 15.00, payable 1015.23"]
+    expect treasurer.get("/apartments/A-1/bills/2026-03/text")
+      .contains("₹15.00 was overdue after 2026-02-28.")
+  })
+}
+
 test "a payment and a reversal that race with a run are each on just one bill" with scenarios {
   with_server(() => {
     treasurer = set_up_late_payers().treasurer

@@ -1,5 +1,5 @@
 // Signing up, sessions, and appointing the officers.
-import server/scenarios { anonymous, as_user }
+import server/scenarios { Reply, anonymous, as_user }
 import /src/main { with_server }
 import ./steps { appoint, credentials, log_in, set_role, sign_up }
 
@@ -18,6 +18,25 @@ test "only the admin appoints officers, and an office ends at once" with scenari
     expect admin.post("/fields", field).status() == 403
     expect set_role(admin, "tara", :secretary).status() == 200
     expect treasurer.post("/fields", field).status() == 403
+  })
+}
+
+fn names(page: Reply) -> List<Text> {
+  List.filled_by(page.int_at("members.size"), i => page.text_at("members.{i}.name"))
+}
+
+test "the members are listed a page at a time, in the order that they joined" with scenarios {
+  with_server(() => {
+    for name in ["tara", "sam", "ann"] { _ = sign_up(name) }
+    admin = log_in("chair")
+    first = admin.get("/members?limit=3")
+    expect names(first) == ["chair", "tara", "sam"]
+    last = admin.get("/members?limit=3&after={first.text_at("next")}")
+    expect last.body == `{"members":[{"name":"ann","role":"resident"}]}`
+
+    for (limit, status) in [(0, 400), (1_000, 200), (1_001, 400)] {
+      expect admin.get("/members?limit={limit}").status() == status
+    }
   })
 }
 

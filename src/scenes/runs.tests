@@ -3,7 +3,10 @@ import json
 import tasks
 import server/scenarios { TestClient }
 import /src/main { with_server }
-import ./steps { Officers, interest_at_18, issue, move_in, set_details, set_up_heads, water_terms }
+import ./steps {
+  Officers, define_head, interest_at_18, issue, issue_and_outline, move_in, set_details,
+  set_interest, set_up_flat_rate, set_up_heads, water_terms,
+}
 
 test "bills are issued in order, and a resident sees the working of their own" with scenarios {
   with_server(() => {
@@ -58,6 +61,31 @@ test "a refusal names the run's own month ahead of an issued one" with scenarios
   })
 }
 
+test "a refusal names an issued month ahead of interest that's too large" with scenarios {
+  with_server(() => {
+    Officers { treasurer, secretary } = set_up_flat_rate(1)
+    for i in 0..60 {
+      _ = define_head(treasurer, "head_{i}", `{"method":{"type":"rate","rate":1000000000}}`)
+    }
+
+    _ = set_interest(treasurer, `{"percent":21,"due_day":15}`)
+    _ = issue(treasurer, "2026-01")
+    _ = treasurer.post("/fields", `{"name":"area","kind":"number"}`)
+    _ = define_head(treasurer, "water", `{"method":{"type":"rate","rate":1,"per":"area"}}`)
+    _ = secretary.patch("/apartments/A-1/from/2026-02", `{"details":{"area":500}}`)
+    for refusal in [treasurer.get("/previews/2026-02"), issue(treasurer, "2026-02")] {
+      expect refusal.status() == 409 and refusal.text_at("error") == "missing_detail"
+      expect refusal.text_at("message")
+        == "The head water can't be charged for 2026-01, because A-1 has no area."
+    }
+
+    _ = set_details(secretary, "A-1", `{"area":500}`)
+    for refusal in [treasurer.get("/previews/2026-02"), issue(treasurer, "2026-02")] {
+      expect refusal.status() == 409 and refusal.text_at("error") == "too_large"
+    }
+  })
+}
+
 test "a backdated correction leaves the issued bill alone, and is adjusted once" with scenarios {
   with_server(() => {
     Officers { treasurer, secretary } = set_up_heads()
@@ -80,6 +108,31 @@ test "a backdated correction leaves the issued bill alone, and is adjusted once"
     expect february.json_at("total") == "177.00"
     expect treasurer.get("/apartments/A-0/bills/2026-02").json_at("total") == "472.00"
     expect ann.get("/apartments/A-1/bills/2026-03").int_at("adjustments.size") == 0
+  })
+}
+
+test "a head that's stopped is refunded with no working, and counts as 0 in a percentage"
+    with scenarios {
+  with_server(() => {
+    treasurer = set_up_flat_rate(1).treasurer
+    _ = define_head(
+      treasurer,
+      "tax",
+      `{"method":{"type":"percent","percent":10,"of":["upkeep"]},"cap":80}`,
+    )
+    _ = issue(treasurer, "2026-01")
+    _ = treasurer.put("/heads/upkeep/from/2026-01", `{"method":{"type":"stopped"}}`)
+    expect issue_and_outline(treasurer, "2026-02", 1)
+      == ["upkeep 2026-01 -1000.00, tax 2026-01 -80.00, payable 0.00"]
+
+    bill = treasurer.get("/apartments/A-1/bills/2026-02")
+    expect bill.int_at("lines.size") == 1
+    expect bill.text_at("lines.0.head") == "tax" and bill.json_at("lines.0.amount") == "0.00"
+    expect bill.json_at("adjustments.0")
+      == `{"month":"2026-01","head":"upkeep","label":"The upkeep charge",`
+        + `"amount":-1000.00,"charged":1000.00,"due":0.00}`
+    expect bill.json_at("adjustments.1.cap") == "80.00"
+    expect bill.json_at("adjustments.1.working.of") == `[{"head":"upkeep","amount":0.00}]`
   })
 }
 

@@ -1,9 +1,9 @@
 // Setting and withdrawing the dated terms of heads and of interest.
-import server/scenarios
+import server/scenarios { Reply }
 import /src/main { with_server }
 import ./steps {
-  Officers, define_head, interest_at_18, move_in, set_interest, set_up_flat_rate, set_up_heads,
-  set_up_society, tax_terms, water_terms,
+  Officers, define_head, interest_at_18, move_in, set_interest, set_up_flat_rate, set_up_society,
+  tax_terms, water_terms,
 }
 
 test "a head's terms are set from a month, and can be withdrawn" with scenarios {
@@ -92,17 +92,40 @@ test "interest's terms are checked, are set from a month, and can be withdrawn" 
   })
 }
 
+// Sets A-1's area, the upkeep and interest from January of that year.
+fn set_each(officers: Officers, year: Int) -> List<Reply> {
+  [
+    officers.secretary.patch("/apartments/A-1/from/{year}-01", `{"details":{"area":1}}`),
+    officers.treasurer.put("/heads/upkeep/from/{year}-01", `{"method":{"type":"rate","rate":1}}`),
+    officers.treasurer.put("/interest/from/{year}-01", interest_at_18),
+  ]
+}
+
 test "a detail, a head or interest has at most 600 dated entries" with scenarios {
   set_time_limit(120s)
   with_server(() => {
-    Officers { treasurer, secretary } = set_up_heads()
-    _ = set_interest(treasurer)
-    for year in 3001..=3600 {
-      status = if year < 3600 { 200 } else { 409 }
-      expect secretary.patch("/apartments/A-1/from/{year}-01", `{"details":{"area":1}}`).status()
-        == status
-      expect treasurer.put("/heads/water/from/{year}-01", water_terms).status() == status
-      expect treasurer.put("/interest/from/{year}-01", interest_at_18).status() == status
+    officers = set_up_flat_rate(1)
+    Officers { treasurer, secretary } = officers
+    _ = treasurer.post("/fields", `{"name":"area","kind":"number"}`)
+    for year in 2026..=2625 {
+      expect set_each(officers, year).all(it => it.status() == 200)
     }
+
+    refusals = set_each(officers, 2626)
+    expect refusals.all(it => it.status() == 409 and it.text_at("error") == "too_many")
+    expect refusals.map(it => it.text_at("message")) == [
+      "a detail has at most 600 entries",
+      "a head has at most 600 entries",
+      "interest has at most 600 entries",
+    ]
+
+    // An entry can still be replaced, and one that isn't there gets its usual answer.
+    expect set_each(officers, 2625).all(it => it.status() == 200)
+    expect treasurer.delete("/heads/upkeep/from/2026-02").status() == 404
+    expect treasurer.delete("/interest/from/2026-02").status() == 404
+    before = secretary.get("/apartments/A-1").body
+    expect secretary.patch("/apartments/A-1/from/2026-02", `{"details":{"area":null}}`).status()
+      == 200
+    expect secretary.get("/apartments/A-1").body == before
   })
 }
