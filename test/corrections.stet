@@ -1,7 +1,6 @@
 // Long and wide corrections at their real size, on the built server.
 import json { Json }
 import time { YearMonth }
-import web
 import ./support/service { Money, Service, Totals, check, send }
 
 data Line { amount: Money }
@@ -22,27 +21,17 @@ fn bills(society: Service, count: Int, month: Str) -> List<Bill> {
 }
 
 fn add_apartments(society: Service, count: Int, from: Str, details: Str = "") {
-  for number in 1..=count {
-    body = "\{'id':'{id(number)}','from':'{from}','details':\{{details}}}"
-    send(society.secretary, "POST", "/apartments", body)
-  }
+  for number in 1..=count { society.add_apartment(id(number), from, details) }
 }
 
-fn add_head(society: Service, name: Str, from: Str, method: Str) {
-  body = "\{'name':'{name}','label':'{name}','from':'{from}','terms':\{'method':{method}}}"
-  send(society.treasurer, "POST", "/heads", body)
-}
-
-fn rate(rupees: Int) -> Text { "\{'type':'rate','rate':{rupees}}" }
+fn rate(rupees: Int) -> Text { "\{'method':\{'type':'rate','rate':{rupees}}}" }
 
 fn percentage(percent: Int, of: [Text]) -> Text {
-  "\{'type':'percent','percent':{percent},'of':['{of.join("','")}']}"
+  "\{'method':\{'type':'percent','percent':{percent},'of':['{of.join("','")}']}}"
 }
 
 fn set_rates(society: Service, names: [Text], from: Str, rupees: Int) {
-  for name in names {
-    send(society.treasurer, "PUT", "/heads/{name}/from/{from}", "\{'method':{rate(rupees)}}")
-  }
+  for name in names { society.set_terms(name, from, rate(rupees)) }
 }
 
 // Issues a month in which each of the `count` apartments owes `total`.
@@ -58,10 +47,10 @@ fn ten_years_of_one_area() {
   add_apartments(society, 300, "2017-01", "'area':500")
   costs = List.filled_by(9, i => "cost_{i}")
   for name in costs {
-    add_head(society, name, "2017-01", "\{'type':'share','total':90300,'by':'area'}")
+    society.add_head(name, "2017-01", "\{'method':\{'type':'share','total':90300,'by':'area'}}")
   }
 
-  add_head(society, "gst", "2017-01", percentage(18, costs))
+  society.add_head("gst", "2017-01", percentage(18, costs))
   for month in YearMonth { year: 2017, month: 1 }.through(YearMonth { year: 2026, month: 12 }) {
     issue_at(society, "{month}", 300, 3_196.62)
   }
@@ -92,10 +81,8 @@ fn one_month_of_a_large_society() {
   society = Service("large-society")
   add_apartments(society, 1_000, "2026-01")
   rates = List.filled_by(30, i => "rate_{i}")
-  for name in rates { add_head(society, name, "2026-01", rate(10)) }
-  for i in 0..8 {
-    add_head(society, "tax_{i}", "2026-01", percentage(1, rates))
-  }
+  for name in rates { society.add_head(name, "2026-01", rate(10)) }
+  for i in 0..8 { society.add_head("tax_{i}", "2026-01", percentage(1, rates)) }
 
   issue_at(society, "2026-01", 1_000, 324)
 
@@ -109,28 +96,20 @@ fn one_month_of_a_large_society() {
   society.stop()
 }
 
-data Refusal is Json { error: Text, message: Text }
 data Run { month: Text }
 data Runs is Json { runs: List<Run> }
-
-fn check_too_many(result: web.SendResult) {
-  :response(reply) = result else panic("there's no reply")
-  check(reply.status == 409, "it's refused")
-  message = "A run's adjustments can have 1,000,000 entries. Correct fewer months at a time."
-  check(json.decode<Refusal>(reply.body) == Refusal { error: "too_many", message }, "it says why")
-}
 
 fn over_the_quota_and_then_at_it() {
   society = Service("at-the-quota")
   add_apartments(society, 1_000, "2026-01")
   rates = List.filled_by(100, i => "rate_{i}")
-  for name in rates { add_head(society, name, "2026-01", rate(10)) }
+  for name in rates { society.add_head(name, "2026-01", rate(10)) }
   for month in 1..=11 { society.issue("2026-{month.zero_pad(2)}") }
 
   set_rates(society, rates, "2026-01", 11)
-  check_too_many(society.treasurer.send("/previews/2026-12", web.Request {}))
-  december = web.Request { method: "POST", body: :bytes("application/json", `{"month":"2026-12"}`) }
-  check_too_many(society.treasurer.send("/runs", december))
+  message = "A run's adjustments can have 1,000,000 entries. Correct fewer months at a time."
+  society.check_conflict("GET", "/previews/2026-12", "", "too_many", message)
+  society.check_conflict("POST", "/runs", "\{'month':'2026-12'}", "too_many", message)
   check(society.treasurer.get_json<Runs>("/runs").runs.size == 11, "nothing is issued")
 
   set_rates(society, rates, "2026-01", 10)

@@ -1,7 +1,6 @@
 // Runs the built server with the largest society and the largest run that it allows: both quotas
 // are full, and every name and label is as long as it can be.
 import json { Json }
-import web
 import ./support/service { Money, Service, Totals, check, send }
 
 const apartment_count = 1_000
@@ -14,36 +13,29 @@ data Arrears is Json { total: Money }
 
 fn name(number: Int) -> Text { number.zero_pad(32) }
 
-fn set_up(treasurer: web.Client, secretary: web.Client) {
-  send(treasurer, "POST", "/fields", "\{'name':'{area}','kind':'number'}")
+fn set_up(society: Service) {
+  send(society.treasurer, "POST", "/fields", "\{'name':'{area}','kind':'number'}")
   for i in 0..apartment_count {
-    details = "\{'{area}':{1_000_000 - i * 37}}"
-    send(
-      secretary,
-      "POST",
-      "/apartments",
-      "\{'id':'{name(i)}','from':'2026-01','details':{details}}",
-    )
+    society.add_apartment(name(i), "2026-01", "'{area}':{1_000_000 - i * 37}")
   }
 
   // Nobody reaches the cap until the correction, so that changes every share.
   terms = "\{'method':\{'type':'share','total':{cost},'by':'{area}'},'cap':1019000}"
   for i in 0..head_count {
-    names = "'name':'{name(i)}','label':'{"🏠".repeat(80)}'"
-    send(treasurer, "POST", "/heads", "\{{names},'from':'2026-01','terms':{terms}}")
+    society.add_head(name(i), "2026-01", terms, label: "🏠".repeat(80))
   }
 
   // From November, the last seven heads list 200 lines, so that each bill's lines have 300 entries.
   for i in share_count..head_count {
     of = List.filled_by(if i == share_count { 20 } else { 30 }, name).join("','")
     method = "\{'type':'percent','percent':1,'of':['{of}']}"
-    send(treasurer, "PUT", "/heads/{name(i)}/from/2026-11", "\{'method':{method}}")
+    society.set_terms(name(i), "2026-11", "\{'method':{method}}")
   }
 }
 
 fn main() {
   var society = Service("data")
-  set_up(society.treasurer, society.secretary)
+  set_up(society)
 
   for month in 1..=10 { society.issue("2026-{month.zero_pad(2)}") }
   correction = "\{'details':\{'{area}':0.01}}"

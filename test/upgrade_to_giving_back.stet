@@ -2,7 +2,6 @@
 // them, A-1's bill for January 2026 was ₹1,00,000 in place of ₹1,000, and it paid ₹1,000 on time.
 // February's corrected that, and charged ₹1,485 of interest. A-1 then paid ₹500 twice, as "Cash".
 import io
-import web
 import ./support/service { Service, check }
 
 const old_files = embed "support/before_giving_back/"
@@ -54,21 +53,18 @@ fn bill(society: Service, month: Str) -> Text {
   society.treasurer.get("/apartments/A-1/bills/{month}").text()
 }
 
-fn check_third_payment_is_refused(society: Service) {
-  body = `{"amount":500,"date":"2026-02-10","reference":"Cash"}`
-  request = web.Request { method: "POST", body: :bytes("application/json", body) }
-  :response(reply) =
-    society.treasurer.send("/apartments/A-1/payments", request) else panic("there's no reply")
-  refusal = `{"error":"already_recorded",`
-    + `"message":"That payment has already been recorded, as receipt 2."}`
-  check(reply.status == 409 and reply.text() == refusal, "a third payment is refused")
+const cash = "\{'amount':500,'date':'2026-02-10','reference':'Cash'}"
+
+fn check_cash_is_refused(society: Service, receipt: Int) {
+  message = "That payment has already been recorded, as receipt {receipt}."
+  society.check_conflict("POST", "/apartments/A-1/payments", cash, "already_recorded", message)
 }
 
 fn main() {
   io.make_folders("data")
   for (name, contents) in old_files { io.save("data/{name}", contents) }
   society = Service.open("data")
-  check_third_payment_is_refused(society)
+  check_cash_is_refused(society, 2)
   society.issue("2026-03")
   check(bill(society, "2026-03") == march, "the interest is given back, and both payments count")
   check(bill(society, "2026-02") == old_json, "an old bill's JSON is as it was")

@@ -2,7 +2,7 @@
 // to A-4 have been billed for January 2026 at ₹0.5208 per area, and interest is 0 percent.
 import io
 import json { Json }
-import ./support/service { Money, Service, Totals, check, send }
+import ./support/service { Money, Service, Totals, check }
 
 const old_files = embed "support/before_whole_rupees/"
 
@@ -64,7 +64,7 @@ fn main() {
   check(unchanged.total == 1_248.88 and unchanged.corrections == [], "old terms bill in paise")
 
   terms = "\{'method':\{'type':'rate','rate':0.5208,'per':'area'},'whole_rupees':true}"
-  send(society.treasurer, "PUT", "/heads/sinking/from/2026-01", terms)
+  society.set_terms("sinking", "2026-01", terms)
   society.issue("2026-02")
   society.kill_and_restart()
 

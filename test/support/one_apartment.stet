@@ -12,10 +12,7 @@ const corrected = YearMonth { year: 2026, month: 11 }
 data BillTotal { total: Money }
 data Bills is Json { bills: List<BillTotal> }
 
-fn add_head(society: Service, number: Int, first: YearMonth, terms: Str) {
-  names = "'name':'{number.zero_pad(32)}','label':'{"🏠".repeat(80)}'"
-  send(society.treasurer, "POST", "/heads", "\{{names},'from':'{first}','terms':{terms}}")
-}
+fn name(number: Int) -> Text { number.zero_pad(32) }
 
 // A reply may take 650 MB, so this keeps just how often `word` is in it, and how it ends.
 fn skim(society: Service, path: Url, word: Str) -> (Int, Text) {
@@ -34,13 +31,14 @@ pub fn check_correction(months: Int) {
   first = corrected.plus_months(-months) else panic("that's too far back")
   var society = Service("data")
   send(society.treasurer, "POST", "/fields", "\{'name':'{area}','kind':'number','default':1000000}")
-  send(society.secretary, "POST", "/apartments", "\{'id':'A','from':'{first}'}")
-  add_head(society, 0, first, "\{'method':\{'type':'rate','rate':1}}")
+  society.add_apartment("A", "{first}")
+  label = "🏠".repeat(80)
+  society.add_head(name(0), "{first}", "\{'method':\{'type':'rate','rate':1}}", label)
   for month in first.through(corrected)[..months] { society.issue("{month}") }
 
   terms = "\{'method':\{'type':'share','total':{cost},'by':'{area}'},'cap':1000000000}"
-  send(society.treasurer, "PUT", "/heads/{0.zero_pad(32)}/from/{first}", terms)
-  for number in 1..100 { add_head(society, number, first, terms) }
+  society.set_terms(name(0), "{first}", terms)
+  for number in 1..100 { society.add_head(name(number), "{first}", terms, label) }
   (adjustments, owed) = (100 * months, Money(100 * cost * (months + 1) - months))
   dues = "'previous_balance':{Money(months)},'payments':[],'payable':{owed + Money(months)}"
   ending = "'total':{owed},'due_date':'2026-11-30',{dues}}".replace("'", "\"")

@@ -48,13 +48,40 @@ pub fn Service.stop(self) {
   if exec.stop(@server, :term, 60s) is not :exited(0) { panic("the server didn't stop cleanly") }
 }
 
+// `details` is the members of a JSON object, as in 'area':500.
+pub fn Service.add_apartment(self, id: Str, from: Str, details: Str = "") {
+  send(@secretary, "POST", "/apartments", "\{'id':'{id}','from':'{from}','details':\{{details}}}")
+}
+
+// Its label is its name, unless one is given.
+pub fn Service.add_head(self, name: Str, from: Str, terms: Str, label: Str? = none) {
+  body = "\{'name':'{name}','label':'{label else name}','from':'{from}','terms':{terms}}"
+  send(@treasurer, "POST", "/heads", body)
+}
+
+pub fn Service.set_terms(self, name: Str, from: Str, terms: Str) {
+  send(@treasurer, "PUT", "/heads/{name}/from/{from}", terms)
+}
+
 pub fn Service.issue(self, month: Str) { send(@treasurer, "POST", "/runs", "\{'month':'{month}'}") }
 
-// The body is JSON with single quotes, which need no escapes.
+// Checks that the treasurer's request gets 409, with just this code and message.
+pub fn Service.check_conflict(self, method: Str, path: Url, body: Str, code: Str, message: Str) {
+  text = to_json(body)
+  request = web.Request { method, body: :bytes("application/json", text) }
+  :response(reply) = @treasurer.send(path, request) else panic("there's no reply")
+  refusal = json.object().put("error", code).put("message", message).finish()
+  check(reply.status == 409 and reply.text() == refusal, "it's refused with {refusal}")
+}
+
+// Fails unless the reply's status is 2xx.
 pub fn send(client: web.Client, method: Str, path: Url, body: Str) {
-  text = body.replace("'", "\"")
+  text = to_json(body)
   _ = client.request(path, web.Request { method, body: :bytes("application/json", text) })
 }
+
+// The scripts write JSON with single quotes, which need no escapes.
+fn to_json(body: Str) -> Text { body.replace("'", "\"") }
 
 pub fn check(holds: Bool, what: Str) {
   if not holds { panic("expected that {what}") }

@@ -23,23 +23,13 @@ fn each_head<E>(month: YearMonth, visit: fn(Str, Str) fails E) {
 
 pub fn set_up() -> Service {
   society = Service("data")
-  for id in wings.flat_map(it => ids(it)) {
-    send(society.secretary, "POST", "/apartments", "\{'id':'{id}','from':'{first}'}")
-  }
-
-  each_head(first, (name, terms) => {
-    body = "\{'name':'{name}','label':'{name}','from':'{first}','terms':{terms}}"
-    send(society.treasurer, "POST", "/heads", body)
-  })
-
+  for id in wings.flat_map(it => ids(it)) { society.add_apartment(id, "{first}") }
+  each_head(first, (name, terms) => society.add_head(name, "{first}", terms))
   society
 }
 
 pub fn set_terms(society: Service, month: YearMonth) {
-  each_head(
-    month,
-    (name, terms) => send(society.treasurer, "PUT", "/heads/{name}/from/{month}", terms),
-  )
+  each_head(month, (name, terms) => society.set_terms(name, "{month}", terms))
 }
 
 pub fn check_total(society: Service, month: YearMonth, total: Money) {
