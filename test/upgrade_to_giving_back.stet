@@ -1,8 +1,9 @@
 // Starts the built server on files from the last release that kept interest on an overcharge. In
 // them, A-1's bill for January 2026 was ₹1,00,000 in place of ₹1,000, and it paid ₹1,000 on time.
 // February's corrected that, and charged ₹1,485 of interest. A-1 then paid ₹500 twice, as "Cash".
-import io
-import ./support/service { Service, check }
+import json { Json }
+import ./support/old_release
+import ./support/service { Service, check, send, to_json }
 
 const old_files = embed "support/before_giving_back/"
 
@@ -49,10 +50,6 @@ const march = `{"apartment":"A-1","month":"2026-03","lines":[{"head":"upkeep","l
   + `{"receipt":2,"date":"2026-02-10","amount":500.00},`
   + `{"receipt":3,"date":"2026-02-10","amount":500.00}],"payable":1000.00}`
 
-fn bill(society: Service, month: Str) -> Text {
-  society.treasurer.get("/apartments/A-1/bills/{month}").text()
-}
-
 const cash = "\{'amount':500,'date':'2026-02-10','reference':'Cash'}"
 
 fn check_cash_is_refused(society: Service, receipt: Int) {
@@ -60,15 +57,30 @@ fn check_cash_is_refused(society: Service, receipt: Int) {
   society.check_conflict("POST", "/apartments/A-1/payments", cash, "already_recorded", message)
 }
 
-fn main() {
-  io.make_folders("data")
-  for (name, contents) in old_files { io.save("data/{name}", contents) }
-  society = Service.open("data")
+fn interest_is_given_back() {
+  society = old_release.open(old_files, folder: "interest")
   check_cash_is_refused(society, 2)
   society.issue("2026-03")
-  check(bill(society, "2026-03") == march, "the interest is given back, and both payments count")
-  check(bill(society, "2026-02") == old_json, "an old bill's JSON is as it was")
-  text = society.treasurer.get("/apartments/A-1/bills/2026-02/text").text()
-  check(text == old_text, "an old bill's text is as it was")
+  check(society.bill_json("A-1", "2026-03") == march, "it's given back, and both payments count")
+  old_release.check_bill(society, "A-1", "2026-02", old_json, old_text)
   society.stop()
+}
+
+data Receipt is Json { receipt: Int }
+
+fn stored_repeats_are_reversed_in_turn() {
+  society = old_release.open(old_files, folder: "repeats")
+  for receipt in [2, 3] {
+    check_cash_is_refused(society, receipt)
+    send(society.treasurer, "POST", "/payments/{receipt}/reversal", "\{'reason':'Entered twice'}")
+  }
+
+  again = society.treasurer.post_json<Receipt>("/apartments/A-1/payments", to_json(cash))
+  check(again.receipt == 4, "it's recorded again once both are reversed")
+  society.stop()
+}
+
+fn main() {
+  interest_is_given_back()
+  stored_repeats_are_reversed_in_turn()
 }

@@ -1,7 +1,7 @@
 // Starts the built server on files that the last release without whole rupees wrote. In them, A-1
 // to A-4 have been billed for January 2026 at ₹0.5208 per area, and interest is 0 percent.
-import io
 import json { Json }
+import ./support/old_release
 import ./support/service { Money, Service, Totals, check }
 
 const old_files = embed "support/before_whole_rupees/"
@@ -41,10 +41,7 @@ fn Apartment.fill(self, form: Str) -> Text {
 
 fn check_old_bills(society: Service) {
   for it in apartments {
-    bill = society.treasurer.get("/apartments/{it.id}/bills/2026-01").text()
-    check(bill == it.fill(old_json), "an old bill's JSON is as it was")
-    text = society.treasurer.get("/apartments/{it.id}/bills/2026-01/text").text()
-    check(text == it.fill(old_text), "an old bill's text is as it was")
+    old_release.check_bill(society, it.id, "2026-01", it.fill(old_json), it.fill(old_text))
   }
 }
 
@@ -56,9 +53,7 @@ fn is_just(entries: [Entry], amount: Str) -> Bool {
 }
 
 fn main() {
-  io.make_folders("data")
-  for (name, contents) in old_files { io.save("data/{name}", contents) }
-  var society = Service.open("data")
+  var society = old_release.open(old_files)
   check_old_bills(society)
   unchanged = society.treasurer.get_json<Totals>("/previews/2026-02")
   check(unchanged.total == 1_248.88 and unchanged.corrections == [], "old terms bill in paise")

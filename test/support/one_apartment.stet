@@ -3,7 +3,7 @@ import json { Json }
 import system
 import time { YearMonth }
 import web
-import ./service { Money, Service, Totals, check, send }
+import ./service { Money, Service, Totals, check, send, to_json }
 
 const area = "floor_area_with_the_longest_name"
 const cost = 999_999_937
@@ -41,7 +41,7 @@ pub fn check_correction(months: Int) {
   for number in 1..100 { society.add_head(name(number), "{first}", terms, label) }
   (adjustments, owed) = (100 * months, Money(100 * cost * (months + 1) - months))
   dues = "'previous_balance':{Money(months)},'payments':[],'payable':{owed + Money(months)}"
-  ending = "'total':{owed},'due_date':'2026-11-30',{dues}}".replace("'", "\"")
+  ending = to_json("'total':{owed},'due_date':'2026-11-30',{dues}}")
   check(skim(society, "/previews/2026-11", `"net":`).0 == adjustments, "it can be previewed")
   check_json(society, "/previews/2026-11/bills/A", adjustments, ending)
   society.issue("2026-11")

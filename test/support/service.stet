@@ -65,6 +65,10 @@ pub fn Service.set_terms(self, name: Str, from: Str, terms: Str) {
 
 pub fn Service.issue(self, month: Str) { send(@treasurer, "POST", "/runs", "\{'month':'{month}'}") }
 
+pub fn Service.bill_json(self, id: Str, month: Str) -> Text {
+  @treasurer.get("/apartments/{id}/bills/{month}").text()
+}
+
 // Checks that the treasurer's request gets 409, with just this code and message.
 pub fn Service.check_conflict(self, method: Str, path: Url, body: Str, code: Str, message: Str) {
   text = to_json(body)
@@ -81,7 +85,7 @@ pub fn send(client: web.Client, method: Str, path: Url, body: Str) {
 }
 
 // The scripts write JSON with single quotes, which need no escapes.
-fn to_json(body: Str) -> Text { body.replace("'", "\"") }
+pub fn to_json(body: Str) -> Text { body.replace("'", "\"") }
 
 pub fn check(holds: Bool, what: Str) {
   if not holds { panic("expected that {what}") }

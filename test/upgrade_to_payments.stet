@@ -1,6 +1,6 @@
 // Starts the built server on files that the last release without payments wrote. In them, A-1 has
 // bills of ₹1,000 for January and February 2026.
-import io
+import ./support/old_release
 import ./support/service { Service, check, send }
 
 const old_files = embed "support/before_payments/"
@@ -21,26 +21,18 @@ const old_text = """
 
   """
 
-fn get(society: Service, path: Url) -> Text { society.treasurer.get(path).text() }
-
 fn check_old_bills(society: Service) {
   for month in ["2026-01", "2026-02"] {
-    json = get(society, "/apartments/A-1/bills/{month}")
-    check(json == old_json.replace("MONTH", month), "an old bill's JSON is as it was")
-    text = get(society, "/apartments/A-1/bills/{month}/text")
-    check(text == old_text.replace("MONTH", month), "an old bill's text is as it was")
+    (json, text) = (old_json.replace("MONTH", month), old_text.replace("MONTH", month))
+    old_release.check_bill(society, "A-1", month, json, text)
   }
 }
 
 fn main() {
-  io.make_folders("data")
-  for (name, contents) in old_files { io.save("data/{name}", contents) }
-  var society = Service.open("data")
+  var society = old_release.open(old_files)
   check_old_bills(society)
-  check(
-    get(society, "/apartments/A-1/account").contains(`"balance":2000.00,`),
-    "old bills are owed",
-  )
+  account = society.treasurer.get("/apartments/A-1/account").text()
+  check(account.contains(`"balance":2000.00,`), "old bills are owed")
 
   send(
     society.treasurer,
@@ -56,7 +48,7 @@ fn main() {
     + `"due_date":"2026-02-28"}}],"adjustments":[],"total":1015.00,"due_date":"2026-03-15",`
     + `"previous_balance":2000.00,"payments":[{"receipt":1,"date":"2026-01-31","amount":1000.00}],`
     + `"payable":2015.00}`
-  check(get(society, "/apartments/A-1/bills/2026-03").ends_with(ending), "old bills bear interest")
+  check(society.bill_json("A-1", "2026-03").ends_with(ending), "old bills bear interest")
   check_old_bills(society)
   society.stop()
 }
