@@ -27,7 +27,10 @@ type Twins {
   model: Model = Model {},
   unlisted: List<Int> = [],
   uses_rupees: Bool = false,
+  first_month: Int = 1,
 }
+
+fn Twins.next_month(self) -> Int { @first_month + @model.runs.size }
 
 fn value_of(fact: Fact, units: Int) -> Value {
   if fact.is_flag { :flag(units > 0) } else { :number(Hundredths.units(units)) }
@@ -216,9 +219,9 @@ fn Twins.new(edit rng: Rng) -> Twins {
 }
 
 // Makes an edit that's dated anywhere from January to just after the next run.
-fn Twins.edit_at_random(edit self, edit rng: Rng, next: Int) {
+fn Twins.edit_at_random(edit self, edit rng: Rng) {
   (id, fact) = (pick(edit rng, @model.ids()), pick(edit rng, Fact.all))
-  from = 1 + rng.below(min(next + 1, 12))
+  from = 1 + rng.below(min(@next_month() + 1, 12))
   match rng.below(16) {
     0 => @enroll(edit rng, pick(edit rng, ids), from)
     1 => @set_billed(id, from, pick<Bool?>(edit rng, [true, false, none]))
@@ -234,8 +237,8 @@ fn Twins.edit_at_random(edit self, edit rng: Rng, next: Int) {
 }
 
 // Days are few, so that a payment is often made just on a due date, or just after one.
-fn Twins.edit_accounts_at_random(edit self, edit rng: Rng, next: Int) {
-  (from, day) = (1 + rng.below(min(next + 1, 12)), pick(edit rng, [1, 15, 16, 28]))
+fn Twins.edit_accounts_at_random(edit self, edit rng: Rng) {
+  (from, day) = (1 + rng.below(min(@next_month() + 1, 12)), pick(edit rng, [1, 15, 16, 28]))
   match rng.below(8) {
     0 => @set_interest(from, none)
     1..=2 => @set_interest(from, InterestRule {
@@ -250,6 +253,41 @@ fn Twins.edit_accounts_at_random(edit self, edit rng: Rng, next: Int) {
       @pay(Payment { id: pick(edit rng, @model.ids()), date: (from, day), paise })
     }
   }
+}
+
+// Makes the edits, and drafts the next month. If that's refused, which the model has to agree with,
+// it undoes the edits and returns none.
+fn Twins.draft_after(edit self, make_edits: fn(edit Twins)) -> Draft? {
+  before = copy self
+  make_edits(edit self)
+  draft(@state, treasurer(), month(@next_month()), now) catch _ {
+    expect @can_refuse()
+    self = before
+    return none
+  }
+}
+
+// Whether the model has a reason to refuse the next run.
+fn Twins.can_refuse(self) -> Bool {
+  next = @next_month()
+  is_empty =
+    @model.heads.all((name, _) => @model.ids().all(id => not @model.has_line(id, name, next)))
+  (next == @first_month and is_empty) or any past in @first_month..=next {
+    @model.heads.any((name, _) => @model.due(name, past) is none)
+  }
+}
+
+// Saves the run, and tells the model of it. `check_run` checks the charges that the model is given.
+fn Twins.issue(edit self, ready: Draft) {
+  save(edit @state, ready, none, now)
+  charges = Map.of(ready.bills, ((id, bill)) => {
+    lines = bill.lines.filter(it => @model.heads.has(it.head))
+    adjustments = bill.adjustments.filter(it => @model.heads.has(it.head))
+    (id, lines.sum(it => it.amount.units) + adjustments.sum(it => it.amount.units))
+  })
+
+  number = ready.month.month
+  @model.runs.push(Issued { month: number, due_day: @model.due_day(number), charges })
 }
 
 fn Twins.bill(self, id: Str, number: Int) -> Bill? {
@@ -297,18 +335,6 @@ fn Twins.check_run(self, first: Int, last: Int, before: Model) {
   }
 }
 
-// Tells the model of the run that was just saved. `check_run` checks the charges that it's given.
-fn Twins.note_run(edit self, ready: Draft) {
-  charges = Map.of(ready.bills, ((id, bill)) => {
-    lines = bill.lines.filter(it => @model.heads.has(it.head))
-    adjustments = bill.adjustments.filter(it => @model.heads.has(it.head))
-    (id, lines.sum(it => it.amount.units) + adjustments.sum(it => it.amount.units))
-  })
-
-  number = ready.month.month
-  @model.runs.push(Issued { month: number, due_day: @model.due_day(number), charges })
-}
-
 fn Twins.check_interest(self, id: Str, corrected: [Int], first: Int, last: Int) {
   bills = List.filled_by(last, i => @bill(id, i + 1) else Bill {})
   for at, due in @model.interest_for(id, corrected) {
@@ -340,60 +366,29 @@ fn Twins.check_dues(edit self, id: Str, last: Int) {
   @unlisted.retain(it => not own.has(it))
 }
 
-// Whether the model has a reason to refuse the run.
-fn Twins.can_refuse(self, first: Int, next: Int) -> Bool {
-  is_empty =
-    @model.heads.all((name, _) => @model.ids().all(id => not @model.has_line(id, name, next)))
-  (next == first and is_empty) or any past in first..=next {
-    @model.heads.any((name, _) => @model.due(name, past) is none)
-  }
-}
+test "after each run, everyone has been charged just what the model says is due" (seed: u32) {
+  set_time_limit(120s)
+  var rng = random.new(seed), twins = Twins(edit rng)
 
-// Billing starts in January or February, so some corrections reach back before the first run.
-fn play_year(seed: u32) {
-  var rng = random.new(seed), twins = Twins(edit rng), at_last_run = copy twins
+  // Billing starts in January or February, so some corrections reach back before the first run.
   first = 1 + rng.below(2)
-  var next = first
+  twins.first_month = first
   for _ in 0..40 {
+    (next, before) = (twins.next_month(), copy twins.model)
     if next > 12 { break }
-    for _ in 0..rng.below(6) { twins.edit_at_random(edit rng, next) }
-    for _ in 0..rng.below(6) { twins.edit_accounts_at_random(edit rng, next) }
+    ready = twins.draft_after(it => {
+      for _ in 0..rng.below(6) { it.edit_at_random(edit rng) }
+      for _ in 0..rng.below(6) { it.edit_accounts_at_random(edit rng) }
+    }) else continue
 
-    ready = draft(twins.state, treasurer(), month(next), now) catch _ {
-      expect twins.can_refuse(first, next)
-      twins = copy at_last_run
-      continue
-    }
-
-    save(edit twins.state, ready, none, now)
-    twins.note_run(ready)
+    twins.issue(ready)
     for id, corrected in twins.model.corrected() {
       twins.check_interest(id, corrected, first, next)
       twins.check_dues(id, next)
     }
 
-    twins.check_run(first, next, at_last_run.model)
-    at_last_run = copy twins
-    next += 1
+    twins.check_run(first, next, before)
   }
-}
-
-test "after each run, everyone has been charged just what the model says is due" (seed: u32) {
-  set_time_limit(120s)
-  play_year(seed)
-}
-
-// Issues the month after the last. Returns false if that's refused.
-fn Twins.issue_next(edit self) -> Bool {
-  next = @model.runs.size + 1
-  ready = draft(@state, treasurer(), month(next), now) catch _ {
-    expect @can_refuse(1, next)
-    return false
-  }
-
-  save(edit @state, ready, none, now)
-  @note_run(ready)
-  true
 }
 
 test "whoever paid on time what the months should have come to is left with no interest" (
@@ -410,19 +405,20 @@ test "whoever paid on time what the months should have come to is left with no i
   })
 
   for _ in 0..6 {
-    before = copy twins
-    for _ in 0..6 { twins.edit_at_random(edit rng, twins.model.runs.size + 1) }
-    if not twins.issue_next() { twins = before }
+    ready = twins.draft_after(it => for _ in 0..6 { it.edit_at_random(edit rng) }) else continue
+    twins.issue(ready)
   }
 
   // The payments are recorded late, since only now is it known what the right ones were.
-  for id, corrected in twins.model.corrected() {
-    for at, paise in corrected {
-      if paise > 0 { twins.pay(Payment { id, date: (at + 1, 15), paise }) }
+  with_payments = twins.draft_after(it => {
+    for id, corrected in it.model.corrected() {
+      for at, paise in corrected {
+        if paise > 0 { it.pay(Payment { id, date: (at + 1, 15), paise }) }
+      }
     }
-  }
+  }) else return
 
-  if not twins.issue_next() { return }
+  twins.issue(with_payments)
   last = twins.model.runs.size
   for id in twins.model.ids() {
     bills = List.filled_by(last, i => twins.bill(id, i + 1) else Bill {})
@@ -488,20 +484,15 @@ fn Twins.check_quotas(self, ready: Draft) {
 
 test "a run is whole within both quotas, and otherwise names the first that it passes" (seed: u32) {
   set_time_limit(120s)
-  var rng = random.new(seed), twins = Twins(edit rng), next = 1
+  var rng = random.new(seed), twins = Twins(edit rng)
   for _ in 0..6 {
-    before = copy twins
-    for _ in 0..6 { twins.edit_at_random(edit rng, next) }
-    for _ in 0..4 { twins.edit_accounts_at_random(edit rng, next) }
-    ready = draft(twins.state, treasurer(), month(next), now) catch _ {
-      expect twins.can_refuse(1, next)
-      twins = before
-      continue
-    }
+    ready = twins.draft_after(it => {
+      for _ in 0..6 { it.edit_at_random(edit rng) }
+      for _ in 0..4 { it.edit_accounts_at_random(edit rng) }
+    }) else continue
 
     twins.check_quotas(ready)
-    save(edit twins.state, ready, none, now)
-    next += 1
+    twins.issue(ready)
   }
 }
 
