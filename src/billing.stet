@@ -1,29 +1,11 @@
 // A run: one month's bills for the whole society.
-import time { Date, YearMonth }
+import time { YearMonth }
 import ./bill { Adjustment, Bill, Line, Working }
 import ./interest { Accrued }
 import ./ledger { Cell, Difference, Ledger }
 import ./money { Money }
 import ./sheet { Sheet }
 import ./society { Society }
-
-const india_offset = 330m
-
-// The date in Mumbai.
-pub fn today(now: Moment) -> Date { time.date(now + india_offset) }
-
-pub type OutOfTurn = already_issued | earlier_month_first | too_early
-
-// Months are billed in order with no gaps, and at most a month in advance, since a mistyped month
-// could never be taken back. The first run may be for any month up to then.
-pub fn check_turn(last_issued: YearMonth?, month: YearMonth, now: Moment) {
-  if last_issued is some(last) {
-    if month <= last { fail OutOfTurn.already_issued }
-    if last.months_until(month) > 1 { fail OutOfTurn.earlier_month_first }
-  }
-
-  if today(now).year_month().months_until(month) > 1 { fail OutOfTurn.too_early }
-}
 
 // The issued months, worked out again. `totals` has what each apartment's lines should have come
 // to, by month and then by row. `settled` has the months in which no head needs an adjustment.

@@ -5,6 +5,7 @@ import ./access { Viewer }
 import ./account { Account }
 import ./bill { Bill }
 import ./billing { Review, TooManyEntries }
+import ./calendar
 import ./errors
 import ./interest { Accrued }
 import ./ledger { Cell, Ledger }
@@ -19,7 +20,7 @@ fn check_turn(state: State, month: YearMonth, now: Moment) {
   }
 
   last = state.last_issued()
-  billing.check_turn(last, month, now) catch e {
+  calendar.check_turn(last, month, now) catch e {
     fail match e {
       :already_issued =>
         errors.conflict("already_issued", "{month} or a later month has been issued.")
@@ -35,7 +36,7 @@ fn check_due(state: State, month: YearMonth, now: Moment) {
   last = state.last_issued() else return
   due_date = (state.runs.get(last) else panic("it was just found")).due(last)
   bears_interest = state.interest_terms().at(last) is some(terms) and terms.percent > 0
-  if last.months_until(month) == 1 and bears_interest and billing.today(now) <= due_date {
+  if last.months_until(month) == 1 and bears_interest and calendar.today(now) <= due_date {
     fail errors.conflict(
       "not_yet_due",
       "The bills for {last} aren't overdue until after {due_date}.",

@@ -7,7 +7,7 @@ import server/http { Created, Request, Response, SignedIn }
 import server/verbs { Verbs }
 import /src/access { Viewer }
 import /src/apartment { ApartmentId }
-import /src/billing
+import /src/calendar
 import /src/errors
 import /src/head { Label }
 import /src/money { Money }
@@ -46,7 +46,7 @@ fn record(caller: SignedIn<Text>, request: Request, id: ApartmentId, new: NewPay
     viewer = access.writer_for(tx)
     viewer.permit(:record_payments)
     if not state.apartments.has(id) { fail error.not_found() }
-    if new.date > billing.today(tx.now) {
+    if new.date > calendar.today(tx.now) {
       fail error.with_field(error.bad_request("can't be after today"), "date")
     }
 
