@@ -2,7 +2,6 @@
 import json { Json }
 import time { Date }
 import ./bill { Bill, Carried }
-import ./bylaws
 import ./interest
 import ./money { Money }
 import ./payment { Posting }
@@ -31,13 +30,6 @@ pub fn Account.add_bill(edit self, bill: Bill) {
     bill.lines.sum(it => if it.head == interest.name { Money(0) } else { Money(it.amount) })
       + bill.adjustments.sum(it => if it.head == interest.name { Money(0) } else { it.amount })
   )
-}
-
-// The unreversed payments that are dated on or before this day.
-pub fn Account.paid_by(self, date: Date) -> Money {
-  claim result.units == bylaws.paid_by(@postings, date)
-
-  @postings.sum(it => if it.date <= date { it.amount } else { Money(0) })
 }
 
 // What the next bill brings forward.

@@ -7,28 +7,30 @@ import ./money { Money }
 import ./sheet { Sheet }
 import ./society { Society }
 
-// The issued months, worked out again. `totals` has what each apartment's lines should have come
-// to, by month and then by row. `settled` has the months in which no head needs an adjustment.
-pub data Review { totals: List<List<Money>> = [], settled: Set<YearMonth> = Set() }
+// An issued month, worked out again with every correction so far. It doesn't keep the sheet, since
+// a run may have thousands of such months, and few of them need adjusting.
+pub data Reworked {
+  month: YearMonth,
+  // What each apartment's lines should have come to, by its row.
+  totals: List<Money>,
+  // Whether what's due for any head differs from what has been charged.
+  needs_adjusting: Bool,
+}
 
-// Interest depends on every month's corrections, so they're found before any bill is drafted.
-pub fn review(society: Society, month: YearMonth, issued: [YearMonth], charged: Ledger) -> Review {
-  claim if succeeds { are_totals(result.totals, society, issued) }
+pub fn rework(society: Society, issued: [YearMonth], charged: Ledger) -> List<Reworked> {
+  claim if succeeds { months_of(result) == issued and have_totals(result, society) }
   claim if succeeds {
-    every past in result.settled { is_settled(society, past, charged) }
+    every it in result { it.is_marked_right(society, charged) }
   }
 
-  // If the month itself can't be worked out, that's the one to name.
-  _ = sheet.work_out(society, month)
-
-  var found = Review {}
-  for past in issued {
-    due = sheet.work_out(society, past)
-    found.totals.push(due.totals())
-    if is_charged(due, society, past, charged) { found.settled.add(past) }
-  }
-
-  found
+  issued.map(month => {
+    due = sheet.work_out(society, month)
+    Reworked {
+      month,
+      totals: due.totals(),
+      needs_adjusting: not is_charged(due, society, month, charged),
+    }
+  })
 }
 
 fn is_charged(due: Sheet, society: Society, month: YearMonth, charged: Ledger) -> Bool {
@@ -44,15 +46,19 @@ fn is_charged(due: Sheet, society: Society, month: YearMonth, charged: Ledger) -
   true
 }
 
-pub spec fn are_totals(totals: [List<Money>], society: Society, months: [YearMonth]) -> Bool {
-  totals.size == months.size and every at, by_row in totals {
-    by_row.size == society.apartments.size
-      and every row, total in by_row { total.units == total_due(society, months[at], row) }
+pub spec fn months_of(issued: [Reworked]) -> [YearMonth] { issued.map(it => it.month) }
+
+pub spec fn have_totals(issued: [Reworked], society: Society) -> Bool {
+  every it in issued {
+    it.totals.size == society.apartments.size
+      and every row, total in it.totals { total.units == total_due(society, it.month, row) }
   }
 }
 
-pub spec fn is_settled(society: Society, month: YearMonth, charged: Ledger) -> Bool {
-  sheet_for(society, month) is some(due) and has_charged(due, society, month, charged)
+// Whether the month can be worked out, and is marked unless it has been charged just what's due.
+spec fn Reworked.is_marked_right(self, society: Society, charged: Ledger) -> Bool {
+  sheet_for(society, @month) is some(due)
+    and (@needs_adjusting or has_charged(due, society, @month, charged))
 }
 
 spec fn has_charged(due: Sheet, society: Society, month: YearMonth, charged: Ledger) -> Bool {
@@ -88,24 +94,25 @@ fn Drafts.make_room(edit self, working: Working?, if_full: TooManyEntries) {
   if @room < 0 { fail if_full }
 }
 
-// Returns each apartment's bill, leaving out those that have nothing on them. `issued` is the
-// months that have been billed, and `charged` is what their bills came to. `accrued` has each
-// apartment's interest, by its row. The `settled` months aren't worked out again.
+// Returns each apartment's bill for the month that's `due`, leaving out those that have nothing on
+// them. `reworked` is the months that have been billed, and `charged` is what their bills came to.
+// `accrued` has each apartment's interest, by its row.
 pub fn draft(
   society: Society,
-  month: YearMonth,
-  issued: [YearMonth],
+  due: Sheet,
+  reworked: [Reworked],
   charged: Ledger,
   accrued: [Accrued],
   quota: Quota = run_quota,
-  settled: Set<YearMonth> = Set(),
 ) -> List<(Text, Bill)> {
+  spec month = due.month
+  spec issued = months_of(reworked)
   require accrued.size == society.apartments.size
   require society.heads.all(it => it.0 != interest.name)
   proved require society.has_no_repeats() and issued.all_distinct(it => it)
+  proved require identical(sheet_for(society, month), some(due))
+  proved require every it in reworked { it.is_marked_right(society, charged) }
   proved require is_interest(accrued, month)
-  proved require every past in settled { is_settled(society, past, charged) }
-  claim if succeeds { can_work_out(society, issued + [month]) }
   claim if succeeds {
     every (id, bill) in result {
       any row, (owner, _) in society.apartments {
@@ -126,17 +133,16 @@ pub fn draft(
     room: quota.lines,
   }
 
-  drafts.add_lines(society, month)
-  drafts.add_interest_lines(month, accrued)
+  drafts.add_lines(society, due)
+  drafts.add_interest_lines(due.month, accrued)
   drafts.room = quota.adjustments
-  for at, past in issued {
-    invariant can_work_out(society, issued[..at])
+  for at, past in reworked {
     invariant drafts.is_for(society) and every row, (_, bill) in drafts.bills {
       is_right(bill, society, month, issued[..at], charged, accrued[row], row)
     }
 
     spec was = drafts.bills
-    drafts.add_adjustments(society, past, charged, accrued, settled.has(past))
+    drafts.adjust_month(society, past, charged, accrued)
     prove every row, (_, bill) in drafts.bills {
       is_right(bill, society, month, issued[..at + 1], charged, accrued[row], row)
     } by {
@@ -286,10 +292,11 @@ spec fn Drafts.is_for(self, society: Society) -> Bool {
     and every row, (id, _) in @bills { id == society.apartments[row].0 }
 }
 
-fn Drafts.add_lines(edit self, society: Society, month: YearMonth) {
+fn Drafts.add_lines(edit self, society: Society, due: Sheet) {
+  spec month = due.month
+  proved require identical(sheet_for(society, month), some(due))
   proved require society.has_no_repeats() and @is_for(society)
   proved require every (_, bill) in @bills { bill.lines.size == 0 and bill.adjustments.size == 0 }
-  claim if succeeds { sheet_for(society, month) is not none }
   claim if succeeds {
     @is_for(society) and every row, (_, bill) in @bills {
       has_lines(bill, society, month, row)
@@ -298,7 +305,6 @@ fn Drafts.add_lines(edit self, society: Society, month: YearMonth) {
     }
   }
 
-  due = sheet.work_out(society, month)
   for at, position in due.order {
     invariant @is_for(society) and every row, (_, bill) in @bills {
       bill.adjustments.size == 0
@@ -309,7 +315,7 @@ fn Drafts.add_lines(edit self, society: Society, month: YearMonth) {
         }
     }
 
-    @add_head_lines(society, month, due, position)
+    @add_head_lines(society, due.month, due, position)
   }
 }
 
@@ -332,22 +338,22 @@ fn Drafts.add_head_lines(edit self, society: Society, month: YearMonth, due: She
   }
 }
 
-fn Drafts.add_adjustments(
+// A month's interest may change even if its heads don't, as when a payment is backdated.
+fn Drafts.adjust_month(
   edit self,
   society: Society,
-  month: YearMonth,
+  past: Reworked,
   charged: Ledger,
   accrued: [Accrued],
-  is_known_settled: Bool,
 ) {
-  proved require if is_known_settled { is_settled(society, month, charged) }
+  spec month = past.month
+  proved require past.is_marked_right(society, charged)
   proved require society.has_no_repeats() and @is_for(society)
   proved require not society.has_head(interest.name) and accrued.size == @bills.size
   proved require every (_, bill) in @bills {
     every it in bill.adjustments { it.month != month }
   }
 
-  claim if succeeds { sheet_for(society, month) is not none }
   claim if succeeds {
     @is_for(society) and every row, (_, bill) in @bills {
       has_adjustments(bill, society, month, charged, row)
@@ -356,7 +362,24 @@ fn Drafts.add_adjustments(
     }
   }
 
-  if is_known_settled { return @add_interest_adjustments(month, charged, accrued) }
+  if past.needs_adjusting { @adjust_heads(society, past.month, charged) }
+  @adjust_interest(past.month, charged, accrued)
+}
+
+fn Drafts.adjust_heads(edit self, society: Society, month: YearMonth, charged: Ledger) {
+  proved require society.has_no_repeats() and @is_for(society)
+  proved require not society.has_head(interest.name)
+  proved require every (_, bill) in @bills {
+    every it in bill.adjustments { it.month != month }
+  }
+
+  claim if succeeds {
+    @is_for(society) and every row, (_, bill) in @bills {
+      has_adjustments(bill, society, month, charged, row)
+        and bill.adjustments_for(month, interest.name).size == 0
+        and adjusts_month(bill, (old @bills)[row].1, society, month)
+    }
+  }
 
   due = sheet.work_out(society, month)
   for at, position in due.order {
@@ -374,13 +397,11 @@ fn Drafts.add_adjustments(
         }
     }
 
-    @add_head_adjustments(society, month, due, position, charged)
+    @adjust_head(society, month, due, position, charged)
   }
-
-  @add_interest_adjustments(month, charged, accrued)
 }
 
-fn Drafts.add_head_adjustments(
+fn Drafts.adjust_head(
   edit self,
   society: Society,
   month: YearMonth,
@@ -448,12 +469,7 @@ fn Drafts.add_interest_lines(edit self, month: YearMonth, accrued: [Accrued]) {
   }
 }
 
-fn Drafts.add_interest_adjustments(
-  edit self,
-  month: YearMonth,
-  charged: Ledger,
-  accrued: [Accrued],
-) {
+fn Drafts.adjust_interest(edit self, month: YearMonth, charged: Ledger, accrued: [Accrued]) {
   proved require @bills.size == accrued.size
   proved require every (_, bill) in @bills { bill.adjustments_for(month, interest.name).size == 0 }
   claim if succeeds {

@@ -1,4 +1,17 @@
-import ./examples { month, no_interest, record, set_terms, three_apartments }
+import ./examples { month, record, set_terms, three_apartments }
+
+// A month's bills for a society that charges no interest.
+pub fn draft_month(
+  society: Society,
+  number: Int,
+  issued: [YearMonth],
+  charged: Ledger,
+  quota: Quota = run_quota,
+) -> List<(Text, Bill)> {
+  due = sheet.work_out(society, month(number))
+  no_interest: List<Accrued> = society.apartments.map(_ => Map())
+  draft(society, due, rework(society, issued, charged), charged, no_interest, quota)
+}
 
 // Each run's bills, from January on.
 type Runs { all: List<List<(Text, Bill)>> = [] }
@@ -12,13 +25,7 @@ fn Runs.draft_next(self, society: Society) -> List<(Text, Bill)> {
     }
   }
 
-  draft(
-    society,
-    month(@all.size + 1),
-    List.filled_by(@all.size, i => month(i + 1)),
-    charged,
-    no_interest,
-  )
+  draft_month(society, @all.size + 1, List.filled_by(@all.size, i => month(i + 1)), charged)
 }
 
 // Issues the next month, and returns its adjustments.
@@ -93,9 +100,7 @@ test "lines, adjustments and a percentage's parts all count toward a run's quota
 
 // February's run, when all of the `issued` months' charges are missing.
 fn quota_refusal(society: Society, issued: [YearMonth], quota: Quota) -> TooManyEntries? {
-  bills = draft(society, month(2), issued, Ledger(3), no_interest, quota) catch TooManyEntries(it) {
-    return it
-  }
+  bills = draft_month(society, 2, issued, Ledger(3), quota) catch TooManyEntries(it) { return it }
 
   expect bills.size == 3
   none

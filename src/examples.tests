@@ -6,7 +6,6 @@ import server/saved_state { Tx }
 import ./apartment { Apartment }
 import ./field { Field, Value }
 import ./head { Head, Terms }
-import ./interest { Accrued }
 import ./role { Role }
 import ./society { Society }
 import ./state { database }
@@ -33,8 +32,6 @@ pub fn three_apartments() -> Society {
   record(edit society, 1, "let_out", 1, :flag(true))
   society
 }
-
-pub const no_interest: List<Accrued> = [Map(), Map(), Map()]
 
 pub fn record(edit society: Society, row: Int, name: Str, from: Int, value: Value?) {
   society.apartments[row].1.record(name, month(from), value)

@@ -1,11 +1,11 @@
 // Interest on what's overdue.
 import json { Json }
 import time { Date, YearMonth }
-import ./account { Account }
 import ./bill { InterestWorking, Line }
 import ./bylaws { Period }
 import ./head { FourPlaces }
 import ./money { Amount, Money }
+import ./payment { Posting }
 import ./society { Unbillable }
 import ./timeline { Timeline }
 
@@ -41,26 +41,27 @@ fn percent_for(terms: Timeline<Terms>, id: Str, month: YearMonth) -> YearlyPerce
 // The line of interest that an apartment should have on each month's bill, where it's above zero.
 pub type Accrued = Map<YearMonth, Line>
 
-// `months` is the issued months and then the next. For each issued one, `corrected` has what the
-// apartment's lines should have come to, and `due_dates` has when it was due.
+// One of an apartment's issued months: what its bill charged, and what its lines should have come
+// to with every correction so far. Neither includes interest.
+pub data IssuedMonth { month: YearMonth, due_date: Date, as_issued: Money, as_corrected: Money }
+
+// An apartment's interest for each of the issued months, and for the `next`.
 pub fn accrue(
   terms: Timeline<Terms>,
   id: Str,
-  account: Account,
-  corrected: [Money],
-  months: [YearMonth],
-  due_dates: [Date],
+  postings: [Posting],
+  issued: [IssuedMonth],
+  next: YearMonth,
 ) -> Accrued {
-  require months.size == due_dates.size + 1 and account.charges.size == due_dates.size
-  require corrected.size == due_dates.size
-  spec history = periods(terms, id, account, corrected, months, due_dates)
+  spec months = issued.map(it => it.month) + [next]
+  spec history = periods(terms, id, postings, issued)
   proved require months.all_distinct(it => it)
   claim if succeeds { is_accrued(result, months, history) }
 
   var accrued: Accrued = Map()
   var as_issued = Money(0), as_corrected = Money(0)
   var unpaid_interest = Money(0), counted = Money(0), toward_charges = Money(0)
-  for at, due in due_dates {
+  for at, past in issued {
     spec so_far = bylaws.unpaid(history[..at])
 
     invariant as_issued.units == history[..at].sum(it => it.charges)
@@ -72,21 +73,23 @@ pub fn accrue(
       if i <= at { is_line(accrued.get(it), history[..i]) } else { accrued.get(it) is none }
     }
 
-    paid = account.paid_by(due) - counted
+    paid = payment.paid_by(postings, past.due_date) - counted
     cleared = min(paid, unpaid_interest)
     counted += paid
     unpaid_interest -= cleared
     toward_charges += paid - cleared
 
     // An overcharge was never owed, and an undercharge is owed only once it's billed.
-    as_issued += account.charges[at]
-    as_corrected += corrected[at]
+    as_issued += past.as_issued
+    as_corrected += past.as_corrected
     unpaid_charges = min(as_issued, as_corrected) - toward_charges
 
-    percent = percent_for(terms, id, months[at])
-    whole_rupees = terms.at(months[at])?.whole_rupees else false
-    working = InterestWorking { overdue: max(unpaid_charges, 0), percent, due_date: due }
-    month = months[at + 1]
+    percent = percent_for(terms, id, past.month)
+    whole_rupees = terms.at(past.month)?.whole_rupees else false
+    working = InterestWorking { overdue: max(unpaid_charges, 0), percent, due_date: past.due_date }
+
+    // What's overdue for one month bears interest on the following month's bill.
+    month = issued.get(at + 1)?.month else next
     amount = amount_of(working, whole_rupees)
       else fail Unbillable { month, head: name, reason: :too_large }
     unpaid_interest += amount
@@ -111,15 +114,12 @@ fn amount_of(working: InterestWorking, whole_rupees: Bool) -> Amount? {
 pub spec fn periods(
   terms: Timeline<Terms>,
   id: Str,
-  account: Account,
-  corrected: [Money],
-  months: [YearMonth],
-  due_dates: [Date],
+  postings: [Posting],
+  issued: [IssuedMonth],
 ) -> [Period] {
-  count = min(min(months.size, due_dates.size), min(account.charges.size, corrected.size))
-  range_list(0, count).map(at => {
-    (charges, due) = (account.charges[at].units, corrected[at].units)
-    bylaws.period(terms, id, months[at], due_dates[at], charges, due, account.postings)
+  issued.map(it => {
+    (charges, corrected) = (it.as_issued.units, it.as_corrected.units)
+    bylaws.period(terms, id, it.month, it.due_date, charges, corrected, postings)
   })
 }
 

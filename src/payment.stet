@@ -2,6 +2,7 @@
 import time { Date }
 import server/private_rows { Private, Reader }
 import server/store
+import ./bylaws
 import ./head { Label }
 import ./money { Money }
 
@@ -28,6 +29,13 @@ pub fn total(postings: [Posting]) -> Money {
 }
 
 pub spec fn paise(postings: [Posting]) -> Int { postings.sum(it => it.amount.units) }
+
+// The unreversed payments that are dated on or before this day.
+pub fn paid_by(postings: [Posting], date: Date) -> Money {
+  claim result.units == bylaws.paid_by(postings, date)
+
+  postings.sum(it => if it.date <= date { it.amount } else { Money(0) })
+}
 
 // By apartment and position, from 0, in the order that they were recorded.
 pub type Postings = store.Table<(Text, Int), Private<Posting>, store.InMemory, PostingIndexes>

@@ -1,16 +1,15 @@
 // Drafting a month's bills from the stored data, and saving them.
-import error
 import time { Date, YearMonth }
 import ./access { Viewer }
 import ./account { Account }
 import ./bill { Bill }
-import ./billing { Review, TooManyEntries }
+import ./billing { Reworked, TooManyEntries }
 import ./calendar
 import ./errors
-import ./interest { Accrued }
+import ./interest { Accrued, IssuedMonth }
 import ./ledger { Cell, Ledger }
-import ./money { Money }
 import ./pages
+import ./sheet
 import ./society { Society, Unbillable }
 import ./state { Run, State }
 
@@ -73,17 +72,18 @@ pub fn draft(state: State, viewer: Viewer, month: YearMonth, now: Moment) -> Dra
 
   issued = state.runs.all().keys()
   (charged, accounts) = add_up(state, viewer, society, issued)
-  Review { totals, settled } = billing.review(society, month, issued, charged) catch e {
-    fail refusal_for(e)
-  }
 
-  accrued = accrue(state, society, accounts, totals, issued + [month]) catch e {
-    fail refusal_for(e)
-  }
-
-  var drafted = billing.draft(society, month, issued, charged, accrued, settled: settled) catch e {
+  // If several things are wrong, the refusal names the first in this order. Interest depends on
+  // every month's corrections, so they're found before any bill is drafted.
+  var (accrued, drafted) = {
+    due = sheet.work_out(society, month)
+    reworked = billing.rework(society, issued, charged)
+    interest_due = accrue(state, society, accounts, reworked, month)
+    bills = billing.draft(society, due, reworked, charged, interest_due)
+    (interest_due, bills)
+  } catch e {
     fail match e {
-      Unbillable(it) => refusal_for(it)
+      Unbillable(it) => errors.conflict(it.reason.code(), it.message())
       TooManyEntries(it) => errors.conflict("too_many", it.message())
     }
   }
@@ -140,8 +140,6 @@ fn carry_forward(
   for edit it in bills { it.1.carried = accounts[it.0].carry(due_date) }
 }
 
-fn refusal_for(it: Unbillable) -> error.Error { errors.conflict(it.reason.code(), it.message()) }
-
 // Reads each issued bill once, for both the ledger and its apartment's account.
 fn add_up(
   state: State,
@@ -192,17 +190,17 @@ fn add_up(
   (charged, accounts)
 }
 
-// Each apartment's interest, by its row. `months` is the issued months and then the next.
+// Each apartment's interest, by its row.
 fn accrue(
   state: State,
   society: Society,
   accounts: Map<Text, Account>,
-  totals: [List<Money>],
-  months: [YearMonth],
+  reworked: [Reworked],
+  next: YearMonth,
 ) -> List<Accrued> {
-  proved require billing.are_totals(totals, society, state.issued())
-  proved require are_accounts(accounts, state)
-  proved require months.all_distinct(it => it) and state.issued().is_prefix_of(months)
+  spec months = state.issued() + [next]
+  proved require billing.months_of(reworked) == state.issued() and months.all_distinct(it => it)
+  proved require billing.have_totals(reworked, society) and are_accounts(accounts, state)
   claim if succeeds { are_accrued(result, state, society, months) }
 
   terms = state.interest_terms()
@@ -213,11 +211,17 @@ fn accrue(
       interest.is_accrued(lines, months, state.history(society, i))
     }
 
-    corrected = totals.map(it => it[row])
     account = accounts[id]
-    prove interest.periods(terms, id, account, corrected, months, due_dates)
-      == state.history(society, row)
-    accrued.push(interest.accrue(terms, id, account, corrected, months, due_dates))
+    issued = List.filled_by(reworked.size, at => IssuedMonth {
+      month: reworked[at].month,
+      due_date: due_dates[at],
+      as_issued: account.charges[at],
+      as_corrected: reworked[at].totals[row],
+    })
+
+    prove issued.map(it => it.month) + [next] == months
+    prove interest.periods(terms, id, account.postings, issued) == state.history(society, row)
+    accrued.push(interest.accrue(terms, id, account.postings, issued, next))
   }
 
   accrued

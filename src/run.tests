@@ -454,14 +454,17 @@ fn entries(workings: [Working?]) -> Int {
   workings.size + workings.sum(it => if it is some(:percent(found)) { found.of.size } else { 0 })
 }
 
-// Drafts the same run again, under quotas on both sides of what it needs.
+// Drafts the same run again, under quotas on both sides of what it needs. No month is skipped this
+// time, so it also checks that skipping those that need no adjusting changes no bill.
 fn Twins.check_quotas(self, ready: Draft) {
   lines = ready.bills.sum(it => entries(it.1.lines.map(line => some(line.working))))
   adjustments = ready.bills.sum(it => entries(it.1.adjustments.map(found => found.working)))
   (society, issued) = (access.society(@state, treasurer()), @state.runs.all().keys())
   (charged, accounts) = add_up(@state, treasurer(), society, issued)
-  totals = billing.review(society, ready.month, issued, charged).totals
-  accrued = accrue(@state, society, accounts, totals, issued + [ready.month])
+  due = sheet.work_out(society, ready.month)
+  reworked =
+    billing.rework(society, issued, charged).map(it => Reworked { ..it, needs_adjusting: true })
+  accrued = accrue(@state, society, accounts, reworked, ready.month)
 
   // Balances are carried forward afterward, and use no quota.
   whole = ready.bills.map(((id, bill)) => (id, Bill { ..bill, carried: none }))
@@ -470,13 +473,11 @@ fn Twins.check_quotas(self, ready: Draft) {
     for for_adjustments in [0, max(adjustments - 1, 0), adjustments, 1_000] {
       quota = Quota { lines: for_lines, adjustments: for_adjustments }
       if lines > quota.lines {
-        expect billing.draft(society, ready.month, issued, charged, accrued, quota) fails :lines(_)
+        expect billing.draft(society, due, reworked, charged, accrued, quota) fails :lines(_)
       } else if adjustments > quota.adjustments {
-        expect billing.draft(
-          society, ready.month, issued, charged, accrued, quota,
-        ) fails :adjustments
+        expect billing.draft(society, due, reworked, charged, accrued, quota) fails :adjustments
       } else {
-        expect billing.draft(society, ready.month, issued, charged, accrued, quota) == whole
+        expect billing.draft(society, due, reworked, charged, accrued, quota) == whole
       }
     }
   }

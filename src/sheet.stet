@@ -24,7 +24,7 @@ data Column { terms: Terms, bases: List<Int>, standings: List<Standing>, charges
 // A column is none if its head isn't charged that month. `order` is the order of a bill's lines.
 pub type Sheet {
   society: read Society,
-  month: YearMonth,
+  pub readonly month: YearMonth,
   pub readonly order: List<u32>,
   columns: List<Column?>,
 }

@@ -1,5 +1,5 @@
-import ./billing
-import ./examples { month, no_interest, set_terms, three_apartments }
+import ./billing { draft_month }
+import ./examples { month, set_terms, three_apartments }
 import ./ledger { Ledger }
 
 expect rupees(0.05) == "₹0.05"
@@ -10,7 +10,7 @@ expect rupees(12_34_56_789.5) == "₹12,34,56,789.50"
 test "a statement explains each kind of line" {
   var society = three_apartments(), charged = Ledger(3)
   set_terms(edit society, "club", 1, `{"method":{"type":"rate","rate":200}}`)
-  charged.add_bill(2, month(1), billing.draft(society, month(1), [], charged, no_interest)[2].1)
+  charged.add_bill(2, month(1), draft_month(society, 1, [], charged)[2].1)
 
   set_terms(edit society, "club", 1, `{"method":{"type":"stopped"}}`)
   for (name, terms) in [
@@ -22,7 +22,7 @@ test "a statement explains each kind of line" {
     set_terms(edit society, name, 2, terms)
   }
 
-  bills = billing.draft(society, month(2), [month(1)], charged, no_interest)
+  bills = draft_month(society, 2, [month(1)], charged)
   expect text("B-1", month(2), bills[2].1, []) == """
     Bill for B-1, 2026-02
 
@@ -59,7 +59,7 @@ test "a statement says which lines are in whole rupees, and why a share still ha
     set_terms(edit society, name, 1, terms + `,"whole_rupees":true}`)
   }
 
-  bills = billing.draft(society, month(1), [], Ledger(3), no_interest)
+  bills = draft_month(society, 1, [], Ledger(3))
   expect text("B-1", month(1), bills[2].1, []) == """
     Bill for B-1, 2026-01
 
