@@ -9,6 +9,7 @@ import server/verbs { Verbs }
 import /src/access
 import /src/role { Role }
 import /src/state { database }
+import ./checks { check_input }
 
 pub fn add_routes(edit router: http.Router<Text>) {
   router.write("POST /logout", log_out)
@@ -26,10 +27,7 @@ pub fn add_routes(edit router: http.Router<Text>) {
 // server/members limits the rate of these two itself.
 fn join(_: Anyone<NoLimit>, request: Request) -> Response {
   // Nothing here confirms an address, so such a member could never be found by name.
-  if account.text_in(request, "name").has('@') {
-    fail error.with_field(error.bad_request("can't be an e-mail address"), "name")
-  }
-
+  check_input(not account.text_in(request, "name").has('@'), "name", "can't be an e-mail address")
   members.sign_up_by_name(request, database)
 }
 
@@ -69,10 +67,7 @@ data Appointment is Json { role: Role }
 
 fn appoint(admin: Staff<Text>, request: Request, name: Str, new: Appointment) -> Response {
   // Only a start makes an admin (src/admin.stet). `as_staff` stops this from unmaking one.
-  if new.role is :admin {
-    fail error.with_field(error.bad_request("can't be admin"), "role")
-  }
-
+  check_input(new.role is not :admin, "role", "can't be admin")
   database.write(request, admin, (_, tx) => {
     member = error.found(tx.members.by_name(name))
     members.set_role(edit tx, member.id, new.role.rank, members.as_staff(admin), database)

@@ -10,6 +10,7 @@ import /src/apartment { Apartment, ApartmentId }
 import /src/field { Name, Value }
 import /src/state { State, database }
 import /src/timeline { Dated }
+import ./checks { check_entries, check_input }
 
 pub fn add_routes(edit router: http.Router<Text>) {
   router.read("GET /apartments", list)
@@ -58,17 +59,14 @@ fn changed(
 
   for name, value in changes.details {
     field = error.check_field("details.{name}", state.fields.get(name), "isn't a field")
-    if value is some(given) and given.kind() != field.kind {
-      fail error.with_field(error.bad_request("must be a {field.kind}"), "details.{name}")
+    if value is some(given) {
+      check_input(given.kind() == field.kind, "details.{name}", "must be a {field.kind}")
     }
 
     apartment.record(name, from, value)
   }
 
-  if apartment.longest_history() > timeline.max_entries {
-    fail error.conflict("a detail has at most {timeline.max_entries} entries", code: "too_many")
-  }
-
+  check_entries(apartment.longest_history(), "a detail")
   apartment
 }
 

@@ -6,6 +6,7 @@ import server/verbs { Verbs }
 import /src/access
 import /src/field { Field, Kind, Name, Value }
 import /src/state { database }
+import ./checks { check_input }
 
 pub fn add_routes(edit router: http.Router<Text>) {
   router.read("GET /fields", list)
@@ -29,8 +30,8 @@ fn list(caller: SignedIn<Text>, request: Request) -> FieldList {
 fn define(caller: SignedIn<Text>, request: Request, new: NamedField) -> Response {
   database.write(request, caller, (state, tx) => {
     access.writer_for(tx).permit(:set_charges)
-    if new.default is some(value) and value.kind() != new.kind {
-      fail error.with_field(error.bad_request("must be a {new.kind}"), "default")
+    if new.default is some(value) {
+      check_input(value.kind() == new.kind, "default", "must be a {new.kind}")
     }
 
     if state.fields.has(new.name) { fail error.conflict("that field exists", code: "taken") }

@@ -11,6 +11,7 @@ import /src/head { ByRate, ByShare, Head, Label, Method, Terms }
 import /src/money { Amount }
 import /src/state { State, database }
 import /src/timeline { Dated }
+import ./checks { check_entries, check_exempt_apartments, check_input }
 
 pub fn add_routes(edit router: http.Router<Text>) {
   router.read("GET /heads", list)
@@ -65,10 +66,6 @@ fn show(caller: SignedIn<Text>, request: Request, name: Name) -> HeadView {
   database.read(request, state => view(name, error.found(state.heads.get(name))))
 }
 
-fn check_input(is_right: Bool, input: Str, message: Literal) {
-  if not is_right { fail error.with_field(error.bad_request("{message}"), input) }
-}
-
 fn has_fields(state: State, names: Set<Text>, kind: Kind) -> Bool {
   names.all(name => state.fields.get(name)?.kind == some(kind))
 }
@@ -87,18 +84,14 @@ fn check_terms(state: State, terms: Terms) {
 
   check_input(has_fields(state, terms.only_if, :flag), "only_if", "must name flags")
   check_input(has_fields(state, terms.exempt_if, :flag), "exempt_if", "must name flags")
-  are_apartments = terms.exempt_apartments.all(id => state.apartments.has(id))
-  check_input(are_apartments, "exempt_apartments", "must name apartments")
+  check_exempt_apartments(state, terms.exempt_apartments)
 }
 
-// `from` is the month whose terms were set or withdrawn, if any were.
-fn save(edit state: State, name: Str, changed: Head, from: YearMonth?) {
-  if changed.terms.entries.size > timeline.max_entries {
-    fail error.conflict("a head has at most {timeline.max_entries} entries", code: "too_many")
-  }
-
+// Saves a head whose entry for `from` has been set or withdrawn.
+fn save_terms(edit state: State, name: Str, changed: Head, from: YearMonth) {
+  check_entries(changed.terms.entries.size, "a head")
   state.heads.put(name, changed)
-  if head.first_circular_month(state.heads.all().to_list(), name, from else return) is some(month) {
+  if head.first_circular_month(state.heads.all().to_list(), name, from) is some(month) {
     fail errors.conflict("circular", "A head would be a percentage of itself in {month}.")
   }
 }
@@ -113,31 +106,37 @@ fn define(caller: SignedIn<Text>, request: Request, new: NewHead) -> Response {
 
     var defined = Head { label: new.label }
     defined.terms.set(new.from, Frozen.of(new.terms))
-    save(edit state, new.name, defined, new.from)
+    save_terms(edit state, new.name, defined, new.from)
     Created(view(new.name, defined)).respond()
-  })
-}
-
-fn edit_head(
-  caller: SignedIn<Text>,
-  request: Request,
-  name: Name,
-  from: YearMonth?,
-  change: pure fn(State, edit Head) fails error.Error,
-) -> Response {
-  database.write(request, caller, (state, tx) => {
-    access.writer_for(tx).permit(:set_charges)
-    var changed = error.found(state.heads.get(name))
-    change(state, edit changed)
-    save(edit state, name, changed, from)
-    http.json_of(200, view(name, changed))
   })
 }
 
 data NewLabel is Json { label: Label }
 
 fn relabel(caller: SignedIn<Text>, request: Request, name: Name, new: NewLabel) -> Response {
-  edit_head(caller, request, name, none, (_, changed) => changed.label = new.label)
+  database.write(request, caller, (state, tx) => {
+    access.writer_for(tx).permit(:set_charges)
+    var changed = error.found(state.heads.get(name))
+    changed.label = new.label
+    state.heads.put(name, changed)
+    http.json_of(200, view(name, changed))
+  })
+}
+
+fn edit_terms(
+  caller: SignedIn<Text>,
+  request: Request,
+  name: Name,
+  from: YearMonth,
+  change: pure fn(State, edit Head) fails error.Error,
+) -> Response {
+  database.write(request, caller, (state, tx) => {
+    access.writer_for(tx).permit(:set_charges)
+    var changed = error.found(state.heads.get(name))
+    change(state, edit changed)
+    save_terms(edit state, name, changed, from)
+    http.json_of(200, view(name, changed))
+  })
 }
 
 fn set_terms(
@@ -147,7 +146,7 @@ fn set_terms(
   month: YearMonth,
   terms: Terms,
 ) -> Response {
-  edit_head(caller, request, name, month, (state, changed) => {
+  edit_terms(caller, request, name, month, (state, changed) => {
     check_terms(state, terms)
     changed.terms.set(month, Frozen.of(terms))
   })
@@ -159,7 +158,7 @@ fn withdraw_terms(
   name: Name,
   month: YearMonth,
 ) -> Response {
-  edit_head(caller, request, name, month, (_, changed) => {
+  edit_terms(caller, request, name, month, (_, changed) => {
     if not changed.terms.withdraw(month) { fail error.not_found() }
   })
 }

@@ -1,6 +1,7 @@
 // An edit has to fit in a request, whatever the other heads hold.
 import tasks
 import /src/head { ByPercent, ByRate }
+import /src/timeline
 
 fn name_of(number: Int) -> Name { Name(number.zero_pad(32)) }
 
@@ -44,13 +45,13 @@ test "a head is added, and a circle refused, in little time and memory whatever 
   tasks.isolated(limits: budget, () => {
     var edited = copy state, added = Head { label: "Head" }
     added.terms.set(month_at(0), terms_for(99, 30, 1_000))
-    save(edit edited, name_of(99), added, month_at(0))
+    save_terms(edit edited, name_of(99), added, month_at(0))
 
     // This makes a circle of two, after every other entry. One is withdrawn to leave room for it.
     var other = edited.heads.get(name_of(98)) else panic("it was added")
     _ = other.terms.withdraw(month_at(98))
     other.terms.set(month_at(60_000), terms_for(100, 1, 0))
-    save(edit edited, name_of(98), other, month_at(98)) catch refusal {
+    save_terms(edit edited, name_of(98), other, month_at(98)) catch refusal {
       expect refusal.sentence() is some((_, [(_, message)]))
         and message == "A head would be a percentage of itself in 7000-01."
       return

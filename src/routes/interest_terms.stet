@@ -8,6 +8,7 @@ import /src/access
 import /src/interest { DueDay, Terms, YearlyPercent }
 import /src/state { State, database }
 import /src/timeline { Dated, Timeline }
+import ./checks { check_entries, check_exempt_apartments }
 
 pub fn add_routes(edit router: http.Router<Text>) {
   router.read("GET /interest", list)
@@ -42,10 +43,7 @@ fn list(caller: SignedIn<Text>, request: Request) -> TermsList {
 }
 
 fn save(edit state: State, changed: Timeline<Terms>) -> Response {
-  if changed.entries.size > timeline.max_entries {
-    fail error.conflict("interest has at most {timeline.max_entries} entries", code: "too_many")
-  }
-
+  check_entries(changed.entries.size, "interest")
   state.interest.put(interest.name, changed)
   http.json_of(200, view(changed))
 }
@@ -53,10 +51,7 @@ fn save(edit state: State, changed: Timeline<Terms>) -> Response {
 fn set_terms(caller: SignedIn<Text>, request: Request, month: YearMonth, terms: Terms) -> Response {
   database.write(request, caller, (state, tx) => {
     access.writer_for(tx).permit(:set_charges)
-    if not terms.exempt_apartments.all(id => state.apartments.has(id)) {
-      fail error.with_field(error.bad_request("must name apartments"), "exempt_apartments")
-    }
-
+    check_exempt_apartments(state, terms.exempt_apartments)
     var changed = state.interest_terms()
     changed.set(month, terms)
     save(edit state, changed)

@@ -13,6 +13,7 @@ import /src/head { Label }
 import /src/money { Money }
 import /src/payment { Paid, Posting }
 import /src/state { State, database }
+import ./checks { check_input }
 
 pub fn add_routes(edit router: http.Router<Text>) {
   router.write("POST /apartments/:id/payments", record)
@@ -46,9 +47,7 @@ fn record(caller: SignedIn<Text>, request: Request, id: ApartmentId, new: NewPay
     viewer = access.writer_for(tx)
     viewer.permit(:record_payments)
     if not state.apartments.has(id) { fail error.not_found() }
-    if new.date > calendar.today(tx.now) {
-      fail error.with_field(error.bad_request("can't be after today"), "date")
-    }
+    check_input(new.date <= calendar.today(tx.now), "date", "can't be after today")
 
     state.receipts += 1
     paid = Posting {
