@@ -4,8 +4,9 @@ import time { Date, YearMonth }
 import ./bill { Exemption, Working }
 import ./charge
 import ./field { Value }
-import ./head { Label, Terms }
+import ./head { Terms }
 import ./interest
+import ./label { Label }
 import ./payment { Posting }
 import ./society { Society }
 import ./timeline { Timeline }

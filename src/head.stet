@@ -3,18 +3,10 @@ import graph { Graph }
 import json { Json }
 import time { YearMonth }
 import ./field { Name }
-import ./money { Amount }
+import ./label { Label }
+import ./money { Amount, FourPlaces }
 import ./timeline { Timeline }
 
-pub type Label = Text where is_label(it), "must be one line of 1 to 80 characters"
-
-fn is_label(text: Str) -> Bool {
-  not text.is_blank()
-    and text.char_count() <= 80
-    and not text.chars.any(c => c.is_unsafe_to_print())
-}
-
-pub type FourPlaces = Decimal(4)
 pub type Rate = FourPlaces where 0 <= it <= 1_000_000_000
 pub type Percent = FourPlaces where 0 <= it <= 1_000
 

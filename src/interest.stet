@@ -3,8 +3,7 @@ import json { Json }
 import time { Date, YearMonth }
 import ./bill { InterestWorking, Line }
 import ./bylaws { Period }
-import ./head { FourPlaces }
-import ./money { Amount, Money }
+import ./money { Amount, FourPlaces, Money }
 import ./payment { Posting }
 import ./society { Unbillable }
 import ./timeline { Timeline }

@@ -4,6 +4,9 @@ pub type Money = Decimal(2)
 // What one line of a bill, or one shared cost, can come to: up to ₹100 crore.
 pub type Amount = Money where 0 <= it <= 1_000_000_000
 
+// What a rate or a percent is written to, before the amount that it gives is rounded.
+pub type FourPlaces = Decimal(4)
+
 // In paise.
 pub const rupee = 100
 

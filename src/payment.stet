@@ -3,7 +3,7 @@ import time { Date }
 import server/private_rows { Private, Reader }
 import server/store
 import ./bylaws
-import ./head { Label }
+import ./label { Label }
 import ./money { Money }
 
 // Up to ₹100 crore.

@@ -7,9 +7,9 @@ import ./billing { Quota }
 import ./calculator
 import ./examples { change_by, month }
 import ./field { Field, Hundredths, Name, Value }
-import ./head { ByPercent, ByRate, ByShare, FourPlaces, Head, Terms }
+import ./head { ByPercent, ByRate, ByShare, Head, Terms }
 import ./model { Fact, Flat, History, InterestRule, Issued, Model, Payment, Rule, Way }
-import ./money { Money }
+import ./money { FourPlaces, Money }
 import ./payment { Posting }
 import ./statement
 import ./timeline { Timeline }

@@ -2,8 +2,7 @@
 import time { YearMonth }
 import ./account { Dues }
 import ./bill { Bill, Exemption, ShareWorking, Working }
-import ./head { FourPlaces }
-import ./money { Amount, Money }
+import ./money { Amount, FourPlaces, Money }
 import ./payment { Posting }
 
 pub fn text(id: Str, month: YearMonth, bill: Bill, postings: [Posting]) -> Text {

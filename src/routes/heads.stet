@@ -7,7 +7,8 @@ import server/verbs { Verbs }
 import /src/access
 import /src/errors
 import /src/field { Kind, Name }
-import /src/head { ByRate, ByShare, Head, Label, Method, Terms }
+import /src/head { ByRate, ByShare, Head, Method, Terms }
+import /src/label { Label }
 import /src/money { Amount }
 import /src/state { State, database }
 import /src/timeline { Dated }

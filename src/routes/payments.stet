@@ -9,7 +9,7 @@ import /src/access { Viewer }
 import /src/apartment { ApartmentId }
 import /src/calendar
 import /src/errors
-import /src/head { Label }
+import /src/label { Label }
 import /src/money { Money }
 import /src/payment { Paid, Posting }
 import /src/state { State, database }
