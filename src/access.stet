@@ -41,10 +41,16 @@ pub fn writer_for(tx: Tx) -> Viewer {
   viewer_among(tx.members, tx.user_id)
 }
 
-pub type Action = see_books | set_charges | record_payments | keep_register | see_members
+pub type Action =
+  | see_books
+  | set_charges
+  | issue_bills
+  | record_payments
+  | keep_register
+  | see_members
 
 table may(role: Role, action: Action) -> Bool {
-  :treasurer | :see_books or :set_charges or :record_payments => true
+  :treasurer | :see_books or :set_charges or :issue_bills or :record_payments => true
   :secretary | :see_books or :see_members or :keep_register => true
   :admin     | :see_members => true
   _          | _            => false

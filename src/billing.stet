@@ -112,7 +112,7 @@ pub fn draft(
   proved require society.has_no_repeats() and issued.all_distinct(it => it)
   proved require identical(sheet_for(society, month), some(due))
   proved require every it in reworked { it.is_marked_right(society, charged) }
-  proved require is_interest(accrued, month)
+  proved require are_interest_lines(accrued, month)
   claim if succeeds {
     every (id, bill) in result {
       any row, (owner, _) in society.apartments {
@@ -281,7 +281,7 @@ pub spec fn has_interest_adjustment(
     and it.whole_rupees == (line?.whole_rupees else false)
 }
 
-spec fn is_interest(accrued: [Accrued], month: YearMonth) -> Bool {
+spec fn are_interest_lines(accrued: [Accrued], month: YearMonth) -> Bool {
   every lines in accrued {
     if lines.get(month) is some(line) { line.head == interest.name }
   }
@@ -452,7 +452,7 @@ fn Drafts.adjust_head(
 }
 
 fn Drafts.add_interest_lines(edit self, month: YearMonth, accrued: [Accrued]) {
-  proved require @bills.size == accrued.size and is_interest(accrued, month)
+  proved require @bills.size == accrued.size and are_interest_lines(accrued, month)
   proved require every (_, bill) in @bills { bill.lines_for(interest.name).size == 0 }
   claim if succeeds {
     @bills.size == accrued.size and every row, (id, bill) in @bills {

@@ -11,8 +11,6 @@ import server/saved_state
 import ./access
 import ./admin
 import ./errors
-import ./privacy
-import ./promises
 import ./role { Role }
 import ./routes/accounts
 import ./routes/apartments
@@ -24,6 +22,11 @@ import ./routes/payments
 import ./routes/residents
 import ./routes/runs
 import ./state { database }
+
+// Nothing calls these two. Importing them makes their claims the program's, so that proving just
+// this file covers them too.
+import ./privacy
+import ./promises
 
 // An apartment's rows can be read only by the officers and its residents. That takes this claim and
 // those in src/access.stet.

@@ -67,9 +67,9 @@ pub fn is_reversed(postings: Postings, receipt: Int) -> Bool {
   postings.count_by(it => it.reversal, receipt) > 0
 }
 
-// The receipt of the reader's first unreversed payment that `paid` repeats, if there is one.
-pub fn repeated_receipt(postings: Postings, reader: Reader, paid: Posting) -> Int? {
-  claim (result is none) == is_unrepeated(postings, reader.owner, paid)
+// If `paid` is a repeat of one of the reader's unreversed payments, the first such receipt.
+pub fn repeat_of(postings: Postings, reader: Reader, paid: Posting) -> Int? {
+  claim (result is not none) == is_repeat(postings, reader.owner, paid)
 
   details = (reader.owner, paid.date, paid.amount.units, try paid.note)
   for row in postings.all_with_key(it => it.details, details).values() {
@@ -82,16 +82,15 @@ pub fn repeated_receipt(postings: Postings, reader: Reader, paid: Posting) -> In
   none
 }
 
-// Whether a reversal names each of the apartment's other payments that has this one's amount, date
-// and reference.
-pub spec fn is_unrepeated(postings: Postings, id: Text, paid: Posting) -> Bool {
-  paid.note is none or every position: Int {
-    if postings.row((id, position)) is some(row)
-        and row.read(private_rows.read_as(id)) is some(other)
-        and other.amount >= 0
-        and (other.amount, other.date, other.note) == (paid.amount, paid.date, paid.note)
-        and other.receipt != paid.receipt {
-      postings.rows_with(it => it.reversal, other.receipt).size() > 0
-    }
+// Whether another of the apartment's payments has this one's amount, date and reference, and no
+// reversal names it.
+pub spec fn is_repeat(postings: Postings, id: Text, paid: Posting) -> Bool {
+  paid.note is not none and any position: Int {
+    postings.row((id, position)) is some(row)
+      and row.read(private_rows.read_as(id)) is some(other)
+      and other.amount >= 0
+      and (other.amount, other.date, other.note) == (paid.amount, paid.date, paid.note)
+      and other.receipt != paid.receipt
+      and postings.rows_with(it => it.reversal, other.receipt).size() == 0
   }
 }

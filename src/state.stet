@@ -74,8 +74,8 @@ pub fn State.interest_terms(self) -> Timeline<interest.Terms> {
 
 pub fn State.post(edit self, id: Str, posting: Posting) {
   claim @posting_at(id, (old @postings).count_under(id)) == some(posting)
-  claim if payment.is_unrepeated(old @postings, id, posting) {
-    payment.is_unrepeated(@postings, id, posting)
+  claim if not payment.is_repeat(old @postings, id, posting) {
+    not payment.is_repeat(@postings, id, posting)
   }
 
   @postings.insert((id, @postings.count_under(id)), Private(id, posting))
@@ -198,16 +198,17 @@ fn holds_office(tx: Tx, office: Role) -> Bool {
   tx.members.get(tx.user_id) is some(member) and member.role == office.rank
 }
 
-// Whether saving this row leaves no two unreversed payments that repeat each other.
-fn is_no_repeat(state: State, tx: Tx, id: Str, row: Private<Posting>) -> Bool {
+// Whether this row is an unreversed payment that's a repeat. One that the change's member can't
+// open might be, so it counts as one.
+fn may_be_repeat(state: State, tx: Tx, id: Str, row: Private<Posting>) -> Bool {
   claim if holds_office(tx, :treasurer) and row.read(private_rows.read_as(id)) is some(it) {
-    if it.is_reversal() or payment.is_unrepeated(state.postings, id, it) { result }
+    if it.is_reversal() or not payment.is_repeat(state.postings, id, it) { not result }
   }
 
-  reader = access.reader_for(state, access.writer_for(tx), id) catch _ { return false }
-  posting = row.read(reader) else return false
+  reader = access.reader_for(state, access.writer_for(tx), id) catch _ { return true }
+  posting = row.read(reader) else return true
   counts = posting.amount > 0 and not payment.is_reversed(state.postings, posting.receipt)
-  not counts or payment.repeated_receipt(state.postings, reader, posting) is none
+  counts and payment.repeat_of(state.postings, reader, posting) is not none
 }
 
 pub State is saved_state.Stored {
@@ -289,10 +290,12 @@ pub State is saved_state.Stored {
     )
     proved require kept_postings_are_fixed
 
+    // Looking for a repeat opens private rows as the change's member, and panics if it has none.
+    // Testing `is_treasurer` first makes such a change break the rule instead.
     kept_recorded_once = tx.keeps_rule(
       "a payment with a reference isn't recorded again unless it was reversed",
       postings.all_changes(before.postings, ((id, _), _, row) => {
-        is_treasurer and row is some(it) and is_no_repeat(after, tx, id, it)
+        is_treasurer and row is some(it) and not may_be_repeat(after, tx, id, it)
       }),
     )
     proved require kept_recorded_once

@@ -157,3 +157,8 @@ test "a payment with a reference isn't recorded again unless it was reversed" {
     for it in [cheque(2), cheque(2).reversal("Cheque 12"), cheque(3)] { state.post("A", it) }
   })
 }
+
+test "a payment that's made for no member is refused, and doesn't panic" {
+  nobody = saved_state.fake_tx("", Moment.epoch())
+  expect not passes_rules(nobody, state => state.post("A", cheque(2)))
+}

@@ -58,7 +58,7 @@ fn record(caller: SignedIn<Text>, request: Request, id: ApartmentId, new: NewPay
     }
 
     reader = access.reader_for(state, viewer, id)
-    if payment.repeated_receipt(state.postings, reader, paid) is some(receipt) {
+    if payment.repeat_of(state.postings, reader, paid) is some(receipt) {
       message = "That payment has already been recorded, as receipt {receipt}."
       fail errors.conflict("already_recorded", message)
     }

@@ -26,6 +26,7 @@ fn show_self(caller: SignedIn<Text>, request: Request) -> Profile {
     state.residents.all_with_key(it => it.member, caller.id).keys().map(((id, _)) => id)
   })
 
+  // The role is only shown, and permits nothing, so the one from sign-in will do.
   Profile { name: name_of(caller.id), role: Role.of_rank(caller.role), apartments: homes }
 }
 

@@ -84,14 +84,14 @@ type Drafted = ready(Draft) | refused(error.Error)
 // is kept until inside the change, since a repeated request has to get its first response instead.
 fn issue(caller: SignedIn<Text>, request: Request, new: NewRun) -> Response {
   viewer = access.viewer_for(caller)
-  viewer.permit(:set_charges)
+  viewer.permit(:issue_bills)
   now = Clock.now()
   drafted = database.read(request, state => {
     Drafted.ready(run.draft(state, viewer, new.month, now)) catch e { :refused(e) }
   })
 
   database.write(request, caller, (state, tx) => {
-    access.writer_for(tx).permit(:set_charges)
+    access.writer_for(tx).permit(:issue_bills)
     match drafted {
       :refused(refusal) => fail refusal
       :ready(ready) => run.save(edit state, ready, new.revision, tx.now)
