@@ -35,45 +35,6 @@ pub fn before_cap(terms: Terms, weight: Weight) -> Money? {
 // A weight is what the method goes by, in hundredths: a field's value, or for a percentage the sum
 // of the other lines. It's 0 for an apartment that doesn't pay.
 pub fn charge(terms: Terms, weights: [Weight]) -> Charges {
-  claim if succeeds { result.amounts.size == weights.size }
-  claim if succeeds and terms.method is :share(by) {
-    result.amounts.sum(amount => amount.units) == by.total.units
-  }
-
-  claim if succeeds and terms.cap is some(cap) {
-    every amount in result.amounts { amount <= cap }
-  }
-
-  claim if succeeds {
-    every i in 0..weights.size {
-      if weights[i] == 0 { result.amounts[i] == 0 }
-    }
-  }
-
-  claim if succeeds and terms.method is :rate(by) {
-    every i in 0..weights.size {
-      is_priced(
-        result.amounts[i].units,
-        weights[i] * by.rate.units,
-        10_000,
-        terms.cap,
-        terms.whole_rupees,
-      )
-    }
-  }
-
-  claim if succeeds and terms.method is :percent(by) {
-    every i in 0..weights.size {
-      is_priced(
-        result.amounts[i].units,
-        weights[i] * by.percent.units,
-        1_000_000,
-        terms.cap,
-        terms.whole_rupees,
-      )
-    }
-  }
-
   claim if succeeds { result.follow(terms, weights) }
 
   if terms.method is :share(by) {

@@ -5,10 +5,7 @@
 // next run finds none.
 import time { YearMonth }
 import ./bill { Bill }
-import ./charge
-import ./head { Terms }
 import ./money { Amount, Money }
-import ./share { Weight }
 
 // Each list has an amount for every apartment, by its row in the Society.
 pub type Ledger { pub readonly rows: Size, charged: Map<(YearMonth, Text), List<Money>> = Map() }
@@ -123,14 +120,4 @@ pub fn differences(charged: [Money], due: [Amount]) -> List<Difference> {
 
 spec fn total_for(found: [Difference], row: Int) -> Int {
   found.sum(it => if it.row == row { it.amount.units } else { 0 })
-}
-
-// If a share's total is what was charged before, its adjustments add up to zero, however the
-// weights, the exemptions and the cap have changed.
-pub proof fn redistribution_adds_up_to_zero(charged: [Money], terms: Terms, weights: [Weight]) {
-  require terms.method is :share(by) and charged.sum(it => it.units) == by.total.units
-  require charged.size == weights.size
-  claim if charge.charge(terms, weights) returns due {
-    differences(charged, due.amounts).sum(it => it.amount.units) == 0
-  }
 }

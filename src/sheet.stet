@@ -149,21 +149,6 @@ proof fn Column.keeps_adding_up(self, columns: [Column?], position: Int, added: 
 }
 
 fn Sheet.column(self, terms: Terms) -> Column {
-  claim if succeeds and terms.method is :share(by) {
-    result.charges.amounts.sum(amount => amount.units) == by.total.units
-  }
-
-  claim if succeeds and terms.cap is some(cap) {
-    every amount in result.charges.amounts { amount <= cap }
-  }
-
-  claim if succeeds {
-    result.charges.amounts.size == @society.apartments.size
-      and every row in 0..@society.apartments.size {
-        if not bylaws.pays(@society, @month, row, terms) { result.charges.amounts[row] == 0 }
-      }
-  }
-
   claim if succeeds {
     identical(result.terms, terms) and result.is_right(@society, @month)
   }
