@@ -8,9 +8,9 @@ appoints those two officers.
 An issued bill never changes, and a backdated correction becomes itemized adjustments on the next
 one. The treasurer records payments, and each bill carries the balance forward, with any interest on it.
 
-Start with the example below. The sections after it give the rules for [bills](#how-bills-are-worked-out),
-[payments](#payments-and-balances) and [interest](#interest), the [routes](#routes), advice on
-[looking after the service](#looking-after-the-service), and
+Start with the example below. After it come the rules for [bills](#how-bills-are-worked-out),
+[payments](#payments-and-balances) and [interest](#interest), and then the [routes](#routes), advice
+on [looking after the service](#looking-after-the-service), and
 [what's proved](#whats-proved-and-whats-tested). NOTES.md has the smaller rules and the other limits.
 
 ## Running it
@@ -122,15 +122,16 @@ Any head's terms, and the terms for interest, may have `"whole_rupees":true`. It
 out, and is shown only when it's true. It's dated with the rest of the terms, so backdating it gives
 adjustments, which may have paise. So may payments. These rules apply under such terms:
 - **A rate, a percentage or interest** is rounded once, from the exact figure to the nearest rupee, so
-  ₹10.495 is ₹10 and ₹10.50 is ₹11. That's the working's `before_cap`. Nobody is rounded up past a cap,
-  so a line that's capped at ₹100.50 comes to ₹100.
+  ₹10.495 is ₹10 and ₹10.50 is ₹11. That's the working's `before_cap`. Nobody is rounded up past a
+  cap, so a line that's over a cap of ₹100.50 comes to ₹100.
 - **A share** is rounded down to the rupee, and the odd rupees go out as odd paise do, passing over
   anyone whom that would take past the cap. So the lines still add up to the total.
 - **Give a share a total and a cap with no paise,** or a line may have some, since the cost is always
   divided in full. Those next in line pay what's left over, and their text says why. Among three,
   ₹100.50 is ₹34, ₹33.50 and ₹33, and ₹100 under a cap of ₹33.50 is ₹33.50, ₹33.50 and ₹33.
 - A line or an adjustment has `"whole_rupees":true` beside its working, and its text says "in whole
-  rupees", unless it's an exemption or an adjustment with no working. Amounts still show two places.
+  rupees", unless it's an exemption or an adjustment with no working.
+- Amounts still show two places.
 
 A percentage is of its lines as rounded, and is in whole rupees only if its own terms say so.
 
