@@ -116,9 +116,7 @@ pub fn issue(edit state: State, viewer: Viewer, month: YearMonth, now: Moment) -
   spec before = state
   run.save(edit state, ready, none, now)
 
-  prove every id: Text { identical(state.bill(id, month), ready.bill(id)) } by {
-    prove state.bills.row((id, month)) is none or ready.bills.any(it => it.0 == id)
-  }
+  prove every id: Text { identical(state.bill(id, month), ready.bill(id)) }
 
   prove every past in before.issued() { is_adjusted(before, state, society, month, past) } by {
     adjusts(before, state, society, ready, past)

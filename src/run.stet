@@ -323,6 +323,8 @@ pub fn save(edit state: State, ready: Draft, previewed: Int?, now: Moment) {
   state.runs.insert(month, Run { issued_at: now, due_date: ready.due_date })
   for at, (id, bill) in ready.bills {
     invariant if (old state).is_valid() { state.is_valid() }
+
+    // The bills before this one are stored, and no other has changed.
     invariant ready.is_saved(old state, state, at)
     invariant pages.adds_pages(state.later_pages, old state.later_pages, month)
 

@@ -64,8 +64,6 @@ pub fn work_out(society: Society, month: YearMonth) -> Sheet {
           if it is some(earlier) {
             earlier.adds_up(sheet.columns.with_item_at(position, column))
           }
-        } by {
-          if it is some(earlier) { earlier.keeps_adding_up(sheet.columns, position, column) }
         }
       }
 
@@ -143,11 +141,6 @@ spec fn paise_in(columns: [Column?], position: Int, row: Int) -> Int {
   }
 }
 
-proof fn Column.keeps_adding_up(self, columns: [Column?], position: Int, added: Column) {
-  require @adds_up(columns), 0 <= position < columns.size, not @bases.has(position)
-  claim @adds_up(columns.with_item_at(position, added))
-}
-
 fn Sheet.column(self, terms: Terms) -> Column {
   claim if succeeds {
     identical(result.terms, terms) and result.is_right(@society, @month)
@@ -158,6 +151,7 @@ fn Sheet.column(self, terms: Terms) -> Column {
   bases = head.base_positions(@society.heads, terms)
   var standings = List<Standing>()
   for row in 0..@society.apartments.size {
+    // Each standing so far keeps to the bylaws, and a percentage's weight is the sum of its lines.
     invariant every i, it in standings {
       it.is_right(@society, @month, i, terms)
         and if it is :pays(weight) and terms.method is :percent(_) {
@@ -292,6 +286,7 @@ pub fn Sheet.line(self, position: Int, row: Int) -> Line? {
     cases column.terms.method
   }
 
+  // The first half was that the working gives the amount. This one is that its figures are true.
   prove if @is_right() { @is_working(position, row, working, cap, whole_rupees) } by {
     cases column.terms.method
   }

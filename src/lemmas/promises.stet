@@ -86,11 +86,6 @@ proof fn adds_one_bill(
     == before.charged(id, past, name) + after.bill(id, month).charges(month, past, name)
   claim before.charged(id, month, name) == 0
 
-  sum_same(
-    before.issued(),
-    it => after.bill(id, it).charges(it, past, name),
-    it => before.bill(id, it).charges(it, past, name),
-  )
   prove every it in before.issued() { before.bill(id, it).charges(it, month, name) == 0 }
 }
 
